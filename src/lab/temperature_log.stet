@@ -1,0 +1,97 @@
+// A load's temperature log, and what it shows about one step of a treatment.
+import json { Json }
+import ./treatment { Celsius, Step }
+
+// A log may cover twice the longest step, which leaves time to heat up and cool down.
+pub type Second = Int where 0 <= it <= 2 * treatment.longest_step_minutes * 60
+
+// `second` counts from the start of the log.
+pub data Reading { second: Second, celsius: Celsius }
+pub Reading is Json
+
+pub type Readings = List<Reading>
+  where 1 <= it.size <= 100_000, "must have 1 to 100,000 readings",
+    every i in 1..it.size { it[i - 1].second < it[i].second },
+    "each reading must be later than the one before"
+
+// Nobody knows what the furnace did between two readings that are further apart than this.
+const longest_gap_seconds = 60
+
+fn Reading.is_inside(self, step: Step) -> Bool { step.min_celsius <= @celsius <= step.max_celsius }
+
+// Returns the whole minutes that were logged inside the step's range. Each unbroken stretch is
+// rounded down by itself, so a furnace that keeps dipping out of range earns nothing.
+pub fn minutes_inside(readings: Readings, step: Step) -> Int {
+  claim result == whole_minutes(readings, step)
+
+  // A sample is never credited with time that it wasn't seen to spend in its range.
+  claim 0 <= result * 60 <= seconds_inside(readings, step)
+  claim result * 60 <= readings[readings.size - 1].second - readings[0].second
+
+  var minutes = 0, stretch = 0
+  for i in 1..readings.size {
+    invariant stretch == last_stretch(readings[..i], step)
+    invariant minutes + stretch / 60 == whole_minutes(readings[..i], step)
+    invariant minutes >= 0 and stretch >= 0
+    invariant minutes * 60 + stretch <= seconds_inside(readings[..i], step)
+    invariant minutes * 60 + stretch <= readings[i - 1].second - readings[0].second
+
+    (earlier, later) = (readings[i - 1], readings[i])
+    seconds = later.second - earlier.second
+    if seconds <= longest_gap_seconds and earlier.is_inside(step) and later.is_inside(step) {
+      stretch += seconds
+    } else {
+      minutes += stretch / 60
+      stretch = 0
+    }
+  }
+
+  minutes + stretch / 60
+}
+
+pub fn peak(readings: Readings) -> Celsius {
+  claim every reading in readings { reading.celsius <= result }
+  claim any reading in readings { reading.celsius == result }
+
+  hottest = readings.max_by(reading => reading.celsius) else panic("a log has a reading")
+  hottest.celsius
+}
+
+// Returns the total length of the gaps that are too long to count.
+pub fn unlogged_seconds(readings: Readings) -> Int {
+  var total = 0
+  for i in 1..readings.size {
+    seconds = readings[i].second - readings[i - 1].second
+    if seconds > longest_gap_seconds { total += seconds }
+  }
+
+  total
+}
+
+// The seconds between the last two readings, if those are at most a minute apart and both in range.
+spec fn last_interval(readings: [Reading], step: Step) -> Int {
+  if readings.size < 2 { return 0 }
+  (a, b) = (readings[readings.size - 2], readings[readings.size - 1])
+  is_too_cold = a.celsius < step.min_celsius or b.celsius < step.min_celsius
+  is_too_hot = a.celsius > step.max_celsius or b.celsius > step.max_celsius
+  if is_too_cold or is_too_hot or b.second - a.second > 60 { 0 } else { b.second - a.second }
+}
+
+spec fn seconds_inside(readings: [Reading], step: Step) -> Int {
+  if readings.size < 2 { return 0 }
+  seconds_inside(readings[..readings.size - 1], step) + last_interval(readings, step)
+}
+
+// The seconds for which the furnace has been in range, without a break, at the last reading.
+spec fn last_stretch(readings: [Reading], step: Step) -> Int {
+  if readings.size < 2 or last_interval(readings, step) == 0 { return 0 }
+  last_stretch(readings[..readings.size - 1], step) + last_interval(readings, step)
+}
+
+// How many times a stretch has reached another full minute.
+pub spec fn whole_minutes(readings: [Reading], step: Step) -> Int {
+  if readings.size < 2 { return 0 }
+  earlier = readings[..readings.size - 1]
+  ends_a_minute = last_stretch(readings, step) / 60 > last_stretch(earlier, step) / 60
+  whole_minutes(earlier, step) + (if ends_a_minute { 1 } else { 0 })
+}

@@ -1,0 +1,74 @@
+const aging = Step {
+  min_celsius: 300,
+  max_celsius: 320,
+  min_minutes: 60,
+  max_minutes: 90,
+  atmosphere: :argon,
+}
+
+fn log_of(points: [(Second, Celsius)]) -> Readings {
+  points.map(((second, celsius)) => Reading { second, celsius })
+}
+
+fn minutes(points: [(Second, Celsius)]) -> Int { minutes_inside(log_of(points), aging) }
+
+test "only whole minutes count" {
+  expect minutes([(0, 310)]) == 0
+  expect minutes([(0, 310), (59, 310)]) == 0
+  expect minutes([(7, 310), (67, 310)]) == 1
+  expect minutes([(0, 310), (60, 310), (119, 310)]) == 1
+}
+
+test "the limits themselves are inside the range" {
+  expect minutes([(0, 300), (60, 320)]) == 1
+  expect minutes([(0, 299.99), (60, 320)]) == 0
+  expect minutes([(0, 300), (60, 320.01)]) == 0
+}
+
+test "parts of a minute on either side of a dip don't add up" {
+  expect minutes([(0, 310), (50, 310), (51, 290), (52, 310), (102, 310)]) == 0
+  expect minutes([(0, 310), (60, 310), (61, 290), (62, 310), (122, 310)]) == 2
+}
+
+test "a gap in the log earns nothing" {
+  readings = log_of([(0, 310), (60, 310), (121, 315), (181, 310)])
+  expect minutes_inside(readings, aging) == 2
+  expect unlogged_seconds(readings) == 61 and peak(readings) == 315
+}
+
+table Pause | seconds: Int {
+  blink     | 1
+  third     | 20
+  most      | 45
+  minute    | 60
+  gap       | 61
+}
+
+table Heat | celsius: Celsius {
+  cold     | 299.99
+  low      | 300
+  middle   | 310
+  high     | 320
+  hot      | 320.01
+}
+
+test "it agrees with a stopwatch that ticks each second" (moves: List<(Pause, Heat)>) {
+  var readings: List<Reading> = [Reading { second: 0, celsius: 310 }]
+  var now = 0, was = Heat.middle, stopwatch = 0, expected = 0
+  for (pause, heat) in moves {
+    is_good = pause is not :gap and [was, heat].all(h => h is :low | :middle | :high)
+    for _ in 0..pause.seconds {
+      now += 1
+      stopwatch = if is_good { stopwatch + 1 } else { 0 }
+      if stopwatch == 60 {
+        expected += 1
+        stopwatch = 0
+      }
+    }
+
+    readings.push(Reading { second: now, celsius: heat.celsius })
+    was = heat
+  }
+
+  expect minutes_inside(readings, aging) == expected
+}
