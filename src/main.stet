@@ -11,10 +11,12 @@ import server/http
 import server/members
 import server/saved_state
 import ./accounts
+import ./furnaces
 import ./state { database, manager_rank }
 
 fn add_routes(edit router: http.Router<Text>) {
   accounts.add_routes(edit router)
+  furnaces.add_routes(edit router)
   router.health("/healthz", () => true)
 }
 

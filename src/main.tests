@@ -40,14 +40,36 @@ test "only a manager adds people, and they outlast a crash" with scenarios {
   })
 }
 
+const tube = `{"min_celsius":100,"max_celsius":900,"atmospheres":["argon","vacuum"],"capacity":3}`
+
+test "a manager describes the furnaces" with scenarios {
+  with_server(() => {
+    boss = log_in("boss")
+    tom = hire(boss, "tom", "technician")
+    expect tom.put("/furnaces/tube", tube).status() == 403
+    expect boss.put("/furnaces/tube", tube.replace("900", "99")).status() == 400
+    expect boss.put("/furnaces/tube", tube).status() == 201
+    expect boss.put("/furnaces/tube", tube.replace(":3", ":8")).status() == 200
+
+    listed = tom.get("/furnaces")
+    expect listed.int_at("furnaces.size") == 1 and listed.int_at("furnaces.0.capacity") == 8
+  })
+}
+
 // The lab shares everything, so to the next two tests a "customer" is one group of colleagues.
 fn set_up_customer(name: Str) -> Customer {
   boss = log_in("boss")
   metallurgist = hire(boss, name, "metallurgist")
   technician = hire(boss, "{name}-technician", "technician")
+  _ = boss.put("/furnaces/{name}", tube)
   Customer {
     people: [boss, metallurgist, technician],
-    refused: [(metallurgist, "POST /people"), (technician, "POST /people")],
+    refused: [
+      (metallurgist, "POST PUT /people/*"),
+      (technician, "POST PUT /people/*"),
+      (metallurgist, "PUT /furnaces/*"),
+      (technician, "PUT /furnaces/*"),
+    ],
   }
 }
 

@@ -15,3 +15,11 @@ test "only a manager gives roles" {
   expect broken_rule(State {}, "tom", state => state.roles.put("tom", :metallurgist))
     == "only a manager gives roles"
 }
+
+const tube = Furnace { min_celsius: 100, max_celsius: 900, atmospheres: [:argon], capacity: 2 }
+
+test "only a manager changes a furnace" {
+  expect broken_rule(State {}, "boss", state => state.furnaces.put("tube", tube)) == ""
+  expect broken_rule(State {}, "tom", state => state.furnaces.put("tube", tube))
+    == "only a manager changes a furnace"
+}

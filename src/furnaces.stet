@@ -1,0 +1,37 @@
+// The routes for the lab's furnaces.
+import format
+import json { Json }
+import server/http { Request, Response, SignedIn, Staff }
+import server/verbs { Verbs }
+import ./lab/code { Code }
+import ./lab/furnace { Furnace }
+import ./state { database }
+
+pub fn add_routes(edit router: http.Router<Text>) {
+  router.read("GET /furnaces", list)
+
+  // allow(mass-assignment): a manager sets every field of a furnace.
+  router.write("PUT /furnaces/:name", save)
+}
+
+data FurnaceView is Json { name: Code, furnace: format.Flat<Furnace> }
+data FurnaceList is Json { furnaces: List<FurnaceView> }
+
+fn view(name: Code, furnace: Furnace) -> FurnaceView {
+  FurnaceView { name, furnace: format.Flat(furnace) }
+}
+
+fn list(_: SignedIn<Text>, request: Request) -> FurnaceList {
+  database.read(request, state => {
+    FurnaceList { furnaces: state.furnaces.all().map(row => view(row.key(), row.value())) }
+  })
+}
+
+// A load that's already running keeps its setting and its samples.
+fn save(caller: Staff<Text>, request: Request, name: Code, furnace: Furnace) -> Response {
+  database.write(request, caller, (state, _) => {
+    status: u16 = if state.furnaces.has(name) { 200 } else { 201 }
+    state.furnaces.put(name, furnace)
+    http.json_of(status, view(name, furnace))
+  })
+}
