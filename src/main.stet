@@ -12,11 +12,13 @@ import server/members
 import server/saved_state
 import ./accounts
 import ./furnaces
+import ./alloys
 import ./state { database, manager_rank }
 
 fn add_routes(edit router: http.Router<Text>) {
   accounts.add_routes(edit router)
   furnaces.add_routes(edit router)
+  alloys.add_routes(edit router)
   router.health("/healthz", () => true)
 }
 

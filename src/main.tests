@@ -56,12 +56,42 @@ test "a manager describes the furnaces" with scenarios {
   })
 }
 
+fn add_alloy(by: TestClient, name: Str, incompatible_with: List<Text> = []) -> Reply {
+  alloy = json.object().put("name", name).put("incompatible_with", incompatible_with)
+  by.post("/alloys", alloy.finish())
+}
+
+test "an incompatibility holds both ways, until a manager lifts it" with scenarios {
+  with_server(() => {
+    boss = log_in("boss")
+    mia = hire(boss, "mia", "metallurgist")
+    expect add_alloy(mia, "cube").status() == 201
+    expect add_alloy(mia, "cube").status() == 409
+    expect add_alloy(mia, "CuBe").status() == 400
+    expect add_alloy(mia, "nivarox", ["brass"]).text_at("error") == "unknown_alloy"
+    expect add_alloy(mia, "nivarox", ["nivarox"]).text_at("error") == "same_alloy"
+    expect add_alloy(mia, "nivarox", ["cube"]).status() == 201
+    expect mia.get("/alloys").json_at("alloys.0.incompatible_with") == `["nivarox"]`
+
+    expect mia.put("/alloys/cube/incompatible/brass", "").status() == 404
+    expect mia.delete("/alloys/cube/incompatible/nivarox").status() == 403
+    expect boss.delete("/alloys/cube/incompatible/nivarox").status() == 204
+    for i in 0..2 {
+      expect mia.get("/alloys").json_at("alloys.{i}.incompatible_with") == "[]"
+    }
+  })
+}
+
 // The lab shares everything, so to the next two tests a "customer" is one group of colleagues.
 fn set_up_customer(name: Str) -> Customer {
   boss = log_in("boss")
   metallurgist = hire(boss, name, "metallurgist")
   technician = hire(boss, "{name}-technician", "technician")
   _ = boss.put("/furnaces/{name}", tube)
+  _ = add_alloy(metallurgist, name)
+  _ = add_alloy(metallurgist, "{name}-copper", [name])
+  _ = boss.delete("/alloys/{name}/incompatible/{name}-copper")
+  _ = metallurgist.put("/alloys/{name}/incompatible/{name}-copper", "")
   Customer {
     people: [boss, metallurgist, technician],
     refused: [
@@ -69,6 +99,8 @@ fn set_up_customer(name: Str) -> Customer {
       (technician, "POST PUT /people/*"),
       (metallurgist, "PUT /furnaces/*"),
       (technician, "PUT /furnaces/*"),
+      (metallurgist, "DELETE /alloys/*"),
+      (technician, "POST PUT DELETE /alloys/*"),
     ],
   }
 }

@@ -3,6 +3,7 @@
 import json { Json }
 import server/saved_state { Tx }
 import server/store
+import ./lab/alloy { Alloy }
 import ./lab/furnace { Furnace }
 
 // The library's rank for a manager's account. Everyone else has 0, and a Role.
@@ -14,6 +15,7 @@ pub Role is Json
 pub type State {
   pub roles: store.Table<Text, Role> = store.Table(),        // by member id
   pub furnaces: store.Table<Text, Furnace> = store.Table(),  // by name
+  pub alloys: store.Table<Text, Alloy> = store.Table(),      // by name
 }
 
 pub State is store.Tables
@@ -26,7 +28,7 @@ pub State is saved_state.Stored {
   // This runs after every change, whichever route made it. If a rule is broken, nothing is saved.
   fn rules(before: State, after: State, edit tx: Tx) {
     // A new table won't compile until it's listed here.
-    State { roles, furnaces } = after
+    State { roles, furnaces, alloys } = after
 
     roles_by_manager = roles.all_changes(before.roles, (_, _, _) => tx.role >= manager_rank)
     tx.guard_rule("only a manager gives roles", roles_by_manager)
@@ -41,5 +43,7 @@ pub State is saved_state.Stored {
       furnaces.size() <= 200,
       message: "There are already 200 furnaces.",
     )
+
+    tx.guard_rule("alloy quota", alloys.size() <= 500, message: "There are already 500 alloys.")
   }
 }
