@@ -13,12 +13,14 @@ import server/saved_state
 import ./accounts
 import ./furnaces
 import ./alloys
+import ./samples
 import ./state { database, manager_rank }
 
 fn add_routes(edit router: http.Router<Text>) {
   accounts.add_routes(edit router)
   furnaces.add_routes(edit router)
   alloys.add_routes(edit router)
+  samples.add_routes(edit router)
   router.health("/healthz", () => true)
 }
 

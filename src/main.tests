@@ -3,6 +3,7 @@ import json
 import server/access_test { Customer }
 import server/request_search
 import server/scenarios { Reply, TestClient, anonymous, as_user, kill, start }
+import ./lab/treatment { Atmosphere, Celsius, Minutes, Step }
 
 fn with_server(scenario: fn()) {
   scenarios.run(main, settings: ["MANAGER_NAME=boss", "MANAGER_PASSWORD=boss password"], scenario)
@@ -82,6 +83,82 @@ test "an incompatibility holds both ways, until a manager lifts it" with scenari
   })
 }
 
+fn step(
+  celsius: (Celsius, Celsius) = (300, 320),
+  minutes: (Minutes, Minutes) = (60, 90),
+  atmosphere: Atmosphere = :argon,
+) -> Step {
+  Step {
+    min_celsius: celsius.0,
+    max_celsius: celsius.1,
+    min_minutes: minutes.0,
+    max_minutes: minutes.1,
+    atmosphere,
+  }
+}
+
+fn try_request(by: TestClient, steps: List<Step>, alloy: Str) -> Reply {
+  sample = json.object().put("label", "{by.name}'s springs").put("alloy", alloy).put("steps", steps)
+  by.post("/samples", sample.finish())
+}
+
+// Returns the new sample's id.
+fn request(by: TestClient, steps: List<Step>, alloy: Str = "nivarox") -> Text {
+  try_request(by, steps, alloy).text_at("id")
+}
+
+// Mia is a metallurgist and Tom is a technician.
+data Lab { boss: TestClient, mia: TestClient, tom: TestClient }
+
+// The lab has a furnace for three samples, and two alloys that are incompatible.
+fn with_lab(scenario: fn(Lab)) {
+  with_server(() => {
+    boss = log_in("boss")
+    lab = Lab { boss, mia: hire(boss, "mia", "metallurgist"), tom: hire(boss, "tom", "technician") }
+    expect boss.put("/furnaces/tube", tube).status() == 201
+    expect add_alloy(lab.mia, "nivarox").status() == 201
+    expect add_alloy(lab.mia, "cube", ["nivarox"]).status() == 201
+    scenario(lab)
+  })
+}
+
+// Describes a sample, as in "waiting, step 1, 0 min".
+fn Lab.progress(self, id: Str) -> Text {
+  sample = @mia.get("/samples/{id}")
+  "{sample.text_at("status")}, step {sample.int_at("step")}, {sample.int_at("minutes_done")} min"
+}
+
+test "a request needs a metallurgist, a known alloy and steps that make sense" with scenarios {
+  with_lab(lab => {
+    expect try_request(lab.tom, [step()], "cube").status() == 403
+    expect try_request(lab.mia, [step()], "brass").text_at("error") == "unknown_alloy"
+    expect try_request(lab.mia, [], "cube").status() == 400
+
+    good = `{"label":"a","alloy":"cube","steps":[` + json.encode(step()) + "]}"
+    for (right, wrong) in [("300", "321"), ("60", "91"), ("60", "0"), ("argon", "smoke")] {
+      expect lab.mia.post("/samples", good.replace(right, wrong)).status() == 400
+    }
+
+    expect lab.progress(lab.mia.post("/samples", good).text_at("id")) == "waiting, step 1, 0 min"
+  })
+}
+
+test "requests queue in order, and only their metallurgist withdraws one" with scenarios {
+  with_lab(lab => {
+    ids = List.filled_by(3, _ => request(lab.mia, [step()]))
+    max = hire(lab.boss, "max", "metallurgist")
+    expect max.post("/samples/{ids[0]}/withdraw", "").status() == 403
+    expect lab.mia.post("/samples/{ids[0]}/withdraw", "").text_at("status") == "withdrawn"
+    expect lab.mia.post("/samples/{ids[0]}/withdraw", "").status() == 409
+    expect max.get("/samples/{ids[0]}/history").text_at("history.1.event") == "withdrawn"
+
+    first = lab.tom.get("/samples?status=waiting&limit=1")
+    rest = lab.tom.get("/samples?status=waiting&from={first.text_at("next")}")
+    expect first.text_at("samples.0.id") == ids[1] and rest.text_at("samples.0.id") == ids[2]
+    expect lab.tom.get("/samples").int_at("samples.size") == 3
+  })
+}
+
 // The lab shares everything, so to the next two tests a "customer" is one group of colleagues.
 fn set_up_customer(name: Str) -> Customer {
   boss = log_in("boss")
@@ -92,6 +169,8 @@ fn set_up_customer(name: Str) -> Customer {
   _ = add_alloy(metallurgist, "{name}-copper", [name])
   _ = boss.delete("/alloys/{name}/incompatible/{name}-copper")
   _ = metallurgist.put("/alloys/{name}/incompatible/{name}-copper", "")
+  samples = List.filled_by(5, _ => request(metallurgist, [step(minutes: (1, 2)), step()], name))
+  _ = metallurgist.post("/samples/{samples[4]}/withdraw", "")
   Customer {
     people: [boss, metallurgist, technician],
     refused: [
@@ -99,6 +178,7 @@ fn set_up_customer(name: Str) -> Customer {
       (technician, "POST PUT /people/*"),
       (metallurgist, "PUT /furnaces/*"),
       (technician, "PUT /furnaces/*"),
+      (technician, "POST PUT /samples/*"),
       (metallurgist, "DELETE /alloys/*"),
       (technician, "POST PUT DELETE /alloys/*"),
     ],

@@ -1,5 +1,6 @@
 // These tests break each rule in `State.rules` on purpose. The routes never do, so nothing else
 // would notice if a rule were weakened or removed.
+import ./lab/treatment { Step }
 
 // Returns the name of the rule that `user_id` breaks by this edit, or "" if it's allowed.
 fn broken_rule(before: State, user_id: Str, make_edit: fn(edit State)) -> Text {
@@ -22,4 +23,42 @@ test "only a manager changes a furnace" {
   expect broken_rule(State {}, "boss", state => state.furnaces.put("tube", tube)) == ""
   expect broken_rule(State {}, "tom", state => state.furnaces.put("tube", tube))
     == "only a manager changes a furnace"
+}
+
+const aging = Step {
+  min_celsius: 300,
+  max_celsius: 320,
+  min_minutes: 60,
+  max_minutes: 90,
+  atmosphere: :argon,
+}
+
+// Mia has one sample, whose id is "a".
+fn with_sample(status: Status) -> State {
+  var state = State {}
+  sample = Sample { metallurgist: "mia", label: "a", alloy: "cube", steps: [aging], status }
+  state.samples.put("a", sample)
+  state
+}
+
+fn State.change_sample(edit self, id: Str, change: fn(edit Sample)) {
+  expect @samples.update(id, sample => change(edit sample))
+  @history.put((id, "1"), Entry { at: Moment.epoch(), by: "mia", event: :requested })
+}
+
+test "a sample's alloy and steps never change" {
+  (before, rule) = (with_sample(:waiting), "a sample's alloy and steps never change")
+  expect broken_rule(before, "mia", state => state.change_sample("a", s => s.alloy = "tin")) == rule
+  expect broken_rule(before, "mia", state => state.samples.remove("a")) == rule
+}
+
+test "each change to a sample is recorded, for good" {
+  var before = with_sample(:waiting)
+  expect broken_rule(before, "mia", state => {
+    _ = state.samples.update("a", sample => sample.status = :withdrawn)
+  }) == "each change to a sample is recorded"
+
+  before.change_sample("a", sample => sample.status = :withdrawn)
+  expect broken_rule(before, "mia", state => state.history.remove(("a", "1")))
+    == "history is never rewritten"
 }

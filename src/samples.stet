@@ -1,0 +1,102 @@
+// The routes by which metallurgists request treatments and follow them.
+import error
+import json { Json }
+import server/http { Created, Reply, Request, Response, SignedIn }
+import server/verbs { Verbs }
+import ./access
+import ./lab/code { Code }
+import ./lab/history { Entry }
+import ./lab/sample { Label, Sample, Status, Steps }
+import ./paging { PageSize }
+import ./state { database, State }
+
+pub fn add_routes(edit router: http.Router<Text>) {
+  router.read("GET /samples", list)
+  router.read("GET /samples/:id", show)
+  router.read("GET /samples/:id/history", show_history)
+  router.write("POST /samples", create)
+  router.write("POST /samples/:id/withdraw", withdraw)
+}
+
+data SampleView is Json {
+  id: Text,
+  metallurgist: Text,
+  label: Text,
+  alloy: Text,
+  status: Status,
+  step: Int,  // counted from 1
+  minutes_done: Int,
+  steps: Steps,
+}
+
+fn view(id: Str, sample: Sample) -> SampleView {
+  Sample { metallurgist, label, alloy, steps, status, step_index, minutes_done } = sample
+  SampleView { id, metallurgist, label, alloy, status, step: step_index + 1, minutes_done, steps }
+}
+
+data Wanted is http.Query { status: Status?, from: Text = "", limit: PageSize = paging.usual_size }
+data SampleList is Json { samples: List<SampleView>, next: Text? }
+
+// The oldest come first, so the waiting ones are in the order of the queue.
+fn list(_: SignedIn<Text>, request: Request, wanted: Wanted) -> SampleList {
+  database.read(request, state => {
+    page = if wanted.status is some(status) {
+      rows = state.samples.all_with_key(it => it.status, status.name)
+      rows.page(wanted.from, wanted.limit, (id, sample) => view(id, sample))
+    } else {
+      state.samples.all().page(wanted.from, wanted.limit, (id, sample) => view(id, sample))
+    }
+
+    SampleList { samples: page.items, next: page.next }
+  })
+}
+
+fn show(_: SignedIn<Text>, request: Request, id: Str) -> SampleView {
+  database.read(request, state => view(id, error.found(state.samples.get(id))))
+}
+
+data HistoryWanted is http.Query { from: Text = "", limit: PageSize = paging.usual_size }
+data History is Json { history: List<Entry>, next: Text? }
+
+fn show_history(_: SignedIn<Text>, request: Request, id: Str, wanted: HistoryWanted) -> History {
+  database.read(request, state => {
+    if not state.samples.has(id) { fail error.not_found() }
+    page = state.history.all().under(id).page(wanted.from, wanted.limit, (_, entry) => entry)
+    History { history: page.items, next: page.next }
+  })
+}
+
+data NewSample is Json { label: Label, alloy: Code, steps: Steps }
+
+fn create(caller: SignedIn<Text>, request: Request, new: NewSample) -> Response {
+  database.write(request, caller, (state, tx) => {
+    access.require_role(state, tx, :metallurgist)
+    error.check(state.alloys.has(new.alloy), "there's no such alloy", code: "unknown_alloy")
+
+    id = tx.new_id()
+    sample = Sample {
+      metallurgist: tx.user_id,
+      label: new.label,
+      alloy: new.alloy,
+      steps: new.steps,
+    }
+
+    state.samples.insert(id, sample)
+    state.record(edit tx, id, :requested)
+    Created(view(id, sample)).respond()
+  })
+}
+
+fn withdraw(caller: SignedIn<Text>, request: Request, id: Str) -> Response {
+  database.write(request, caller, (state, tx) => {
+    var sample = access.own_sample(state, tx, id)
+    if sample.status is not :waiting {
+      fail error.conflict("only a waiting sample can be withdrawn", code: "not_waiting")
+    }
+
+    sample.status = :withdrawn
+    state.samples.put(id, sample)
+    state.record(edit tx, id, :withdrawn)
+    http.json_of(200, view(id, sample))
+  })
+}
