@@ -1,0 +1,70 @@
+// Chooses the samples and the setting for a furnace's next load.
+import ./alloy { Alloys, are_incompatible }
+import ./furnace { Furnace }
+import ./sample { Sample }
+import ./setting { Setting, Window, window_for }
+
+// `chosen` has positions in the queue, and begins with the oldest.
+pub data Plan { setting: Setting, chosen: List<Size> }
+
+// `queue` has the waiting samples, oldest first. Returns none if the furnace can run none of them.
+pub fn plan_load(furnace: Furnace, queue: [Sample], alloys: Alloys) -> Plan? {
+  claim if result is some(plan) {
+    every at in plan.chosen { at < queue.size and plan.setting.suits(furnace, queue[at]) }
+  }
+
+  claim if result is some(plan) { can_share(queue, alloys, plan.chosen) }
+  claim if result is some(plan) { 1 <= plan.chosen.size <= furnace.capacity }
+
+  // If any setting would suit a sample, there's a load, and no younger request leads it.
+  claim every at in 0..queue.size {
+    every setting: Setting {
+      if setting.suits(furnace, queue[at]) { result is some(plan) and plan.chosen[0] <= at }
+    }
+  }
+
+  oldest = try queue.find_where(sample => window_for(furnace, sample) is not none)
+  fill(furnace, queue, alloys, oldest, List.filled_by(queue.size, at => at))
+}
+
+// Starts a load with `first`, and then adds each of `offered` that still fits.
+fn fill(furnace: Furnace, queue: [Sample], alloys: Alloys, first: Size, offered: [Size]) -> Plan {
+  claim every at in result.chosen { at < queue.size and result.setting.suits(furnace, queue[at]) }
+  claim can_share(queue, alloys, result.chosen)
+  claim 1 <= result.chosen.size <= furnace.capacity and result.chosen[0] == first
+
+  var window = window_for(furnace, queue[first]) else panic("the furnace can run the first sample")
+  var chosen: List<Size> = [first]
+  for next in offered {
+    invariant 1 <= chosen.size <= furnace.capacity and chosen[0] == first
+    invariant every at in chosen { at < queue.size and all_suit(window, furnace, queue[at]) }
+    invariant can_share(queue, alloys, chosen)
+
+    if chosen.size == furnace.capacity { break }
+    own = window_for(furnace, queue[next]) else continue
+    narrowed = window.overlap(own) else continue
+    clashes =
+      chosen.any(at => at == next or are_incompatible(alloys, queue[at].alloy, queue[next].alloy))
+    if clashes { continue }
+    chosen.push(next)
+    window = narrowed
+  }
+
+  Plan { setting: window.safest(), chosen }
+}
+
+spec fn all_suit(window: Window, furnace: Furnace, sample: Sample) -> Bool {
+  every setting: Setting {
+    if window.has(setting) { setting.suits(furnace, sample) }
+  }
+}
+
+// No sample is chosen twice, and no two have incompatible alloys.
+spec fn can_share(queue: [Sample], alloys: Alloys, chosen: [Size]) -> Bool {
+  (every at in chosen { at < queue.size }) and every i in 0..chosen.size {
+    every j in 0..i {
+      chosen[j] != chosen[i]
+        and not are_incompatible(alloys, queue[chosen[j]].alloy, queue[chosen[i]].alloy)
+    }
+  }
+}
