@@ -2,13 +2,20 @@
 import ./alloy { Alloys, are_incompatible }
 import ./furnace { Furnace }
 import ./sample { Sample }
+import ./search { Candidate }
 import ./setting { Setting, Window, window_for }
 
-// `chosen` has positions in the queue, and begins with the oldest.
-pub data Plan { setting: Setting, chosen: List<Size> }
+// `chosen` has positions in the queue, and begins with the oldest. `is_fullest` is false if the
+// search gave up, so that a larger load might exist.
+pub data Plan { setting: Setting, chosen: List<Size>, is_fullest: Bool }
 
 // `queue` has the waiting samples, oldest first. Returns none if the furnace can run none of them.
-pub fn plan_load(furnace: Furnace, queue: [Sample], alloys: Alloys) -> Plan? {
+pub fn plan_load(
+  furnace: Furnace,
+  queue: [Sample],
+  alloys: Alloys,
+  max_steps: Int = search.usual_steps,
+) -> Plan? {
   claim if result is some(plan) {
     every at in plan.chosen { at < queue.size and plan.setting.suits(furnace, queue[at]) }
   }
@@ -24,7 +31,35 @@ pub fn plan_load(furnace: Furnace, queue: [Sample], alloys: Alloys) -> Plan? {
   }
 
   oldest = try queue.find_where(sample => window_for(furnace, sample) is not none)
-  fill(furnace, queue, alloys, oldest, List.filled_by(queue.size, at => at))
+  everyone: List<Size> = List.filled_by(queue.size, at => at)
+  in_turn = fill(furnace, queue, alloys, oldest, everyone)
+  if in_turn.is_fullest { return in_turn }
+
+  candidates = candidates_to_join(furnace, queue, alloys, oldest)
+  best = search.best_group(candidates, alloys, furnace.capacity - 1, in_turn.chosen[1..], max_steps)
+
+  // If the search gave up, its group may still have room for someone else.
+  searched = fill(furnace, queue, alloys, oldest, best.chosen + everyone)
+  Plan { ..searched, is_fullest: searched.is_fullest or best.is_complete }
+}
+
+fn candidates_to_join(
+  furnace: Furnace,
+  queue: [Sample],
+  alloys: Alloys,
+  oldest: Size,
+) -> List<Candidate> {
+  limits = window_for(furnace, queue[oldest]) else panic("the furnace can run the oldest sample")
+  var candidates = List<Candidate>()
+  for at in oldest + 1..queue.size {
+    own = window_for(furnace, queue[at]) else continue
+    window = limits.overlap(own) else continue
+    if not are_incompatible(alloys, queue[oldest].alloy, queue[at].alloy) {
+      candidates.push(Candidate { at, window, alloy: queue[at].alloy })
+    }
+  }
+
+  candidates
 }
 
 // Starts a load with `first`, and then adds each of `offered` that still fits.
@@ -50,7 +85,7 @@ fn fill(furnace: Furnace, queue: [Sample], alloys: Alloys, first: Size, offered:
     window = narrowed
   }
 
-  Plan { setting: window.safest(), chosen }
+  Plan { setting: window.safest(), chosen, is_fullest: chosen.size == furnace.capacity }
 }
 
 spec fn all_suit(window: Window, furnace: Furnace, sample: Sample) -> Bool {

@@ -1,6 +1,7 @@
+import random
 import ./alloy { Alloy }
 import ./code { Code }
-import ./treatment { Atmosphere, Celsius, Minutes, Step }
+import ./treatment { Atmosphere, Celsius, Degrees, Minutes, Step }
 
 const tube = Furnace {
   min_celsius: 100,
@@ -69,4 +70,94 @@ test "minutes that are done come off both limits" {
   queue = [Sample { ..wants(), minutes_done: 50 }, wants(), wants(minutes: (5, 40))]
   expect chosen(queue) == [0, 2]
   expect plan_load(tube, queue, Map())?.setting.minutes == 10
+}
+
+test "one awkward sample doesn't shut out two others" {
+  wide = wants((300, 400), (10, 200))
+  expect chosen([wide, wants((390, 400)), wants(), wants()]) == [0, 2, 3]
+  expect chosen([wide, wants(minutes: (10, 20)), wants(), wants()]) == [0, 2, 3]
+  expect chosen([wide, wants(alloy: "nivarox"), wants(alloy: "cube"), wants(alloy: "cube")])
+    == [0, 2, 3]
+}
+
+test "a search that gives up says so, and still gives a load" {
+  queue = [wants((300, 400)), wants((390, 400)), wants(), wants()]
+  plan = plan_load(tube, queue, Map(), max_steps: 0)
+  expect plan?.chosen == [0, 1] and plan?.is_fullest == false
+}
+
+data Case { furnace: Furnace, queue: List<Sample>, pairs: List<(Text, Text)> }
+
+// The numbers are few, so that ranges often touch and overlap.
+fn random_case(seed: u64, queue_size: Size) -> Case {
+  var rng = random.new(seed), queue = List<Sample>(), pairs = List<(Text, Text)>()
+  for _ in 0..queue_size {
+    (celsius, minutes) = (1 + rng.below(5), 1 + rng.below(4))
+    sample = wants(
+      (Degrees.units(celsius), Degrees.units(celsius + rng.below(7))),
+      (minutes, minutes + rng.below(5)),
+      if rng.below(10) == 0 { :vacuum } else { :argon },
+      "alloy-{rng.below(5)}",
+    )
+    queue.push(Sample { ..sample, minutes_done: rng.below(minutes) })
+  }
+
+  for a in 0..5 {
+    for b in 0..a {
+      if rng.below(4) == 0 { pairs.push(("alloy-{a}", "alloy-{b}")) }
+    }
+  }
+
+  furnace = Furnace {
+    ..tube,
+    min_celsius: 0.02,
+    max_celsius: 0.09,
+    tolerance_celsius: if rng.below(4) == 0 { 0.01 } else { 0 },
+    capacity: 1 + rng.below(7),
+  }
+
+  Case { furnace, queue, pairs }
+}
+
+// Tries every setting that the furnace has.
+fn Case.allows(self, group: [Size]) -> Bool {
+  alloys = group.map(at => @queue[at].alloy)
+  if group.size > @furnace.capacity { return false }
+  if @pairs.any(((a, b)) => alloys.has(a) and alloys.has(b)) { return false }
+  for units in 2..=9 {
+    for minutes in 1..=8 {
+      atmosphere = @queue[group[0]].step().atmosphere
+      setting = Setting { celsius: Degrees.units(units), minutes, atmosphere }
+      if group.all(at => setting.suits(@furnace, @queue[at])) { return true }
+    }
+  }
+
+  false
+}
+
+// Of all the possible loads: the oldest request, then the most samples, then the oldest others.
+fn Case.best_load(self) -> List<Size> {
+  var groups: List<List<Size>> = [[]]
+  for at in 0..@queue.size {
+    groups.append(groups.map(group => group + [at]).filter(group => @allows(group)))
+  }
+
+  groups[1..].min_by(group => (group[0], -group.size, group)) else []
+}
+
+test "the plan is the best of all the possible loads" (seed: u64) {
+  for round in 0..20 {
+    case = random_case(seed +% u64(round), 10)
+    plan = plan_load(case.furnace, case.queue, kept_apart(case.pairs))
+    expect (plan?.chosen else []) == case.best_load()
+    expect plan?.is_fullest != false
+  }
+}
+
+test "wherever the search gives up, no sample that's left could be added" (seed: u64, steps: u8) {
+  case = random_case(seed, 10)
+  plan = plan_load(case.furnace, case.queue, kept_apart(case.pairs), steps)
+  loaded = plan?.chosen else []
+  for at in 0..case.queue.size { expect loaded.has(at) or not case.allows(loaded + [at]) }
+  if plan?.is_fullest == true { expect loaded.size == case.best_load().size }
 }
