@@ -47,11 +47,18 @@ fn create(caller: SignedIn<Text>, request: Request, new: NewAlloy) -> Response {
   })
 }
 
+data Warning is Json { running_loads: List<Text> }
+
+// This can't separate samples that are already in a furnace, so it names the loads that have both.
 fn forbid_pair(caller: SignedIn<Text>, request: Request, name: Str, other: Str) -> Response {
   database.write(request, caller, (state, tx) => {
     access.require_role(state, tx, :metallurgist)
     keep_apart(edit state, name, other)
-    http.empty(204)
+    running_loads = state.loads.all_by(it => it.furnace).to_list().filter_map(((id, load)) => {
+      if load.has_alloy(name) and load.has_alloy(other) { copy id } else { none }
+    })
+
+    http.json_of(200, Warning { running_loads })
   })
 }
 

@@ -5,7 +5,7 @@ import server/http { Request, Response, SignedIn, Staff }
 import server/verbs { Verbs }
 import ./lab/code { Code }
 import ./lab/furnace { Furnace }
-import ./state { database }
+import ./state { database, State }
 
 pub fn add_routes(edit router: http.Router<Text>) {
   router.read("GET /furnaces", list)
@@ -14,16 +14,17 @@ pub fn add_routes(edit router: http.Router<Text>) {
   router.write("PUT /furnaces/:name", save)
 }
 
-data FurnaceView is Json { name: Code, furnace: format.Flat<Furnace> }
+// A furnace is free if it has no `load`.
+data FurnaceView is Json { name: Code, furnace: format.Flat<Furnace>, load: Text? }
 data FurnaceList is Json { furnaces: List<FurnaceView> }
 
-fn view(name: Code, furnace: Furnace) -> FurnaceView {
-  FurnaceView { name, furnace: format.Flat(furnace) }
+fn view(state: State, name: Code, furnace: Furnace) -> FurnaceView {
+  FurnaceView { name, furnace: format.Flat(furnace), load: state.running_load(name) }
 }
 
 fn list(_: SignedIn<Text>, request: Request) -> FurnaceList {
   database.read(request, state => {
-    FurnaceList { furnaces: state.furnaces.all().map(row => view(row.key(), row.value())) }
+    FurnaceList { furnaces: state.furnaces.all().map(row => view(state, row.key(), row.value())) }
   })
 }
 
@@ -32,6 +33,6 @@ fn save(caller: Staff<Text>, request: Request, name: Code, furnace: Furnace) -> 
   database.write(request, caller, (state, _) => {
     status: u16 = if state.furnaces.has(name) { 200 } else { 201 }
     state.furnaces.put(name, furnace)
-    http.json_of(status, view(name, furnace))
+    http.json_of(status, view(state, name, furnace))
   })
 }

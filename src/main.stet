@@ -14,6 +14,7 @@ import ./accounts
 import ./furnaces
 import ./alloys
 import ./samples
+import ./loads
 import ./state { database, manager_rank }
 
 fn add_routes(edit router: http.Router<Text>) {
@@ -21,6 +22,7 @@ fn add_routes(edit router: http.Router<Text>) {
   furnaces.add_routes(edit router)
   alloys.add_routes(edit router)
   samples.add_routes(edit router)
+  loads.add_routes(edit router)
   router.health("/healthz", () => true)
 }
 

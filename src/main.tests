@@ -1,5 +1,6 @@
 // These tests run the real server on a simulated network, disk and clock.
 import json
+import tasks
 import server/access_test { Customer }
 import server/request_search
 import server/scenarios { Reply, TestClient, anonymous, as_user, kill, start }
@@ -150,12 +151,77 @@ test "requests queue in order, and only their metallurgist withdraws one" with s
     expect max.post("/samples/{ids[0]}/withdraw", "").status() == 403
     expect lab.mia.post("/samples/{ids[0]}/withdraw", "").text_at("status") == "withdrawn"
     expect lab.mia.post("/samples/{ids[0]}/withdraw", "").status() == 409
-    expect max.get("/samples/{ids[0]}/history").text_at("history.1.event") == "withdrawn"
+    expect max.get("/samples/{ids[0]}/history").text_at("history.1.event.type") == "withdrawn"
 
     first = lab.tom.get("/samples?status=waiting&limit=1")
     rest = lab.tom.get("/samples?status=waiting&from={first.text_at("next")}")
     expect first.text_at("samples.0.id") == ids[1] and rest.text_at("samples.0.id") == ids[2]
     expect lab.tom.get("/samples").int_at("samples.size") == 3
+  })
+}
+
+fn Lab.claim_work(self, furnace: Str = "tube") -> Reply {
+  @tom.post("/furnaces/{furnace}/claim", "")
+}
+
+fn samples_in(load: Reply) -> List<Text> {
+  List.filled_by(load.int_at("places.size"), i => load.text_at("places.{i}.sample"))
+}
+
+test "a claim fills a free furnace, and canceling it restores the queue" with scenarios {
+  with_lab(lab => {
+    expect lab.claim_work().status() == 204
+    oldest = request(lab.mia, [step()])
+    copper = request(lab.mia, [step()], "cube")
+    hotter = request(lab.mia, [step((310, 340), (75, 120))])
+    expect lab.mia.post("/furnaces/tube/claim", "").status() == 403
+    expect lab.claim_work("kiln").status() == 404
+
+    load = lab.claim_work()
+    expect samples_in(load) == [oldest, hotter]
+    expect load.json_at("setting") == `{"celsius":315.00,"minutes":75,"atmosphere":"argon"}`
+    expect lab.progress(oldest) == "in_load, step 1, 0 min"
+    expect lab.progress(copper) == "waiting, step 1, 0 min"
+    expect lab.claim_work().text_at("error") == "furnace_busy"
+    expect lab.tom.get("/furnaces").text_at("furnaces.0.load") == load.text_at("id")
+    expect lab.mia.post("/samples/{oldest}/withdraw", "").status() == 409
+
+    expect lab.tom.post("/loads/{load.text_at("id")}/cancel", "").status() == 200
+    expect samples_in(lab.claim_work()) == [oldest, hotter]
+    expect lab.tom.post("/loads/{load.text_at("id")}/cancel", "").text_at("error") == "load_ended"
+    expect lab.mia.get("/loads").text_at("loads.1.status") == "canceled"
+  })
+}
+
+test "a furnace that's out of service gets no work" with scenarios {
+  with_lab(lab => {
+    _ = request(lab.mia, [step()])
+    expect lab.boss.put("/furnaces/tube", tube.replace(":3", `:3,"in_service":false`)).status()
+      == 200
+    expect lab.claim_work().text_at("error") == "out_of_service"
+  })
+}
+
+test "a new incompatibility names the running loads, and splits the waiting samples"
+    with scenarios {
+  with_lab(lab => {
+    expect add_alloy(lab.mia, "steel").status() == 201
+    ids = ["steel", "cube"].map(alloy => request(lab.mia, [step()], alloy))
+    load = lab.claim_work().text_at("id")
+    expect lab.mia.put("/alloys/cube/incompatible/steel", "").text_at("running_loads.0") == load
+    expect lab.tom.post("/loads/{load}/cancel", "").status() == 200
+    expect samples_in(lab.claim_work()) == [ids[0]]
+  })
+}
+
+test "claims at the same time never share a furnace or a sample" with scenarios {
+  with_lab(lab => {
+    expect lab.boss.put("/furnaces/box", tube).status() == 201
+    ids = List.filled_by(5, _ => request(lab.mia, [step()]))
+    furnaces = ["tube", "tube", "box"]
+    replies = simulate(only: [], () => tasks.map_index(3, i => lab.claim_work(furnaces[i])))
+    expect replies.map(reply => reply.status()).sorted() == [201, 201, 409]
+    expect replies.filter(reply => reply.status() == 201).flat_map(samples_in).sorted() == ids
   })
 }
 
@@ -171,12 +237,16 @@ fn set_up_customer(name: Str) -> Customer {
   _ = metallurgist.put("/alloys/{name}/incompatible/{name}-copper", "")
   samples = List.filled_by(5, _ => request(metallurgist, [step(minutes: (1, 2)), step()], name))
   _ = metallurgist.post("/samples/{samples[4]}/withdraw", "")
+  lab = Lab { boss, mia: metallurgist, tom: technician }
+  _ = technician.post("/loads/{lab.claim_work(name).text_at("id")}/cancel", "")
+  _ = lab.claim_work(name)
   Customer {
     people: [boss, metallurgist, technician],
     refused: [
       (metallurgist, "POST PUT /people/*"),
       (technician, "POST PUT /people/*"),
-      (metallurgist, "PUT /furnaces/*"),
+      (metallurgist, "POST /loads/*"),
+      (metallurgist, "POST PUT /furnaces/*"),
       (technician, "PUT /furnaces/*"),
       (technician, "POST PUT /samples/*"),
       (metallurgist, "DELETE /alloys/*"),

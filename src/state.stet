@@ -6,6 +6,7 @@ import server/store
 import ./lab/alloy { Alloy }
 import ./lab/furnace { Furnace }
 import ./lab/history { Entry, Event }
+import ./lab/load { Load }
 import ./lab/sample { Sample, Status }
 
 // The library's rank for a manager's account. Everyone else has 0, and a Role.
@@ -20,6 +21,18 @@ pub SampleIndexes is store.Indexes<Text, Sample> {
   fn add_keys(edit self, _id: Text, sample: Sample) { @status.add(sample.status.name) }
 }
 
+// These only have the loads that are running.
+pub data LoadIndexes { furnace: store.Index<Text>, sample: store.Index<Text> }
+
+pub LoadIndexes is store.Indexes<Text, Load> {
+  fn add_keys(edit self, _id: Text, load: Load) {
+    if load.status is :running {
+      @furnace.add_unique(load.furnace)
+      for place in load.places { @sample.add_unique(place.sample) }
+    }
+  }
+}
+
 pub type State {
   pub roles: store.Table<Text, Role> = store.Table(),        // by member id
   pub furnaces: store.Table<Text, Furnace> = store.Table(),  // by name
@@ -27,11 +40,22 @@ pub type State {
   // Ids sort in the order that they were made, so the oldest request comes first.
   pub samples: store.Table<Text, Sample, store.InMemory, SampleIndexes> = store.Table(),
   pub history: store.Table<(Text, Text), Entry> = store.Table(),  // by sample and entry id
+  pub loads: store.Table<Text, Load, store.InMemory, LoadIndexes> = store.Table(),
 }
 
 pub State is store.Tables
 
 pub const database = saved_state.Database<State>.new()
+
+// This is for an id that came from the store.
+pub fn State.sample(self, id: Str) -> Sample {
+  @samples.get(id) else panic("samples are never removed")
+}
+
+// Returns the id of the load that's in the furnace.
+pub fn State.running_load(self, furnace: Str) -> Text? {
+  @loads.find(it => it.furnace, furnace).map(((id, _)) => id)
+}
 
 pub fn State.record(edit self, edit tx: Tx, sample_id: Str, take event: Event) {
   entry_id = tx.new_id()
@@ -44,7 +68,7 @@ pub State is saved_state.Stored {
   // This runs after every change, whichever route made it. If a rule is broken, nothing is saved.
   fn rules(before: State, after: State, edit tx: Tx) {
     // A new table won't compile until it's listed here.
-    State { roles, furnaces, alloys, samples, history } = after
+    State { roles, furnaces, alloys, samples, history, loads } = after
 
     roles_by_manager = roles.all_changes(before.roles, (_, _, _) => tx.role >= manager_rank)
     tx.guard_rule("only a manager gives roles", roles_by_manager)
@@ -67,6 +91,21 @@ pub State is saved_state.Stored {
     tx.guard_rule("each change to a sample is recorded", is_recorded)
     tx.guard_rule("history is never rewritten", history.all_old_rows(before.history, _ => false))
 
+    settings_suit = loads.all_changes(before.loads, (_, old_row, new_row) => {
+      old_row is not none or (new_row is some(load) and before.setting_suits_all(load))
+    })
+
+    tx.guard_rule("a load's setting suits every sample", settings_suit)
+
+    alloys_can_share = loads.all_changes(before.loads, (_, old_row, new_row) => {
+      old_row is not none or (new_row is some(load) and not before.mixes_incompatible(load))
+    })
+
+    tx.guard_rule("incompatible alloys never share a load", alloys_can_share)
+
+    ends_once = loads.all_old_rows(before.loads, load => load.status is :running)
+    tx.guard_rule("a load that has ended never changes", ends_once)
+
     // These are quotas. They have a message, so going over one gets 409.
     tx.guard_rule(
       "furnace quota",
@@ -81,4 +120,14 @@ pub State is saved_state.Stored {
       or samples.count_by(it => it.status, Status.waiting.name) <= 10_000
     tx.guard_rule("queue quota", queue_has_room, message: "10,000 samples are already waiting.")
   }
+}
+
+fn State.setting_suits_all(self, load: Load) -> Bool {
+  furnace = @furnaces.get(load.furnace) else return false
+  load.places.all(place => load.setting.suits(furnace, @sample(place.sample)))
+}
+
+fn State.mixes_incompatible(self, load: Load) -> Bool {
+  names = Set.of(load.places.map(place => Text(@sample(place.sample).alloy)))
+  names.any(name => @alloys.get(name) is some(alloy) and alloy.incompatible_with.has_any(names))
 }

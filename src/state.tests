@@ -1,5 +1,7 @@
 // These tests break each rule in `State.rules` on purpose. The routes never do, so nothing else
 // would notice if a rule were weakened or removed.
+import ./lab/load { Place }
+import ./lab/setting { Setting }
 import ./lab/treatment { Step }
 
 // Returns the name of the rule that `user_id` breaks by this edit, or "" if it's allowed.
@@ -61,4 +63,31 @@ test "each change to a sample is recorded, for good" {
   before.change_sample("a", sample => sample.status = :withdrawn)
   expect broken_rule(before, "mia", state => state.history.remove(("a", "1")))
     == "history is never rewritten"
+}
+
+fn load_of(ids: [Text], minutes: Int = 60) -> Load {
+  Load {
+    furnace: "tube",
+    technician: "tom",
+    claimed_at: Moment.epoch(),
+    setting: Setting { celsius: 310, minutes, atmosphere: :argon },
+    places: ids.map(id => Place { sample: id, label: id, alloy: "cube", step: 1 }),
+    is_fullest: true,
+  }
+}
+
+test "a new load has to suit its samples, and one that has ended never changes" {
+  var before = with_sample(:waiting)
+  before.furnaces.put("tube", tube)
+  before.samples.put("b", Sample { ..before.sample("a"), alloy: "nivarox" })
+  before.alloys.put("nivarox", Alloy { incompatible_with: Set.of(["cube"]) })
+  before.loads.put("old", Load { ..load_of(["a"]), status: :canceled })
+
+  expect broken_rule(before, "tom", state => state.loads.put("new", load_of(["a"]))) == ""
+  expect broken_rule(before, "tom", state => state.loads.put("new", load_of(["a"], 91)))
+    == "a load's setting suits every sample"
+  expect broken_rule(before, "tom", state => state.loads.put("new", load_of(["a", "b"])))
+    == "incompatible alloys never share a load"
+  expect broken_rule(before, "tom", state => state.loads.put("old", load_of(["a"])))
+    == "a load that has ended never changes"
 }

@@ -1,8 +1,10 @@
 // The record of what has happened to a sample.
 import json { Json }
 
-pub type Event = requested | withdrawn
-pub Event is Json
+pub type Event = requested | loaded(InLoad) | load_canceled(InLoad) | withdrawn
+pub Event is Json { tag = :member("type") }
+
+pub data InLoad { load: Text }
 
 // `by` is a member's id.
 pub data Entry { at: Moment, by: Text, event: Event }

@@ -6,7 +6,7 @@ import ./treatment { Step }
 pub type Label = Text where 1 <= it.size <= 500
 pub type Steps = List<Step> where 1 <= it.size <= 50
 
-pub type Status = waiting | withdrawn
+pub type Status = waiting | in_load | withdrawn
 pub Status is Json
 
 pub data Sample {
@@ -19,6 +19,18 @@ pub data Sample {
   minutes_done: Size = 0,  // toward the current step
 }
   where step_index < steps.size,
-    status is not :waiting or minutes_done < steps[step_index].min_minutes
+    status is not (:waiting | :in_load) or minutes_done < steps[step_index].min_minutes
 
 pub fn Sample.step(self) -> Step { @steps[@step_index] }
+
+pub fn Sample.enter_load(edit self) {
+  require @status is :waiting
+
+  @status = :in_load
+}
+
+pub fn Sample.leave_unheated(edit self) {
+  require @status is :in_load
+
+  @status = :waiting
+}

@@ -1,0 +1,22 @@
+// One run of a furnace.
+import json { Json }
+import ./setting { Setting }
+
+pub type LoadStatus = running | canceled
+pub LoadStatus is Json
+
+// A sample's place in a load. `step` is counted from 1.
+pub data Place { sample: Text, label: Text, alloy: Text, step: Int }
+pub Place is Json
+
+pub data Load {
+  furnace: Text,
+  technician: Text,
+  claimed_at: Moment,
+  setting: Setting,
+  places: List<Place>,  // oldest request first
+  is_fullest: Bool,
+  status: LoadStatus = :running,
+}
+
+pub fn Load.has_alloy(self, name: Str) -> Bool { @places.any(place => place.alloy == name) }
