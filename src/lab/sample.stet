@@ -1,12 +1,14 @@
 // A small batch of springs, and how far it has got through its treatment.
 import json { Json }
 import ./code { Code }
+import ./temperature_log { Readings }
 import ./treatment { Step }
 
 pub type Label = Text where 1 <= it.size <= 500
 pub type Steps = List<Step> where 1 <= it.size <= 50
 
-pub type Status = waiting | in_load | withdrawn
+// A sample that's `held` waits for its metallurgist's decision.
+pub type Status = waiting | in_load | held | finished | withdrawn
 pub Status is Json
 
 pub data Sample {
@@ -33,4 +35,72 @@ pub fn Sample.leave_unheated(edit self) {
   require @status is :in_load
 
   @status = :waiting
+}
+
+pub type Verdict = advances | needs_more_time | overheated
+pub type Cause = too_hot | too_long
+
+// `minutes` is what this one log counted for. Only an overheated sample has a `cause`.
+pub data Judgment { verdict: Verdict, cause: Cause? = none, minutes: Int }
+pub Judgment is Json
+
+// Takes the sample out of its load, and judges it by the load's log.
+pub fn Sample.judge(edit self, readings: Readings) -> Judgment {
+  require @status is :in_load
+  claim result.minutes == temperature_log.whole_minutes(readings, (old self).step())
+  claim (result.verdict is :overheated)
+    == (readings.any(reading => reading.celsius > (old self).step().max_celsius)
+      or old @minutes_done + result.minutes > (old self).step().max_minutes)
+
+  claim match result.verdict {
+    :overheated => @status is :held and @step_index == old @step_index
+    :needs_more_time =>
+      @status is :waiting and @step_index == old @step_index and @minutes_done < @step().min_minutes
+    :advances => @is_one_step_after(old self)
+      and old @minutes_done + result.minutes >= (old self).step().min_minutes
+  }
+
+  claim result.verdict is :advances or @minutes_done == old @minutes_done + result.minutes
+  claim @steps == old @steps
+
+  // However short the spike, and whenever it came, springs that got too hot go no further.
+  claim every reading in readings {
+    reading.celsius <= (old self).step().max_celsius or @status is :held
+  }
+
+  step = @step()
+  minutes = temperature_log.minutes_inside(readings, step)
+  total = @minutes_done + minutes
+  cause: Cause? = if temperature_log.peak(readings) > step.max_celsius {
+    :too_hot
+  } else if total > step.max_minutes {
+    :too_long
+  } else {
+    none
+  }
+
+  if cause is not none {
+    self = Sample { ..self, status: :held, minutes_done: total }
+    Judgment { verdict: :overheated, cause, minutes }
+  } else if total < step.min_minutes {
+    self = Sample { ..self, status: :waiting, minutes_done: total }
+    Judgment { verdict: :needs_more_time, minutes }
+  } else {
+    @advance(total)
+    Judgment { verdict: :advances, minutes }
+  }
+}
+
+// A finished sample stays on its last step, and shows the minutes that it had there.
+fn Sample.advance(edit self, minutes_done: Size) {
+  self = if @step_index + 1 == @steps.size {
+    Sample { ..self, status: :finished, minutes_done }
+  } else {
+    Sample { ..self, status: :waiting, step_index: @step_index + 1, minutes_done: 0 }
+  }
+}
+
+spec fn Sample.is_one_step_after(self, earlier: Sample) -> Bool {
+  if earlier.step_index == earlier.steps.size - 1 { return @status is :finished }
+  @status is :waiting and @step_index == earlier.step_index + 1 and @minutes_done == 0
 }

@@ -1,0 +1,59 @@
+import ./temperature_log { Reading }
+import ./treatment { Celsius }
+
+const aging = Step {
+  min_celsius: 300,
+  max_celsius: 320,
+  min_minutes: 60,
+  max_minutes: 90,
+  atmosphere: :argon,
+}
+
+fn with_two_steps() -> Sample {
+  Sample { metallurgist: "mia", label: "springs", alloy: "cube", steps: [aging, aging] }
+}
+
+fn steady(celsius: Celsius, minutes: Size) -> List<Reading> {
+  List.filled_by(minutes + 1, i => Reading { second: i * 60, celsius })
+}
+
+fn Sample.heat(edit self, readings: Readings) -> Judgment {
+  @enter_load()
+  @judge(readings)
+}
+
+fn first_judgment(readings: Readings) -> Judgment {
+  var sample = with_two_steps()
+  sample.heat(readings)
+}
+
+test "the verdict changes exactly at each limit" {
+  expect first_judgment(steady(310, 59)).verdict is :needs_more_time
+  expect first_judgment(steady(300, 60)).verdict is :advances
+  expect first_judgment(steady(320, 90)).verdict is :advances
+  expect first_judgment(steady(310, 91)).cause == :too_long
+  expect first_judgment(steady(320.01, 0)).cause == :too_hot
+  expect first_judgment(steady(299.99, 200)) == Judgment { verdict: :needs_more_time, minutes: 0 }
+}
+
+test "one hot reading holds a sample, even after it has all its minutes" {
+  var sample = with_two_steps()
+  judgment = sample.heat(steady(310, 60) + [Reading { second: 3_601, celsius: 321 }])
+  expect judgment == Judgment { verdict: :overheated, cause: :too_hot, minutes: 60 }
+  expect sample.status is :held and sample.step_index == 0
+}
+
+test "minutes add up across loads, but don't carry into the next step" {
+  var sample = with_two_steps()
+  expect sample.heat(steady(310, 40)).verdict is :needs_more_time
+  expect sample.heat(steady(310, 30)).verdict is :advances
+  expect sample.status is :waiting and sample.step_index == 1 and sample.minutes_done == 0
+  expect sample.heat(steady(310, 60)).verdict is :advances
+  expect sample.status is :finished
+}
+
+test "two loads together can be too long" {
+  var sample = with_two_steps()
+  expect sample.heat(steady(310, 59)).verdict is :needs_more_time
+  expect sample.heat(steady(310, 32)).cause == :too_long
+}
