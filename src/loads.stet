@@ -5,20 +5,27 @@ import server/http { Created, Reply, Request, Response, SignedIn }
 import server/saved_state { Tx }
 import server/verbs { Verbs }
 import ./access
-import ./lab/history { InLoad }
-import ./lab/load { Load, LoadStatus, Place }
+import ./lab/history { InLoad, Judged }
+import ./lab/load { Load, LoadStatus, LogSummary, Place }
 import ./lab/planner
-import ./lab/sample { Status }
+import ./lab/sample { Judgment, Sample, Status }
 import ./lab/setting { Setting }
+import ./lab/temperature_log { Readings }
 import ./paging { PageSize }
 import ./state { database, State }
 
 pub fn add_routes(edit router: http.Router<Text>) {
   router.read("GET /loads", list)
   router.read("GET /loads/:id", show)
+  router.read("GET /loads/:id/log", show_log)
   router.write("POST /loads/:id/cancel", cancel)
   router.with(http.Options { cpu: 2s }, group => {
     group.write("POST /furnaces/:name/claim", claim_work)
+  })
+
+  router.with(http.Options { max_body: 10 << 20, cpu: 2s }, group => {
+    // allow(mass-assignment): the technician supplies every field of a reading.
+    group.write("POST /loads/:id/log", return_log)
   })
 }
 
@@ -31,11 +38,12 @@ data LoadView is Json {
   setting: Setting,
   places: List<Place>,
   is_fullest: Bool,
+  log: LogSummary?,
 }
 
 fn view(id: Str, load: Load) -> LoadView {
-  Load { furnace, technician, claimed_at, setting, places, is_fullest, status } = load
-  LoadView { id, furnace, technician, claimed_at, status, setting, places, is_fullest }
+  Load { furnace, technician, claimed_at, setting, places, is_fullest, status, log } = load
+  LoadView { id, furnace, technician, claimed_at, status, setting, places, is_fullest, log }
 }
 
 data Wanted is http.Query { from: Text = "", limit: PageSize = paging.usual_size }
@@ -121,4 +129,43 @@ fn cancel(caller: SignedIn<Text>, request: Request, id: Str) -> Response {
     state.loads.put(id, load)
     http.json_of(200, view(id, load))
   })
+}
+
+data TemperatureLog is Json { readings: Readings }
+
+fn return_log(caller: SignedIn<Text>, request: Request, id: Str, log: TemperatureLog) -> Response {
+  summary = LogSummary {
+    peak_celsius: temperature_log.peak(log.readings),
+    unlogged_seconds: temperature_log.unlogged_seconds(log.readings),
+  }
+
+  database.write(request, caller, (state, tx) => {
+    var load = load_to_end(state, tx, id)
+    judge_each(edit state, edit tx, id, edit load, sample => sample.judge(log.readings))
+    load.status = :judged
+    load.log = summary
+    state.loads.put(id, load)
+    state.logs.insert(id, log.readings)
+    http.json_of(200, view(id, load))
+  })
+}
+
+fn judge_each(
+  edit state: State,
+  edit tx: Tx,
+  load_id: Str,
+  edit load: Load,
+  judge: fn(edit Sample) -> Judgment,
+) {
+  for edit place in load.places {
+    var sample = state.sample(place.sample)
+    judgment = judge(edit sample)
+    place.judgment = judgment
+    state.samples.put(place.sample, sample)
+    state.record(edit tx, place.sample, :judged(Judged { load: load_id, judgment }))
+  }
+}
+
+fn show_log(_: SignedIn<Text>, request: Request, id: Str) -> TemperatureLog {
+  database.read(request, state => TemperatureLog { readings: error.found(state.logs.get(id)) })
 }

@@ -4,6 +4,7 @@ import tasks
 import server/access_test { Customer }
 import server/request_search
 import server/scenarios { Reply, TestClient, anonymous, as_user, kill, start }
+import ./lab/temperature_log { Reading }
 import ./lab/treatment { Atmosphere, Celsius, Minutes, Step }
 
 fn with_server(scenario: fn()) {
@@ -225,6 +226,95 @@ test "claims at the same time never share a furnace or a sample" with scenarios 
   })
 }
 
+// A log with one reading a minute.
+fn steady_log(celsius: Celsius, minutes: Size) -> Text {
+  readings = List.filled_by(minutes + 1, i => Reading { second: i * 60, celsius })
+  json.object().put("readings", readings).finish()
+}
+
+fn Lab.return_log(self, load: Reply, log: Str) -> Reply {
+  @tom.post("/loads/{load.text_at("id")}/log", log)
+}
+
+test "one log gives three samples three different verdicts" with scenarios {
+  with_lab(lab => {
+    short = request(lab.mia, [step((300, 330), (60, 90))])
+    enough = request(lab.mia, [step((300, 330), (45, 90)), step(atmosphere: :vacuum)])
+    delicate = request(lab.mia, [step((300, 320), (45, 90))])
+    younger = request(lab.mia, [step()], "cube")
+
+    load = lab.return_log(lab.claim_work(), steady_log(325, 50))
+    expect load.json_at("places.0.judgment") == `{"verdict":"needs_more_time","minutes":50}`
+    expect load.json_at("places.1.judgment") == `{"verdict":"advances","minutes":50}`
+    expect load.json_at("places.2.judgment")
+      == `{"verdict":"overheated","cause":"too_hot","minutes":0}`
+
+    kill()
+    start([])
+    expect lab.progress(short) == "waiting, step 1, 50 min"
+    expect lab.progress(enough) == "waiting, step 2, 0 min"
+    expect lab.progress(delicate) == "held, step 1, 0 min"
+    expect lab.mia.get("/loads/{load.text_at("id")}/log").body == steady_log(325, 50)
+
+    // Each keeps its request's place in the queue, and the held one is never loaded.
+    top_up = lab.return_log(lab.claim_work(), steady_log(315, 10))
+    expect samples_in(top_up) == [short] and top_up.int_at("setting.minutes") == 10
+    expect lab.progress(short) == "finished, step 1, 60 min"
+    for id in [enough, younger] {
+      expect samples_in(lab.return_log(lab.claim_work(), steady_log(310, 60))) == [id]
+    }
+
+    expect lab.claim_work().status() == 204
+  })
+}
+
+test "a log that's empty, out of order or impossible is refused" with scenarios {
+  with_lab(lab => {
+    id = request(lab.mia, [step()])
+    load = lab.claim_work()
+    for readings in [
+      "",
+      `{"second":60,"celsius":310},{"second":0,"celsius":310}`,
+      `{"second":0,"celsius":310},{"second":0,"celsius":310}`,
+      `{"second":-1,"celsius":310}`,
+      `{"second":9223372036854775807,"celsius":310}`,
+      `{"second":0,"celsius":-274}`,
+      `{"second":0,"celsius":320.001}`,
+    ] {
+      expect lab.return_log(load, `{"readings":[` + readings + "]}").status() == 400
+    }
+
+    expect lab.progress(id) == "in_load, step 1, 0 min"
+  })
+}
+
+test "a log that's sent twice at once counts once" with scenarios {
+  with_lab(lab => {
+    id = request(lab.mia, [step()])
+    load = lab.claim_work()
+    statuses = simulate(only: [], () => {
+      tasks.map_index(2, _ => lab.return_log(load, steady_log(310, 30)).status())
+    })
+
+    expect statuses.sorted() == [200, 409]
+    expect lab.progress(id) == "waiting, step 1, 30 min"
+  })
+}
+
+test "whatever fails, an acknowledged log is kept, and a retry counts it once" with scenarios {
+  set_time_limit(5m)
+  with_lab(lab => {
+    ids = List.filled_by(2, _ => request(lab.mia, [step()]))
+    path = "/loads/{lab.claim_work().text_at("id")}/log"
+    (tom, log) = (lab.tom.with_header("idempotency-key", "log"), steady_log(310, 30))
+    reply = simulate(() => tom.post(path, log))
+    if reply.end is :status(200) { expect lab.mia.get(path).body == log }
+
+    expect tom.post(path, log).status() == 200
+    for id in ids { expect lab.progress(id) == "waiting, step 1, 30 min" }
+  })
+}
+
 // The lab shares everything, so to the next two tests a "customer" is one group of colleagues.
 fn set_up_customer(name: Str) -> Customer {
   boss = log_in("boss")
@@ -239,6 +329,7 @@ fn set_up_customer(name: Str) -> Customer {
   _ = metallurgist.post("/samples/{samples[4]}/withdraw", "")
   lab = Lab { boss, mia: metallurgist, tom: technician }
   _ = technician.post("/loads/{lab.claim_work(name).text_at("id")}/cancel", "")
+  _ = lab.return_log(lab.claim_work(name), steady_log(310, 1))
   _ = lab.claim_work(name)
   Customer {
     people: [boss, metallurgist, technician],

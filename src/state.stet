@@ -8,6 +8,7 @@ import ./lab/furnace { Furnace }
 import ./lab/history { Entry, Event }
 import ./lab/load { Load }
 import ./lab/sample { Sample, Status }
+import ./lab/temperature_log { Readings }
 
 // The library's rank for a manager's account. Everyone else has 0, and a Role.
 pub const manager_rank = 1
@@ -41,6 +42,8 @@ pub type State {
   pub samples: store.Table<Text, Sample, store.InMemory, SampleIndexes> = store.Table(),
   pub history: store.Table<(Text, Text), Entry> = store.Table(),  // by sample and entry id
   pub loads: store.Table<Text, Load, store.InMemory, LoadIndexes> = store.Table(),
+  // These are by load id. They're large and seldom read, so they aren't kept in memory.
+  pub logs: store.Table<Text, Readings, store.OnDisk> = store.Table(),
 }
 
 pub State is store.Tables
@@ -68,7 +71,7 @@ pub State is saved_state.Stored {
   // This runs after every change, whichever route made it. If a rule is broken, nothing is saved.
   fn rules(before: State, after: State, edit tx: Tx) {
     // A new table won't compile until it's listed here.
-    State { roles, furnaces, alloys, samples, history, loads } = after
+    State { roles, furnaces, alloys, samples, history, loads, logs } = after
 
     roles_by_manager = roles.all_changes(before.roles, (_, _, _) => tx.role >= manager_rank)
     tx.guard_rule("only a manager gives roles", roles_by_manager)
@@ -105,6 +108,7 @@ pub State is saved_state.Stored {
 
     ends_once = loads.all_old_rows(before.loads, load => load.status is :running)
     tx.guard_rule("a load that has ended never changes", ends_once)
+    tx.guard_rule("a log is never rewritten", logs.all_old_rows(before.logs, _ => false))
 
     // These are quotas. They have a message, so going over one gets 409.
     tx.guard_rule(

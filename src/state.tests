@@ -2,6 +2,7 @@
 // would notice if a rule were weakened or removed.
 import ./lab/load { Place }
 import ./lab/setting { Setting }
+import ./lab/temperature_log { Reading }
 import ./lab/treatment { Step }
 
 // Returns the name of the rule that `user_id` breaks by this edit, or "" if it's allowed.
@@ -90,4 +91,11 @@ test "a new load has to suit its samples, and one that has ended never changes" 
     == "incompatible alloys never share a load"
   expect broken_rule(before, "tom", state => state.loads.put("old", load_of(["a"])))
     == "a load that has ended never changes"
+}
+
+test "a log is never rewritten" {
+  var before = State {}
+  before.logs.put("load", [Reading { second: 0, celsius: 999 }])
+  expect broken_rule(before, "tom", state => state.logs.remove("load"))
+    == "a log is never rewritten"
 }

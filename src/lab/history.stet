@@ -1,10 +1,12 @@
 // The record of what has happened to a sample.
 import json { Json }
+import ./sample { Judgment }
 
-pub type Event = requested | loaded(InLoad) | load_canceled(InLoad) | withdrawn
+pub type Event = requested | loaded(InLoad) | load_canceled(InLoad) | judged(Judged) | withdrawn
 pub Event is Json { tag = :member("type") }
 
 pub data InLoad { load: Text }
+pub data Judged { load: Text, judgment: Judgment }
 
 // `by` is a member's id.
 pub data Entry { at: Moment, by: Text, event: Event }

@@ -1,13 +1,18 @@
 // One run of a furnace.
 import json { Json }
+import ./sample { Judgment }
 import ./setting { Setting }
+import ./treatment { Celsius }
 
-pub type LoadStatus = running | canceled
+pub type LoadStatus = running | judged | canceled
 pub LoadStatus is Json
 
 // A sample's place in a load. `step` is counted from 1.
-pub data Place { sample: Text, label: Text, alloy: Text, step: Int }
+pub data Place { sample: Text, label: Text, alloy: Text, step: Int, judgment: Judgment? = none }
 pub Place is Json
+
+pub data LogSummary { peak_celsius: Celsius, unlogged_seconds: Int }
+pub LogSummary is Json
 
 pub data Load {
   furnace: Text,
@@ -17,6 +22,7 @@ pub data Load {
   places: List<Place>,  // oldest request first
   is_fullest: Bool,
   status: LoadStatus = :running,
+  log: LogSummary? = none,
 }
 
 pub fn Load.has_alloy(self, name: Str) -> Bool { @places.any(place => place.alloy == name) }
