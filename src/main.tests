@@ -315,6 +315,32 @@ test "whatever fails, an acknowledged log is kept, and a retry counts it once" w
   })
 }
 
+fn decide(by: TestClient, id: Str, decision: Str) -> Reply {
+  body = json.object().put("decision", decision).put("note", "hardness checked")
+  by.post("/samples/{id}/decision", body.finish())
+}
+
+test "an overheated sample waits for its own metallurgist" with scenarios {
+  with_lab(lab => {
+    id = request(lab.mia, [step(), step()])
+    expect decide(lab.mia, id, "advance").text_at("error") == "not_held"
+    expect lab.return_log(lab.claim_work(), steady_log(321, 60)).status() == 200
+
+    for other in [lab.tom, lab.boss, hire(lab.boss, "max", "metallurgist")] {
+      expect decide(other, id, "advance").status() == 403
+    }
+
+    expect lab.claim_work().status() == 204
+    expect decide(lab.mia, id, "advance").status() == 200
+    expect lab.progress(id) == "waiting, step 2, 0 min"
+
+    history = lab.tom.get("/samples/{id}/history")
+    expect List.filled_by(4, i => history.text_at("history.{i}.event.type"))
+      == ["requested", "loaded", "judged", "decided"]
+    expect history.text_at("history.3.event.note") == "hardness checked"
+  })
+}
+
 // The lab shares everything, so to the next two tests a "customer" is one group of colleagues.
 fn set_up_customer(name: Str) -> Customer {
   boss = log_in("boss")
@@ -330,6 +356,8 @@ fn set_up_customer(name: Str) -> Customer {
   lab = Lab { boss, mia: metallurgist, tom: technician }
   _ = technician.post("/loads/{lab.claim_work(name).text_at("id")}/cancel", "")
   _ = lab.return_log(lab.claim_work(name), steady_log(310, 1))
+  _ = lab.return_log(lab.claim_work(name), steady_log(321, 1))
+  _ = decide(metallurgist, samples[0], "repeat")
   _ = lab.claim_work(name)
   Customer {
     people: [boss, metallurgist, technician],

@@ -5,8 +5,8 @@ import server/http { Created, Reply, Request, Response, SignedIn }
 import server/verbs { Verbs }
 import ./access
 import ./lab/code { Code }
-import ./lab/history { Entry }
-import ./lab/sample { Label, Sample, Status, Steps }
+import ./lab/history { Decided, Entry, Note }
+import ./lab/sample { Decision, Label, Sample, Status, Steps }
 import ./paging { PageSize }
 import ./state { database, State }
 
@@ -16,6 +16,7 @@ pub fn add_routes(edit router: http.Router<Text>) {
   router.read("GET /samples/:id/history", show_history)
   router.write("POST /samples", create)
   router.write("POST /samples/:id/withdraw", withdraw)
+  router.write("POST /samples/:id/decision", decide)
 }
 
 data SampleView is Json {
@@ -97,6 +98,25 @@ fn withdraw(caller: SignedIn<Text>, request: Request, id: Str) -> Response {
     sample.status = :withdrawn
     state.samples.put(id, sample)
     state.record(edit tx, id, :withdrawn)
+    http.json_of(200, view(id, sample))
+  })
+}
+
+data NewDecision is Json { decision: Decision, note: Note = "" }
+
+fn decide(caller: SignedIn<Text>, request: Request, id: Str, new: NewDecision) -> Response {
+  database.write(request, caller, (state, tx) => {
+    var sample = access.own_sample(state, tx, id)
+    sample.decide(new.decision) catch refusal {
+      fail match refusal {
+        :not_held => error.conflict("that sample isn't held", code: "not_held")
+        :nothing_to_resume =>
+          error.conflict("that step has all its minutes", code: "nothing_to_resume")
+      }
+    }
+
+    state.samples.put(id, sample)
+    state.record(edit tx, id, :decided(Decided { decision: new.decision, note: new.note }))
     http.json_of(200, view(id, sample))
   })
 }

@@ -87,6 +87,16 @@ pub State is saved_state.Stored {
 
     tx.guard_rule("a sample's alloy and steps never change", requests_are_fixed)
 
+    holds_are_kept = samples.all_changes(before.samples, (_, old_row, new_row) => {
+      was = old_row else return true
+      was.status is not :held
+        or was.metallurgist == tx.user_id
+        or (new_row is some(now) and now.status is :held and now.step_index == was.step_index)
+    })
+
+    kept_holds = tx.keeps_rule("only its metallurgist releases a held sample", holds_are_kept)
+    proved require kept_holds
+
     is_recorded = samples.all_changes(before.samples, (id, _, _) => {
       history.count_under(id) > before.history.count_under(id)
     })

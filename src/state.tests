@@ -99,3 +99,13 @@ test "a log is never rewritten" {
   expect broken_rule(before, "tom", state => state.logs.remove("load"))
     == "a log is never rewritten"
 }
+
+test "only its metallurgist releases a held sample" {
+  user_id = each("mia", "max", "tom", "boss")
+  broken = broken_rule(with_sample(:held), user_id, state => {
+    state.change_sample("a", sample => sample.status = :finished)
+  })
+
+  expect broken
+    == if user_id == "mia" { "" } else { "only its metallurgist releases a held sample" }
+}

@@ -1,12 +1,22 @@
 // The record of what has happened to a sample.
 import json { Json }
-import ./sample { Judgment }
+import ./sample { Decision, Judgment }
 
-pub type Event = requested | loaded(InLoad) | load_canceled(InLoad) | judged(Judged) | withdrawn
+pub type Event =
+  | requested
+  | loaded(InLoad)
+  | load_canceled(InLoad)
+  | judged(Judged)
+  | decided(Decided)
+  | withdrawn
+
 pub Event is Json { tag = :member("type") }
 
 pub data InLoad { load: Text }
 pub data Judged { load: Text, judgment: Judgment }
+pub data Decided { decision: Decision, note: Note }
+
+pub type Note = Text where it.size <= 4_000
 
 // `by` is a member's id.
 pub data Entry { at: Moment, by: Text, event: Event }

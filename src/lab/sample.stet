@@ -8,7 +8,7 @@ pub type Label = Text where 1 <= it.size <= 500
 pub type Steps = List<Step> where 1 <= it.size <= 50
 
 // A sample that's `held` waits for its metallurgist's decision.
-pub type Status = waiting | in_load | held | finished | withdrawn
+pub type Status = waiting | in_load | held | finished | scrapped | withdrawn
 pub Status is Json
 
 pub data Sample {
@@ -88,6 +88,33 @@ pub fn Sample.judge(edit self, readings: Readings) -> Judgment {
   } else {
     @advance(total)
     Judgment { verdict: :advances, minutes }
+  }
+}
+
+// `resume` goes on with the step from the minutes that it has, and `repeat` starts the step again.
+pub type Decision = advance | resume | repeat | scrap
+pub Decision is Json
+
+pub type Refusal = not_held | nothing_to_resume
+
+pub fn Sample.decide(edit self, decision: Decision) {
+  claim fails
+    == (old @status is not :held
+      or (decision is :resume and old @minutes_done >= (old self).step().min_minutes))
+
+  claim if fails { self == old self }
+  claim if succeeds and decision is :advance { @is_one_step_after(old self) }
+  claim if succeeds and decision is not :advance {
+    @step_index == old @step_index and @status is not :finished
+  }
+
+  if @status is not :held { fail Refusal.not_held }
+  match decision {
+    :advance => @advance(@minutes_done)
+    :resume if @minutes_done >= @step().min_minutes => fail Refusal.nothing_to_resume
+    :resume => @status = :waiting
+    :repeat => self = Sample { ..self, status: :waiting, minutes_done: 0 }
+    :scrap => @status = :scrapped
   }
 }
 

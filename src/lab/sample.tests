@@ -57,3 +57,24 @@ test "two loads together can be too long" {
   expect sample.heat(steady(310, 59)).verdict is :needs_more_time
   expect sample.heat(steady(310, 32)).cause == :too_long
 }
+
+test "each decision about a held sample" {
+  (decision, status, step_index, minutes_done) = each(
+    (Decision.advance, Status.waiting, 1, 0),
+    (Decision.resume, Status.waiting, 0, 20),
+    (Decision.repeat, Status.waiting, 0, 0),
+    (Decision.scrap, Status.scrapped, 0, 20),
+  )
+
+  var sample = Sample { ..with_two_steps(), status: :held, minutes_done: 20 }
+  sample.decide(decision)
+  expect sample == Sample { ..with_two_steps(), status, step_index, minutes_done }
+  expect sample.decide(decision) fails :not_held
+}
+
+test "a step that has all its minutes can't be resumed" {
+  var sample = Sample { ..with_two_steps(), status: :held, step_index: 1, minutes_done: 60 }
+  expect sample.decide(:resume) fails :nothing_to_resume
+  sample.decide(:advance)
+  expect sample.status is :finished
+}
