@@ -82,6 +82,8 @@ fn Search.try_alloys(edit self, take entrants: List<Entrant>) {
 
     // Either this alloy stays and all that clash with it go, or else it goes.
     @spend(2 * entrants.size)
+
+    // allow(may-not-terminate): each level has at least one alloy fewer, and spends steps.
     @try_alloys(entrants.filter(other => other.alloy == alloy or not @clashes[alloy][other.alloy]))
     entrants.retain(other => other.alloy != alloy)
   }
