@@ -19,6 +19,7 @@ pub fn add_routes(edit router: http.Router<Text>) {
   router.read("GET /loads/:id", show)
   router.read("GET /loads/:id/log", show_log)
   router.write("POST /loads/:id/cancel", cancel)
+  router.write("POST /loads/:id/log-lost", report_lost_log)
   router.with(http.Options { cpu: 2s }, group => {
     group.write("POST /furnaces/:name/claim", claim_work)
   })
@@ -146,6 +147,16 @@ fn return_log(caller: SignedIn<Text>, request: Request, id: Str, log: Temperatur
     load.log = summary
     state.loads.put(id, load)
     state.logs.insert(id, log.readings)
+    http.json_of(200, view(id, load))
+  })
+}
+
+fn report_lost_log(caller: SignedIn<Text>, request: Request, id: Str) -> Response {
+  database.write(request, caller, (state, tx) => {
+    var load = load_to_end(state, tx, id)
+    judge_each(edit state, edit tx, id, edit load, sample => sample.judge_without_log())
+    load.status = :log_lost
+    state.loads.put(id, load)
     http.json_of(200, view(id, load))
   })
 }

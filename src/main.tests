@@ -341,6 +341,19 @@ test "an overheated sample waits for its own metallurgist" with scenarios {
   })
 }
 
+test "a lost log frees the furnace and holds the samples" with scenarios {
+  with_lab(lab => {
+    id = request(lab.mia, [step()])
+    expect lab.return_log(lab.claim_work(), steady_log(310, 20)).status() == 200
+    lost = lab.tom.post("/loads/{lab.claim_work().text_at("id")}/log-lost", "")
+    expect lost.text_at("places.0.judgment.cause") == "log_lost"
+    expect lab.progress(id) == "held, step 1, 20 min"
+
+    expect decide(lab.mia, id, "resume").status() == 200
+    expect lab.claim_work().int_at("setting.minutes") == 40
+  })
+}
+
 // The lab shares everything, so to the next two tests a "customer" is one group of colleagues.
 fn set_up_customer(name: Str) -> Customer {
   boss = log_in("boss")
@@ -358,6 +371,7 @@ fn set_up_customer(name: Str) -> Customer {
   _ = lab.return_log(lab.claim_work(name), steady_log(310, 1))
   _ = lab.return_log(lab.claim_work(name), steady_log(321, 1))
   _ = decide(metallurgist, samples[0], "repeat")
+  _ = technician.post("/loads/{lab.claim_work(name).text_at("id")}/log-lost", "")
   _ = lab.claim_work(name)
   Customer {
     people: [boss, metallurgist, technician],

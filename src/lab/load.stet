@@ -4,7 +4,7 @@ import ./sample { Judgment }
 import ./setting { Setting }
 import ./treatment { Celsius }
 
-pub type LoadStatus = running | judged | canceled
+pub type LoadStatus = running | judged | log_lost | canceled
 pub LoadStatus is Json
 
 // A sample's place in a load. `step` is counted from 1.

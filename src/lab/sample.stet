@@ -38,7 +38,7 @@ pub fn Sample.leave_unheated(edit self) {
 }
 
 pub type Verdict = advances | needs_more_time | overheated
-pub type Cause = too_hot | too_long
+pub type Cause = too_hot | too_long | log_lost
 
 // `minutes` is what this one log counted for. Only an overheated sample has a `cause`.
 pub data Judgment { verdict: Verdict, cause: Cause? = none, minutes: Int }
@@ -89,6 +89,14 @@ pub fn Sample.judge(edit self, readings: Readings) -> Judgment {
     @advance(total)
     Judgment { verdict: :advances, minutes }
   }
+}
+
+// With no log, nobody can say that the sample wasn't overheated, so it's treated as if it was.
+pub fn Sample.judge_without_log(edit self) -> Judgment {
+  require @status is :in_load
+
+  @status = :held
+  Judgment { verdict: :overheated, cause: :log_lost, minutes: 0 }
 }
 
 // `resume` goes on with the step from the minutes that it has, and `repeat` starts the step again.
