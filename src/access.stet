@@ -24,3 +24,9 @@ pub fn own_sample(state: State, tx: Tx, id: Str) -> Sample {
 
   sample
 }
+
+pub fn is_active_metallurgist(state: State, tx: Tx, id: Str) -> Bool {
+  state.roles.get(id) == :metallurgist
+    and tx.members.get(id) is some(member)
+    and not member.disabled
+}

@@ -1,5 +1,6 @@
 // The lab's people. Nobody joins by themselves: a manager adds them.
 import json { Json }
+import server/account
 import server/http { Anyone, Created, NoLimit, Reply, Request, Response, SignedIn, Staff }
 import server/members
 import server/verbs { Verbs }
@@ -7,11 +8,14 @@ import ./state { database, Role }
 
 pub fn add_routes(edit router: http.Router<Text>) {
   router.write("POST /logout", log_out)
+  router.read("GET /people", list_people)
+  router.write("DELETE /people/:id", disable_person)
 
   // These hash a password, so they get a longer time limit.
   router.with(members.slow, group => {
     group.write("POST /login", log_in)
     group.write("POST /people", add_person)
+    group.write("POST /password", change_password)
   })
 }
 
@@ -24,8 +28,20 @@ fn log_out(caller: SignedIn<Text>, request: Request) -> Response {
   members.log_out(request, caller, database)
 }
 
+data NewPassword is Json { old_password: account.Password, password: account.Password }
+
+// The manager chose the first password, and could act as this person until they change it.
+fn change_password(caller: SignedIn<Text>, request: Request, new: NewPassword) -> Response {
+  members.new_password(request, caller, new.old_password, new.password, database, (_, member) => {
+    http.json(200, json.object().put("id", member.id).finish())
+  })
+}
+
 data NewPerson is Json { name: Text, password: Text, role: Role }
-data PersonView is Json { id: Text, name: Text, role: Role }
+
+// A manager has no `role`.
+data PersonView is Json { id: Text, name: Text, role: Role?, disabled: Bool = false }
+data PersonList is Json { people: List<PersonView> }
 
 fn add_person(caller: Staff<Text>, request: Request, new: NewPerson) -> Response {
   password = members.hash_password(new.password, database)
@@ -33,5 +49,25 @@ fn add_person(caller: Staff<Text>, request: Request, new: NewPerson) -> Response
     member = members.add_account(edit tx, new.name, password, database)
     state.roles.insert(member.id, new.role)
     Created(PersonView { id: member.id, name: member.name, role: new.role }).respond()
+  })
+}
+
+fn list_people(_: SignedIn<Text>, request: Request) -> PersonList {
+  everyone = database.members().list().items
+  database.read(request, state => {
+    people = everyone.map(member => {
+      members.Member { id, name, disabled, .. } = member
+      PersonView { id, name, role: state.roles.get(id), disabled }
+    })
+
+    PersonList { people }
+  })
+}
+
+// The account is kept, so that a sample's history still says who did what.
+fn disable_person(caller: Staff<Text>, request: Request, id: Str) -> Response {
+  database.write(request, caller, (_, tx) => {
+    members.disable(edit tx, id, members.as_staff(caller), database)
+    http.empty(204)
   })
 }

@@ -354,30 +354,80 @@ test "a lost log frees the furnace and holds the samples" with scenarios {
   })
 }
 
+test "a new password shuts out whoever knew the first" with scenarios {
+  with_lab(lab => {
+    change = `{"old_password":"mia password","password":"only mia knows"}`
+    expect lab.mia.post("/password", change).status() == 200
+    expect lab.mia.get("/people").status() == 401
+    expect try_log_in("mia", "mia password").status() == 401
+    expect try_log_in("mia", "only mia knows").status() == 200
+  })
+}
+
+fn hand_over(by: TestClient, id: Str, to: Str) -> Reply {
+  by.post("/samples/{id}/handover", json.object().put("metallurgist", to).finish())
+}
+
+test "when a metallurgist leaves, a manager can hand their held sample to another" with scenarios {
+  with_lab(lab => {
+    id = request(lab.mia, [step()])
+    load = lab.return_log(lab.claim_work(), steady_log(321, 60))
+    mia_id = lab.mia.get("/samples/{id}").text_at("metallurgist")
+    max_id = add_person(lab.boss, "max", "metallurgist").text_at("id")
+    expect hand_over(lab.boss, id, max_id).text_at("error") == "still_active"
+
+    expect lab.boss.delete("/people/{mia_id}").status() == 204
+    expect lab.tom.get("/people").json_at("people.1.disabled") == "true"
+    expect decide(lab.mia, id, "advance").status() == 401
+    for unable in [mia_id, load.text_at("technician")] {
+      expect hand_over(lab.boss, id, unable).text_at("error") == "unknown_metallurgist"
+    }
+
+    max = log_in("max")
+    expect hand_over(max, id, max_id).status() == 403
+    expect hand_over(lab.boss, id, max_id).text_at("status") == "held"
+    expect decide(max, id, "scrap").text_at("status") == "scrapped"
+  })
+}
+
 // The lab shares everything, so to the next two tests a "customer" is one group of colleagues.
 fn set_up_customer(name: Str) -> Customer {
   boss = log_in("boss")
   metallurgist = hire(boss, name, "metallurgist")
   technician = hire(boss, "{name}-technician", "technician")
-  _ = boss.put("/furnaces/{name}", tube)
+
+  // The groups share a queue, so each has its own atmosphere to keep its loads predictable.
+  atmosphere: Atmosphere = if name == access_test.names[0] { :argon } else { :helium }
+  steps: List<Step> = [step(minutes: (1, 2), atmosphere: atmosphere), step(atmosphere: atmosphere)]
+  _ = boss.put("/furnaces/{name}", tube.replace("argon", atmosphere.name))
   _ = add_alloy(metallurgist, name)
   _ = add_alloy(metallurgist, "{name}-copper", [name])
   _ = boss.delete("/alloys/{name}/incompatible/{name}-copper")
   _ = metallurgist.put("/alloys/{name}/incompatible/{name}-copper", "")
-  samples = List.filled_by(5, _ => request(metallurgist, [step(minutes: (1, 2)), step()], name))
+  samples = List.filled_by(5, _ => request(metallurgist, steps, name))
   _ = metallurgist.post("/samples/{samples[4]}/withdraw", "")
+
   lab = Lab { boss, mia: metallurgist, tom: technician }
   _ = technician.post("/loads/{lab.claim_work(name).text_at("id")}/cancel", "")
   _ = lab.return_log(lab.claim_work(name), steady_log(310, 1))
   _ = lab.return_log(lab.claim_work(name), steady_log(321, 1))
   _ = decide(metallurgist, samples[0], "repeat")
   _ = technician.post("/loads/{lab.claim_work(name).text_at("id")}/log-lost", "")
+  _ = decide(metallurgist, samples[0], "resume")
+  _ = decide(metallurgist, samples[1], "scrap")
   _ = lab.claim_work(name)
+
+  leaver = hire(boss, "{name}-leaver", "metallurgist")
+  orphans = List.filled_by(2, _ => try_request(leaver, steps, name))
+  _ = boss.delete("/people/{orphans[0].text_at("metallurgist")}")
+  successor = boss.get("/samples/{samples[0]}").text_at("metallurgist")
+  _ = hand_over(boss, orphans[0].text_at("id"), successor)
+
   Customer {
     people: [boss, metallurgist, technician],
     refused: [
-      (metallurgist, "POST PUT /people/*"),
-      (technician, "POST PUT /people/*"),
+      (metallurgist, "POST DELETE /people/*"),
+      (technician, "POST DELETE /people/*"),
       (metallurgist, "POST /loads/*"),
       (metallurgist, "POST PUT /furnaces/*"),
       (technician, "PUT /furnaces/*"),

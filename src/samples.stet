@@ -1,11 +1,11 @@
 // The routes by which metallurgists request treatments and follow them.
 import error
 import json { Json }
-import server/http { Created, Reply, Request, Response, SignedIn }
+import server/http { Created, Reply, Request, Response, SignedIn, Staff }
 import server/verbs { Verbs }
 import ./access
 import ./lab/code { Code }
-import ./lab/history { Decided, Entry, Note }
+import ./lab/history { Decided, Entry, HandedOver, Note }
 import ./lab/sample { Decision, Label, Sample, Status, Steps }
 import ./paging { PageSize }
 import ./state { database, State }
@@ -17,6 +17,7 @@ pub fn add_routes(edit router: http.Router<Text>) {
   router.write("POST /samples", create)
   router.write("POST /samples/:id/withdraw", withdraw)
   router.write("POST /samples/:id/decision", decide)
+  router.write("POST /samples/:id/handover", hand_over)
 }
 
 data SampleView is Json {
@@ -117,6 +118,27 @@ fn decide(caller: SignedIn<Text>, request: Request, id: Str, new: NewDecision) -
 
     state.samples.put(id, sample)
     state.record(edit tx, id, :decided(Decided { decision: new.decision, note: new.note }))
+    http.json_of(200, view(id, sample))
+  })
+}
+
+data Successor is Json { metallurgist: Text }
+
+// Without this, the held samples of someone who has left would stay held for good.
+fn hand_over(caller: Staff<Text>, request: Request, id: Str, successor: Successor) -> Response {
+  database.write(request, caller, (state, tx) => {
+    var sample = error.found(state.samples.get(id))
+    if access.is_active_metallurgist(state, tx, sample.metallurgist) {
+      fail error.conflict("that sample's metallurgist hasn't left", code: "still_active")
+    }
+
+    is_able = access.is_active_metallurgist(state, tx, successor.metallurgist)
+    error.check(is_able, "there's no such metallurgist", code: "unknown_metallurgist")
+
+    handover = HandedOver { from: sample.metallurgist, to: successor.metallurgist }
+    sample.metallurgist = successor.metallurgist
+    state.samples.put(id, sample)
+    state.record(edit tx, id, :handed_over(handover))
     http.json_of(200, view(id, sample))
   })
 }

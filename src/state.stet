@@ -97,6 +97,13 @@ pub State is saved_state.Stored {
     kept_holds = tx.keeps_rule("only its metallurgist releases a held sample", holds_are_kept)
     proved require kept_holds
 
+    owners_by_manager = samples.all_changes(before.samples, (_, old_row, new_row) => {
+      was = old_row else return true
+      new_row?.metallurgist == was.metallurgist or tx.role >= manager_rank
+    })
+
+    tx.guard_rule("only a manager hands a sample over", owners_by_manager)
+
     is_recorded = samples.all_changes(before.samples, (id, _, _) => {
       history.count_under(id) > before.history.count_under(id)
     })

@@ -109,3 +109,12 @@ test "only its metallurgist releases a held sample" {
   expect broken
     == if user_id == "mia" { "" } else { "only its metallurgist releases a held sample" }
 }
+
+test "only a manager hands a sample over" {
+  user_id = each("max", "boss")
+  broken = broken_rule(with_sample(:held), user_id, state => {
+    state.change_sample("a", sample => sample.metallurgist = "max")
+  })
+
+  expect broken == if user_id == "boss" { "" } else { "only a manager hands a sample over" }
+}

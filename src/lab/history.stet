@@ -8,6 +8,7 @@ pub type Event =
   | load_canceled(InLoad)
   | judged(Judged)
   | decided(Decided)
+  | handed_over(HandedOver)
   | withdrawn
 
 pub Event is Json { tag = :member("type") }
@@ -15,6 +16,7 @@ pub Event is Json { tag = :member("type") }
 pub data InLoad { load: Text }
 pub data Judged { load: Text, judgment: Judgment }
 pub data Decided { decision: Decision, note: Note }
+pub data HandedOver { from: Text, to: Text }
 
 pub type Note = Text where it.size <= 4_000
 
