@@ -15,10 +15,10 @@ pub fn add_routes(edit router: http.Router<Text>) {
 }
 
 // A furnace is free if it has no `load`.
-data FurnaceView is Json { name: Code, furnace: format.Flat<Furnace>, load: Text? }
+data FurnaceView is Json { name: Text, furnace: format.Flat<Furnace>, load: Text? }
 data FurnaceList is Json { furnaces: List<FurnaceView> }
 
-fn view(state: State, name: Code, furnace: Furnace) -> FurnaceView {
+fn view(state: State, name: Str, furnace: Furnace) -> FurnaceView {
   FurnaceView { name, furnace: format.Flat(furnace), load: state.running_load(name) }
 }
 

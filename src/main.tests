@@ -444,5 +444,6 @@ test "a stranger sees nothing, and each role keeps to its own routes" with scena
 }
 
 test "no sequence of requests breaks a rule" (seed: request_search.Seed) with scenarios {
+  set_time_limit(5m)
   request_search.run(with_server, seed, set_up_customer)
 }

@@ -2,10 +2,24 @@
 // runs in an empty folder, with the program's path in PROGRAM and its address in URL.
 import exec
 import json { Json }
+import random
 import settings
 import web
 
 data Session is Json { token: Text }
+data Reading is Json { second: Int, celsius: F64 }
+data TemperatureLog is Json { readings: List<Reading> }
+data Judgment is Json { verdict: Text, minutes: Int }
+data Place is Json { sample: Text, judgment: Judgment? }
+data Load is Json { id: Text, places: List<Place>, is_fullest: Bool }
+
+data Step is Json {
+  min_celsius: Int,
+  max_celsius: Int,
+  min_minutes: Int,
+  max_minutes: Int,
+  atmosphere: Text = "argon",
+}
 
 const password = "a long password"
 
@@ -42,14 +56,96 @@ fn hire(boss: web.Client, name: Str, role: Str) -> web.Client {
   log_in(name)
 }
 
-fn main() {
-  var server = start()
-  _ = hire(log_in("boss"), "mia", "metallurgist")
+// These are the most that the service allows.
+const alloy_count = 500
+const queue_size = 10_000
+const capacity = 200
+const step_count = 50
+const reading_count = 100_000
 
-  // The account is really on the disk.
+fn add_furnace(boss: web.Client) {
+  furnace = json.object()
+    .put("min_celsius", 20)
+    .put("max_celsius", 1_200)
+    .put("atmospheres", ["argon"])
+    .put("capacity", capacity)
+  _ = boss.request("/furnaces/tube", web.Request { method: "PUT", body: :json(furnace.finish()) })
+}
+
+// Three quarters of the pairs are incompatible, so a mixed load takes all of the search's budget.
+fn add_alloys(mia: web.Client, edit rng: random.Rng) {
+  var names = List<Text>()
+  for number in 0..alloy_count {
+    others = names.filter(_ => rng.below(4) != 0)
+    alloy = json.object().put("name", "alloy-{number}").put("incompatible_with", others)
+    _ = mia.post_json<json.Tree>("/alloys", alloy.finish())
+    names.push("alloy-{number}")
+  }
+}
+
+// Every range has 500 degrees in it, and no two are likely to be the same.
+fn request_sample(mia: web.Client, alloy: Int, edit rng: random.Rng) -> web.SendResult {
+  step = Step {
+    min_celsius: 499 - rng.below(400),
+    max_celsius: 501 + rng.below(400),
+    min_minutes: 1_000 - rng.below(900),
+    max_minutes: 2_000 + rng.below(900),
+  }
+
+  sample = json.object()
+    .put("label", "x".repeat(500))
+    .put("alloy", "alloy-{alloy}")
+    .put("steps", List.filled(step_count, step))
+  mia.send("/samples", web.Request { method: "POST", body: :json(sample.finish()) })
+}
+
+fn timed_post(what: Literal, client: web.Client, path: Url, body: json.Whole) -> Load {
+  started = Clock.monotonic()
+  load = client.post_json<Load>(path, body)
+  Console.print(
+    "{what}: {load.places.size} samples (fullest: {load.is_fullest}) in {Clock.monotonic() - started}"
+  )
+  load
+}
+
+fn main() {
+  var server = start(), rng = random.new(1)
+  boss = log_in("boss")
+  (mia, tom) = (hire(boss, "mia", "metallurgist"), hire(boss, "tom", "technician"))
+  add_furnace(boss)
+  add_alloys(mia, edit rng)
+
+  // The oldest have one alloy, so that the first load is full.
+  for at in 0..queue_size {
+    alloy = if at < capacity { 0 } else { rng.below(alloy_count) }
+    if request_sample(mia, alloy, edit rng).status() != 201 { panic("a request was refused") }
+  }
+
+  one_too_many = request_sample(mia, 0, edit rng)
+  if one_too_many.status() != 409 { panic("the queue went over its quota") }
+
+  full = timed_post("full claim", tom, "/furnaces/tube/claim", "\{}")
+  if full.places.size != capacity { panic("the furnace isn't full") }
+
+  log = TemperatureLog {
+    readings: List.filled_by(reading_count, second => Reading { second, celsius: 500.25 }),
+  }
+
+  judged = timed_post("longest log", tom, "/loads/{full.id}/log", json.encode(log))
+  expected = Judgment { verdict: "advances", minutes: (reading_count - 1) / 60 }
+  if judged.places.any(place => place.judgment != expected) { panic("a verdict is wrong") }
+
+  // The same samples are still the oldest, until they're held.
+  again = tom.post_json<Load>("/furnaces/tube/claim", "\{}")
+  _ = timed_post("lost log", tom, "/loads/{again.id}/log-lost", "\{}")
+  hard = timed_post("hard claim", tom, "/furnaces/tube/claim", "\{}")
+
+  // It's all really on the disk.
   _ = exec.stop(server, :kill, 0s)
   server = start()
-  _ = log_in("mia")
+  if mia.get_json<Load>("/loads/{hard.id}") != hard { panic("the load is lost") }
+  if mia.get_json<TemperatureLog>("/loads/{full.id}/log") != log { panic("the log is lost") }
+  for list in ["samples", "loads", "alloys"] { _ = mia.get("/{list}?limit=200") }
 
   if exec.stop(server, :term, 10s) is not :exited(0) { panic("the server didn't stop cleanly") }
 }
