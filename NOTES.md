@@ -15,3 +15,21 @@
 4. If my sample is overheated, it doesn't advance until I decide.
 5. A claim serves the oldest request that the furnace can run, and as many others as fit.
 6. A sample is in one load at a time, a furnace runs one load at a time, and a log counts once.
+
+## Other rules
+- A request keeps its age through all its steps, and when it comes back from a load or a hold.
+- Between loads with equally many samples, the one with the older requests wins.
+- The search for the fullest load has a budget. If that runs out, the load is the best one found, no other waiting sample could be added to it, and it has `is_fullest: false`. In trials that took hundreds of waiting samples in 40 or more alloys.
+- A setting is the middle of the temperatures that suit the whole load, for the shortest time that suits it.
+- A setting stays the furnace's `tolerance_celsius` inside each sample's range. With the default of 0, it can be right on a limit.
+- A sample takes one of a furnace's places, however many springs it has.
+- A request that no furnace can run is accepted, and waits until one can.
+- A reading that's exactly on a limit is inside the range. One reading above it overheats the sample, whenever it comes.
+- Minutes inside the range count while the furnace heats and cools too, toward `max_minutes` as well. They add up across loads, but don't carry into the next step.
+- The technician is trusted: a log isn't compared with the clock, and a canceled load is taken to have been unheated. Any technician may end any load.
+- A lost log counts as overheating, with the cause `log_lost`.
+- A held sample whose step already has all its minutes can't be resumed.
+- A new incompatibility, or a change to a furnace, applies from the next claim. It doesn't stop a load that's running.
+- A manager can't decide about a sample. But they choose each person's first password, and can hand a disabled metallurgist's samples to another, which the history shows.
+- Names of furnaces and alloys are up to 64 lower-case letters, digits and hyphens. Temperatures are -273.15 to 10,000 degrees Celsius, with at most two decimals.
+- The limits are 200 furnaces of 200 places, 500 alloys, 10,000 waiting samples, 50 steps of 30 days each, 100,000 readings over 60 days in a log, 500 bytes in a label and 4,000 in a note.

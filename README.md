@@ -1,3 +1,86 @@
 # Shared furnace loads
 
-An HTTP service that combines spring alloy samples into furnace loads, and judges each sample from the load's temperature log.
+An HTTP service for a lab that heat-treats small batches of watch springs. Metallurgists request a sequence of treatments for each sample. A technician claims work for a free furnace, and gets a setting that serves the oldest request and as many others as fit. When the temperature log comes back, each sample advances, needs more time, or is held as overheated until its metallurgist decides.
+
+NOTES.md has the open questions about the spec, and the finer rules.
+
+## Running it
+
+    stet build
+    MANAGER_NAME=boss MANAGER_PASSWORD='a long password' tmp/main
+
+It listens on `HOST` and `PORT` (127.0.0.1:8080), and keeps its data in the folder `DATA` (data). The first start creates the manager's account.
+
+This takes two samples through one load. It needs curl and Python.
+
+```sh
+api() { curl -s -X "$2" "127.0.0.1:8080$3" ${1:+-H "Authorization: Bearer $1"} ${4:+--json "$4"}; echo; }
+field() { python3 -c "import json, sys; print(json.load(sys.stdin)['$1'])"; }
+login() { api "" POST /login '{"name": "'$1'", "password": "a long password"}' | field token; }
+
+boss=$(login boss)
+api $boss POST /people '{"name": "mia", "password": "a long password", "role": "metallurgist"}'
+api $boss POST /people '{"name": "tom", "password": "a long password", "role": "technician"}'
+api $boss PUT /furnaces/tube '{"min_celsius": 100, "max_celsius": 900, "tolerance_celsius": 2,
+  "atmospheres": ["argon", "vacuum"], "capacity": 8}'
+
+mia=$(login mia)
+api $mia POST /alloys '{"name": "nivaflex", "incompatible_with": []}'
+api $mia POST /samples '{"label": "lot 1", "alloy": "nivaflex", "steps": [{"min_celsius": 500,
+  "max_celsius": 520, "min_minutes": 2, "max_minutes": 5, "atmosphere": "argon"}]}'
+api $mia POST /samples '{"label": "lot 2", "alloy": "nivaflex", "steps": [{"min_celsius": 510,
+  "max_celsius": 540, "min_minutes": 3, "max_minutes": 6, "atmosphere": "argon"}]}'
+
+# Both go in at 515 degrees for 3 minutes. The log only shows 2, so lot 2 needs more time.
+tom=$(login tom)
+load=$(api $tom POST /furnaces/tube/claim | field id)
+api $tom POST /loads/$load/log '{"readings": [{"second": 0, "celsius": 514.5},
+  {"second": 60, "celsius": 515}, {"second": 120, "celsius": 516}]}'
+```
+
+## Routes
+
+Bodies are JSON. Everyone who is signed in may use every GET. A write that repeats an `idempotency-key` header gets its first reply. An error is `{"error": code, "message": text}`.
+
+| Route | Who | What it does |
+|-|-|-|
+| `POST /login`, `POST /logout` | anyone | `{name, password}` gets a bearer `token` |
+| `POST /password` | anyone signed in | `{old_password, password}` gets a new `token` |
+| `POST /people` | manager | Adds `{name, password, role}`, a `metallurgist` or a `technician` |
+| `DELETE /people/:id` | manager | Disables an account for good |
+| `PUT /furnaces/:name` | manager | Saves `{min_celsius, max_celsius, atmospheres, capacity}`, and optionally `tolerance_celsius` and `in_service` |
+| `POST /alloys` | metallurgist | Adds `{name, incompatible_with}` |
+| `PUT /alloys/:name/incompatible/:other` | metallurgist | Keeps two alloys apart, and lists the `running_loads` that already have both |
+| `DELETE /alloys/:name/incompatible/:other` | manager | Lets them share again |
+| `POST /samples` | metallurgist | Requests `{label, alloy, steps}` |
+| `POST /samples/:id/withdraw` | its metallurgist | Takes a waiting sample out of the queue |
+| `POST /samples/:id/decision` | its metallurgist | `{decision, note}` for a held sample: `advance`, `resume` the step, `repeat` it from 0 minutes, or `scrap` |
+| `POST /samples/:id/handover` | manager | Gives a disabled metallurgist's sample to `{metallurgist}`, an id |
+| `POST /furnaces/:name/claim` | technician | 201 with a load, or 204 if the furnace can run nothing that's waiting |
+| `POST /loads/:id/log` | technician | Judges each sample by `{readings}`, which should be at most 60 seconds apart |
+| `POST /loads/:id/cancel` | technician | Returns the samples of a load that was never heated |
+| `POST /loads/:id/log-lost` | technician | Holds the samples of a load that was heated, but has no log |
+| `GET /people`, `/furnaces`, `/alloys` | | Lists them all. A busy furnace has its `load` |
+| `GET /samples`, `/samples/:id`, `/samples/:id/history` | | Oldest first. The list takes `?status=`: `waiting`, `in_load`, `held`, `finished`, `scrapped` or `withdrawn` |
+| `GET /loads`, `/loads/:id`, `/loads/:id/log` | | Newest first |
+
+Samples, histories and loads come in pages: pass `?limit=` (up to 200), and a reply's `next` as `?from=`. The atmospheres are `air`, `vacuum`, `argon`, `helium`, `nitrogen`, `hydrogen` and `forming_gas`.
+
+## What's proved, and what isn't
+
+**Proved of the planner and the judge,** in src/lab/, for every call that returns:
+- A planned setting is one that the furnace can run, and is within the temperature, remaining time and atmosphere of every sample in the plan.
+- A plan has no two incompatible alloys, no sample twice, and no more samples than the furnace holds.
+- If any setting would suit a sample in the queue, there's a plan, and it's led by that sample or one ahead of it.
+- A log counts for exactly its whole minutes inside the sample's range, and never for more time than it shows there.
+- A log holds a sample exactly when a reading is above its range or it has had too many minutes. Otherwise the sample advances one step if it has enough minutes, and waits for more if it doesn't.
+
+**Proved of every route,** assuming that the store works as its authors say: a held sample stays held, on the same step, unless the change is made by its metallurgist.
+
+**Checked before each change is saved** (src/state.stet): a new load's setting and alloys, once more, against the stored rows; one running load for each furnace and each sample; that ended loads, logs, histories and a sample's steps never change; and that only a manager hands a sample over.
+
+**Only tested:**
+- That a load has as many samples as fit. It's compared with trying every possible load, on small queues.
+- That the routes give the planner the waiting samples in order, and save and show what the planner and the judge returned.
+- Who may use the other routes, and what happens with simultaneous requests, crashes and disk faults.
+- The largest sizes, in test/run.stet. A claim on a queue of 10,000 took about 0.1 s at worst.
