@@ -118,3 +118,30 @@ test "only a manager hands a sample over" {
 
   expect broken == if user_id == "boss" { "" } else { "only a manager hands a sample over" }
 }
+
+test "two running loads can't have the same furnace or the same sample" {
+  var state = State {}
+  state.loads.put("first", load_of(["a", "b"]))
+  expect state.loads.has_conflict("second", load_of(["c"]))
+  expect state.loads.has_conflict("second", Load { ..load_of(["b"]), furnace: "box" })
+  expect not state.loads.has_conflict("second", Load { ..load_of(["c"]), furnace: "box" })
+}
+
+test "there are at most 200 furnaces and 500 alloys" {
+  var nearly_full = State {}
+  for i in 1..200 { nearly_full.furnaces.put("{i}", tube) }
+  for i in 1..500 { nearly_full.alloys.put("{i}", Alloy {}) }
+
+  added = each(1, 2)
+  furnaces = broken_rule(
+    nearly_full,
+    "boss",
+    state => for i in 0..added { state.furnaces.put("new-{i}", tube) },
+  )
+  alloys = broken_rule(
+    nearly_full,
+    "mia",
+    state => for i in 0..added { state.alloys.put("new-{i}", Alloy {}) },
+  )
+  expect furnaces.is_empty() == (added == 1) and alloys.is_empty() == (added == 1)
+}

@@ -72,7 +72,7 @@ fn add_furnace(boss: web.Client) {
   _ = boss.request("/furnaces/tube", web.Request { method: "PUT", body: :json(furnace.finish()) })
 }
 
-// Three quarters of the pairs are incompatible, so a mixed load takes all of the search's budget.
+// Three quarters of the pairs are incompatible, so a mixed load takes a long search.
 fn add_alloys(mia: web.Client, edit rng: random.Rng) {
   var names = List<Text>()
   for number in 0..alloy_count {
