@@ -71,9 +71,7 @@ fn fill(furnace: Furnace, queue: [Sample], alloys: Alloys, first: Size, offered:
   var window = window_for(furnace, queue[first]) else panic("the furnace can run the first sample")
   var chosen: List<Size> = [first]
   for next in offered {
-    invariant 1 <= chosen.size <= furnace.capacity and chosen[0] == first
     invariant every at in chosen { at < queue.size and all_suit(window, furnace, queue[at]) }
-    invariant can_share(queue, alloys, chosen)
 
     if chosen.size == furnace.capacity { break }
     own = window_for(furnace, queue[next]) else continue

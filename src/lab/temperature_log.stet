@@ -31,6 +31,8 @@ pub fn minutes_inside(readings: Readings, step: Step) -> Int {
   var minutes = 0, stretch = 0
   for i in 1..readings.size {
     invariant stretch == last_stretch(readings[..i], step)
+
+    // `minutes` covers the stretches that have ended, and `stretch` is the one still going.
     invariant minutes + stretch / 60 == whole_minutes(readings[..i], step)
     invariant minutes >= 0 and stretch >= 0
     invariant minutes * 60 + stretch <= seconds_inside(readings[..i], step)
