@@ -419,6 +419,9 @@ fn set_up_customer(name: Str) -> Customer {
 
   leaver = hire(boss, "{name}-leaver", "metallurgist")
   orphans = List.filled_by(2, _ => try_request(leaver, steps, name))
+  passwords =
+    json.object().put("old_password", "{name}-leaver password").put("password", "{name} knows this")
+  _ = leaver.post("/password", passwords.finish())
   _ = boss.delete("/people/{orphans[0].text_at("metallurgist")}")
   successor = boss.get("/samples/{samples[0]}").text_at("metallurgist")
   _ = hand_over(boss, orphans[0].text_at("id"), successor)
