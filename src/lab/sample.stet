@@ -60,8 +60,17 @@ pub fn Sample.judge(edit self, readings: Readings) -> Judgment {
       and old @minutes_done + result.minutes >= (old self).step().min_minutes
   }
 
-  claim result.verdict is :advances or @minutes_done == old @minutes_done + result.minutes
-  claim @steps == old @steps
+  claim if @step_index == old @step_index { @minutes_done == old @minutes_done + result.minutes }
+  claim @is_same_request(old self)
+
+  claim result.cause
+    == if readings.any(reading => reading.celsius > (old self).step().max_celsius) {
+      some(Cause.too_hot)
+    } else if result.verdict is :overheated {
+      some(Cause.too_long)
+    } else {
+      none
+    }
 
   // However short the spike, and whenever it came, springs that got too hot go no further.
   claim every reading in readings {
@@ -94,6 +103,8 @@ pub fn Sample.judge(edit self, readings: Readings) -> Judgment {
 // With no log, nobody can say that the sample wasn't overheated, so it's treated as if it was.
 pub fn Sample.judge_without_log(edit self) -> Judgment {
   require @status is :in_load
+  claim self == Sample { ..old self, status: :held }
+  claim result == Judgment { verdict: :overheated, cause: :log_lost, minutes: 0 }
 
   @status = :held
   Judgment { verdict: :overheated, cause: :log_lost, minutes: 0 }
@@ -111,10 +122,20 @@ pub fn Sample.decide(edit self, decision: Decision) {
       or (decision is :resume and old @minutes_done >= (old self).step().min_minutes))
 
   claim if fails { self == old self }
-  claim if succeeds and decision is :advance { @is_one_step_after(old self) }
-  claim if succeeds and decision is not :advance {
-    @step_index == old @step_index and @status is not :finished
+  claim @is_same_request(old self)
+  claim if decision is not :advance { @step_index == old @step_index }
+  claim if succeeds {
+    match decision {
+      :advance => @is_one_step_after(old self)
+      :resume => @status is :waiting and @minutes_done == old @minutes_done
+      :repeat => @status is :waiting and @minutes_done == 0
+      :scrap => @status is :scrapped
+    }
   }
+
+  // No decision earns minutes, or hides those that a sample had when its treatment ended.
+  claim @minutes_done <= old @minutes_done
+  claim @status is :waiting or @minutes_done == old @minutes_done
 
   if @status is not :held { fail Refusal.not_held }
   match decision {
@@ -136,6 +157,16 @@ fn Sample.advance(edit self, minutes_done: Size) {
 }
 
 spec fn Sample.is_one_step_after(self, earlier: Sample) -> Bool {
-  if earlier.step_index == earlier.steps.size - 1 { return @status is :finished }
+  if earlier.step_index == earlier.steps.size - 1 {
+    return @status is :finished and @step_index == earlier.step_index
+  }
+
   @status is :waiting and @step_index == earlier.step_index + 1 and @minutes_done == 0
+}
+
+spec fn Sample.is_same_request(self, earlier: Sample) -> Bool {
+  @metallurgist == earlier.metallurgist
+    and @label == earlier.label
+    and @alloy == earlier.alloy
+    and @steps == earlier.steps
 }

@@ -58,6 +58,12 @@ test "two loads together can be too long" {
   expect sample.heat(steady(310, 32)).cause == :too_long
 }
 
+test "a lost log holds a sample, with the minutes that it had" {
+  var sample = Sample { ..with_two_steps(), status: :in_load, minutes_done: 59 }
+  expect sample.judge_without_log().cause == :log_lost
+  expect sample == Sample { ..with_two_steps(), status: :held, minutes_done: 59 }
+}
+
 test "each decision about a held sample" {
   (decision, status, step_index, minutes_done) = each(
     (Decision.advance, Status.waiting, 1, 0),
