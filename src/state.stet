@@ -91,10 +91,10 @@ pub State is saved_state.Stored {
       was = old_row else return true
       was.status is not :held
         or was.metallurgist == tx.user_id
-        or (new_row is some(now) and now.status is :held and now.step_index == was.step_index)
+        or new_row?.progress() == was.progress()
     })
 
-    kept_holds = tx.keeps_rule("only its metallurgist releases a held sample", holds_are_kept)
+    kept_holds = tx.keeps_rule("only its metallurgist moves a held sample", holds_are_kept)
     proved require kept_holds
 
     owners_by_manager = samples.all_changes(before.samples, (_, old_row, new_row) => {

@@ -100,14 +100,19 @@ test "a log is never rewritten" {
     == "a log is never rewritten"
 }
 
-test "only its metallurgist releases a held sample" {
+test "only its metallurgist moves a held sample" {
   user_id = each("mia", "max", "tom", "boss")
   broken = broken_rule(with_sample(:held), user_id, state => {
     state.change_sample("a", sample => sample.status = :finished)
   })
 
-  expect broken
-    == if user_id == "mia" { "" } else { "only its metallurgist releases a held sample" }
+  expect broken == if user_id == "mia" { "" } else { "only its metallurgist moves a held sample" }
+}
+
+test "nobody else changes a held sample's minutes" {
+  expect broken_rule(with_sample(:held), each("max", "tom", "boss"), state => {
+    state.change_sample("a", sample => sample.minutes_done += 1)
+  }) == "only its metallurgist moves a held sample"
 }
 
 test "only a manager hands a sample over" {

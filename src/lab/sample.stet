@@ -25,6 +25,12 @@ pub data Sample {
 
 pub fn Sample.step(self) -> Step { @steps[@step_index] }
 
+pub data Progress { status: Status, step_index: Int, minutes_done: Int }
+
+pub fn Sample.progress(self) -> Progress {
+  Progress { status: @status, step_index: @step_index, minutes_done: @minutes_done }
+}
+
 pub fn Sample.enter_load(edit self) {
   require @status is :waiting
 
