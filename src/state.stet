@@ -74,18 +74,21 @@ pub State is saved_state.Stored {
     State { roles, furnaces, alloys, samples, history, loads, logs } = after
 
     roles_by_manager = roles.all_changes(before.roles, (_, _, _) => tx.role >= manager_rank)
-    tx.guard_rule("only a manager gives roles", roles_by_manager)
+    kept_roles = tx.keeps_rule("only a manager gives roles", roles_by_manager)
+    proved require kept_roles
 
     furnaces_by_manager =
       furnaces.all_changes(before.furnaces, (_, _, _) => tx.role >= manager_rank)
-    tx.guard_rule("only a manager changes a furnace", furnaces_by_manager)
+    kept_furnaces = tx.keeps_rule("only a manager changes a furnace", furnaces_by_manager)
+    proved require kept_furnaces
 
     requests_are_fixed = samples.all_changes(before.samples, (_, old_row, new_row) => {
       was = old_row else return true
       new_row is some(now) and now.alloy == was.alloy and now.steps == was.steps
     })
 
-    tx.guard_rule("a sample's alloy and steps never change", requests_are_fixed)
+    kept_requests = tx.keeps_rule("a sample's alloy and steps never change", requests_are_fixed)
+    proved require kept_requests
 
     holds_are_kept = samples.all_changes(before.samples, (_, old_row, new_row) => {
       was = old_row else return true
@@ -102,14 +105,18 @@ pub State is saved_state.Stored {
       new_row?.metallurgist == was.metallurgist or tx.role >= manager_rank
     })
 
-    tx.guard_rule("only a manager hands a sample over", owners_by_manager)
+    kept_owners = tx.keeps_rule("only a manager hands a sample over", owners_by_manager)
+    proved require kept_owners
 
     is_recorded = samples.all_changes(before.samples, (id, _, _) => {
       history.count_under(id) > before.history.count_under(id)
     })
 
     tx.guard_rule("each change to a sample is recorded", is_recorded)
-    tx.guard_rule("history is never rewritten", history.all_old_rows(before.history, _ => false))
+
+    history_is_fixed = history.all_old_rows(before.history, _ => false)
+    kept_history = tx.keeps_rule("history is never rewritten", history_is_fixed)
+    proved require kept_history
 
     settings_suit = loads.all_changes(before.loads, (_, old_row, new_row) => {
       old_row is not none or (new_row is some(load) and before.setting_suits_all(load))
@@ -124,8 +131,12 @@ pub State is saved_state.Stored {
     tx.guard_rule("incompatible alloys never share a load", alloys_can_share)
 
     ends_once = loads.all_old_rows(before.loads, load => load.status is :running)
-    tx.guard_rule("a load that has ended never changes", ends_once)
-    tx.guard_rule("a log is never rewritten", logs.all_old_rows(before.logs, _ => false))
+    kept_ends_once = tx.keeps_rule("a load that has ended never changes", ends_once)
+    proved require kept_ends_once
+
+    logs_are_fixed = logs.all_old_rows(before.logs, _ => false)
+    kept_logs = tx.keeps_rule("a log is never rewritten", logs_are_fixed)
+    proved require kept_logs
 
     // These are quotas. They have a message, so going over one gets 409.
     tx.guard_rule(
