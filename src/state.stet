@@ -134,6 +134,14 @@ pub State is saved_state.Stored {
     kept_ends_once = tx.keeps_rule("a load that has ended never changes", ends_once)
     proved require kept_ends_once
 
+    plans_are_fixed = loads.all_changes(before.loads, (_, old_row, new_row) => {
+      was = old_row else return true
+      new_row is some(now) and now.status is not :running and now.has_same_plan(was)
+    })
+
+    kept_plans = tx.keeps_rule("a load only changes by ending", plans_are_fixed)
+    proved require kept_plans
+
     logs_are_fixed = logs.all_old_rows(before.logs, _ => false)
     kept_logs = tx.keeps_rule("a log is never rewritten", logs_are_fixed)
     proved require kept_logs

@@ -93,6 +93,52 @@ test "a new load has to suit its samples, and one that has ended never changes" 
     == "a load that has ended never changes"
 }
 
+// Mia's sample is in the tube, in a load whose id is "run".
+fn with_running_load() -> State {
+  var state = with_sample(:in_load)
+  state.furnaces.put("tube", tube)
+  state.loads.put("run", load_of(["a"]))
+  state
+}
+
+fn State.change_load(edit self, change: fn(edit Load)) {
+  expect @loads.update("run", load => change(edit load))
+}
+
+fn State.cancel_load(edit self) {
+  @change_load(load => load.status = :canceled)
+  @change_sample("a", sample => sample.status = :waiting)
+}
+
+type Tampering = heat | time | atmosphere | furnace | add_sample | swap_sample | drop_sample | alloy
+
+fn Load.tamper(edit self, tampering: Tampering) {
+  match tampering {
+    :heat => @setting.celsius += 1
+    :time => @setting.minutes += 1
+    :atmosphere => @setting.atmosphere = :air
+    :furnace => @furnace = "box"
+    :add_sample => @places = load_of(["a", "b"]).places
+    :swap_sample => @places[0].sample = "b"
+    :drop_sample => @places.clear()
+    :alloy => @places[0].alloy = "nivarox"
+  }
+}
+
+test "a load keeps its setting and its samples, while it runs and as it ends" {
+  (tampering, ends) = (each(Tampering.all), each(false, true))
+  expect broken_rule(with_running_load(), "tom", state => {
+    if ends { state.cancel_load() }
+    state.change_load(load => load.tamper(tampering))
+  }) == "a load only changes by ending"
+}
+
+test "a running load can be canceled, but not removed" {
+  expect broken_rule(with_running_load(), "tom", state => state.cancel_load()) == ""
+  expect broken_rule(with_running_load(), "tom", state => state.loads.remove("run"))
+    == "a load only changes by ending"
+}
+
 test "a log is never rewritten" {
   var before = State {}
   before.logs.put("load", [Reading { second: 0, celsius: 999 }])

@@ -26,3 +26,12 @@ pub data Load {
 }
 
 pub fn Load.has_alloy(self, name: Str) -> Bool { @places.any(place => place.alloy == name) }
+
+// Whether this is the load that was claimed as `claimed`, leaving aside how it has ended.
+pub fn Load.has_same_plan(self, claimed: Load) -> Bool {
+  Load { ..self, places: claimed.places, status: claimed.status, log: claimed.log } == claimed
+    and @places.size == claimed.places.size
+    and every at in 0..@places.size {
+      Place { ..@places[at], judgment: claimed.places[at].judgment } == claimed.places[at]
+    }
+}
