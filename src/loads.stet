@@ -142,7 +142,7 @@ fn return_log(caller: SignedIn<Text>, request: Request, id: Str, log: Temperatur
 
   database.write(request, caller, (state, tx) => {
     var load = load_to_end(state, tx, id)
-    judge_each(edit state, edit tx, id, edit load, sample => sample.judge(log.readings))
+    judge_each(edit state, edit tx, id, edit load, log.readings)
     load.status = :judged
     load.log = summary
     state.loads.put(id, load)
@@ -154,23 +154,29 @@ fn return_log(caller: SignedIn<Text>, request: Request, id: Str, log: Temperatur
 fn report_lost_log(caller: SignedIn<Text>, request: Request, id: Str) -> Response {
   database.write(request, caller, (state, tx) => {
     var load = load_to_end(state, tx, id)
-    judge_each(edit state, edit tx, id, edit load, sample => sample.judge_without_log())
+    judge_each(edit state, edit tx, id, edit load, none)
     load.status = :log_lost
     state.loads.put(id, load)
     http.json_of(200, view(id, load))
   })
 }
 
-fn judge_each(
-  edit state: State,
-  edit tx: Tx,
-  load_id: Str,
-  edit load: Load,
-  judge: fn(edit Sample) -> Judgment,
-) {
+// `log` is none if it was lost.
+fn judge_each(edit state: State, edit tx: Tx, load_id: Str, edit load: Load, log: read Readings?) {
   for edit place in load.places {
+    invariant every id: Text {
+      state.samples.row(id) == (old state).samples.row(id)
+        or ((old state).samples.row(id)?.status == :in_load
+          and state.samples.row(id)?.status is some(:waiting | :held | :finished))
+    }
+
     var sample = state.sample(place.sample)
-    judgment = judge(edit sample)
+    judgment = if log is some(readings) {
+      sample.judge(readings)
+    } else {
+      sample.judge_without_log()
+    }
+
     place.judgment = judgment
     state.samples.put(place.sample, sample)
     state.record(edit tx, place.sample, :judged(Judged { load: load_id, judgment }))

@@ -7,6 +7,7 @@ import ./lab/alloy { Alloy }
 import ./lab/furnace { Furnace }
 import ./lab/history { Entry, Event }
 import ./lab/load { Load }
+import ./lab/moves
 import ./lab/sample { Sample, Status }
 import ./lab/temperature_log { Readings }
 
@@ -99,6 +100,22 @@ pub State is saved_state.Stored {
 
     kept_holds = tx.keeps_rule("only its metallurgist moves a held sample", holds_are_kept)
     proved require kept_holds
+
+    withdrawn_by_owner = samples.all_changes(before.samples, (_, old_row, new_row) => {
+      was = old_row else return true
+      was.status is :withdrawn or new_row?.status != :withdrawn or was.metallurgist == tx.user_id
+    })
+
+    kept_withdrawals = tx.keeps_rule("only its metallurgist withdraws a sample", withdrawn_by_owner)
+    proved require kept_withdrawals
+
+    moves_in_order = samples.all_changes(before.samples, (_, old_row, new_row) => {
+      now = new_row else return false
+      if old_row is some(was) { moves.is_allowed(was, now) } else { moves.is_untreated(now) }
+    })
+
+    kept_moves = tx.keeps_rule("a sample only makes the allowed moves", moves_in_order)
+    proved require kept_moves
 
     owners_by_manager = samples.all_changes(before.samples, (_, old_row, new_row) => {
       was = old_row else return true

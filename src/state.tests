@@ -37,9 +37,10 @@ const aging = Step {
 }
 
 // Mia has one sample, whose id is "a".
-fn with_sample(status: Status) -> State {
+fn with_sample(status: Status, minutes_done: Size = 0, step_count: Size = 1) -> State {
   var state = State {}
-  sample = Sample { metallurgist: "mia", label: "a", alloy: "cube", steps: [aging], status }
+  steps = List.filled(step_count, aging)
+  sample = Sample { metallurgist: "mia", label: "a", alloy: "cube", steps, status, minutes_done }
   state.samples.put("a", sample)
   state
 }
@@ -159,6 +160,69 @@ test "nobody else changes a held sample's minutes" {
   expect broken_rule(with_sample(:held), each("max", "tom", "boss"), state => {
     state.change_sample("a", sample => sample.minutes_done += 1)
   }) == "only its metallurgist moves a held sample"
+}
+
+test "only its metallurgist withdraws a sample" {
+  user_id = each("mia", "max", "tom", "boss")
+  broken = broken_rule(with_sample(:waiting), user_id, state => {
+    state.change_sample("a", sample => sample.status = :withdrawn)
+  })
+
+  expect broken == if user_id == "mia" { "" } else { "only its metallurgist withdraws a sample" }
+}
+
+// Tries giving sample "a" each status, step and minutes after `make_edit`, and lists those that the
+// rules accept, as in "waiting 0 20".
+fn accepted_moves(before: State, user_id: Str, make_edit: fn(edit State)) -> List<Text> {
+  var accepted = List<Text>()
+  for status in Status.all {
+    for step_index in 0..before.sample("a").steps.size {
+      for minutes_done in [0, 19, 20, 21, 50, 60, 91] {
+        // A Sample can't be built with these.
+        if status is :waiting | :in_load and minutes_done >= aging.min_minutes { continue }
+        broken = broken_rule(before, user_id, state => {
+          make_edit(edit state)
+          state.change_sample("a", sample => {
+            sample = Sample { ..sample, status, step_index, minutes_done }
+          })
+        })
+
+        if broken.is_empty() { accepted.push("{status} {step_index} {minutes_done}") }
+      }
+    }
+  }
+
+  accepted
+}
+
+test "outside a load, not even its metallurgist adds minutes to a sample, or skips a step" {
+  (status, expected) = each(
+    (Status.waiting, "waiting 0 20, in_load 0 20, withdrawn 0 20"),
+    (Status.held, "waiting 0 0, waiting 0 20, waiting 1 0, held 0 20, scrapped 0 20"),
+    (Status.finished, "finished 0 20"),
+    (Status.scrapped, "scrapped 0 20"),
+    (Status.withdrawn, "withdrawn 0 20"),
+  )
+
+  before = with_sample(status, minutes_done: 20, step_count: 3)
+  expect accepted_moves(before, "mia", _ => {}).join(", ") == expected
+}
+
+test "a new sample is waiting, on its first step, with no minutes" {
+  new = with_sample(:waiting, step_count: 2).sample("a")
+  sample = each(
+    new,
+    Sample { ..new, status: :finished },
+    Sample { ..new, step_index: 1 },
+    Sample { ..new, minutes_done: 1 },
+  )
+
+  broken = broken_rule(State {}, "mia", state => {
+    state.samples.put("a", sample)
+    state.change_sample("a", _ => {})
+  })
+
+  expect broken == if sample == new { "" } else { "a sample only makes the allowed moves" }
 }
 
 test "only a manager hands a sample over" {
