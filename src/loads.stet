@@ -6,7 +6,7 @@ import server/saved_state { Tx }
 import server/verbs { Verbs }
 import ./access
 import ./lab/history { InLoad, Judged }
-import ./lab/load { Load, LoadStatus, LogSummary, Place }
+import ./lab/load { Load, LoadStatus, LogSummary, Place, are_same_places, has_sample }
 import ./lab/planner
 import ./lab/sample { Judgment, Sample, Status }
 import ./lab/setting { Setting }
@@ -66,34 +66,65 @@ fn show(_: SignedIn<Text>, request: Request, id: Str) -> LoadView {
 fn claim_work(caller: SignedIn<Text>, request: Request, name: Str) -> Response {
   database.write(request, caller, (state, tx) => {
     access.require_role(state, tx, :technician)
-    furnace = error.found(state.furnaces.get(name))
-    if not furnace.in_service {
-      fail error.conflict("that furnace is out of service", code: "out_of_service")
-    }
-
-    if state.running_load(name) is not none {
-      fail error.conflict("that furnace already has a load", code: "furnace_busy")
-    }
-
-    ids = state.samples.all_with_key(it => it.status, Status.waiting.name).keys()
-    queue = ids.map(id => state.sample(id))
-    plan =
-      planner.plan_load(furnace, queue, state.alloys.all().to_map()) else return http.empty(204)
-
-    load_id = tx.new_id()
-    places = plan.chosen.map(at => put_in(edit state, edit tx, ids[at], load_id))
-    load = Load {
-      furnace: name,
-      technician: tx.user_id,
-      claimed_at: tx.now,
-      setting: plan.setting,
-      places,
-      is_fullest: plan.is_fullest,
-    }
-
-    state.loads.insert(load_id, load)
-    Created(view(load_id, load)).respond()
+    (id, load) = start_load(edit state, edit tx, name) else return http.empty(204)
+    Created(view(id, load)).respond()
   })
+}
+
+// Returns the new load and its id, or none if the furnace can run nothing that's waiting.
+fn start_load(edit state: State, edit tx: Tx, name: Str) -> (Text, Load)? {
+  claim if (old state).is_valid() { state.is_valid() }
+
+  furnace = error.found(state.furnaces.get(name))
+  if not furnace.in_service {
+    fail error.conflict("that furnace is out of service", code: "out_of_service")
+  }
+
+  if state.running_load(name) is not none {
+    fail error.conflict("that furnace already has a load", code: "furnace_busy")
+  }
+
+  ids = state.samples.all_with_key(it => it.status, Status.waiting.name).keys()
+  queue = ids.map(id => state.sample(id))
+  plan = try planner.plan_load(furnace, queue, state.alloys.all().to_map())
+
+  load_id = tx.new_id()
+  places = fill_furnace(edit state, edit tx, plan.chosen.map(at => ids[at]), load_id)
+  load = Load {
+    furnace: name,
+    technician: tx.user_id,
+    claimed_at: tx.now,
+    setting: plan.setting,
+    places,
+    is_fullest: plan.is_fullest,
+  }
+
+  state.loads.insert(load_id, load)
+  (load_id, load)
+}
+
+fn fill_furnace(edit state: State, edit tx: Tx, ids: [Text], load_id: Str) -> List<Place> {
+  claim are_put_in(old state, state, result)
+
+  var places = List<Place>()
+  for id in ids {
+    invariant are_put_in(old state, state, places)
+
+    places.push(put_in(edit state, edit tx, id, load_id))
+  }
+
+  places
+}
+
+// These places' samples were waiting and are now in_load, and no other sample has changed.
+spec fn are_put_in(before: State, after: State, places: [Place]) -> Bool {
+  every id: Text {
+    if has_sample(places, id) {
+      before.samples.row(id)?.status == :waiting and after.samples.row(id)?.status == :in_load
+    } else {
+      after.samples.row(id) == before.samples.row(id)
+    }
+  }
 }
 
 fn put_in(edit state: State, edit tx: Tx, id: Str, load_id: Str) -> Place {
@@ -104,32 +135,9 @@ fn put_in(edit state: State, edit tx: Tx, id: Str, load_id: Str) -> Place {
   Place { sample: id, label: sample.label, alloy: sample.alloy, step: sample.step_index + 1 }
 }
 
-// Any technician may end a load, since a run can outlast a shift.
-fn load_to_end(state: State, tx: Tx, id: Str) -> Load {
-  access.require_role(state, tx, :technician)
-  load = error.found(state.loads.get(id))
-  if load.status is not :running {
-    fail error.conflict("that load has already ended", code: "load_ended")
-  }
-
-  load
-}
-
 // This is for a load that was never heated. Its samples get their places in the queue back.
 fn cancel(caller: SignedIn<Text>, request: Request, id: Str) -> Response {
-  database.write(request, caller, (state, tx) => {
-    var load = load_to_end(state, tx, id)
-    for place in load.places {
-      var sample = state.sample(place.sample)
-      sample.leave_unheated()
-      state.samples.put(place.sample, sample)
-      state.record(edit tx, place.sample, :load_canceled(InLoad { load: id }))
-    }
-
-    load.status = :canceled
-    state.loads.put(id, load)
-    http.json_of(200, view(id, load))
-  })
+  end(caller, request, id, :canceled)
 }
 
 data TemperatureLog is Json { readings: Readings }
@@ -140,47 +148,97 @@ fn return_log(caller: SignedIn<Text>, request: Request, id: Str, log: Temperatur
     unlogged_seconds: temperature_log.unlogged_seconds(log.readings),
   }
 
-  database.write(request, caller, (state, tx) => {
-    var load = load_to_end(state, tx, id)
-    judge_each(edit state, edit tx, id, edit load, log.readings)
-    load.status = :judged
-    load.log = summary
-    state.loads.put(id, load)
-    state.logs.insert(id, log.readings)
-    http.json_of(200, view(id, load))
-  })
+  end(caller, request, id, :judged(log.readings, summary))
 }
 
 fn report_lost_log(caller: SignedIn<Text>, request: Request, id: Str) -> Response {
+  end(caller, request, id, :log_lost)
+}
+
+type Ending = canceled | log_lost | judged(Readings, LogSummary)
+
+// Any technician may end a load, since a run can outlast a shift.
+fn end(caller: SignedIn<Text>, request: Request, id: Str, ending: Ending) -> Response {
   database.write(request, caller, (state, tx) => {
-    var load = load_to_end(state, tx, id)
-    judge_each(edit state, edit tx, id, edit load, none)
-    load.status = :log_lost
-    state.loads.put(id, load)
-    http.json_of(200, view(id, load))
+    access.require_role(state, tx, :technician)
+    http.json_of(200, view(id, end_load(edit state, edit tx, id, ending)))
   })
 }
 
-// `log` is none if it was lost.
-fn judge_each(edit state: State, edit tx: Tx, load_id: Str, edit load: Load, log: read Readings?) {
-  for edit place in load.places {
-    invariant every id: Text {
-      state.samples.row(id) == (old state).samples.row(id)
-        or ((old state).samples.row(id)?.status == :in_load
-          and state.samples.row(id)?.status is some(:waiting | :held | :finished))
-    }
+fn end_load(edit state: State, edit tx: Tx, id: Str, ending: Ending) -> Load {
+  claim if (old state).is_valid() { state.is_valid() }
 
-    var sample = state.sample(place.sample)
-    judgment = if log is some(readings) {
-      sample.judge(readings)
-    } else {
-      sample.judge_without_log()
-    }
-
-    place.judgment = judgment
-    state.samples.put(place.sample, sample)
-    state.record(edit tx, place.sample, :judged(Judged { load: load_id, judgment }))
+  var load = error.found(state.loads.get(id))
+  if load.status is not :running {
+    fail error.conflict("that load has already ended", code: "load_ended")
   }
+
+  load.places = empty_furnace(edit state, edit tx, load.places, id, ending)
+  match ending {
+    :canceled => load.status = :canceled
+    :log_lost => load.status = :log_lost
+    :judged(readings, summary) => {
+      load.status = :judged
+      load.log = summary
+      state.logs.insert(id, readings)
+    }
+  }
+
+  state.loads.put(id, load)
+  load
+}
+
+// Returns the same places, with their judgments.
+fn empty_furnace(
+  edit state: State,
+  edit tx: Tx,
+  places: [Place],
+  load_id: Str,
+  ending: Ending,
+) -> List<Place> {
+  claim are_same_places(result, places)
+  claim are_taken_out(old state, state, result)
+
+  var emptied = List<Place>()
+  for at, place in places {
+    invariant are_same_places(emptied, places[..at])
+    invariant are_taken_out(old state, state, emptied)
+
+    judgment = take_out(edit state, edit tx, place.sample, load_id, ending)
+    emptied.push(Place { ..place, judgment })
+  }
+
+  emptied
+}
+
+// These places' samples were in_load and no longer are, and no other sample has changed.
+spec fn are_taken_out(before: State, after: State, places: [Place]) -> Bool {
+  every id: Text {
+    if has_sample(places, id) {
+      before.samples.row(id)?.status == :in_load
+        and after.samples.row(id)?.status is some(:waiting | :held | :finished)
+    } else {
+      after.samples.row(id) == before.samples.row(id)
+    }
+  }
+}
+
+fn take_out(edit state: State, edit tx: Tx, id: Str, load_id: Str, ending: Ending) -> Judgment? {
+  var sample = state.sample(id)
+  var judgment: Judgment? = none
+  match ending {
+    :canceled => sample.leave_unheated()
+    :log_lost => judgment = sample.judge_without_log()
+    :judged(readings, _) => judgment = sample.judge(readings)
+  }
+
+  state.samples.put(id, sample)
+  state.record(edit tx, id, match judgment {
+    some(given) => :judged(Judged { load: load_id, judgment: given })
+    none => :load_canceled(InLoad { load: load_id })
+  })
+
+  judgment
 }
 
 fn show_log(_: SignedIn<Text>, request: Request, id: Str) -> TemperatureLog {

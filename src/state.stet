@@ -28,6 +28,14 @@ pub data LoadIndexes { furnace: store.Index<Text>, sample: store.Index<Text> }
 
 pub LoadIndexes is store.Indexes<Text, Load> {
   fn add_keys(edit self, _id: Text, load: Load) {
+    claim every name: Text {
+      @furnace.has(name) == ((old @furnace).has(name) or load.occupies(name))
+    }
+
+    claim every id: Text {
+      @sample.has(id) == ((old @sample).has(id) or load.is_running_with(id))
+    }
+
     if load.status is :running {
       @furnace.add_unique(load.furnace)
       for place in load.places { @sample.add_unique(place.sample) }
@@ -159,6 +167,14 @@ pub State is saved_state.Stored {
     kept_plans = tx.keeps_rule("a load only changes by ending", plans_are_fixed)
     proved require kept_plans
 
+    places_agree = samples.all_changes(before.samples, (id, _, _) => after.status_fits_loads(id))
+      and loads.all_changes(before.loads, (_, _, new_row) => {
+        load = new_row else return false
+        load.places.all(place => after.status_fits_loads(place.sample))
+      })
+
+    tx.guard_rule("a sample is in_load exactly when a running load has it", places_agree)
+
     logs_are_fixed = logs.all_old_rows(before.logs, _ => false)
     kept_logs = tx.keeps_rule("a log is never rewritten", logs_are_fixed)
     proved require kept_logs
@@ -176,7 +192,40 @@ pub State is saved_state.Stored {
     queue_has_room = samples.size() == before.samples.size()
       or samples.count_by(it => it.status, Status.waiting.name) <= 10_000
     tx.guard_rule("queue quota", queue_has_room, message: "10,000 samples are already waiting.")
+
+    if not tx.skips_proof {
+      proved require if before.is_valid() { after.is_valid() }
+    }
   }
+}
+
+pub spec fn State.is_valid(self) -> Bool { @statuses_fit_loads() and @running_loads_are_apart() }
+
+spec fn State.statuses_fit_loads(self) -> Bool {
+  every id: Text {
+    (@samples.row(id)?.status == :in_load) == any load_id: Text {
+      @loads.row(load_id) is some(load) and load.is_running_with(id)
+    }
+  }
+}
+
+// No two running loads have the same furnace or the same sample.
+spec fn State.running_loads_are_apart(self) -> Bool {
+  every first: Text {
+    every second: Text {
+      if first != second and @loads.row(first) is some(a) and @loads.row(second) is some(b) {
+        not (a.status is :running and b.occupies(a.furnace))
+          and every id: Text { not (a.is_running_with(id) and b.is_running_with(id)) }
+      }
+    }
+  }
+}
+
+pub proof fn new_state_is_valid() { claim State {}.is_valid() }
+
+fn State.status_fits_loads(self, id: Str) -> Bool {
+  is_in_load = @samples.get(id)?.status == :in_load
+  @loads.count_by(it => it.sample, id) == if is_in_load { 1 } else { 0 }
 }
 
 fn State.setting_suits_all(self, load: Load) -> Bool {

@@ -78,6 +78,14 @@ fn load_of(ids: [Text], minutes: Int = 60) -> Load {
   }
 }
 
+fn State.start_load(edit self, load: Load) {
+  for place in load.places {
+    @change_sample(place.sample, sample => sample.status = :in_load)
+  }
+
+  @loads.put("new", load)
+}
+
 test "a new load has to suit its samples, and one that has ended never changes" {
   var before = with_sample(:waiting)
   before.furnaces.put("tube", tube)
@@ -85,10 +93,10 @@ test "a new load has to suit its samples, and one that has ended never changes" 
   before.alloys.put("nivarox", Alloy { incompatible_with: Set.of(["cube"]) })
   before.loads.put("old", Load { ..load_of(["a"]), status: :canceled })
 
-  expect broken_rule(before, "tom", state => state.loads.put("new", load_of(["a"]))) == ""
-  expect broken_rule(before, "tom", state => state.loads.put("new", load_of(["a"], 91)))
+  expect broken_rule(before, "tom", state => state.start_load(load_of(["a"]))) == ""
+  expect broken_rule(before, "tom", state => state.start_load(load_of(["a"], 91)))
     == "a load's setting suits every sample"
-  expect broken_rule(before, "tom", state => state.loads.put("new", load_of(["a", "b"])))
+  expect broken_rule(before, "tom", state => state.start_load(load_of(["a", "b"])))
     == "incompatible alloys never share a load"
   expect broken_rule(before, "tom", state => state.loads.put("old", load_of(["a"])))
     == "a load that has ended never changes"
@@ -138,6 +146,23 @@ test "a running load can be canceled, but not removed" {
   expect broken_rule(with_running_load(), "tom", state => state.cancel_load()) == ""
   expect broken_rule(with_running_load(), "tom", state => state.loads.remove("run"))
     == "a load only changes by ending"
+}
+
+test "a sample is in_load exactly when a running load has it" {
+  rule = "a sample is in_load exactly when a running load has it"
+  var waiting = with_sample(:waiting)
+  waiting.furnaces.put("tube", tube)
+  expect broken_rule(waiting, "tom", state => state.loads.put("new", load_of(["a"]))) == rule
+  expect broken_rule(waiting, "tom", state => state.change_sample("a", s => s.status = :in_load))
+    == rule
+
+  var running = with_running_load()
+  running.furnaces.put("box", tube)
+  second = Load { ..load_of(["a"]), furnace: "box" }
+  expect broken_rule(running, "tom", state => state.loads.put("new", second)) == rule
+  expect broken_rule(running, "tom", state => state.change_load(l => l.status = :canceled)) == rule
+  expect broken_rule(running, "tom", state => state.change_sample("a", s => s.status = :waiting))
+    == rule
 }
 
 test "a log is never rewritten" {
@@ -197,7 +222,7 @@ fn accepted_moves(before: State, user_id: Str, make_edit: fn(edit State)) -> Lis
 
 test "outside a load, not even its metallurgist adds minutes to a sample, or skips a step" {
   (status, expected) = each(
-    (Status.waiting, "waiting 0 20, in_load 0 20, withdrawn 0 20"),
+    (Status.waiting, "waiting 0 20, withdrawn 0 20"),
     (Status.held, "waiting 0 0, waiting 0 20, waiting 1 0, held 0 20, scrapped 0 20"),
     (Status.finished, "finished 0 20"),
     (Status.scrapped, "scrapped 0 20"),

@@ -30,8 +30,21 @@ pub fn Load.has_alloy(self, name: Str) -> Bool { @places.any(place => place.allo
 // Whether this is the load that was claimed as `claimed`, leaving aside how it has ended.
 pub fn Load.has_same_plan(self, claimed: Load) -> Bool {
   Load { ..self, places: claimed.places, status: claimed.status, log: claimed.log } == claimed
-    and @places.size == claimed.places.size
-    and every at in 0..@places.size {
-      Place { ..@places[at], judgment: claimed.places[at].judgment } == claimed.places[at]
-    }
+    and are_same_places(@places, claimed.places)
 }
+
+// Their judgments may differ.
+pub fn are_same_places(a: [Place], b: [Place]) -> Bool {
+  a.size == b.size
+    and every at in 0..a.size { Place { ..a[at], judgment: b[at].judgment } == b[at] }
+}
+
+pub spec fn Load.occupies(self, furnace: Str) -> Bool {
+  @status is :running and @furnace == furnace
+}
+
+pub spec fn Load.is_running_with(self, id: Str) -> Bool {
+  @status is :running and has_sample(@places, id)
+}
+
+pub spec fn has_sample(places: [Place], id: Str) -> Bool { places.any(place => place.sample == id) }
