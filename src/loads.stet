@@ -7,6 +7,7 @@ import server/verbs { Verbs }
 import ./access
 import ./lab/history { InLoad, Judged }
 import ./lab/load { Load, LoadStatus, LogSummary, Place, are_same_places, has_sample }
+import ./lab/moves
 import ./lab/planner
 import ./lab/sample { Judgment, Sample, Status }
 import ./lab/setting { Setting }
@@ -143,19 +144,28 @@ fn cancel(caller: SignedIn<Text>, request: Request, id: Str) -> Response {
 data TemperatureLog is Json { readings: Readings }
 
 fn return_log(caller: SignedIn<Text>, request: Request, id: Str, log: TemperatureLog) -> Response {
-  summary = LogSummary {
-    peak_celsius: temperature_log.peak(log.readings),
-    unlogged_seconds: temperature_log.unlogged_seconds(log.readings),
-  }
-
-  end(caller, request, id, :judged(log.readings, summary))
+  end(caller, request, id, :judged(log.readings))
 }
 
 fn report_lost_log(caller: SignedIn<Text>, request: Request, id: Str) -> Response {
   end(caller, request, id, :log_lost)
 }
 
-type Ending = canceled | log_lost | judged(Readings, LogSummary)
+type Ending = canceled | log_lost | judged(Readings)
+
+table Ending.status(self) -> LoadStatus {
+  :canceled  => :canceled
+  :log_lost  => :log_lost
+  :judged(_) => :judged
+}
+
+fn Ending.summary(self) -> LogSummary? {
+  :judged(readings) = self else return none
+  LogSummary {
+    peak_celsius: temperature_log.peak(readings),
+    unlogged_seconds: temperature_log.unlogged_seconds(readings),
+  }
+}
 
 // Any technician may end a load, since a run can outlast a shift.
 fn end(caller: SignedIn<Text>, request: Request, id: Str, ending: Ending) -> Response {
@@ -174,17 +184,10 @@ fn end_load(edit state: State, edit tx: Tx, id: Str, ending: Ending) -> Load {
   }
 
   load.places = empty_furnace(edit state, edit tx, load.places, id, ending)
-  match ending {
-    :canceled => load.status = :canceled
-    :log_lost => load.status = :log_lost
-    :judged(readings, summary) => {
-      load.status = :judged
-      load.log = summary
-      state.logs.insert(id, readings)
-    }
-  }
-
+  load.status = ending.status()
+  load.log = ending.summary()
   state.loads.put(id, load)
+  if ending is :judged(readings) { state.logs.insert(id, readings) }
   load
 }
 
@@ -197,12 +200,12 @@ fn empty_furnace(
   ending: Ending,
 ) -> List<Place> {
   claim are_same_places(result, places)
-  claim are_taken_out(old state, state, result)
+  claim are_taken_out(old state, state, result, ending)
 
   var emptied = List<Place>()
   for at, place in places {
     invariant are_same_places(emptied, places[..at])
-    invariant are_taken_out(old state, state, emptied)
+    invariant are_taken_out(old state, state, emptied, ending)
 
     judgment = take_out(edit state, edit tx, place.sample, load_id, ending)
     emptied.push(Place { ..place, judgment })
@@ -211,25 +214,37 @@ fn empty_furnace(
   emptied
 }
 
-// These places' samples were in_load and no longer are, and no other sample has changed.
-spec fn are_taken_out(before: State, after: State, places: [Place]) -> Bool {
-  every id: Text {
-    if has_sample(places, id) {
-      before.samples.row(id)?.status == :in_load
-        and after.samples.row(id)?.status is some(:waiting | :held | :finished)
-    } else {
-      after.samples.row(id) == before.samples.row(id)
+// These places' samples have been taken out, and no other sample has changed.
+spec fn are_taken_out(before: State, after: State, places: [Place], ending: Ending) -> Bool {
+  (every place in places {
+    id = place.sample
+    is_taken_out(before.samples.row(id), after.samples.row(id), place.judgment, ending)
+  })
+    and every id: Text {
+      has_sample(places, id) or after.samples.row(id) == before.samples.row(id)
     }
+}
+
+spec fn is_taken_out(before: Sample?, after: Sample?, judgment: Judgment?, ending: Ending) -> Bool {
+  (some(was), some(now)) = (before, after) else return false
+  was.status is :in_load and now.status is not :in_load and match ending {
+    :canceled => moves.follows_cancellation(was, now, judgment)
+    :log_lost => moves.follows_lost_log(was, now, judgment)
+    :judged(readings) => moves.follows_log(was, now, judgment, temperature_log.peak(readings))
+      and judgment?.minutes == temperature_log.whole_minutes(readings, was.step())
   }
 }
 
 fn take_out(edit state: State, edit tx: Tx, id: Str, load_id: Str, ending: Ending) -> Judgment? {
+  claim state.samples.differs_only_at(old state.samples, id)
+  claim is_taken_out((old state).samples.row(id), state.samples.row(id), result, ending)
+
   var sample = state.sample(id)
   var judgment: Judgment? = none
   match ending {
     :canceled => sample.leave_unheated()
     :log_lost => judgment = sample.judge_without_log()
-    :judged(readings, _) => judgment = sample.judge(readings)
+    :judged(readings) => judgment = sample.judge(readings)
   }
 
   state.samples.put(id, sample)

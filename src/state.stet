@@ -175,6 +175,26 @@ pub State is saved_state.Stored {
 
     tx.guard_rule("a sample is in_load exactly when a running load has it", places_agree)
 
+    endings_are_followed = loads.all_changes(before.loads, (_, old_row, new_row) => {
+      old_row is none or (new_row is some(load) and samples_follow_ending(before, after, load))
+    })
+
+    kept_endings = tx.keeps_rule("a load's samples follow how it ended", endings_are_followed)
+    proved require kept_endings
+
+    logs_go_with_loads = loads.all_changes(before.loads, (id, _, new_row) => {
+      new_row?.status != :judged or (logs.has(id) and not before.logs.has(id))
+    })
+      and logs.all_changes(before.logs, (id, _, new_row) => {
+        readings = new_row else return true
+        before.loads.get(id)?.status == :running
+          and loads.get(id) is some(load)
+          and load.is_judged_by(readings)
+      })
+
+    kept_judged = tx.keeps_rule("a load is judged by the log that's saved", logs_go_with_loads)
+    proved require kept_judged
+
     logs_are_fixed = logs.all_old_rows(before.logs, _ => false)
     kept_logs = tx.keeps_rule("a log is never rewritten", logs_are_fixed)
     proved require kept_logs
@@ -193,8 +213,10 @@ pub State is saved_state.Stored {
       or samples.count_by(it => it.status, Status.waiting.name) <= 10_000
     tx.guard_rule("queue quota", queue_has_room, message: "10,000 samples are already waiting.")
 
+    // These would be too slow to check at each change, so they're only proved.
     if not tx.skips_proof {
       proved require if before.is_valid() { after.is_valid() }
+      proved require judgments_count_the_log(before, after)
     }
   }
 }
@@ -222,6 +244,25 @@ spec fn State.running_loads_are_apart(self) -> Bool {
 }
 
 pub proof fn new_state_is_valid() { claim State {}.is_valid() }
+
+spec fn judgments_count_the_log(before: State, after: State) -> Bool {
+  every id: Text {
+    if before.logs.row(id) is none and after.logs.row(id) is some(readings) {
+      after.loads.row(id) is some(load) and every place in load.places {
+        before.samples.row(place.sample) is some(was)
+          and place.judgment?.minutes == temperature_log.whole_minutes(readings, was.step())
+      }
+    }
+  }
+}
+
+fn samples_follow_ending(before: State, after: State, load: Load) -> Bool {
+  load.places.all(place => {
+    before.samples.get(place.sample) is some(was)
+      and after.samples.get(place.sample) is some(now)
+      and moves.follows_ending(was, now, place.judgment, load)
+  })
+}
 
 fn State.status_fits_loads(self, id: Str) -> Bool {
   is_in_load = @samples.get(id)?.status == :in_load

@@ -1,9 +1,10 @@
 // These tests break each rule in `State.rules` on purpose. The routes never do, so nothing else
 // would notice if a rule were weakened or removed.
-import ./lab/load { Place }
+import ./lab/load { LogSummary, Place }
+import ./lab/sample { Cause, Judgment, Verdict }
 import ./lab/setting { Setting }
 import ./lab/temperature_log { Reading }
-import ./lab/treatment { Step }
+import ./lab/treatment { Celsius, Step }
 
 // Returns the name of the rule that `user_id` breaks by this edit, or "" if it's allowed.
 fn broken_rule(before: State, user_id: Str, make_edit: fn(edit State)) -> Text {
@@ -163,6 +164,76 @@ test "a sample is in_load exactly when a running load has it" {
   expect broken_rule(running, "tom", state => state.change_load(l => l.status = :canceled)) == rule
   expect broken_rule(running, "tom", state => state.change_sample("a", s => s.status = :waiting))
     == rule
+}
+
+// The sample has had 20 minutes of the first of its three steps.
+fn with_load_to_end() -> State {
+  var state = with_sample(:in_load, minutes_done: 20, step_count: 3)
+  state.loads.put("run", load_of(["a"]))
+  state
+}
+
+test "a sample keeps its minutes while its load runs, and if that's canceled or its log is lost" {
+  before = with_load_to_end()
+  expect accepted_moves(before, "mia", _ => {}) == ["in_load 0 20"]
+  expect accepted_moves(before, "tom", state => state.cancel_load()) == ["waiting 0 20"]
+  expect accepted_moves(before, "tom", state => state.change_load(load => {
+    load.status = :log_lost
+    load.places[0].judgment = Judgment { verdict: :overheated, cause: :log_lost, minutes: 0 }
+  })) == ["held 0 20"]
+}
+
+// The log has the judgment's minutes at 310 degrees, and then one reading at `peak`.
+fn State.judge_load(edit self, peak: Celsius, judgment: Judgment) {
+  steady = List.filled_by(judgment.minutes + 1, i => Reading { second: i * 60, celsius: 310 })
+  @logs.put("run", steady + [Reading { second: judgment.minutes * 60 + 1, celsius: peak }])
+  @change_load(load => {
+    load.status = :judged
+    load.log = LogSummary { peak_celsius: peak, unlogged_seconds: 0 }
+    load.places[0].judgment = judgment
+  })
+}
+
+// Lists each judgment and move that the rules accept after such a log.
+fn accepted_outcomes(minutes: Int, peak: Celsius) -> Text {
+  var accepted = List<Text>()
+  for verdict in Verdict.all {
+    for cause in [none, some(Cause.too_hot), some(Cause.too_long), some(Cause.log_lost)] {
+      judgment = Judgment { verdict, cause, minutes }
+      for move in accepted_moves(with_load_to_end(), "tom", s => s.judge_load(peak, judgment)) {
+        accepted.push("{cause?.name else verdict.name}: {move}")
+      }
+    }
+  }
+
+  accepted.join(", ")
+}
+
+test accepted_outcomes {
+  30, 320    => "needs_more_time: waiting 0 50"
+  30, 320.01 => "too_hot: held 0 50"
+  40, 320    => "advances: waiting 1 0"
+  40, 320.01 => "too_hot: held 0 60"
+  70, 320    => "advances: waiting 1 0"
+  71, 320    => "too_long: held 0 91"
+  71, 320.01 => "too_hot: held 0 91"
+}
+
+test "a load is judged by the log that's saved" {
+  (before, rule) = (with_load_to_end(), "a load is judged by the log that's saved")
+  hot: Readings = [Reading { second: 0, celsius: 999 }]
+  expect broken_rule(before, "tom", state => state.logs.put("run", hot)) == rule
+  expect broken_rule(before, "tom", state => {
+    state.cancel_load()
+    state.logs.put("run", hot)
+  }) == rule
+
+  is_dropped = each(false, true)
+  expect broken_rule(before, "tom", state => {
+    state.judge_load(310, Judgment { verdict: :needs_more_time, minutes: 0 })
+    state.change_sample("a", sample => sample.status = :waiting)
+    if is_dropped { state.logs.remove("run") } else { state.logs.put("run", hot) }
+  }) == rule
 }
 
 test "a log is never rewritten" {

@@ -2,6 +2,7 @@
 import json { Json }
 import ./sample { Judgment }
 import ./setting { Setting }
+import ./temperature_log { Readings }
 import ./treatment { Celsius }
 
 pub type LoadStatus = running | judged | log_lost | canceled
@@ -26,6 +27,13 @@ pub data Load {
 }
 
 pub fn Load.has_alloy(self, name: Str) -> Bool { @places.any(place => place.alloy == name) }
+
+pub fn Load.is_judged_by(self, readings: Readings) -> Bool {
+  @status is :judged
+    and @log is some(log)
+    and readings.all(reading => reading.celsius <= log.peak_celsius)
+    and readings.any(reading => reading.celsius == log.peak_celsius)
+}
 
 // Whether this is the load that was claimed as `claimed`, leaving aside how it has ended.
 pub fn Load.has_same_plan(self, claimed: Load) -> Bool {

@@ -1,6 +1,8 @@
 // How a sample may move in one saved change. The store's rules judge every route by this, so it
 // mustn't call the methods that the routes move a sample with.
-import ./sample { Decision, Progress, Sample, Status }
+import ./load { Load }
+import ./sample { Decision, Judgment, Progress, Sample, Status }
+import ./treatment { Celsius }
 
 pub fn is_untreated(sample: Sample) -> Bool {
   sample.progress() == Progress { status: :waiting, step_index: 0, minutes_done: 0 }
@@ -9,10 +11,46 @@ pub fn is_untreated(sample: Sample) -> Bool {
 pub fn is_allowed(was: Sample, now: Sample) -> Bool {
   now.progress() == was.progress() or match was.status {
     :waiting => only_becomes(was, now, :in_load) or only_becomes(was, now, :withdrawn)
-    // Its step and its minutes depend on how the load ended, which this doesn't see.
+    // Its step and its minutes are left to `follows_ending`.
     :in_load => now.status is :waiting | :held | :finished
     :held => Decision.all.any(decision => follows_decision(was, now, decision))
     :finished | :scrapped | :withdrawn => false
+  }
+}
+
+// Whether a sample's judgment and its move are the right ones for the way that its load ended.
+pub fn follows_ending(was: Sample, now: Sample, judgment: Judgment?, load: Load) -> Bool {
+  match (load.status, load.log) {
+    (:canceled, none) => follows_cancellation(was, now, judgment)
+    (:log_lost, none) => follows_lost_log(was, now, judgment)
+    (:judged, some(log)) => follows_log(was, now, judgment, log.peak_celsius)
+    else => false
+  }
+}
+
+pub fn follows_cancellation(was: Sample, now: Sample, judgment: Judgment?) -> Bool {
+  judgment is none and only_becomes(was, now, :waiting)
+}
+
+pub fn follows_lost_log(was: Sample, now: Sample, judgment: Judgment?) -> Bool {
+  judgment == Judgment { verdict: :overheated, cause: :log_lost, minutes: 0 }
+    and only_becomes(was, now, :held)
+}
+
+// This takes the judgment's word for the minutes, which are slow to count again.
+pub fn follows_log(was: Sample, now: Sample, judgment: Judgment?, peak: Celsius) -> Bool {
+  Judgment { verdict, cause, minutes } = judgment else return false
+  (step, total) = (was.step(), was.minutes_done + minutes)
+  held = Progress { status: :held, step_index: was.step_index, minutes_done: total }
+  if peak > step.max_celsius {
+    verdict is :overheated and cause == :too_hot and now.progress() == held
+  } else if total > step.max_minutes {
+    verdict is :overheated and cause == :too_long and now.progress() == held
+  } else if total < step.min_minutes {
+    waiting = Progress { ..held, status: :waiting }
+    verdict is :needs_more_time and cause is none and now.progress() == waiting
+  } else {
+    verdict is :advances and cause is none and now.progress() == after_step(was, total)
   }
 }
 
