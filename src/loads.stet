@@ -75,6 +75,9 @@ fn claim_work(caller: SignedIn<Text>, request: Request, name: Str) -> Response {
 // Returns the new load and its id, or none if the furnace can run nothing that's waiting.
 fn start_load(edit state: State, edit tx: Tx, name: Str) -> (Text, Load)? {
   claim if (old state).is_valid() { state.is_valid() }
+  claim if succeeds and result is some((_, load)) { (old state).is_ready_for(load) }
+  claim if succeeds and result is some((_, load)) { (old state).setting_suits_all(load) }
+  claim if succeeds and result is some((_, load)) { not (old state).mixes_incompatible(load) }
 
   furnace = error.found(state.furnaces.get(name))
   if not furnace.in_service {
@@ -105,10 +108,12 @@ fn start_load(edit state: State, edit tx: Tx, name: Str) -> (Text, Load)? {
 }
 
 fn fill_furnace(edit state: State, edit tx: Tx, ids: [Text], load_id: Str) -> List<Place> {
+  claim result.size == ids.size and every at, place in result { place.sample == ids[at] }
   claim are_put_in(old state, state, result)
 
   var places = List<Place>()
-  for id in ids {
+  for done, id in ids {
+    invariant places.size == done and every at, place in places { place.sample == ids[at] }
     invariant are_put_in(old state, state, places)
 
     places.push(put_in(edit state, edit tx, id, load_id))
@@ -119,12 +124,16 @@ fn fill_furnace(edit state: State, edit tx: Tx, ids: [Text], load_id: Str) -> Li
 
 // These places' samples were waiting and are now in_load, and no other sample has changed.
 spec fn are_put_in(before: State, after: State, places: [Place]) -> Bool {
+  (every place in places {
+    before.samples.row(place.sample) is some(was)
+      and place.is_new_place_of(was)
+      and after.samples.row(place.sample) == Sample { ..was, status: :in_load }
+  }) and are_others_unchanged(before, after, places)
+}
+
+spec fn are_others_unchanged(before: State, after: State, places: [Place]) -> Bool {
   every id: Text {
-    if has_sample(places, id) {
-      before.samples.row(id)?.status == :waiting and after.samples.row(id)?.status == :in_load
-    } else {
-      after.samples.row(id) == before.samples.row(id)
-    }
+    has_sample(places, id) or after.samples.row(id) == before.samples.row(id)
   }
 }
 
@@ -219,10 +228,7 @@ spec fn are_taken_out(before: State, after: State, places: [Place], ending: Endi
   (every place in places {
     id = place.sample
     is_taken_out(before.samples.row(id), after.samples.row(id), place.judgment, ending)
-  })
-    and every id: Text {
-      has_sample(places, id) or after.samples.row(id) == before.samples.row(id)
-    }
+  }) and are_others_unchanged(before, after, places)
 }
 
 spec fn is_taken_out(before: Sample?, after: Sample?, judgment: Judgment?, ending: Ending) -> Bool {

@@ -143,17 +143,26 @@ pub State is saved_state.Stored {
     kept_history = tx.keeps_rule("history is never rewritten", history_is_fixed)
     proved require kept_history
 
+    loads_start_ready = loads.all_changes(before.loads, (_, old_row, new_row) => {
+      old_row is not none or (new_row is some(load) and before.is_ready_for(load))
+    })
+
+    kept_starts = tx.keeps_rule("a new load has waiting samples that fit", loads_start_ready)
+    proved require kept_starts
+
     settings_suit = loads.all_changes(before.loads, (_, old_row, new_row) => {
       old_row is not none or (new_row is some(load) and before.setting_suits_all(load))
     })
 
-    tx.guard_rule("a load's setting suits every sample", settings_suit)
+    kept_settings = tx.keeps_rule("a load's setting suits every sample", settings_suit)
+    proved require kept_settings
 
     alloys_can_share = loads.all_changes(before.loads, (_, old_row, new_row) => {
       old_row is not none or (new_row is some(load) and not before.mixes_incompatible(load))
     })
 
-    tx.guard_rule("incompatible alloys never share a load", alloys_can_share)
+    kept_alloys = tx.keeps_rule("incompatible alloys never share a load", alloys_can_share)
+    proved require kept_alloys
 
     ends_once = loads.all_old_rows(before.loads, load => load.status is :running)
     kept_ends_once = tx.keeps_rule("a load that has ended never changes", ends_once)
@@ -269,12 +278,30 @@ fn State.status_fits_loads(self, id: Str) -> Bool {
   @loads.count_by(it => it.sample, id) == if is_in_load { 1 } else { 0 }
 }
 
-fn State.setting_suits_all(self, load: Load) -> Bool {
+pub fn State.is_ready_for(self, load: Load) -> Bool {
   furnace = @furnaces.get(load.furnace) else return false
-  load.places.all(place => load.setting.suits(furnace, @sample(place.sample)))
+  load.status is :running
+    and load.log is none
+    and furnace.in_service
+    and 1 <= load.places.size <= furnace.capacity
+    and not load.repeats_a_sample()
+    and load.places.all(place => {
+      @samples.get(place.sample) is some(sample) and place.is_new_place_of(sample)
+    })
 }
 
-fn State.mixes_incompatible(self, load: Load) -> Bool {
-  names = Set.of(load.places.map(place => Text(@sample(place.sample).alloy)))
-  names.any(name => @alloys.get(name) is some(alloy) and alloy.incompatible_with.has_any(names))
+pub fn State.setting_suits_all(self, load: Load) -> Bool {
+  furnace = @furnaces.get(load.furnace) else return false
+  load.places.all(place => {
+    @samples.get(place.sample) is some(sample) and load.setting.suits(furnace, sample)
+  })
+}
+
+// `is_ready_for` sees to it that each place has its sample's alloy.
+pub fn State.mixes_incompatible(self, load: Load) -> Bool {
+  any at, place in load.places {
+    @alloys.get(place.alloy) is some(alloy) and any other_at, other in load.places {
+      other_at != at and alloy.incompatible_with.has(other.alloy)
+    }
+  }
 }

@@ -74,7 +74,7 @@ fn load_of(ids: [Text], minutes: Int = 60) -> Load {
     technician: "tom",
     claimed_at: Moment.epoch(),
     setting: Setting { celsius: 310, minutes, atmosphere: :argon },
-    places: ids.map(id => Place { sample: id, label: id, alloy: "cube", step: 1 }),
+    places: ids.map(id => Place { sample: id, label: "a", alloy: "cube", step: 1 }),
     is_fullest: true,
   }
 }
@@ -97,10 +97,41 @@ test "a new load has to suit its samples, and one that has ended never changes" 
   expect broken_rule(before, "tom", state => state.start_load(load_of(["a"]))) == ""
   expect broken_rule(before, "tom", state => state.start_load(load_of(["a"], 91)))
     == "a load's setting suits every sample"
-  expect broken_rule(before, "tom", state => state.start_load(load_of(["a", "b"])))
-    == "incompatible alloys never share a load"
   expect broken_rule(before, "tom", state => state.loads.put("old", load_of(["a"])))
     == "a load that has ended never changes"
+
+  var mixed = load_of(["a", "b"])
+  mixed.places[1].alloy = "nivarox"
+  if each(false, true) { mixed.places.reverse() }
+  expect broken_rule(before, "tom", state => state.start_load(mixed))
+    == "incompatible alloys never share a load"
+}
+
+test "a new load has waiting samples that fit, and describes them truly" {
+  rule = "a new load has waiting samples that fit"
+  var before = with_sample(:waiting)
+  for id in ["b", "c"] { before.samples.put(id, before.sample("a")) }
+  before.furnaces.put("tube", tube)
+  before.furnaces.put("broken", Furnace { ..tube, in_service: false })
+  expect broken_rule(before, "tom", state => state.start_load(load_of(["a", "b"]))) == ""
+
+  good = load_of(["a"])
+  judgment = Judgment { verdict: :advances, minutes: 60 }
+  bad = each(
+    load_of([]),
+    load_of(["a", "a"]),
+    load_of(["a", "b", "c"]),
+    Load { ..good, furnace: "broken" },
+    Load { ..good, furnace: "unknown" },
+    Load { ..good, status: :canceled },
+    Load { ..good, log: LogSummary { peak_celsius: 310, unlogged_seconds: 0 } },
+    Load { ..good, places: [Place { ..good.places[0], alloy: "steel" }] },
+    Load { ..good, places: [Place { ..good.places[0], label: "other" }] },
+    Load { ..good, places: [Place { ..good.places[0], step: 2 }] },
+    Load { ..good, places: [Place { ..good.places[0], judgment }] },
+  )
+
+  expect broken_rule(before, "tom", state => state.start_load(bad)) == rule
 }
 
 // Mia's sample is in the tube, in a load whose id is "run".
@@ -157,13 +188,18 @@ test "a sample is in_load exactly when a running load has it" {
   expect broken_rule(waiting, "tom", state => state.change_sample("a", s => s.status = :in_load))
     == rule
 
-  var running = with_running_load()
-  running.furnaces.put("box", tube)
-  second = Load { ..load_of(["a"]), furnace: "box" }
-  expect broken_rule(running, "tom", state => state.loads.put("new", second)) == rule
+  running = with_running_load()
   expect broken_rule(running, "tom", state => state.change_load(l => l.status = :canceled)) == rule
   expect broken_rule(running, "tom", state => state.change_sample("a", s => s.status = :waiting))
     == rule
+}
+
+test "a sample that's in a load can't go in another" {
+  var before = with_running_load()
+  before.furnaces.put("box", tube)
+  second = Load { ..load_of(["a"]), furnace: "box" }
+  expect broken_rule(before, "tom", state => state.loads.put("new", second))
+    == "a new load has waiting samples that fit"
 }
 
 // The sample has had 20 minutes of the first of its three steps.

@@ -1,6 +1,6 @@
 // One run of a furnace.
 import json { Json }
-import ./sample { Judgment }
+import ./sample { Judgment, Sample }
 import ./setting { Setting }
 import ./temperature_log { Readings }
 import ./treatment { Celsius }
@@ -11,6 +11,14 @@ pub LoadStatus is Json
 // A sample's place in a load. `step` is counted from 1.
 pub data Place { sample: Text, label: Text, alloy: Text, step: Int, judgment: Judgment? = none }
 pub Place is Json
+
+pub fn Place.is_new_place_of(self, sample: Sample) -> Bool {
+  sample.status is :waiting
+    and @label == sample.label
+    and @alloy == sample.alloy
+    and @step == sample.step_index + 1
+    and @judgment is none
+}
 
 pub data LogSummary { peak_celsius: Celsius, unlogged_seconds: Int }
 pub LogSummary is Json
@@ -27,6 +35,12 @@ pub data Load {
 }
 
 pub fn Load.has_alloy(self, name: Str) -> Bool { @places.any(place => place.alloy == name) }
+
+pub fn Load.repeats_a_sample(self) -> Bool {
+  any at in 0..@places.size {
+    any earlier in 0..at { @places[earlier].sample == @places[at].sample }
+  }
+}
 
 pub fn Load.is_judged_by(self, readings: Readings) -> Bool {
   @status is :judged
