@@ -30,6 +30,11 @@ pub fn plan_load(
     }
   }
 
+  // Even if the search gave up, no sample is left out that could have been added.
+  claim if result is some(plan) {
+    every at in 0..queue.size { not could_join(furnace, queue, alloys, plan.chosen, at) }
+  }
+
   oldest = try queue.find_where(sample => window_for(furnace, sample) is not none)
   everyone: List<Size> = List.filled_by(queue.size, at => at)
   in_turn = fill(furnace, queue, alloys, oldest, everyone)
@@ -67,10 +72,16 @@ fn fill(furnace: Furnace, queue: [Sample], alloys: Alloys, first: Size, offered:
   claim every at in result.chosen { at < queue.size and result.setting.suits(furnace, queue[at]) }
   claim can_share(queue, alloys, result.chosen)
   claim 1 <= result.chosen.size <= furnace.capacity and result.chosen[0] == first
+  claim every at in offered { not could_join(furnace, queue, alloys, result.chosen, at) }
 
   var window = window_for(furnace, queue[first]) else panic("the furnace can run the first sample")
   var chosen: List<Size> = [first]
-  for next in offered {
+  for done, next in offered {
+    invariant every at in offered[..done] { not could_join(furnace, queue, alloys, chosen, at) }
+    invariant every setting: Setting {
+      if suits_each(setting, furnace, queue, chosen) { window.has(setting) }
+    }
+
     invariant every at in chosen { at < queue.size and all_suit(window, furnace, queue[at]) }
 
     if chosen.size == furnace.capacity { break }
@@ -90,6 +101,30 @@ spec fn all_suit(window: Window, furnace: Furnace, sample: Sample) -> Bool {
   every setting: Setting {
     if window.has(setting) { setting.suits(furnace, sample) }
   }
+}
+
+spec fn suits_each(setting: Setting, furnace: Furnace, queue: [Sample], chosen: [Size]) -> Bool {
+  every at in chosen { at < queue.size and setting.suits(furnace, queue[at]) }
+}
+
+// Whether the load would still be allowed with `other` added, at any setting at all.
+pub spec fn could_join(
+  furnace: Furnace,
+  queue: [Sample],
+  alloys: Alloys,
+  chosen: [Size],
+  other: Int,
+) -> Bool {
+  0 <= other < queue.size
+    and chosen.size < furnace.capacity
+    and (every at in chosen {
+      at != other
+        and at < queue.size
+        and not are_incompatible(alloys, queue[at].alloy, queue[other].alloy)
+    })
+    and any setting: Setting {
+      setting.suits(furnace, queue[other]) and suits_each(setting, furnace, queue, chosen)
+    }
 }
 
 // No sample is chosen twice, and no two have incompatible alloys.
