@@ -75,9 +75,21 @@ fn claim_work(caller: SignedIn<Text>, request: Request, name: Str) -> Response {
 // Returns the new load and its id, or none if the furnace can run nothing that's waiting.
 fn start_load(edit state: State, edit tx: Tx, name: Str) -> (Text, Load)? {
   claim if (old state).is_valid() { state.is_valid() }
+  claim if succeeds and result is some((id, load)) {
+    state.loads.row(id) == load and load.furnace == name
+  }
+
   claim if succeeds and result is some((_, load)) { (old state).is_ready_for(load) }
   claim if succeeds and result is some((_, load)) { (old state).setting_suits_all(load) }
   claim if succeeds and result is some((_, load)) { not (old state).mixes_incompatible(load) }
+  claim if succeeds and result is some((_, load)) { (old state).oldest_leads(load) }
+
+  // A free furnace that's in service gets work whenever there's any for it.
+  claim succeeds
+    == ((old state).furnaces.row(name)?.in_service == true and not (old state).is_busy(name))
+  claim if succeeds and result is none {
+    every id: Text { not (old state).is_work_for(name, id) }
+  }
 
   furnace = error.found(state.furnaces.get(name))
   if not furnace.in_service {
@@ -90,6 +102,15 @@ fn start_load(edit state: State, edit tx: Tx, name: Str) -> (Text, Load)? {
 
   ids = state.samples.all_with_key(it => it.status, Status.waiting.name).keys()
   queue = ids.map(id => state.sample(id))
+  prove every i in 0..ids.size {
+    every j in 0..i { ids[j] < ids[i] }
+  }
+
+  prove every id: Text {
+    if state.samples.row(id)?.status == :waiting { ids.has(id) }
+  }
+
+  prove every at, id in ids { state.samples.row(id) == queue[at] }
   plan = try planner.plan_load(furnace, queue, state.alloys.all().to_map())
 
   load_id = tx.new_id()
@@ -185,7 +206,18 @@ fn end(caller: SignedIn<Text>, request: Request, id: Str, ending: Ending) -> Res
 }
 
 fn end_load(edit state: State, edit tx: Tx, id: Str, ending: Ending) -> Load {
+  claim succeeds == ((old state).loads.row(id)?.status == :running)
   claim if (old state).is_valid() { state.is_valid() }
+
+  // What's saved is what the technician reported, and it's what they're shown.
+  claim if succeeds { state.loads.row(id) == result }
+  claim if succeeds {
+    match ending {
+      :canceled => result.status is :canceled
+      :log_lost => result.status is :log_lost
+      :judged(readings) => result.status is :judged and state.logs.row(id) == readings
+    }
+  }
 
   var load = error.found(state.loads.get(id))
   if load.status is not :running {

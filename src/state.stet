@@ -9,6 +9,7 @@ import ./lab/history { Entry, Event }
 import ./lab/load { Load }
 import ./lab/moves
 import ./lab/sample { Sample, Status }
+import ./lab/setting { Setting }
 import ./lab/temperature_log { Readings }
 
 // The library's rank for a manager's account. Everyone else has 0, and a Role.
@@ -66,7 +67,13 @@ pub fn State.sample(self, id: Str) -> Sample {
 
 // Returns the id of the load that's in the furnace.
 pub fn State.running_load(self, furnace: Str) -> Text? {
+  claim (result is not none) == @is_busy(furnace)
+
   @loads.find(it => it.furnace, furnace).map(((id, _)) => id)
+}
+
+pub spec fn State.is_busy(self, furnace: Str) -> Bool {
+  any id: Text { @loads.row(id) is some(load) and load.occupies(furnace) }
 }
 
 pub fn State.record(edit self, edit tx: Tx, sample_id: Str, take event: Event) {
@@ -226,6 +233,7 @@ pub State is saved_state.Stored {
     if not tx.skips_proof {
       proved require if before.is_valid() { after.is_valid() }
       proved require judgments_count_the_log(before, after)
+      proved require new_loads_serve_the_oldest(before, after)
     }
   }
 }
@@ -263,6 +271,28 @@ spec fn judgments_count_the_log(before: State, after: State) -> Bool {
       }
     }
   }
+}
+
+spec fn new_loads_serve_the_oldest(before: State, after: State) -> Bool {
+  every id: Text {
+    if before.loads.row(id) is none and after.loads.row(id) is some(load) {
+      before.oldest_leads(load)
+    }
+  }
+}
+
+pub spec fn State.oldest_leads(self, load: Load) -> Bool {
+  load.places.size > 0 and every id: Text {
+    if @is_work_for(load.furnace, id) { load.places[0].sample <= id }
+  }
+}
+
+// Whether the sample is waiting, and some setting of this furnace would suit it.
+pub spec fn State.is_work_for(self, furnace_name: Str, sample_id: Str) -> Bool {
+  @furnaces.row(furnace_name) is some(furnace)
+    and @samples.row(sample_id) is some(sample)
+    and sample.status is :waiting
+    and any setting: Setting { setting.suits(furnace, sample) }
 }
 
 fn samples_follow_ending(before: State, after: State, load: Load) -> Bool {

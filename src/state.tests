@@ -2,7 +2,6 @@
 // would notice if a rule were weakened or removed.
 import ./lab/load { LogSummary, Place }
 import ./lab/sample { Cause, Judgment, Verdict }
-import ./lab/setting { Setting }
 import ./lab/temperature_log { Reading }
 import ./lab/treatment { Celsius, Step }
 
