@@ -269,7 +269,9 @@ spec fn is_taken_out(before: Sample?, after: Sample?, judgment: Judgment?, endin
     :canceled => moves.follows_cancellation(was, now, judgment)
     :log_lost => moves.follows_lost_log(was, now, judgment)
     :judged(readings) => moves.follows_log(was, now, judgment, temperature_log.peak(readings))
-      and judgment?.minutes == temperature_log.whole_minutes(readings, was.step())
+      and judgment is some(given)
+      and given.minutes == temperature_log.whole_minutes(readings, was.step())
+      and given.minutes * 60 <= temperature_log.seconds_inside(readings, was.step())
   }
 }
 

@@ -3,6 +3,7 @@
 import json { Json }
 import server/saved_state { Tx }
 import server/store
+import ./harms
 import ./lab/alloy { Alloy }
 import ./lab/furnace { Furnace }
 import ./lab/history { Entry, Event }
@@ -234,6 +235,7 @@ pub State is saved_state.Stored {
       proved require if before.is_valid() { after.is_valid() }
       proved require judgments_count_the_log(before, after)
       proved require new_loads_serve_the_oldest(before, after)
+      proved require harms.are_avoided(before, after, tx.user_id)
     }
   }
 }

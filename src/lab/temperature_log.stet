@@ -79,7 +79,7 @@ spec fn last_interval(readings: [Reading], step: Step) -> Int {
   if is_too_cold or is_too_hot or b.second - a.second > 60 { 0 } else { b.second - a.second }
 }
 
-spec fn seconds_inside(readings: [Reading], step: Step) -> Int {
+pub spec fn seconds_inside(readings: [Reading], step: Step) -> Int {
   if readings.size < 2 { return 0 }
   seconds_inside(readings[..readings.size - 1], step) + last_interval(readings, step)
 }
