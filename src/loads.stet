@@ -111,10 +111,16 @@ fn start_load(edit state: State, edit tx: Tx, name: Str) -> (Text, Load)? {
   }
 
   prove every at, id in ids { state.samples.row(id) == queue[at] }
-  plan = try planner.plan_load(furnace, queue, state.alloys.all().to_map())
+  alloys = state.alloys.all().to_map()
+  plan = try planner.plan_load(furnace, queue, alloys)
 
   load_id = tx.new_id()
   places = fill_furnace(edit state, edit tx, plan.chosen.map(at => ids[at]), load_id)
+
+  // These carry the planner's claim about alloys over to the stored rows.
+  prove every alloy: Text { identical(alloys.get(alloy), (old state).alloys.row(alloy)) }
+  prove every at, place in places { place.alloy == queue[plan.chosen[at]].alloy }
+
   load = Load {
     furnace: name,
     technician: tx.user_id,
@@ -149,13 +155,29 @@ spec fn are_put_in(before: State, after: State, places: [Place]) -> Bool {
     before.samples.row(place.sample) is some(was)
       and place.is_new_place_of(was)
       and after.samples.row(place.sample) == Sample { ..was, status: :in_load }
-  }) and are_others_unchanged(before, after, places)
+  })
+    and are_others_unchanged(before, after, places)
+    and are_recorded(before, after, places)
 }
 
 spec fn are_others_unchanged(before: State, after: State, places: [Place]) -> Bool {
   every id: Text {
     has_sample(places, id) or after.samples.row(id) == before.samples.row(id)
   }
+}
+
+// Each of these samples has a new entry in its history. No other has, and none is a decision.
+spec fn are_recorded(before: State, after: State, places: [Place]) -> Bool {
+  (every id: Text {
+    added = after.entry_count(id) - before.entry_count(id)
+    if has_sample(places, id) { added > 0 } else { added == 0 }
+  })
+    and every key: (Text, Text) {
+      after.history.row(key) == before.history.row(key)
+        or (before.history.row(key) is none
+          and has_sample(places, key.0)
+          and after.history.row(key)?.event is not some(:decided(_)))
+    }
 }
 
 fn put_in(edit state: State, edit tx: Tx, id: Str, load_id: Str) -> Place {
@@ -260,7 +282,9 @@ spec fn are_taken_out(before: State, after: State, places: [Place], ending: Endi
   (every place in places {
     id = place.sample
     is_taken_out(before.samples.row(id), after.samples.row(id), place.judgment, ending)
-  }) and are_others_unchanged(before, after, places)
+  })
+    and are_others_unchanged(before, after, places)
+    and are_recorded(before, after, places)
 }
 
 spec fn is_taken_out(before: Sample?, after: Sample?, judgment: Judgment?, ending: Ending) -> Bool {

@@ -77,7 +77,20 @@ pub spec fn State.is_busy(self, furnace: Str) -> Bool {
   any id: Text { @loads.row(id) is some(load) and load.occupies(furnace) }
 }
 
+pub spec fn State.entry_count(self, sample_id: Text) -> Int { @history.count_in(:under(sample_id)) }
+
 pub fn State.record(edit self, edit tx: Tx, sample_id: Str, take event: Event) {
+  claim every id: Text {
+    @entry_count(id) == (old self).entry_count(id) + (if id == sample_id { 1 } else { 0 })
+  }
+
+  claim every key: (Text, Text) {
+    @history.row(key) == (old @history).row(key)
+      or ((old @history).row(key) is none
+        and key.0 == sample_id
+        and @history.row(key) == Entry { at: tx.now, by: tx.user_id, event: old event })
+  }
+
   entry_id = tx.new_id()
   @history.insert((sample_id, entry_id), Entry { at: tx.now, by: tx.user_id, event })
 }
@@ -145,11 +158,20 @@ pub State is saved_state.Stored {
       history.count_under(id) > before.history.count_under(id)
     })
 
-    tx.guard_rule("each change to a sample is recorded", is_recorded)
+    kept_records = tx.keeps_rule("each change to a sample is recorded", is_recorded)
+    proved require kept_records
 
     history_is_fixed = history.all_old_rows(before.history, _ => false)
     kept_history = tx.keeps_rule("history is never rewritten", history_is_fixed)
     proved require kept_history
+
+    decisions_are_followed = history.all_changes(before.history, ((id, _), _, new_row) => {
+      entry = new_row else return true
+      moves.agrees_on_decision(before.samples.get(id), samples.get(id), entry)
+    })
+
+    kept_decisions = tx.keeps_rule("a held sample moves as was decided", decisions_are_followed)
+    proved require kept_decisions
 
     loads_start_ready = loads.all_changes(before.loads, (_, old_row, new_row) => {
       old_row is not none or (new_row is some(load) and before.is_ready_for(load))

@@ -1,7 +1,8 @@
 // These tests break each rule in `State.rules` on purpose. The routes never do, so nothing else
 // would notice if a rule were weakened or removed.
+import ./lab/history { Decided }
 import ./lab/load { LogSummary, Place }
-import ./lab/sample { Cause, Judgment, Verdict }
+import ./lab/sample { Cause, Decision, Judgment, Verdict }
 import ./lab/temperature_log { Reading }
 import ./lab/treatment { Celsius, Step }
 
@@ -45,10 +46,12 @@ fn with_sample(status: Status, minutes_done: Size = 0, step_count: Size = 1) -> 
   state
 }
 
-fn State.change_sample(edit self, id: Str, change: fn(edit Sample)) {
+fn State.change_sample(edit self, id: Str, change: fn(edit Sample), event: Event = :requested) {
   expect @samples.update(id, sample => change(edit sample))
-  @history.put((id, "1"), Entry { at: Moment.epoch(), by: "mia", event: :requested })
+  @history.put((id, "1"), Entry { at: Moment.epoch(), by: "mia", event })
 }
+
+fn decided(decision: Decision) -> Event { :decided(Decided { decision, note: "" }) }
 
 test "a sample's alloy and steps never change" {
   (before, rule) = (with_sample(:waiting), "a sample's alloy and steps never change")
@@ -281,7 +284,7 @@ test "a log is never rewritten" {
 test "only its metallurgist moves a held sample" {
   user_id = each("mia", "max", "tom", "boss")
   broken = broken_rule(with_sample(:held), user_id, state => {
-    state.change_sample("a", sample => sample.status = :finished)
+    state.change_sample("a", sample => sample.status = :finished, decided(:advance))
   })
 
   expect broken == if user_id == "mia" { "" } else { "only its metallurgist moves a held sample" }
@@ -304,7 +307,12 @@ test "only its metallurgist withdraws a sample" {
 
 // Tries giving sample "a" each status, step and minutes after `make_edit`, and lists those that the
 // rules accept, as in "waiting 0 20".
-fn accepted_moves(before: State, user_id: Str, make_edit: fn(edit State)) -> List<Text> {
+fn accepted_moves(
+  before: State,
+  user_id: Str,
+  make_edit: fn(edit State),
+  event: Event = :requested,
+) -> List<Text> {
   var accepted = List<Text>()
   for status in Status.all {
     for step_index in 0..before.sample("a").steps.size {
@@ -315,7 +323,7 @@ fn accepted_moves(before: State, user_id: Str, make_edit: fn(edit State)) -> Lis
           make_edit(edit state)
           state.change_sample("a", sample => {
             sample = Sample { ..sample, status, step_index, minutes_done }
-          })
+          }, event)
         })
 
         if broken.is_empty() { accepted.push("{status} {step_index} {minutes_done}") }
@@ -329,7 +337,7 @@ fn accepted_moves(before: State, user_id: Str, make_edit: fn(edit State)) -> Lis
 test "outside a load, not even its metallurgist adds minutes to a sample, or skips a step" {
   (status, expected) = each(
     (Status.waiting, "waiting 0 20, withdrawn 0 20"),
-    (Status.held, "waiting 0 0, waiting 0 20, waiting 1 0, held 0 20, scrapped 0 20"),
+    (Status.held, "held 0 20"),
     (Status.finished, "finished 0 20"),
     (Status.scrapped, "scrapped 0 20"),
     (Status.withdrawn, "withdrawn 0 20"),
@@ -337,6 +345,20 @@ test "outside a load, not even its metallurgist adds minutes to a sample, or ski
 
   before = with_sample(status, minutes_done: 20, step_count: 3)
   expect accepted_moves(before, "mia", _ => {}).join(", ") == expected
+}
+
+test "a held sample moves just as its history says was decided, and no other can be decided" {
+  (decision, expected) = each(
+    (Decision.advance, "waiting 1 0"),
+    (Decision.resume, "waiting 0 20"),
+    (Decision.repeat, "waiting 0 0"),
+    (Decision.scrap, "scrapped 0 20"),
+  )
+
+  status = each(Status.all)
+  before = with_sample(status, minutes_done: 20, step_count: 3)
+  expect accepted_moves(before, "mia", _ => {}, decided(decision)).join(", ")
+    == if status is :held { expected } else { "" }
 }
 
 test "a new sample is waiting, on its first step, with no minutes" {

@@ -1,5 +1,6 @@
 // How a sample may move in one saved change. The store's rules judge every route by this, so it
 // mustn't call the methods that the routes move a sample with.
+import ./history { Entry }
 import ./load { Load }
 import ./sample { Decision, Judgment, Progress, Sample, Status }
 import ./treatment { Celsius }
@@ -57,6 +58,18 @@ pub fn follows_log(was: Sample, now: Sample, judgment: Judgment?, peak: Celsius)
 // Whether the sample takes this status, and keeps its step and its minutes.
 fn only_becomes(was: Sample, now: Sample, status: Status) -> Bool {
   now.progress() == Progress { ..was.progress(), status }
+}
+
+// Whether a new entry in a sample's history is true about decisions: a held sample only moves by
+// one, and one is only recorded if its metallurgist made it and it was carried out.
+pub fn agrees_on_decision(before: Sample?, after: Sample?, entry: Entry) -> Bool {
+  :decided(decided) =
+    entry.event else return before?.status != :held or after?.progress() == before?.progress()
+
+  (some(was), some(now)) = (before, after) else return false
+  was.status is :held
+    and entry.by == was.metallurgist
+    and follows_decision(was, now, decided.decision)
 }
 
 fn follows_decision(was: Sample, now: Sample, decision: Decision) -> Bool {
