@@ -112,6 +112,15 @@ pub State is saved_state.Stored {
     kept_furnaces = tx.keeps_rule("only a manager changes a furnace", furnaces_by_manager)
     proved require kept_furnaces
 
+    pairs_stay_apart = alloys.all_changes(before.alloys, (_, old_row, new_row) => {
+      was = old_row else return true
+      tx.role >= manager_rank
+        or (new_row is some(now) and now.incompatible_with.has_all(was.incompatible_with))
+    })
+
+    kept_pairs = tx.keeps_rule("only a manager lifts an incompatibility", pairs_stay_apart)
+    proved require kept_pairs
+
     requests_are_fixed = samples.all_changes(before.samples, (_, old_row, new_row) => {
       was = old_row else return true
       new_row is some(now) and now.alloy == was.alloy and now.steps == was.steps

@@ -29,6 +29,17 @@ test "only a manager changes a furnace" {
     == "only a manager changes a furnace"
 }
 
+test "only a manager lifts an incompatibility" {
+  var before = State {}
+  before.alloys.put("cube", Alloy { incompatible_with: Set.of(["nivarox"]) })
+
+  user_id = each("mia", "boss")
+  rule = if user_id == "boss" { "" } else { "only a manager lifts an incompatibility" }
+  swapped = Alloy { incompatible_with: Set.of(["steel"]) }
+  expect broken_rule(before, user_id, state => state.alloys.put("cube", swapped)) == rule
+  expect broken_rule(before, user_id, state => state.alloys.remove("cube")) == rule
+}
+
 const aging = Step {
   min_celsius: 300,
   max_celsius: 320,
