@@ -1,9 +1,11 @@
 // These tests run the real server on a simulated network, disk and clock.
 import json
+import random
 import tasks
 import server/access_test { Customer }
 import server/request_search
 import server/scenarios { Reply, TestClient, anonymous, as_user, kill, start }
+import ./lab/sample { Decision, Status }
 import ./lab/temperature_log { Reading }
 import ./lab/treatment { Atmosphere, Celsius, Minutes, Step }
 
@@ -387,6 +389,123 @@ test "when a metallurgist leaves, a manager can hand their held sample to anothe
     expect hand_over(max, id, max_id).status() == 403
     expect hand_over(lab.boss, id, max_id).text_at("status") == "held"
     expect decide(max, id, "scrap").text_at("status") == "scrapped"
+  })
+}
+
+// A plain model of the lab, which shares none of the service's logic. The proofs stop at the store,
+// so this checks that what's sent is what gets done, and that what's saved is what's shown.
+data ModelSample {
+  id: Text,
+  alloy: Text,
+  steps: List<Step>,
+  status: Status = :waiting,
+  step: Int = 1,
+  minutes: Int = 0,
+}
+
+fn ModelSample.limits(self) -> Step { @steps[@step - 1] }
+
+fn ModelSample.pass_step(edit self) {
+  self = if @step == @steps.size {
+    ModelSample { ..self, status: :finished }
+  } else {
+    ModelSample { ..self, status: :waiting, step: @step + 1, minutes: 0 }
+  }
+}
+
+// Returns the verdict.
+fn ModelSample.heat(edit self, celsius: Celsius, minutes: Int) -> Text {
+  limits = @limits()
+  if limits.min_celsius <= celsius <= limits.max_celsius { @minutes += minutes }
+  if celsius > limits.max_celsius or @minutes > limits.max_minutes {
+    @status = :held
+    "overheated"
+  } else if @minutes < limits.min_minutes {
+    @status = :waiting
+    "needs_more_time"
+  } else {
+    @pass_step()
+    "advances"
+  }
+}
+
+// Returns whether the decision is accepted.
+fn ModelSample.decide(edit self, decision: Decision) -> Bool {
+  if @status is not :held { return false }
+  match decision {
+    :advance => @pass_step()
+    :resume if @minutes >= @limits().min_minutes => return false
+    :resume => @status = :waiting
+    :repeat => self = ModelSample { ..self, status: :waiting, minutes: 0 }
+    :scrap => @status = :scrapped
+  }
+
+  true
+}
+
+fn Lab.random_request(self, edit rng: random.Rng) -> ModelSample {
+  kinds = [step((300, 320), (2, 4)), step((310, 330), (3, 3)), step((320, 340), (1, 5))]
+  steps = List.filled_by(1 + rng.below(3), _ => kinds[rng.below(kinds.size)])
+  alloy = if rng.below(4) == 0 { "cube" } else { "nivarox" }
+  ModelSample { id: request(@mia, steps, alloy), alloy, steps }
+}
+
+fn expect_safe_load(load: Reply, model: [ModelSample]) {
+  loaded = model.filter(sample => samples_in(load).has(sample.id))
+  expect loaded.map(sample => sample.id) == samples_in(load)
+  expect model.first_where(sample => sample.status is :waiting)?.id == loaded[0].id
+
+  celsius = json.decode<Celsius>(load.json_at("setting.celsius"))
+  for sample in loaded {
+    (limits, minutes) = (sample.limits(), sample.minutes + load.int_at("setting.minutes"))
+    expect sample.status is :waiting and sample.alloy == loaded[0].alloy
+    expect limits.min_celsius <= celsius <= limits.max_celsius
+    expect limits.min_minutes <= minutes <= limits.max_minutes
+  }
+}
+
+fn Lab.end_at_random(self, load: Reply, edit model: List<ModelSample>, edit rng: random.Rng) {
+  temperatures: List<Celsius> = [299, 310, 320, 320, 330]
+  (celsius, minutes) = (temperatures[rng.below(temperatures.size)], rng.below(5))
+  route = ["cancel", "log-lost", "log", "log", "log", "log"][rng.below(6)]
+  body = if route == "log" { steady_log(celsius, minutes) } else { "" }
+  ended = @tom.post("/loads/{load.text_at("id")}/{route}", body)
+  expect @mia.get("/loads/{load.text_at("id")}").body == ended.body
+
+  for edit sample in model {
+    at = samples_in(load).find(sample.id) else continue
+    match route {
+      "cancel" => sample.status = :waiting
+      "log-lost" => sample.status = :held
+      else => {
+        verdict = sample.heat(celsius, minutes)
+        expect ended.text_at("places.{at}.judgment.verdict") == verdict
+      }
+    }
+  }
+}
+
+test "the server agrees with a plain model of the lab" (seed: u64) with scenarios {
+  set_time_limit(5m)
+  with_lab(lab => {
+    var rng = random.new(seed), model = List<ModelSample>()
+    for _ in 0..8 {
+      model.push(lab.random_request(edit rng))
+      load = lab.claim_work()
+      expect_safe_load(load, model)
+      lab.end_at_random(load, edit model, edit rng)
+
+      for edit sample in model {
+        if rng.below(2) == 0 {
+          decision = Decision.all[rng.below(Decision.all.size)]
+          status = if sample.decide(decision) { 200 } else { 409 }
+          expect decide(lab.mia, sample.id, decision.name).status() == status
+        }
+
+        expect lab.progress(sample.id)
+          == "{sample.status}, step {sample.step}, {sample.minutes} min"
+      }
+    }
   })
 }
 
