@@ -303,6 +303,35 @@ test "a log that's sent twice at once counts once" with scenarios {
   })
 }
 
+test "of a hot log and a cancellation at the same time, just one ends the load" with scenarios {
+  with_lab(lab => {
+    id = request(lab.mia, [step()])
+    load = lab.claim_work().text_at("id")
+    calls = [("log", steady_log(321, 1)), ("cancel", "")]
+    statuses = simulate(only: [], () => {
+      tasks.map_index(2, i => lab.tom.post("/loads/{load}/{calls[i].0}", calls[i].1).status())
+    })
+
+    expect statuses.sorted() == [200, 409]
+    status = if statuses[0] == 200 { "held" } else { "waiting" }
+    expect lab.progress(id) == "{status}, step 1, 0 min"
+  })
+}
+
+test "a sample that's withdrawn as it's claimed goes just one way" with scenarios {
+  with_lab(lab => {
+    id = request(lab.mia, [step()])
+    statuses = simulate(only: [], () => tasks.map_index(2, i => {
+      reply = if i == 0 { lab.claim_work() } else { lab.mia.post("/samples/{id}/withdraw", "") }
+      reply.status()
+    }))
+
+    is_claimed = statuses[0] == 201
+    expect statuses == if is_claimed { [201, 409] } else { [204, 200] }
+    expect lab.progress(id) == "{if is_claimed { "in_load" } else { "withdrawn" }}, step 1, 0 min"
+  })
+}
+
 test "whatever fails, an acknowledged log is kept, and a retry counts it once" with scenarios {
   set_time_limit(5m)
   with_lab(lab => {
@@ -340,6 +369,20 @@ test "an overheated sample waits for its own metallurgist" with scenarios {
     expect List.filled_by(4, i => history.text_at("history.{i}.event.type"))
       == ["requested", "loaded", "judged", "decided"]
     expect history.text_at("history.3.event.note") == "hardness checked"
+  })
+}
+
+test "of two decisions at the same time, just one is carried out" with scenarios {
+  with_lab(lab => {
+    id = request(lab.mia, [step()])
+    expect lab.return_log(lab.claim_work(), steady_log(321, 1)).status() == 200
+    statuses = simulate(only: [], () => {
+      tasks.map_index(2, i => decide(lab.mia, id, ["scrap", "repeat"][i]).status())
+    })
+
+    expect statuses.sorted() == [200, 409]
+    status = if statuses[0] == 200 { "scrapped" } else { "waiting" }
+    expect lab.progress(id) == "{status}, step 1, 0 min"
   })
 }
 
