@@ -270,6 +270,16 @@ test "one log gives three samples three different verdicts" with scenarios {
   })
 }
 
+test "a gap in a log earns nothing, and the load shows it" with scenarios {
+  with_lab(lab => {
+    id = request(lab.mia, [step()])
+    log = `{"readings":[{"second":0,"celsius":310},{"second":3600,"celsius":315}]}`
+    expect lab.return_log(lab.claim_work(), log).json_at("log")
+      == `{"peak_celsius":315.00,"unlogged_seconds":3600}`
+    expect lab.progress(id) == "waiting, step 1, 0 min"
+  })
+}
+
 test "a log that's empty, out of order or impossible is refused" with scenarios {
   with_lab(lab => {
     id = request(lab.mia, [step()])

@@ -268,6 +268,13 @@ test accepted_outcomes {
   71, 320.01 => "too_hot: held 0 91"
 }
 
+test "a log can't pass a sample over" {
+  expect accepted_moves(with_load_to_end(), "tom", state => {
+    state.judge_load(321, Judgment { verdict: :overheated, cause: :too_hot, minutes: 0 })
+    state.change_load(load => load.places[0].judgment = none)
+  }).is_empty()
+}
+
 test "a load is judged by the log that's saved" {
   (before, rule) = (with_load_to_end(), "a load is judged by the log that's saved")
   hot: Readings = [Reading { second: 0, celsius: 999 }]
