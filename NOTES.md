@@ -15,6 +15,8 @@
 4. If my sample is overheated, it doesn't advance until I decide.
 5. A claim serves the oldest request that the furnace can run, and as many others as fit.
 6. A sample is in one load at a time, a furnace runs one load at a time, and a log counts once.
+7. A load keeps its setting and its samples, and a sample is `in_load` exactly while a running load has it.
+8. Once my sample is finished, scrapped or withdrawn, it stays so.
 
 ## Other rules
 - A request keeps its age through all its steps, and when it comes back from a load or a hold.

@@ -68,19 +68,33 @@ Samples, histories and loads come in pages: pass `?limit=` (up to 200), and a re
 
 ## What's proved, and what isn't
 
-**Proved of the planner and the judge,** in src/lab/, for every call that returns:
-- A planned setting is one that the furnace can run, and is within the temperature, remaining time and atmosphere of every sample in the plan.
-- A plan has no two incompatible alloys, no sample twice, and no more samples than the furnace holds.
-- If any setting would suit a sample in the queue, there's a plan, and it's led by that sample or one ahead of it.
-- A log counts for exactly its whole minutes inside the sample's range, and never for more time than it shows there.
-- A log holds a sample exactly when a reading is above its range or it has had too many minutes. Otherwise the sample advances one step if it has enough minutes, and waits for more if it doesn't.
+**Proved of every change that a route saves,** including routes that are added later (src/state.stet, src/lab/moves.stet and src/harms.stet):
+- A new load has only waiting samples, each once, and fits a furnace that's in service. Its setting is one that the furnace can run, and is within the temperature, remaining time and atmosphere of each sample. No two of its alloys are incompatible at that time.
+- A new load is led by the oldest waiting request that its furnace could run.
+- A load keeps its furnace, setting and samples. It only changes by ending, once, and is never removed.
+- A sample is `in_load` exactly when a running load has it, and no two running loads share a sample or a furnace. This holds of any data that began empty and was only changed by this version. Data from before isn't scanned.
+- A load is judged exactly when a log is saved for it. That log counts for exactly its whole minutes inside each sample's range, and never for more time than it shows there. Nothing else adds minutes.
+- A log holds a sample exactly when a reading is above its range or it has had too many minutes. Otherwise the sample advances one step if it has enough minutes, and waits for more if it doesn't. The load records that verdict.
+- A canceled load's samples wait again, and a lost log holds them, on the same step with the same minutes.
+- A held sample keeps its status, step and minutes until its metallurgist decides. It then advances one step, resumes, repeats or is scrapped, as its history says was decided. No sample advances but by that or by a log.
+- A new sample has had no treatment. Only its metallurgist withdraws it, and only while it waits. One that's finished, scrapped or withdrawn stays so.
+- Each change to a sample adds to its history. Histories, logs and a sample's alloy and steps are never rewritten.
+- Only a manager gives roles, changes a furnace, lifts an incompatibility or hands a sample over.
 
-**Proved of every route,** assuming that the store works as its authors say: a held sample stays held, on the same step, unless the change is made by its metallurgist.
+**Proved of the functions that the routes call** (src/loads.stet and src/lab/):
+- A claim is refused only if the furnace is unknown, out of service or busy, and gets no load only if the furnace can run nothing that's waiting.
+- A plan leaves out no sample of its queue that could be added to it, at any setting.
+- Ending a load is refused only if it isn't running, and saves the log that it's given.
+- A decision is refused only if the sample isn't held, or it would resume a step that has all its minutes.
 
-**Checked before each change is saved** (src/state.stet): a new load's setting and alloys, once more, against the stored rows; one running load for each furnace and each sample; that ended loads, logs, histories and a sample's steps never change; and that only a manager hands a sample over.
+**Where the proofs stop.** They assume that the store works as its authors say. They cover calls that return, so a request could still panic or run into a limit, and then saves nothing. They don't see requests or replies. "Oldest" means the lowest id. What suits a sample is defined by `Setting.suits`, and a whole minute by `whole_minutes`, so those two are worth reading.
+
+**Checked before each change is saved:** the quotas, which aren't proved, and the first list once more, apart from the oldest request and the count of a log's minutes.
 
 **Only tested:**
-- That a load has as many samples as fit. It's compared with trying every possible load, on small queues.
-- That the routes give the planner the waiting samples in order, and save and show what the planner and the judge returned.
-- Who may use the other routes, and what happens with simultaneous requests, crashes and disk faults.
+- That no other choice of samples would make a fuller load, and that older requests win a tie. The plan is compared with trying every possible load, on small queues.
+- That the routes act on what was sent, load the whole plan and show what was saved, and that ids follow the order of requests. The server is compared with a plain model of the lab, as well as with examples.
+- What a history says of events other than decisions, and a load's `unlogged_seconds`.
+- Signing in, which routes need a metallurgist or a technician, and that only a leaver's sample is handed over.
+- What happens with simultaneous requests, crashes and disk faults.
 - The largest sizes, in test/run.stet. A claim on a queue of 10,000 took about 0.1 s at worst.

@@ -102,6 +102,8 @@ fn start_load(edit state: State, edit tx: Tx, name: Str) -> (Text, Load)? {
 
   ids = state.samples.all_with_key(it => it.status, Status.waiting.name).keys()
   queue = ids.map(id => state.sample(id))
+
+  // The queue has every waiting sample, oldest first.
   prove every i in 0..ids.size {
     every j in 0..i { ids[j] < ids[i] }
   }
@@ -111,6 +113,7 @@ fn start_load(edit state: State, edit tx: Tx, name: Str) -> (Text, Load)? {
   }
 
   prove every at, id in ids { state.samples.row(id) == queue[at] }
+
   alloys = state.alloys.all().to_map()
   plan = try planner.plan_load(furnace, queue, alloys)
 
@@ -231,7 +234,7 @@ fn end_load(edit state: State, edit tx: Tx, id: Str, ending: Ending) -> Load {
   claim succeeds == ((old state).loads.row(id)?.status == :running)
   claim if (old state).is_valid() { state.is_valid() }
 
-  // What's saved is what the technician reported, and it's what they're shown.
+  // What's saved is what the technician reported.
   claim if succeeds { state.loads.row(id) == result }
   claim if succeeds {
     match ending {
