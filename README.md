@@ -81,7 +81,7 @@ Samples, histories and loads come in pages: pass `?limit=` (up to 200), and a re
 - Each change to a sample adds to its history. Histories, logs and a sample's alloy and steps are never rewritten.
 - Only a manager gives roles, changes a furnace, lifts an incompatibility or hands a sample over.
 
-**Proved of the functions that the routes call** (src/loads.stet and src/lab/):
+**Proved of the functions that the routes call,** once the caller has been let in (src/loads.stet and src/lab/):
 - A claim is refused only if the furnace is unknown, out of service or busy, and gets no load only if the furnace can run nothing that's waiting.
 - A plan leaves out no sample of its queue that could be added to it, at any setting.
 - Ending a load is refused only if it isn't running, and saves the log that it's given.
