@@ -161,3 +161,32 @@ test "wherever the search gives up, no sample that's left could be added" (seed:
   for at in 0..case.queue.size { expect loaded.has(at) or not case.allows(loaded + [at]) }
   if plan?.is_fullest == true { expect loaded.size == case.best_load().size }
 }
+
+const large = Furnace { ..tube, capacity: 200 }
+
+// This one could share a load with any of the others below.
+fn easygoing() -> Sample { wants((100, 900), (1, 5_000)) }
+
+test "a tangle of alloys at one temperature doesn't hide a fuller load at another" {
+  var queue: List<Sample> = [easygoing()], pairs = List<(Text, Text)>()
+  for i in 0..24 {
+    pairs.push(("left-{i}", "right-{i}"))
+    queue += [wants(alloy: "left-{i}"), wants(alloy: "right-{i}")]
+  }
+
+  queue += List.filled(40, wants((480, 500)))
+  plan = plan_load(large, queue, kept_apart(pairs))
+  expect plan?.chosen.size == 41 and plan?.is_fullest == true
+}
+
+test "a long queue of one alloy doesn't hide a fuller load at a higher temperature" {
+  var queue: List<Sample> = [easygoing()]
+  for i in 0..1_500 {
+    celsius = Degrees.units(30_000 + 5 * i)
+    queue.push(wants((celsius, celsius + 50), (1 + i, 10 + i)))
+  }
+
+  queue += List.filled(150, wants((480, 500)))
+  plan = plan_load(large, queue, Map())
+  expect plan?.chosen.size == 151 and plan?.is_fullest == true
+}
