@@ -190,3 +190,48 @@ test "a long queue of one alloy doesn't hide a fuller load at a higher temperatu
   plan = plan_load(large, queue, Map())
   expect plan?.chosen.size == 151 and plan?.is_fullest == true
 }
+
+// A busy lab's queue, of up to 1,000 samples with all sorts of limits.
+fn crowded_case(edit rng: random.Rng, alloy_count: Size) -> Case {
+  var queue: List<Sample> = [easygoing()], pairs = List<(Text, Text)>()
+  spread = 50 + rng.below(400)
+  for _ in 0..rng.below(1_000) {
+    (celsius, minutes) = (Degrees.units(30_000 + rng.below(10_000)), 30 + rng.below(spread))
+    queue.push(
+      wants(
+        (celsius, celsius + Degrees.units(rng.below(10_000))),
+        (minutes, minutes + rng.below(120)),
+        alloy: "alloy-{rng.below(alloy_count)}",
+      )
+    )
+  }
+
+  percent = rng.below(60)
+  for a in 0..alloy_count {
+    for b in 0..a {
+      if rng.below(100) < percent { pairs.push(("alloy-{a}", "alloy-{b}")) }
+    }
+  }
+
+  Case { furnace: large, queue, pairs }
+}
+
+// These queues are too long to try every load, so each gets a batch that's known to fit together,
+// and would beat the plan by just one sample.
+test "whatever else is waiting, a larger batch isn't passed over" (seed: u64) {
+  var rng = random.new(seed)
+  var case = crowded_case(edit rng, 1 + rng.below(60))
+  alloys = kept_apart(case.pairs)
+  size = plan_load(large, case.queue, alloys)?.chosen.size else 0
+
+  (celsius, minutes) = (Degrees.units(25_000 + rng.below(30_000)), 1 + rng.below(500))
+  batch = wants((celsius, celsius), (minutes, minutes), alloy: "alloy-0")
+  case.queue += List.filled(size, batch)
+  expect (plan_load(large, case.queue, alloys)?.chosen.size else 0) >= min(size + 1, large.capacity)
+}
+
+test "with up to 20 alloys and 1,000 samples, the search doesn't give up" (seed: u64) {
+  var rng = random.new(seed)
+  case = crowded_case(edit rng, 1 + rng.below(20))
+  expect plan_load(large, case.queue, kept_apart(case.pairs))?.is_fullest == true
+}
