@@ -21,7 +21,7 @@
 ## Other rules
 - A request keeps its age through all its steps, and when it comes back from a load or a hold.
 - Between loads with equally many samples, the one with the older requests wins.
-- The search for the fullest load has a budget. If that runs out, the load is the best one found, no other waiting sample could be added to it, and it has `is_fullest: false`. In trials that took hundreds of waiting samples in 40 or more alloys.
+- The search for the fullest load has a budget. If that runs out, the load is the best one found, no other waiting sample could be added to it, and it has `is_fullest: false`. In trials that took hundreds of waiting samples in 40 or more alloys, or thousands of samples whose limits were chosen to defeat it.
 - A setting is the middle of the temperatures that suit the whole load, for the shortest time that suits it.
 - A setting stays the furnace's `tolerance_celsius` inside each sample's range. With the default of 0, it can be right on a limit.
 - A sample takes one of a furnace's places, however many springs it has.

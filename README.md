@@ -92,9 +92,9 @@ Samples, histories and loads come in pages: pass `?limit=` (up to 200), and a re
 **Checked before each change is saved:** the quotas, which aren't proved, and the first list once more, apart from the oldest request and the count of a log's minutes.
 
 **Only tested:**
-- That no other choice of samples would make a fuller load, and that older requests win a tie. The plan is compared with trying every possible load, on small queues.
+- That no other choice of samples would make a fuller load, and that older requests win a tie. The plan is compared with trying every possible load, on small queues. On queues of up to 1,000, it has to find a larger batch that's hidden among them.
 - That the routes act on what was sent, load the whole plan and show what was saved, and that ids follow the order of requests. The server is compared with a plain model of the lab, as well as with examples.
 - What a history says of events other than decisions, and a load's `unlogged_seconds`.
 - Signing in, which routes need a metallurgist or a technician, and that only a leaver's sample is handed over.
 - What happens with simultaneous requests, crashes and disk faults.
-- The largest sizes, in test/run.stet. A claim on a queue of 10,000 took about 0.1 s at worst.
+- The largest sizes, in test/run.stet. A claim on a queue of 10,000 took about 0.25 s at worst.

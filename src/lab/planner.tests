@@ -218,7 +218,7 @@ fn crowded_case(edit rng: random.Rng, alloy_count: Size) -> Case {
 
 // These queues are too long to try every load, so each gets a batch that's known to fit together,
 // and would beat the plan by just one sample.
-test "whatever else is waiting, a larger batch isn't passed over" (seed: u64) {
+test "in a busy lab, a larger batch isn't passed over" (seed: u64) {
   var rng = random.new(seed)
   var case = crowded_case(edit rng, 1 + rng.below(60))
   alloys = kept_apart(case.pairs)
