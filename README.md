@@ -80,6 +80,7 @@ Samples, histories and loads come in pages: pass `?limit=` (up to 200), and a re
 - A new sample has had no treatment. Only its metallurgist withdraws it, and only while it waits. One that's finished, scrapped or withdrawn stays so.
 - Each change to a sample adds to its history. Histories, logs and a sample's alloy and steps are never rewritten.
 - Only a manager gives roles, changes a furnace, lifts an incompatibility or hands a sample over.
+- A sample is only requested for, or handed to, someone who has the metallurgist's role. Only a technician starts or ends a load.
 
 **Proved of the functions that the routes call,** once the caller has been let in (src/loads.stet and src/lab/):
 - A claim is refused only if the furnace is unknown, out of service or busy, and gets no load only if the furnace can run nothing that's waiting.
@@ -95,6 +96,6 @@ Samples, histories and loads come in pages: pass `?limit=` (up to 200), and a re
 - That no other choice of samples would make a fuller load, and that older requests win a tie. The plan is compared with trying every possible load, on small queues. On queues of up to 1,000, it has to find a larger batch that's hidden among them.
 - That the routes act on what was sent, load the whole plan and show what was saved, and that ids follow the order of requests. The server is compared with a plain model of the lab, as well as with examples.
 - What a history says of events other than decisions, and a load's `unlogged_seconds`.
-- Signing in, which routes need a metallurgist or a technician, and that only a leaver's sample is handed over.
+- Signing in, that only a metallurgist requests a sample or adds an alloy or an incompatibility, and that only a leaver's sample is handed over.
 - What happens with simultaneous requests, crashes and disk faults.
 - The largest sizes, in test/run.stet. A claim on a queue of 10,000 took about 0.25 s at worst.

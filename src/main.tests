@@ -434,7 +434,8 @@ test "when a metallurgist leaves, a manager can hand their held sample to anothe
     expect lab.boss.delete("/people/{mia_id}").status() == 204
     expect lab.tom.get("/people").json_at("people.1.disabled") == "true"
     expect decide(lab.mia, id, "advance").status() == 401
-    for unable in [mia_id, load.text_at("technician")] {
+    boss_id = lab.tom.get("/people").text_at("people.0.id")
+    for unable in [mia_id, load.text_at("technician"), boss_id] {
       expect hand_over(lab.boss, id, unable).text_at("error") == "unknown_metallurgist"
     }
 

@@ -163,6 +163,14 @@ pub State is saved_state.Stored {
     kept_owners = tx.keeps_rule("only a manager hands a sample over", owners_by_manager)
     proved require kept_owners
 
+    owners_have_role = samples.all_changes(before.samples, (_, old_row, new_row) => {
+      now = new_row else return true
+      old_row?.metallurgist == now.metallurgist or roles.get(now.metallurgist) == :metallurgist
+    })
+
+    kept_owner_roles = tx.keeps_rule("a sample only goes to a metallurgist", owners_have_role)
+    proved require kept_owner_roles
+
     is_recorded = samples.all_changes(before.samples, (id, _, _) => {
       history.count_under(id) > before.history.count_under(id)
     })
@@ -181,6 +189,11 @@ pub State is saved_state.Stored {
 
     kept_decisions = tx.keeps_rule("a held sample moves as was decided", decisions_are_followed)
     proved require kept_decisions
+
+    loads_by_technician =
+      loads.all_changes(before.loads, (_, _, _) => before.roles.get(tx.user_id) == :technician)
+    kept_loads = tx.keeps_rule("only a technician starts or ends a load", loads_by_technician)
+    proved require kept_loads
 
     loads_start_ready = loads.all_changes(before.loads, (_, old_row, new_row) => {
       old_row is not none or (new_row is some(load) and before.is_ready_for(load))

@@ -7,7 +7,11 @@ import ./lab/temperature_log { Reading }
 import ./lab/treatment { Celsius, Step }
 
 // Returns the name of the rule that `user_id` breaks by this edit, or "" if it's allowed.
-fn broken_rule(before: State, user_id: Str, make_edit: fn(edit State)) -> Text {
+fn broken_rule(state: State, user_id: Str, make_edit: fn(edit State)) -> Text {
+  var before = copy state
+  for id in ["mia", "max"] { before.roles.put(id, :metallurgist) }
+  before.roles.put("tom", :technician)
+
   rank = if user_id == "boss" { manager_rank } else { 0 }
   var after = copy before, tx = saved_state.fake_tx(user_id, Moment.epoch(), rank)
   make_edit(edit after)
@@ -403,6 +407,28 @@ test "only a manager hands a sample over" {
   })
 
   expect broken == if user_id == "boss" { "" } else { "only a manager hands a sample over" }
+}
+
+test "a sample only goes to a metallurgist, whether it's new or handed over" {
+  (before, owner) = (with_sample(:waiting), each("max", "tom", "boss", "nobody"))
+  rule = if owner == "max" { "" } else { "a sample only goes to a metallurgist" }
+  expect broken_rule(before, "boss", state => {
+    state.change_sample("a", sample => sample.metallurgist = owner)
+  }) == rule
+
+  expect broken_rule(before, owner, state => {
+    state.samples.put("b", Sample { ..before.sample("a"), metallurgist: owner })
+    state.change_sample("b", _ => {})
+  }) == rule
+}
+
+test "only a technician starts or ends a load" {
+  user_id = each("tom", "mia", "boss", "")
+  rule = if user_id == "tom" { "" } else { "only a technician starts or ends a load" }
+  var waiting = with_sample(:waiting)
+  waiting.furnaces.put("tube", tube)
+  expect broken_rule(waiting, user_id, state => state.start_load(load_of(["a"]))) == rule
+  expect broken_rule(with_running_load(), user_id, state => state.cancel_load()) == rule
 }
 
 test "two running loads can't have the same furnace or the same sample" {
