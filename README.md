@@ -84,7 +84,7 @@ Samples, histories and loads come in pages: pass `?limit=` (up to 200), and a re
 
 **Proved of the functions that the routes call,** once the caller has been let in (src/loads.stet and src/lab/):
 - A claim is refused only if the furnace is unknown, out of service or busy, and gets no load only if the furnace can run nothing that's waiting.
-- A plan leaves out no sample of its queue that could be added to it, at any setting.
+- A plan leaves out no sample of its queue that could be added to it, at any setting. The saved load has the plan's setting, number of samples and `is_fullest`.
 - Ending a load is refused only if it isn't running, and saves the log that it's given.
 - A decision is refused only if the sample isn't held, or it would resume a step that has all its minutes.
 
@@ -93,8 +93,8 @@ Samples, histories and loads come in pages: pass `?limit=` (up to 200), and a re
 **Checked before each change is saved:** the quotas, which aren't proved, and the first list once more, apart from the oldest request and the count of a log's minutes.
 
 **Only tested:**
-- That no other choice of samples would make a fuller load, and that older requests win a tie. The plan is compared with trying every possible load, on small queues. On queues of up to 1,000, it has to find a larger batch that's hidden among them.
-- That the routes act on what was sent, load the whole plan and show what was saved, and that ids follow the order of requests. The server is compared with a plain model of the lab, as well as with examples.
+- That no other choice of samples would make a fuller load where `is_fullest` says so, and that older requests win a tie. The plan is compared with trying every possible load, on small queues. On queues of up to 1,000, it has to find a larger batch that's hidden among them.
+- That the routes act on what was sent, give the planner the whole queue and show what was saved, and that ids follow the order of requests. The server is compared with a plain model of the lab, as well as with examples.
 - What a history says of events other than decisions, and a load's `unlogged_seconds`.
 - Signing in, that only a metallurgist requests a sample or adds an alloy or an incompatibility, and that only a leaver's sample is handed over.
 - What happens with simultaneous requests, crashes and disk faults.

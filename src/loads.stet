@@ -84,6 +84,14 @@ fn start_load(edit state: State, edit tx: Tx, name: Str) -> (Text, Load)? {
   claim if succeeds and result is some((_, load)) { not (old state).mixes_incompatible(load) }
   claim if succeeds and result is some((_, load)) { (old state).oldest_leads(load) }
 
+  // The load has the whole plan, and is only called the fullest if the plan was.
+  claim if succeeds and result is some((_, load)) {
+    last planner.plan_load returned some(plan)
+      and load.setting == plan.setting
+      and load.places.size == plan.chosen.size
+      and load.is_fullest == plan.is_fullest
+  }
+
   // A free furnace that's in service gets work whenever there's any for it.
   claim succeeds
     == ((old state).furnaces.row(name)?.in_service == true and not (old state).is_busy(name))

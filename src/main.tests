@@ -196,6 +196,26 @@ test "a claim fills a free furnace, and canceling it restores the queue" with sc
   })
 }
 
+test "a claim passes over one awkward sample to serve two others" with scenarios {
+  with_lab(lab => {
+    steps = [step((300, 400)), step((390, 400)), step(), step()]
+    ids = steps.map(only => request(lab.mia, [only]))
+    load = lab.claim_work()
+    expect samples_in(load) == [ids[0], ids[2], ids[3]] and load.json_at("is_fullest") == "true"
+  })
+}
+
+test "a claim keeps the furnace's tolerance inside each sample's range" with scenarios {
+  with_lab(lab => {
+    straying = tube.replace(":3", `:3,"tolerance_celsius":2`)
+    expect lab.boss.put("/furnaces/tube", straying).status() == 200
+
+    ids = [step(), step((316.01, 340)), step((316, 340))].map(only => request(lab.mia, [only]))
+    load = lab.claim_work()
+    expect samples_in(load) == [ids[0], ids[2]] and load.json_at("setting.celsius") == "318.00"
+  })
+}
+
 test "a furnace that's out of service gets no work" with scenarios {
   with_lab(lab => {
     _ = request(lab.mia, [step()])
