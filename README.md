@@ -82,7 +82,8 @@ Samples, histories and loads come in pages: pass `?limit=` (up to 200), and a re
 - Only a manager gives roles, changes a furnace, lifts an incompatibility or hands a sample over.
 - A sample is only requested for, or handed to, someone who has the metallurgist's role. Only a technician starts or ends a load.
 
-**Proved of the functions that the routes call,** once the caller has been let in (src/loads.stet and src/lab/):
+**Proved of the functions that the routes call,** once the caller has been let in (src/alloys.stet, src/loads.stet and src/lab/):
+- Every incompatibility that's accepted is saved, whether it comes by itself or in a new alloy's list.
 - A claim is refused only if the furnace is unknown, out of service or busy, and gets no load only if the furnace can run nothing that's waiting.
 - A plan leaves out no sample of its queue that could be added to it, at any setting. The saved load has the plan's setting, number of samples and `is_fullest`.
 - Ending a load is refused only if it isn't running, and saves the log that it's given.

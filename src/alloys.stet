@@ -34,17 +34,26 @@ data NewAlloy is Json { name: Code, incompatible_with: List<Code> }
 fn create(caller: SignedIn<Text>, request: Request, new: NewAlloy) -> Response {
   database.write(request, caller, (state, tx) => {
     access.require_role(state, tx, :metallurgist)
-    if state.alloys.has(new.name) { fail error.conflict("that alloy exists", code: "taken") }
-
-    state.alloys.insert(new.name, Alloy {})
-    for other in new.incompatible_with {
-      error.check(state.alloys.has(other), "there's no such alloy", code: "unknown_alloy")
-      keep_apart(edit state, new.name, other)
-    }
-
+    add_alloy(edit state, new.name, new.incompatible_with)
     alloy = state.alloys.get(new.name) else panic("it was just added")
     Created(view(new.name, alloy)).respond()
   })
+}
+
+fn add_alloy(edit state: State, name: Str, incompatible_with: [Code]) {
+  claim if succeeds {
+    every other in incompatible_with { lists(state, name, other) }
+  }
+
+  if state.alloys.has(name) { fail error.conflict("that alloy exists", code: "taken") }
+
+  state.alloys.insert(name, Alloy {})
+  for done, other in incompatible_with {
+    invariant every earlier in incompatible_with[..done] { lists(state, name, earlier) }
+
+    error.check(state.alloys.has(other), "there's no such alloy", code: "unknown_alloy")
+    keep_apart(edit state, name, other)
+  }
 }
 
 data Warning is Json { running_loads: List<Text> }
@@ -76,9 +85,15 @@ fn allow_pair(caller: Staff<Text>, request: Request, name: Str, other: Str) -> R
 
 // Each alloy's row names the other.
 fn keep_apart(edit state: State, name: Str, other: Str) {
+  claim if succeeds { lists(state, name, other) and lists(state, other, name) }
+
   error.check(name != other, "an alloy can't be incompatible with itself", code: "same_alloy")
   for (a, b) in [(name, other), (other, name)] {
     is_known = state.alloys.update(a, alloy => { alloy.incompatible_with.add(b) })
     if not is_known { fail error.not_found() }
   }
+}
+
+spec fn lists(state: State, name: Str, other: Str) -> Bool {
+  state.alloys.row(name) is some(alloy) and alloy.incompatible_with.has(other)
 }

@@ -237,6 +237,17 @@ test "a new incompatibility names the running loads, and splits the waiting samp
   })
 }
 
+test "a new alloy is kept from every alloy on its list" with scenarios {
+  with_lab(lab => {
+    expect add_alloy(lab.mia, "steel", ["cube", "nivarox"]).status() == 201
+    ids = ["steel", "cube", "nivarox"].map(alloy => request(lab.mia, [step()], alloy))
+    expect samples_in(lab.claim_work()) == [ids[0]]
+
+    // A load that has only one of a pair isn't a worry.
+    expect lab.mia.put("/alloys/cube/incompatible/steel", "").json_at("running_loads") == "[]"
+  })
+}
+
 test "claims at the same time never share a furnace or a sample" with scenarios {
   with_lab(lab => {
     expect lab.boss.put("/furnaces/box", tube).status() == 201
