@@ -49,6 +49,7 @@ fn add_alloy(edit state: State, name: Str, incompatible_with: [Code]) {
 
   state.alloys.insert(name, Alloy {})
   for done, other in incompatible_with {
+    // Each pair rewrites the new alloy's row, and has to keep the pairs before it.
     invariant every earlier in incompatible_with[..done] { lists(state, name, earlier) }
 
     error.check(state.alloys.has(other), "there's no such alloy", code: "unknown_alloy")
