@@ -2,11 +2,17 @@
 
 ## Open questions about the spec
 - **Is a duration one number or a range?** Taken as a range, `min_minutes` to `max_minutes`, since a load's time has to suit several samples. Equal numbers ask for an exact time.
-- **What if a sample is in its range for longer than `max_minutes`?** The spec has three outcomes and doesn't say. It counts as overheated, with the cause `too_long`, so its metallurgist decides.
+- **What if a sample is in its range for longer than `max_minutes`?** The spec has three outcomes and doesn't say. It counts as overheated, with the cause `too_long`, so its metallurgist decides. A load's time can be right on one sample's `max_minutes`, so a single extra minute of heating or cooling inside its range holds it. The alternative is a margin of time for each furnace, like `tolerance_celsius`.
 - **What is a whole minute logged?** Taken as 60 seconds of an unbroken stretch of readings that are all inside the range, with no more than 60 seconds between neighbors. Each stretch is rounded down by itself.
-- **Should a gap in a log hold the samples?** Today it only earns no time, and the load shows `unlogged_seconds`. The springs may have been hot during the gap, so making up the time can give them more than was asked for. A logger that reads less often than once a minute earns nothing at all.
+- **Should a gap in a log hold the samples?** Today it only earns no time, and the load shows `unlogged_seconds`. So 60 good minutes and then 10 unlogged hours advance a sample, though a lost log would hold it. And a sample that may have 90 minutes can spend 3 hours in range with a reading every 61 seconds, earn nothing, get its whole treatment again, and finish. The alternative is to hold a sample after any gap, or once its gaps could have taken it past `max_minutes`.
+- **Should a load be ended on a technician's word alone?** Today it is. If a heated load is canceled by mistake, its log is then refused, and its samples go on as if unheated, however hot they got. The alternative is to hold the samples of a load that's canceled more than a few minutes after its claim.
+- **May a manager give a held sample to someone else?** Today yes, once its metallurgist is disabled. So a manager can disable them, add an account, hand it the sample and decide from it. The history shows the handover. The alternative is that a leaver's held samples can only be scrapped.
+- **How long are records kept?** Today for good, with no quota, and all but the logs in memory. A claim and a cancellation of 200 samples keep 80 to 180 KB, so a script that repeats them fills 256 MB in about 20 seconds, and other people's writes then start to get 507. The alternatives are a time after which records go, or a limit on each person's writes. One metallurgist can also take the whole queue.
+- **What do the lab's loggers send?** A log is refused if it has a third decimal, or over 100,000 readings, which is 28 hours at one a second. Rounding or thinning it by hand could lose a hot reading. The alternative is to take larger and finer logs.
+- **Are there treatments below room temperature?** They're accepted, but a log that begins at room temperature overheats them. The alternative is to ignore readings from before such a sample first reaches its range.
+- **Should a decision name the hold that it's about?** Today it doesn't, so an `advance` that's sent again without its idempotency key also passes a later overheating. The alternative is to require the load's id.
 - **What if the furnace can't run the oldest request?** It serves the oldest that it can run, and the other keeps its place for another furnace.
-- **Who says which alloys are incompatible?** Metallurgists do, pair by pair. Alloys may share a load unless someone has said that they can't.
+- **Who says which alloys are incompatible?** Metallurgists do, pair by pair. Alloys may share a load unless someone has said that they can't. If that's said while they share one, only the speaker is told, and the samples are judged as usual. The alternative is to hold them.
 
 ## Rules that must always hold
 1. My sample is never put in a load whose temperature, time or atmosphere is outside its limits.
@@ -28,10 +34,10 @@
 - A request that no furnace can run is accepted, and waits until one can.
 - A reading that's exactly on a limit is inside the range. One reading above it overheats the sample, whenever it comes.
 - Minutes inside the range count while the furnace heats and cools too, toward `max_minutes` as well. They add up across loads, but don't carry into the next step.
-- The technician is trusted: a log isn't compared with the clock, and a canceled load is taken to have been unheated. Any technician may end any load.
+- A log isn't compared with the clock, and any technician may end any load.
 - A lost log counts as overheating, with the cause `log_lost`.
 - A held sample whose step already has all its minutes can't be resumed.
 - A new incompatibility, or a change to a furnace, applies from the next claim. It doesn't stop a load that's running.
-- A manager can't decide about a sample. But they choose each person's first password, and can hand a disabled metallurgist's samples to another, which the history shows.
+- A manager's own account can't decide about a sample. But they choose each person's first password, and can act as that person until it's changed.
 - Names of furnaces and alloys are up to 64 lower-case letters, digits and hyphens. Temperatures are -273.15 to 10,000 degrees Celsius, with at most two decimals.
 - The limits are 200 furnaces of 200 places, 500 alloys, 10,000 waiting samples, 50 steps of 30 days each, 100,000 readings over 60 days in a log, 500 bytes in a label and 4,000 in a note.

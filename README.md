@@ -40,7 +40,7 @@ api $tom POST /loads/$load/log '{"readings": [{"second": 0, "celsius": 514.5},
 
 ## Routes
 
-Bodies are JSON. Everyone who is signed in may use every GET. A write that repeats an `idempotency-key` header gets its first reply. An error is `{"error": code, "message": text}`.
+Bodies are JSON. Everyone who is signed in may use every GET. A write that repeats an `idempotency-key` header within a day gets its first reply, unless it has a password: a repeat of `POST /people` gets 409 `already_done`, and a login runs again. An error is `{"error": code, "message": text}`.
 
 | Route | Who | What it does |
 |-|-|-|
@@ -48,7 +48,7 @@ Bodies are JSON. Everyone who is signed in may use every GET. A write that repea
 | `POST /password` | anyone signed in | `{old_password, password}` gets a new `token` |
 | `POST /people` | manager | Adds `{name, password, role}`, a `metallurgist` or a `technician` |
 | `DELETE /people/:id` | manager | Disables an account for good |
-| `PUT /furnaces/:name` | manager | Saves `{min_celsius, max_celsius, atmospheres, capacity}`, and optionally `tolerance_celsius` and `in_service` |
+| `PUT /furnaces/:name` | manager | Saves `{min_celsius, max_celsius, atmospheres, capacity}`, with `tolerance_celsius` and `in_service`. Left out, those become 0 and true, whatever they were |
 | `POST /alloys` | metallurgist | Adds `{name, incompatible_with}` |
 | `PUT /alloys/:name/incompatible/:other` | metallurgist | Keeps two alloys apart, and lists the `running_loads` that already have both |
 | `DELETE /alloys/:name/incompatible/:other` | manager | Lets them share again |
