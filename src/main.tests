@@ -6,7 +6,7 @@ import server/access_test { Customer }
 import server/request_search
 import server/scenarios { Reply, TestClient, anonymous, as_user, kill, start }
 import ./lab/sample { Decision, Status }
-import ./lab/temperature_log { Reading }
+import ./lab/temperature_log { Reading, Second }
 import ./lab/treatment { Atmosphere, Celsius, Minutes, Step }
 
 fn with_server(scenario: fn()) {
@@ -437,6 +437,92 @@ test "a lost log frees the furnace and holds the samples" with scenarios {
 
     expect decide(lab.mia, id, "resume").status() == 200
     expect lab.claim_work().int_at("setting.minutes") == 40
+  })
+}
+
+fn annealing(max_minutes: Minutes = 90) -> Step { step((500, 520), (60, max_minutes)) }
+
+// Readings of 510 degrees, from second 0 up to `last`.
+fn readings_to(last: Size, apart: Size = 60) -> List<Reading> {
+  List.filled_by(last / apart + 1, i => Reading { second: i * apart, celsius: 510 })
+}
+
+fn reading(second: Second, celsius: Celsius = 510) -> List<Reading> {
+  [Reading { second, celsius }]
+}
+
+fn log_of(readings: List<Reading>) -> Text { json.object().put("readings", readings).finish() }
+
+// Claims a load, and returns its log.
+fn Lab.heat(self, readings: List<Reading>) -> Reply { @return_log(@claim_work(), log_of(readings)) }
+
+fn held_for(cause: Str, minutes: Int) -> Text {
+  json.object().put("verdict", "overheated").put("cause", cause).put("minutes", minutes).finish()
+}
+
+test "ten unlogged hours hold a sample that has its minutes" with scenarios {
+  with_lab(lab => {
+    id = request(lab.mia, [annealing()])
+    load = lab.heat(readings_to(3_600) + reading(39_600))
+    expect lab.progress(id) == "held, step 1, 60 min"
+    expect load.json_at("places.0.judgment") == held_for("log_gap", 60)
+    expect load.int_at("log.unlogged_seconds") == 36_000
+    expect decide(lab.mia, id, "resume").text_at("error") == "nothing_to_resume"
+    expect decide(lab.mia, id, "advance").text_at("status") == "finished"
+  })
+}
+
+test "readings may be 65 seconds apart, and no more" with scenarios {
+  with_lab(lab => {
+    for (apart, last, judgment, unlogged_seconds) in [
+      (61, 10_797, held_for("too_long", 179), 0),
+      (65, 3_640, `{"verdict":"advances","minutes":60}`, 0),
+      (66, 3_630, held_for("log_gap", 0), 3_630),
+    ] {
+      _ = request(lab.mia, [annealing()])
+      load = lab.heat(readings_to(last, apart))
+      expect load.json_at("places.0.judgment") == judgment
+      expect load.int_at("log.unlogged_seconds") == unlogged_seconds
+    }
+  })
+}
+
+test "a gap holds just the samples that it could have taken past their maximum" with scenarios {
+  with_lab(lab => {
+    for (last, judgment, status) in [
+      (5_400, `{"verdict":"advances","minutes":60}`, "finished"),
+      (5_401, held_for("log_gap", 60), "held"),
+    ] {
+      ids = [annealing(), annealing(120)].map(only => request(lab.mia, [only]))
+      expect lab.heat(readings_to(3_600) + reading(last)).json_at("places.0.judgment") == judgment
+      expect lab.progress(ids[0]) == "{status}, step 1, 60 min"
+      expect lab.progress(ids[1]) == "finished, step 1, 60 min"
+    }
+  })
+}
+
+test "a gap holds a sample that needs more time, and it resumes from its minutes" with scenarios {
+  with_lab(lab => {
+    id = request(lab.mia, [annealing()])
+    expect lab.heat(readings_to(1_200) + reading(1_320, 20)).json_at("places.0.judgment")
+      == held_for("log_gap", 20)
+    expect decide(lab.mia, id, "resume").status() == 200
+    expect lab.heat(readings_to(2_400)).int_at("setting.minutes") == 40
+    expect lab.progress(id) == "finished, step 1, 60 min"
+
+    _ = request(lab.mia, [annealing()])
+    expect lab.heat(reading(0) + reading(600, 521)).text_at("places.0.judgment.cause") == "too_hot"
+  })
+}
+
+test "a gap is added to the minutes from earlier loads too" with scenarios {
+  with_lab(lab => {
+    id = request(lab.mia, [annealing()])
+    expect lab.heat(readings_to(1_800)).json_at("places.0.judgment")
+      == `{"verdict":"needs_more_time","minutes":30}`
+    expect lab.heat(readings_to(1_800) + reading(3_601)).json_at("places.0.judgment")
+      == held_for("log_gap", 30)
+    expect lab.progress(id) == "held, step 1, 60 min"
   })
 }
 
