@@ -2,7 +2,7 @@
 // worded from their side, without the judge or src/lab/moves.stet, so that a mistake in both is
 // still caught.
 import ./lab/sample { Sample }
-import ./lab/temperature_log { Readings, seconds_inside }
+import ./lab/temperature_log { Readings, seconds_in_gaps, seconds_inside, whole_minutes }
 import ./state { State }
 
 pub spec fn are_avoided(before: State, after: State, user_id: Str) -> Bool {
@@ -11,6 +11,7 @@ pub spec fn are_avoided(before: State, after: State, user_id: Str) -> Bool {
       after.samples.row(id) is some(now)
         and not is_revived(was, now)
         and not escapes_overheating(before, after, id, was, now)
+        and not escapes_unseen_heat(before, after, id, was, now)
         and not gains_unearned(before, after, id, was, now, user_id)
     }
   }
@@ -33,6 +34,25 @@ spec fn escapes_overheating(
     new_log_of(before, after, load_id, id) is some(readings)
       and readings.any(reading => reading.celsius > was.steps[was.step_index].max_celsius)
       and not (now.status is :held and now.step_index == was.step_index)
+  }
+}
+
+// Its load's log has a gap, and it isn't held on that step, though it was seen in range for too
+// short a time, or may have been there for too long.
+spec fn escapes_unseen_heat(
+  before: State,
+  after: State,
+  id: Str,
+  was: Sample,
+  now: Sample,
+) -> Bool {
+  step = was.steps[was.step_index]
+  not (now.status is :held and now.step_index == was.step_index) and any load_id: Text {
+    new_log_of(before, after, load_id, id) is some(readings)
+      and seconds_in_gaps(readings) > 0
+      and (seconds_inside(readings, step) < (step.min_minutes - was.minutes_done) * 60
+        or whole_minutes(readings, step) * 60 + seconds_in_gaps(readings)
+          > (step.max_minutes - was.minutes_done) * 60)
   }
 }
 

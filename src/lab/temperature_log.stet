@@ -84,6 +84,15 @@ pub spec fn seconds_inside(readings: [Reading], step: Step) -> Int {
   seconds_inside(readings[..readings.size - 1], step) + last_interval(readings, step)
 }
 
+// The seconds between neighboring readings that are more than 65 seconds apart.
+pub spec fn seconds_in_gaps(readings: [Reading]) -> Int {
+  claim result >= 0
+
+  if readings.size < 2 { return 0 }
+  seconds = readings[readings.size - 1].second - readings[readings.size - 2].second
+  seconds_in_gaps(readings[..readings.size - 1]) + (if seconds > 65 { seconds } else { 0 })
+}
+
 // The seconds for which the furnace has been in range, without a break, at the last reading.
 spec fn last_stretch(readings: [Reading], step: Step) -> Int {
   if readings.size < 2 or last_interval(readings, step) == 0 { return 0 }
