@@ -1,10 +1,10 @@
 # Notes
 
 ## Open questions about the spec
+- **Should the seconds that are rounded off each stretch count against the maximum after a gap?** Today they don't: rule 9 adds the gaps to the step's whole minutes, by the owner's formula. So a sample that may have 90 minutes advances after 60:59 in range, a gap of 30:00 and another 0:59, though the same run with the gap logged in range has 91 minutes and is `too_long`. Each stretch can hide up to 59 seconds. The alternative is to add the gaps to all of the log's seconds in range.
 - **Is a duration one number or a range?** Taken as a range, `min_minutes` to `max_minutes`, since a load's time has to suit several samples. Equal numbers ask for an exact time.
 - **What if a sample is in its range for longer than `max_minutes`?** The spec has three outcomes and doesn't say. It counts as overheated, with the cause `too_long`, so its metallurgist decides. A load's time can be right on one sample's `max_minutes`, so a single extra minute of heating or cooling inside its range holds it. The alternative is a margin of time for each furnace, like `tolerance_celsius`.
-- **What is a whole minute logged?** Taken as 60 seconds of an unbroken stretch of readings that are all inside the range, with no more than 60 seconds between neighbors. Each stretch is rounded down by itself.
-- **Should a gap in a log hold the samples?** Today it only earns no time, and the load shows `unlogged_seconds`. So 60 good minutes and then 10 unlogged hours advance a sample, though a lost log would hold it. And a sample that may have 90 minutes can spend 3 hours in range with a reading every 61 seconds, earn nothing, get its whole treatment again, and finish. The alternative is to hold a sample after any gap, or once its gaps could have taken it past `max_minutes`.
+- **What is a whole minute logged?** Taken as 60 seconds of an unbroken stretch of readings that are all inside the range, with no more than 65 seconds between neighbors. Each stretch is rounded down by itself.
 - **Should a load be ended on a technician's word alone?** Today it is. If a heated load is canceled by mistake, its log is then refused, and its samples go on as if unheated, however hot they got. The alternative is to hold the samples of a load that's canceled more than a few minutes after its claim.
 - **May a manager give a held sample to someone else?** Today yes, once its metallurgist is disabled. So a manager can disable them, add an account, hand it the sample and decide from it. The history shows the handover. The alternative is that a leaver's held samples can only be scrapped.
 - **How long are records kept?** Today for good, with no quota, and all but the logs in memory. A claim and a cancellation of 200 samples keep 80 to 180 KB, so a script that repeats them fills 256 MB in about 20 seconds, and other people's writes then start to get 507. The alternatives are a time after which records go, or a limit on each person's writes. One metallurgist can also take the whole queue.
@@ -23,6 +23,7 @@
 6. A sample is in one load at a time, a furnace runs one load at a time, and a log counts once.
 7. A load keeps its setting and its samples, and a sample is `in_load` exactly while a running load has it.
 8. Once my sample is finished, scrapped or withdrawn, it stays so.
+9. After a log with a gap, my sample is held unless it has its minutes, and those minutes plus every unlogged second of that log are within its maximum.
 
 ## Other rules
 - A request keeps its age through all its steps, and when it comes back from a load or a hold.
@@ -35,6 +36,7 @@
 - A reading that's exactly on a limit is inside the range. One reading above it overheats the sample, whenever it comes.
 - Minutes inside the range count while the furnace heats and cools too, toward `max_minutes` as well. They add up across loads, but don't carry into the next step.
 - A log isn't compared with the clock, and any technician may end any load.
+- The gaps of an earlier log aren't counted again once the metallurgist has resumed the step.
 - A lost log counts as overheating, with the cause `log_lost`.
 - A held sample whose step already has all its minutes can't be resumed.
 - A new incompatibility, or a change to a furnace, applies from the next claim. It doesn't stop a load that's running.

@@ -57,7 +57,7 @@ Bodies are JSON. Everyone who is signed in may use every GET. A write that repea
 | `POST /samples/:id/decision` | its metallurgist | `{decision, note}` for a held sample: `advance`, `resume` the step, `repeat` it from 0 minutes, or `scrap` |
 | `POST /samples/:id/handover` | manager | Gives a disabled metallurgist's sample to `{metallurgist}`, an id |
 | `POST /furnaces/:name/claim` | technician | 201 with a load, or 204 if the furnace can run nothing that's waiting |
-| `POST /loads/:id/log` | technician | Judges each sample by `{readings}`, which should be at most 60 seconds apart |
+| `POST /loads/:id/log` | technician | Judges each sample by `{readings}`, which should be at most 65 seconds apart |
 | `POST /loads/:id/cancel` | technician | Returns the samples of a load that was never heated |
 | `POST /loads/:id/log-lost` | technician | Holds the samples of a load that was heated, but has no log |
 | `GET /people`, `/furnaces`, `/alloys` | | Lists them all. A busy furnace has its `load` |
@@ -65,6 +65,15 @@ Bodies are JSON. Everyone who is signed in may use every GET. A write that repea
 | `GET /loads`, `/loads/:id`, `/loads/:id/log` | | Newest first |
 
 Samples, histories and loads come in pages: pass `?limit=` (up to 200), and a reply's `next` as `?from=`. The atmospheres are `air`, `vacuum`, `argon`, `helium`, `nitrogen`, `hydrogen` and `forming_gas`.
+
+## Logs
+
+Neighboring readings that are more than 65 seconds apart leave a gap, whatever their temperatures. A gap earns nothing, and all of it counts in the load's `unlogged_seconds`. Time before the first reading or after the last can't be seen, so log the whole run.
+
+A sample is held as `overheated` for the first of these causes that applies, and keeps the minutes that it earned:
+- `too_hot`: a reading is above its range.
+- `too_long`: its step has had more than `max_minutes`.
+- `log_gap`: the log has a gap, and either the step is short of `min_minutes`, or its minutes so far plus this log's `unlogged_seconds` come to more than `max_minutes`.
 
 ## What's proved, and what isn't
 
@@ -74,7 +83,7 @@ Samples, histories and loads come in pages: pass `?limit=` (up to 200), and a re
 - A load keeps its furnace, setting and samples. It only changes by ending, once, and is never removed.
 - A sample is `in_load` exactly when a running load has it, and no two running loads share a sample or a furnace. This holds of any data that began empty and was only changed by this version. Data from before isn't scanned.
 - A load is judged exactly when a log is saved for it. That log counts for exactly its whole minutes inside each sample's range, and never for more time than it shows there. Nothing else adds minutes.
-- A log holds a sample exactly when a reading is above its range or it has had too many minutes. Otherwise the sample advances one step if it has enough minutes, and waits for more if it doesn't. The load records that verdict.
+- A log holds a sample exactly when one of the three causes under Logs applies. Otherwise the sample advances one step if it has enough minutes, and waits for more if it doesn't. The load records that verdict and cause, and the log's `unlogged_seconds`.
 - A canceled load's samples wait again, and a lost log holds them, on the same step with the same minutes.
 - A held sample keeps its status, step and minutes until its metallurgist decides. It then advances one step, resumes, repeats or is scrapped, as its history says was decided. No sample advances but by that or by a log.
 - A new sample has had no treatment. Only its metallurgist withdraws it, and only while it waits. One that's finished, scrapped or withdrawn stays so.
@@ -89,14 +98,14 @@ Samples, histories and loads come in pages: pass `?limit=` (up to 200), and a re
 - Ending a load is refused only if it isn't running, and saves the log that it's given.
 - A decision is refused only if the sample isn't held, or it would resume a step that has all its minutes.
 
-**Where the proofs stop.** They assume that the store works as its authors say. They cover calls that return, so a request could still panic or run into a limit, and then saves nothing. They don't see requests or replies. "Oldest" means the lowest id. What suits a sample is defined by `Setting.suits`, and a whole minute by `whole_minutes`, so those two are worth reading.
+**Where the proofs stop.** They assume that the store works as its authors say. They cover calls that return, so a request could still panic or run into a limit, and then saves nothing. They don't see requests or replies. "Oldest" means the lowest id. What suits a sample is defined by `Setting.suits`, a whole minute by `whole_minutes` and a gap by `seconds_in_gaps`, so those three are worth reading.
 
 **Checked before each change is saved:** the quotas, which aren't proved, and the first list once more, apart from the oldest request and the count of a log's minutes.
 
 **Only tested:**
 - That no other choice of samples would make a fuller load where `is_fullest` says so, and that older requests win a tie. The plan is compared with trying every possible load, on small queues. On queues of up to 1,000, it has to find a larger batch that's hidden among them.
 - That the routes act on what was sent, give the planner the whole queue and show what was saved, and that ids follow the order of requests. The server is compared with a plain model of the lab, as well as with examples.
-- What a history says of events other than decisions, and a load's `unlogged_seconds`.
+- What a history says of events other than decisions.
 - Signing in, that only a metallurgist requests a sample or adds an alloy or an incompatibility, and that only a leaver's sample is handed over.
 - What happens with simultaneous requests, crashes and disk faults.
 - The largest sizes, in test/run.stet. A claim on a queue of 10,000 took about 0.25 s at worst.

@@ -224,10 +224,7 @@ table Ending.status(self) -> LoadStatus {
 
 fn Ending.summary(self) -> LogSummary? {
   :judged(readings) = self else return none
-  LogSummary {
-    peak_celsius: temperature_log.peak(readings),
-    unlogged_seconds: temperature_log.unlogged_seconds(readings),
-  }
+  LogSummary.of(readings)
 }
 
 // Any technician may end a load, since a run can outlast a shift.
@@ -303,7 +300,7 @@ spec fn is_taken_out(before: Sample?, after: Sample?, judgment: Judgment?, endin
   was.status is :in_load and now.status is not :in_load and match ending {
     :canceled => moves.follows_cancellation(was, now, judgment)
     :log_lost => moves.follows_lost_log(was, now, judgment)
-    :judged(readings) => moves.follows_log(was, now, judgment, temperature_log.peak(readings))
+    :judged(readings) => moves.follows_log(was, now, judgment, LogSummary.of(readings))
       and judgment is some(given)
       and given.minutes == temperature_log.whole_minutes(readings, was.step())
       and given.minutes * 60 <= temperature_log.seconds_inside(readings, was.step())

@@ -259,10 +259,11 @@ test "claims at the same time never share a furnace or a sample" with scenarios 
   })
 }
 
+fn log_of(readings: List<Reading>) -> Text { json.object().put("readings", readings).finish() }
+
 // A log with one reading a minute.
 fn steady_log(celsius: Celsius, minutes: Size) -> Text {
-  readings = List.filled_by(minutes + 1, i => Reading { second: i * 60, celsius })
-  json.object().put("readings", readings).finish()
+  log_of(List.filled_by(minutes + 1, i => Reading { second: i * 60, celsius }))
 }
 
 fn Lab.return_log(self, load: Reply, log: Str) -> Reply {
@@ -307,7 +308,7 @@ test "a gap in a log earns nothing, and the load shows it" with scenarios {
     log = `{"readings":[{"second":0,"celsius":310},{"second":3600,"celsius":315}]}`
     expect lab.return_log(lab.claim_work(), log).json_at("log")
       == `{"peak_celsius":315.00,"unlogged_seconds":3600}`
-    expect lab.progress(id) == "waiting, step 1, 0 min"
+    expect lab.progress(id) == "held, step 1, 0 min"
   })
 }
 
@@ -451,8 +452,6 @@ fn reading(second: Second, celsius: Celsius = 510) -> List<Reading> {
   [Reading { second, celsius }]
 }
 
-fn log_of(readings: List<Reading>) -> Text { json.object().put("readings", readings).finish() }
-
 // Claims a load, and returns its log.
 fn Lab.heat(self, readings: List<Reading>) -> Reply { @return_log(@claim_work(), log_of(readings)) }
 
@@ -584,11 +583,13 @@ fn ModelSample.pass_step(edit self) {
   }
 }
 
-// Returns the verdict.
-fn ModelSample.heat(edit self, celsius: Celsius, minutes: Int) -> Text {
+// Takes the seconds of one steady stretch and of a gap, and returns the verdict.
+fn ModelSample.heat(edit self, celsius: Celsius, logged: Int, unlogged: Int) -> Text {
   limits = @limits()
-  if limits.min_celsius <= celsius <= limits.max_celsius { @minutes += minutes }
-  if celsius > limits.max_celsius or @minutes > limits.max_minutes {
+  if limits.min_celsius <= celsius <= limits.max_celsius { @minutes += logged / 60 }
+  is_too_long = @minutes * 60 + unlogged > limits.max_minutes * 60
+  is_short_after_gap = unlogged > 0 and @minutes < limits.min_minutes
+  if celsius > limits.max_celsius or is_too_long or is_short_after_gap {
     @status = :held
     "overheated"
   } else if @minutes < limits.min_minutes {
@@ -637,9 +638,14 @@ fn expect_safe_load(load: Reply, model: [ModelSample]) {
 
 fn Lab.end_at_random(self, load: Reply, edit model: List<ModelSample>, edit rng: random.Rng) {
   temperatures: List<Celsius> = [299, 310, 320, 320, 330]
-  (celsius, minutes) = (temperatures[rng.below(temperatures.size)], rng.below(5))
+  celsius = temperatures[rng.below(temperatures.size)]
+  (intervals, apart) = (rng.below(5), [60, 65][rng.below(2)])
+  (logged, unlogged) = (intervals * apart, [0, 0, 0, 66, 120, 121][rng.below(6)])
+  var readings = List.filled_by(intervals + 1, i => Reading { second: i * apart, celsius })
+  if unlogged > 0 { readings += reading(logged + unlogged, 20) }
+
   route = ["cancel", "log-lost", "log", "log", "log", "log"][rng.below(6)]
-  body = if route == "log" { steady_log(celsius, minutes) } else { "" }
+  body = if route == "log" { log_of(readings) } else { "" }
   ended = @tom.post("/loads/{load.text_at("id")}/{route}", body)
   expect @mia.get("/loads/{load.text_at("id")}").body == ended.body
 
@@ -649,7 +655,7 @@ fn Lab.end_at_random(self, load: Reply, edit model: List<ModelSample>, edit rng:
       "cancel" => sample.status = :waiting
       "log-lost" => sample.status = :held
       else => {
-        verdict = sample.heat(celsius, minutes)
+        verdict = sample.heat(celsius, logged, unlogged)
         expect ended.text_at("places.{at}.judgment.verdict") == verdict
       }
     }

@@ -236,26 +236,28 @@ test "a sample keeps its minutes while its load runs, and if that's canceled or 
   })) == ["held 0 20"]
 }
 
-// The log has the judgment's minutes at 310 degrees, and then one reading at `peak`.
-fn State.judge_load(edit self, peak: Celsius, judgment: Judgment) {
+// The log has the judgment's minutes at 310 degrees, any gap, and then one reading at `peak`.
+fn State.judge_load(edit self, peak: Celsius, judgment: Judgment, gap: Int = 0) {
   steady = List.filled_by(judgment.minutes + 1, i => Reading { second: i * 60, celsius: 310 })
-  @logs.put("run", steady + [Reading { second: judgment.minutes * 60 + 1, celsius: peak }])
+  @logs.put(
+    "run",
+    steady + [Reading { second: judgment.minutes * 60 + max(gap, 1), celsius: peak }],
+  )
   @change_load(load => {
     load.status = :judged
-    load.log = LogSummary { peak_celsius: peak, unlogged_seconds: 0 }
+    load.log = LogSummary { peak_celsius: peak, unlogged_seconds: gap }
     load.places[0].judgment = judgment
   })
 }
 
 // Lists each judgment and move that the rules accept after such a log.
-fn accepted_outcomes(minutes: Int, peak: Celsius) -> Text {
+fn accepted_outcomes(minutes: Int, peak: Celsius, gap: Int) -> Text {
   var accepted = List<Text>()
   for verdict in Verdict.all {
-    for cause in [none, some(Cause.too_hot), some(Cause.too_long), some(Cause.log_lost)] {
+    for cause in [none] + Cause.all.map(cause => some(cause)) {
       judgment = Judgment { verdict, cause, minutes }
-      for move in accepted_moves(with_load_to_end(), "tom", s => s.judge_load(peak, judgment)) {
-        accepted.push("{cause?.name else verdict.name}: {move}")
-      }
+      allowed = accepted_moves(with_load_to_end(), "tom", s => s.judge_load(peak, judgment, gap))
+      for move in allowed { accepted.push("{cause?.name else verdict.name}: {move}") }
     }
   }
 
@@ -263,13 +265,18 @@ fn accepted_outcomes(minutes: Int, peak: Celsius) -> Text {
 }
 
 test accepted_outcomes {
-  30, 320    => "needs_more_time: waiting 0 50"
-  30, 320.01 => "too_hot: held 0 50"
-  40, 320    => "advances: waiting 1 0"
-  40, 320.01 => "too_hot: held 0 60"
-  70, 320    => "advances: waiting 1 0"
-  71, 320    => "too_long: held 0 91"
-  71, 320.01 => "too_hot: held 0 91"
+  30, 320, 0     => "needs_more_time: waiting 0 50"
+  30, 320.01, 0  => "too_hot: held 0 50"
+  40, 320, 0     => "advances: waiting 1 0"
+  40, 320.01, 0  => "too_hot: held 0 60"
+  70, 320, 0     => "advances: waiting 1 0"
+  71, 320, 0     => "too_long: held 0 91"
+  71, 320.01, 0  => "too_hot: held 0 91"
+  30, 320, 66    => "log_gap: held 0 50"
+  30, 320.01, 66 => "too_hot: held 0 50"
+  40, 320, 1_800 => "advances: waiting 1 0"
+  40, 320, 1_801 => "log_gap: held 0 60"
+  71, 320, 66    => "too_long: held 0 91"
 }
 
 test "a log can't pass a sample over" {
@@ -294,6 +301,14 @@ test "a load is judged by the log that's saved" {
     state.change_sample("a", sample => sample.status = :waiting)
     if is_dropped { state.logs.remove("run") } else { state.logs.put("run", hot) }
   }) == rule
+}
+
+test "a load can't hide its log's gap" {
+  expect broken_rule(with_load_to_end(), "tom", state => {
+    state.judge_load(310, Judgment { verdict: :needs_more_time, minutes: 0 }, gap: 66)
+    state.change_sample("a", sample => sample.status = :waiting)
+    state.change_load(load => load.log = LogSummary { peak_celsius: 310, unlogged_seconds: 0 })
+  }) == "a load is judged by the log that's saved"
 }
 
 test "a log is never rewritten" {

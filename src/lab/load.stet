@@ -23,6 +23,13 @@ pub fn Place.is_new_place_of(self, sample: Sample) -> Bool {
 pub data LogSummary { peak_celsius: Celsius, unlogged_seconds: Int }
 pub LogSummary is Json
 
+pub fn LogSummary.of(readings: Readings) -> LogSummary {
+  LogSummary {
+    peak_celsius: temperature_log.peak(readings),
+    unlogged_seconds: temperature_log.unlogged_seconds(readings),
+  }
+}
+
 pub data Load {
   furnace: Text,
   technician: Text,
@@ -47,6 +54,7 @@ pub fn Load.is_judged_by(self, readings: Readings) -> Bool {
     and @log is some(log)
     and readings.all(reading => reading.celsius <= log.peak_celsius)
     and readings.any(reading => reading.celsius == log.peak_celsius)
+    and log.unlogged_seconds == temperature_log.unlogged_seconds(readings)
 }
 
 // Whether this is the load that was claimed as `claimed`, leaving aside how it has ended.

@@ -1,9 +1,8 @@
 // How a sample may move in one saved change. The store's rules judge every route by this, so it
 // mustn't call the methods that the routes move a sample with.
 import ./history { Entry }
-import ./load { Load }
+import ./load { Load, LogSummary }
 import ./sample { Decision, Judgment, Progress, Sample, Status }
-import ./treatment { Celsius }
 
 pub fn is_untreated(sample: Sample) -> Bool {
   sample.progress() == Progress { status: :waiting, step_index: 0, minutes_done: 0 }
@@ -24,7 +23,7 @@ pub fn follows_ending(was: Sample, now: Sample, judgment: Judgment?, load: Load)
   match (load.status, load.log) {
     (:canceled, none) => follows_cancellation(was, now, judgment)
     (:log_lost, none) => follows_lost_log(was, now, judgment)
-    (:judged, some(log)) => follows_log(was, now, judgment, log.peak_celsius)
+    (:judged, some(log)) => follows_log(was, now, judgment, log)
     else => false
   }
 }
@@ -39,14 +38,17 @@ pub fn follows_lost_log(was: Sample, now: Sample, judgment: Judgment?) -> Bool {
 }
 
 // This takes the judgment's word for the minutes, which are slow to count again.
-pub fn follows_log(was: Sample, now: Sample, judgment: Judgment?, peak: Celsius) -> Bool {
+pub fn follows_log(was: Sample, now: Sample, judgment: Judgment?, log: LogSummary) -> Bool {
   Judgment { verdict, cause, minutes } = judgment else return false
   (step, total) = (was.step(), was.minutes_done + minutes)
   held = Progress { status: :held, step_index: was.step_index, minutes_done: total }
-  if peak > step.max_celsius {
+  if log.peak_celsius > step.max_celsius {
     verdict is :overheated and cause == :too_hot and now.progress() == held
   } else if total > step.max_minutes {
     verdict is :overheated and cause == :too_long and now.progress() == held
+  } else if log.unlogged_seconds > 0
+      and (total < step.min_minutes or log.unlogged_seconds > (step.max_minutes - total) * 60) {
+    verdict is :overheated and cause == :log_gap and now.progress() == held
   } else if total < step.min_minutes {
     waiting = Progress { ..held, status: :waiting }
     verdict is :needs_more_time and cause is none and now.progress() == waiting

@@ -44,7 +44,7 @@ pub fn Sample.leave_unheated(edit self) {
 }
 
 pub type Verdict = advances | needs_more_time | overheated
-pub type Cause = too_hot | too_long | log_lost
+pub type Cause = too_hot | too_long | log_lost | log_gap
 
 // `minutes` is what this one log counted for. Only an overheated sample has a `cause`.
 pub data Judgment { verdict: Verdict, cause: Cause? = none, minutes: Int }
@@ -56,7 +56,8 @@ pub fn Sample.judge(edit self, readings: Readings) -> Judgment {
   claim result.minutes == temperature_log.whole_minutes(readings, (old self).step())
   claim (result.verdict is :overheated)
     == (readings.any(reading => reading.celsius > (old self).step().max_celsius)
-      or old @minutes_done + result.minutes > (old self).step().max_minutes)
+      or old @minutes_done + result.minutes > (old self).step().max_minutes
+      or (old self).is_in_doubt(readings))
 
   claim match result.verdict {
     :overheated => @status is :held and @step_index == old @step_index
@@ -72,8 +73,10 @@ pub fn Sample.judge(edit self, readings: Readings) -> Judgment {
   claim result.cause
     == if readings.any(reading => reading.celsius > (old self).step().max_celsius) {
       some(Cause.too_hot)
-    } else if result.verdict is :overheated {
+    } else if old @minutes_done + result.minutes > (old self).step().max_minutes {
       some(Cause.too_long)
+    } else if result.verdict is :overheated {
+      some(Cause.log_gap)
     } else {
       none
     }
@@ -86,10 +89,14 @@ pub fn Sample.judge(edit self, readings: Readings) -> Judgment {
   step = @step()
   minutes = temperature_log.minutes_inside(readings, step)
   total = @minutes_done + minutes
+  unlogged = temperature_log.unlogged_seconds(readings)
+  is_surely_done = total >= step.min_minutes and total * 60 + unlogged <= step.max_minutes * 60
   cause: Cause? = if temperature_log.peak(readings) > step.max_celsius {
     :too_hot
   } else if total > step.max_minutes {
     :too_long
+  } else if unlogged > 0 and not is_surely_done {
+    :log_gap
   } else {
     none
   }
@@ -160,6 +167,14 @@ fn Sample.advance(edit self, minutes_done: Size) {
   } else {
     Sample { ..self, status: :waiting, step_index: @step_index + 1, minutes_done: 0 }
   }
+}
+
+// Whether the log has a gap, and leaves the sample either short of its minutes, or over its maximum
+// if it spent all of the gaps in range.
+spec fn Sample.is_in_doubt(self, readings: Readings) -> Bool {
+  total = @minutes_done + temperature_log.whole_minutes(readings, @step())
+  gaps = temperature_log.seconds_in_gaps(readings)
+  gaps > 0 and (total < @step().min_minutes or gaps > (@step().max_minutes - total) * 60)
 }
 
 spec fn Sample.is_one_step_after(self, earlier: Sample) -> Bool {

@@ -58,6 +58,17 @@ test "two loads together can be too long" {
   expect sample.heat(steady(310, 32)).cause == :too_long
 }
 
+test "too many minutes come before a gap" {
+  expect first_judgment(steady(310, 91) + [Reading { second: 9_999, celsius: 310 }]).cause
+    == :too_long
+}
+
+// NOTES.md asks the owner about this. Had the gap been logged in range, there would be 91 minutes.
+test "the seconds that are rounded off each stretch aren't added to a gap" {
+  rest = [3_659, 5_459, 5_518].map(second => Reading { second, celsius: 310 })
+  expect first_judgment(steady(310, 60) + rest) == Judgment { verdict: :advances, minutes: 60 }
+}
+
 test "a lost log holds a sample, with the minutes that it had" {
   var sample = Sample { ..with_two_steps(), status: :in_load, minutes_done: 59 }
   expect sample.judge_without_log().cause == :log_lost

@@ -14,8 +14,9 @@ pub type Readings = List<Reading>
     every i in 1..it.size { it[i - 1].second < it[i].second },
     "each reading must be later than the one before"
 
-// Nobody knows what the furnace did between two readings that are further apart than this.
-const longest_gap_seconds = 60
+// Nobody knows what the furnace did between two readings that are further apart than this, which
+// is a gap. It's over a minute because loggers drift.
+const longest_interval_seconds = 65
 
 fn Reading.is_inside(self, step: Step) -> Bool { step.min_celsius <= @celsius <= step.max_celsius }
 
@@ -40,7 +41,7 @@ pub fn minutes_inside(readings: Readings, step: Step) -> Int {
 
     (earlier, later) = (readings[i - 1], readings[i])
     seconds = later.second - earlier.second
-    if seconds <= longest_gap_seconds and earlier.is_inside(step) and later.is_inside(step) {
+    if seconds <= longest_interval_seconds and earlier.is_inside(step) and later.is_inside(step) {
       stretch += seconds
     } else {
       minutes += stretch / 60
@@ -59,24 +60,28 @@ pub fn peak(readings: Readings) -> Celsius {
   hottest.celsius
 }
 
-// Returns the total length of the gaps that are too long to count.
+// Returns the total length of the gaps.
 pub fn unlogged_seconds(readings: Readings) -> Int {
+  claim result == seconds_in_gaps(readings)
+
   var total = 0
   for i in 1..readings.size {
+    invariant total == seconds_in_gaps(readings[..i])
+
     seconds = readings[i].second - readings[i - 1].second
-    if seconds > longest_gap_seconds { total += seconds }
+    if seconds > longest_interval_seconds { total += seconds }
   }
 
   total
 }
 
-// The seconds between the last two readings, if those are at most a minute apart and both in range.
+// The seconds between the last two readings, if there's no gap there and both are in range.
 spec fn last_interval(readings: [Reading], step: Step) -> Int {
   if readings.size < 2 { return 0 }
   (a, b) = (readings[readings.size - 2], readings[readings.size - 1])
   is_too_cold = a.celsius < step.min_celsius or b.celsius < step.min_celsius
   is_too_hot = a.celsius > step.max_celsius or b.celsius > step.max_celsius
-  if is_too_cold or is_too_hot or b.second - a.second > 60 { 0 } else { b.second - a.second }
+  if is_too_cold or is_too_hot or b.second - a.second > 65 { 0 } else { b.second - a.second }
 }
 
 pub spec fn seconds_inside(readings: [Reading], step: Step) -> Int {
@@ -103,6 +108,8 @@ spec fn last_stretch(readings: [Reading], step: Step) -> Int {
 pub spec fn whole_minutes(readings: [Reading], step: Step) -> Int {
   if readings.size < 2 { return 0 }
   earlier = readings[..readings.size - 1]
-  ends_a_minute = last_stretch(readings, step) / 60 > last_stretch(earlier, step) / 60
-  whole_minutes(earlier, step) + (if ends_a_minute { 1 } else { 0 })
+
+  // An interval of over 60 seconds can end two minutes.
+  minutes_ended = last_stretch(readings, step) / 60 - last_stretch(earlier, step) / 60
+  whole_minutes(earlier, step) + max(minutes_ended, 0)
 }

@@ -31,9 +31,17 @@ test "parts of a minute on either side of a dip don't add up" {
 }
 
 test "a gap in the log earns nothing" {
-  readings = log_of([(0, 310), (60, 310), (121, 315), (181, 310)])
+  readings = log_of([(0, 310), (60, 310), (126, 315), (186, 310)])
   expect minutes_inside(readings, aging) == 2
-  expect unlogged_seconds(readings) == 61 and peak(readings) == 315
+  expect unlogged_seconds(readings) == 66 and peak(readings) == 315
+}
+
+test "a gap is unlogged whatever the readings on each side" {
+  expect unlogged_seconds(log_of([(0, 20), (66, 20), (131, 310), (231, 999)])) == 166
+}
+
+test "one interval of a drifting logger can end two minutes" {
+  expect minutes([(0, 310), (55, 310), (120, 310)]) == 2
 }
 
 table Pause | seconds: Int {
@@ -41,7 +49,8 @@ table Pause | seconds: Int {
   third     | 20
   most      | 45
   minute    | 60
-  gap       | 61
+  drift     | 65
+  gap       | 66
 }
 
 table Heat | celsius: Celsius {
