@@ -1,10 +1,11 @@
 // These tests run the real server on a simulated network, disk and clock.
 import json
 import random
+import sim
 import tasks
 import server/access_test { Customer }
 import server/request_search
-import server/scenarios { Reply, TestClient, anonymous, as_user, kill, start }
+import server/scenarios { Reply, TestClient, anonymous, as_user, kill, move_clock, start }
 import ./lab/sample { Decision, Status }
 import ./lab/temperature_log { Reading, Second }
 import ./lab/treatment { Atmosphere, Celsius, Minutes, Step }
@@ -522,6 +523,50 @@ test "a gap is added to the minutes from earlier loads too" with scenarios {
     expect lab.heat(readings_to(1_800) + reading(3_601)).json_at("places.0.judgment")
       == held_for("log_gap", 30)
     expect lab.progress(id) == "held, step 1, 60 min"
+  })
+}
+
+fn Lab.cancel(self, load: Reply) -> Reply { @tom.post("/loads/{load.text_at("id")}/cancel", "") }
+
+fn set_clock_after_claim(load: Reply, elapsed: Duration) {
+  move_clock(json.decode<Moment>(load.json_at("claimed_at")) + elapsed - Clock.now())
+}
+
+test "a load can be canceled for exactly 10 minutes" with scenarios {
+  sim.set_max_delay(0ms)  // so that the request arrives at the very moment
+  with_lab(lab => {
+    id = request(lab.mia, [annealing()])
+    load = lab.claim_work()
+    set_clock_after_claim(load, 10m)
+    expect lab.cancel(load).status() == 200
+    expect lab.progress(id) == "waiting, step 1, 0 min"
+
+    canceled_at = lab.mia.get("/samples/{id}/history").json_at("history.2.at")
+    expect json.decode<Moment>(canceled_at) == json.decode<Moment>(load.json_at("claimed_at")) + 10m
+  })
+}
+
+test "after 10 minutes, a load can't be canceled, and its log still counts" with scenarios {
+  with_lab(lab => {
+    _ = request(lab.mia, [annealing()])
+    _ = request(lab.mia, [annealing()], "cube")
+    for (log, judgment) in [
+      (reading(0, 600), held_for("too_hot", 0)),
+      (reading(0, 20), `{"verdict":"needs_more_time","minutes":0}`),
+    ] {
+      load = lab.claim_work()
+      set_clock_after_claim(load, 601s)
+      refusal = lab.cancel(load)
+      expect refusal.status() == 409 and refusal.text_at("error") == "too_late_to_cancel"
+      expect refusal.text_at("message").contains("return its log, or report it lost")
+
+      kill()
+      start([])
+      expect lab.cancel(load).text_at("error") == "too_late_to_cancel"
+      expect lab.mia.get("/loads/{load.text_at("id")}").body == load.body
+      expect lab.return_log(load, log_of(log)).json_at("places.0.judgment") == judgment
+      expect lab.cancel(load).text_at("error") == "load_ended"
+    }
   })
 }
 
