@@ -228,6 +228,21 @@ pub State is saved_state.Stored {
     kept_plans = tx.keeps_rule("a load only changes by ending", plans_are_fixed)
     proved require kept_plans
 
+    claims_are_timed = loads.all_changes(before.loads, (_, old_row, new_row) => {
+      old_row is not none or new_row?.claimed_at == tx.now
+    })
+
+    kept_times = tx.keeps_rule("a load records when it was claimed", claims_are_timed)
+    proved require kept_times
+
+    heat_is_judged = loads.all_changes(before.loads, (_, old_row, new_row) => {
+      was = old_row else return true
+      tx.now - was.claimed_at <= 10m or new_row?.status is some(:judged | :log_lost)
+    })
+
+    kept_heat = tx.keeps_rule("after 10 minutes, a load ends by a log or a hold", heat_is_judged)
+    proved require kept_heat
+
     places_agree = samples.all_changes(before.samples, (id, _, _) => after.status_fits_loads(id))
       and loads.all_changes(before.loads, (_, _, new_row) => {
         load = new_row else return false

@@ -7,13 +7,18 @@ import ./lab/temperature_log { Reading }
 import ./lab/treatment { Celsius, Step }
 
 // Returns the name of the rule that `user_id` breaks by this edit, or "" if it's allowed.
-fn broken_rule(state: State, user_id: Str, make_edit: fn(edit State)) -> Text {
+fn broken_rule(
+  state: State,
+  user_id: Str,
+  make_edit: fn(edit State),
+  elapsed: Duration = 0s,
+) -> Text {
   var before = copy state
   for id in ["mia", "max"] { before.roles.put(id, :metallurgist) }
   before.roles.put("tom", :technician)
 
   rank = if user_id == "boss" { manager_rank } else { 0 }
-  var after = copy before, tx = saved_state.fake_tx(user_id, Moment.epoch(), rank)
+  var after = copy before, tx = saved_state.fake_tx(user_id, Moment.epoch() + elapsed, rank)
   make_edit(edit after)
   saved_state.run_rules(before, after, edit tx)
   tx.broken_rule.map(rule => "{rule.text()}") else ""
@@ -195,6 +200,25 @@ test "a running load can be canceled, but not removed" {
   expect broken_rule(with_running_load(), "tom", state => state.cancel_load()) == ""
   expect broken_rule(with_running_load(), "tom", state => state.loads.remove("run"))
     == "a load only changes by ending"
+}
+
+test "a load records when it was claimed" {
+  var before = with_sample(:waiting)
+  before.furnaces.put("tube", tube)
+  load = Load { ..load_of(["a"]), claimed_at: Moment.epoch() + each(1s, -1s) }
+  expect broken_rule(before, "tom", state => state.start_load(load))
+    == "a load records when it was claimed"
+}
+
+test "after 10 minutes, a load ends by a log or a hold" {
+  (before, elapsed) = (with_running_load(), each(10m, 10m + 1us, 1_000h))
+  expect broken_rule(before, "tom", state => state.cancel_load(), elapsed)
+    == if elapsed == 10m { "" } else { "after 10 minutes, a load ends by a log or a hold" }
+
+  expect broken_rule(before, "tom", state => {
+    state.judge_load(321, Judgment { verdict: :overheated, cause: :too_hot, minutes: 0 })
+    state.change_sample("a", sample => sample.status = :held)
+  }, elapsed) == ""
 }
 
 test "a sample is in_load exactly when a running load has it" {
