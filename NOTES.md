@@ -5,7 +5,6 @@
 - **Is a duration one number or a range?** Taken as a range, `min_minutes` to `max_minutes`, since a load's time has to suit several samples. Equal numbers ask for an exact time.
 - **What if a sample is in its range for longer than `max_minutes`?** The spec has three outcomes and doesn't say. It counts as overheated, with the cause `too_long`, so its metallurgist decides. A load's time can be right on one sample's `max_minutes`, so a single extra minute of heating or cooling inside its range holds it. The alternative is a margin of time for each furnace, like `tolerance_celsius`.
 - **What is a whole minute logged?** Taken as 60 seconds of an unbroken stretch of readings that are all inside the range, with no more than 65 seconds between neighbors. Each stretch is rounded down by itself.
-- **Should a load be ended on a technician's word alone?** Today it is. If a heated load is canceled by mistake, its log is then refused, and its samples go on as if unheated, however hot they got. The alternative is to hold the samples of a load that's canceled more than a few minutes after its claim.
 - **May a manager give a held sample to someone else?** Today yes, once its metallurgist is disabled. So a manager can disable them, add an account, hand it the sample and decide from it. The history shows the handover. The alternative is that a leaver's held samples can only be scrapped.
 - **How long are records kept?** Today for good, with no quota, and all but the logs in memory. A claim and a cancellation of 200 samples keep 80 to 180 KB, so a script that repeats them fills 256 MB in about 20 seconds, and other people's writes then start to get 507. The alternatives are a time after which records go, or a limit on each person's writes. One metallurgist can also take the whole queue.
 - **What do the lab's loggers send?** A log is refused if it has a third decimal, or over 100,000 readings, which is 28 hours at one a second. Rounding or thinning it by hand could lose a hot reading. The alternative is to take larger and finer logs.
@@ -24,6 +23,7 @@
 7. A load keeps its setting and its samples, and a sample is `in_load` exactly while a running load has it.
 8. Once my sample is finished, scrapped or withdrawn, it stays so.
 9. After a log with a gap, my sample is held unless it has its minutes, and those minutes plus every unlogged second of that log are within its maximum.
+10. A load that has run for over 10 minutes ends only by its log, or by holding its samples.
 
 ## Other rules
 - A request keeps its age through all its steps, and when it comes back from a load or a hold.
@@ -36,6 +36,7 @@
 - A reading that's exactly on a limit is inside the range. One reading above it overheats the sample, whenever it comes.
 - Minutes inside the range count while the furnace heats and cools too, toward `max_minutes` as well. They add up across loads, but don't carry into the next step.
 - A log isn't compared with the clock, and any technician may end any load.
+- The 10 minutes for canceling go by the server's clock, so setting that back lengthens them.
 - The gaps of an earlier log aren't counted again once the metallurgist has resumed the step.
 - A lost log counts as overheating, with the cause `log_lost`.
 - A held sample whose step already has all its minutes can't be resumed.

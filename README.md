@@ -58,7 +58,7 @@ Bodies are JSON. Everyone who is signed in may use every GET. A write that repea
 | `POST /samples/:id/handover` | manager | Gives a disabled metallurgist's sample to `{metallurgist}`, an id |
 | `POST /furnaces/:name/claim` | technician | 201 with a load, or 204 if the furnace can run nothing that's waiting |
 | `POST /loads/:id/log` | technician | Judges each sample by `{readings}`, which should be at most 65 seconds apart |
-| `POST /loads/:id/cancel` | technician | Returns the samples of a load that was never heated |
+| `POST /loads/:id/cancel` | technician | Returns the samples of a load that was never heated, up to 10 minutes after its `claimed_at` |
 | `POST /loads/:id/log-lost` | technician | Holds the samples of a load that was heated, but has no log |
 | `GET /people`, `/furnaces`, `/alloys` | | Lists them all. A busy furnace has its `load` |
 | `GET /samples`, `/samples/:id`, `/samples/:id/history` | | Oldest first. The list takes `?status=`: `waiting`, `in_load`, `held`, `finished`, `scrapped` or `withdrawn` |
@@ -75,6 +75,8 @@ A sample is held as `overheated` for the first of these causes that applies, and
 - `too_long`: its step has had more than `max_minutes`.
 - `log_gap`: the log has a gap, and either the step is short of `min_minutes`, or its minutes so far plus this log's `unlogged_seconds` come to more than `max_minutes`.
 
+Canceling a load more than 10 minutes after its `claimed_at` gets 409 `too_late_to_cancel`. Return its log, or report it lost. If it was never heated, a cold log ends it: one reading at room temperature is enough, and its samples wait again with the minutes that they had.
+
 ## What's proved, and what isn't
 
 **Proved of every change that a route saves,** including routes that are added later (src/state.stet, src/lab/moves.stet and src/harms.stet):
@@ -85,6 +87,7 @@ A sample is held as `overheated` for the first of these causes that applies, and
 - A load is judged exactly when a log is saved for it. That log counts for exactly its whole minutes inside each sample's range, and never for more time than it shows there. Nothing else adds minutes.
 - A log holds a sample exactly when one of the three causes under Logs applies. Otherwise the sample advances one step if it has enough minutes, and waits for more if it doesn't. The load records that verdict and cause, and the log's `unlogged_seconds`.
 - A canceled load's samples wait again, and a lost log holds them, on the same step with the same minutes.
+- A load's `claimed_at` is the time of its claim. More than 10 minutes later, it only ends by its log or by a lost log.
 - A held sample keeps its status, step and minutes until its metallurgist decides. It then advances one step, resumes, repeats or is scrapped, as its history says was decided. No sample advances but by that or by a log.
 - A new sample has had no treatment. Only its metallurgist withdraws it, and only while it waits. One that's finished, scrapped or withdrawn stays so.
 - Each change to a sample adds to its history. Histories, logs and a sample's alloy and steps are never rewritten.
@@ -95,7 +98,7 @@ A sample is held as `overheated` for the first of these causes that applies, and
 - Every incompatibility that's accepted is saved, whether it comes by itself or in a new alloy's list.
 - A claim is refused only if the furnace is unknown, out of service or busy, and gets no load only if the furnace can run nothing that's waiting.
 - A plan leaves out no sample of its queue that could be added to it, at any setting. The saved load has the plan's setting, number of samples and `is_fullest`.
-- Ending a load is refused only if it isn't running, and saves the log that it's given.
+- Ending a load is refused only if it isn't running, or it's a cancellation after more than 10 minutes. It saves the log that it's given.
 - A decision is refused only if the sample isn't held, or it would resume a step that has all its minutes.
 
 **Where the proofs stop.** They assume that the store works as its authors say. They cover calls that return, so a request could still panic or run into a limit, and then saves nothing. They don't see requests or replies. "Oldest" means the lowest id. What suits a sample is defined by `Setting.suits`, a whole minute by `whole_minutes` and a gap by `seconds_in_gaps`, so those three are worth reading.

@@ -236,7 +236,11 @@ fn end(caller: SignedIn<Text>, request: Request, id: Str, ending: Ending) -> Res
 }
 
 fn end_load(edit state: State, edit tx: Tx, id: Str, ending: Ending) -> Load {
-  claim succeeds == ((old state).loads.row(id)?.status == :running)
+  claim succeeds
+    == ((old state).loads.row(id) is some(was)
+      and was.status is :running
+      and (ending is not :canceled or (old tx).now <= was.claimed_at + 10m))
+
   claim if (old state).is_valid() { state.is_valid() }
 
   // What's saved is what the technician reported.
@@ -252,6 +256,14 @@ fn end_load(edit state: State, edit tx: Tx, id: Str, ending: Ending) -> Load {
   var load = error.found(state.loads.get(id))
   if load.status is not :running {
     fail error.conflict("that load has already ended", code: "load_ended")
+  }
+
+  // By now the furnace may have been heated, so the samples can't go on without being judged.
+  if ending is :canceled and tx.now - load.claimed_at > 10m {
+    fail error.conflict(
+      "that load was claimed over 10 minutes ago, so return its log, or report it lost",
+      code: "too_late_to_cancel",
+    )
   }
 
   load.places = empty_furnace(edit state, edit tx, load.places, id, ending)

@@ -570,6 +570,16 @@ test "after 10 minutes, a load can't be canceled, and its log still counts" with
   })
 }
 
+test "a load that's too old to cancel can be reported lost" with scenarios {
+  with_lab(lab => {
+    id = request(lab.mia, [annealing()])
+    load = lab.claim_work()
+    set_clock_after_claim(load, 601s)
+    expect lab.tom.post("/loads/{load.text_at("id")}/log-lost", "").status() == 200
+    expect lab.progress(id) == "held, step 1, 0 min"
+  })
+}
+
 test "a new password shuts out whoever knew the first" with scenarios {
   with_lab(lab => {
     change = `{"old_password":"mia password","password":"only mia knows"}`
