@@ -389,23 +389,31 @@ test "whatever fails, an acknowledged log is kept, and a retry counts it once" w
   })
 }
 
-fn decide(by: TestClient, id: Str, decision: Str) -> Reply {
-  body = json.object().put("decision", decision).put("note", "hardness checked")
-  by.post("/samples/{id}/decision", body.finish())
+// The body of a decision about the sample as it's shown now.
+fn Lab.decision(self, _id: Str, decision: Str) -> Text {
+  json.object().put("decision", decision).put("note", "hardness checked").finish()
+}
+
+fn send_decision(by: TestClient, id: Str, body: Str) -> Reply {
+  by.post("/samples/{id}/decision", body)
+}
+
+fn Lab.decide(self, id: Str, decision: Str) -> Reply {
+  send_decision(@mia, id, @decision(id, decision))
 }
 
 test "an overheated sample waits for its own metallurgist" with scenarios {
   with_lab(lab => {
     id = request(lab.mia, [step(), step()])
-    expect decide(lab.mia, id, "advance").text_at("error") == "not_held"
+    expect lab.decide(id, "advance").text_at("error") == "not_held"
     expect lab.return_log(lab.claim_work(), steady_log(321, 60)).status() == 200
 
     for other in [lab.tom, lab.boss, hire(lab.boss, "max", "metallurgist")] {
-      expect decide(other, id, "advance").status() == 403
+      expect send_decision(other, id, lab.decision(id, "advance")).status() == 403
     }
 
     expect lab.claim_work().status() == 204
-    expect decide(lab.mia, id, "advance").status() == 200
+    expect lab.decide(id, "advance").status() == 200
     expect lab.progress(id) == "waiting, step 2, 0 min"
 
     history = lab.tom.get("/samples/{id}/history")
@@ -415,12 +423,31 @@ test "an overheated sample waits for its own metallurgist" with scenarios {
   })
 }
 
+test "a decision that's sent again doesn't pass a later hold" with scenarios {
+  with_lab(lab => {
+    id = request(lab.mia, [annealing(), annealing()])
+    _ = lab.heat(reading(0, 600))
+    advance = lab.decision(id, "advance")
+    expect send_decision(lab.mia, id, advance).status() == 200
+    expect lab.progress(id) == "waiting, step 2, 0 min"
+    expect send_decision(lab.mia, id, advance).text_at("error") == "not_held"
+
+    _ = lab.tom.post("/loads/{lab.claim_work().text_at("id")}/log-lost", "")
+    history = lab.mia.get("/samples/{id}/history")
+    again = send_decision(lab.mia, id, advance)
+    expect lab.progress(id) == "held, step 2, 0 min"
+    expect again.status() == 409 and again.text_at("error") == "wrong_hold"
+    expect lab.mia.get("/samples/{id}/history").body == history.body
+    expect lab.decide(id, "advance").text_at("status") == "finished"
+  })
+}
+
 test "of two decisions at the same time, just one is carried out" with scenarios {
   with_lab(lab => {
     id = request(lab.mia, [step()])
     expect lab.return_log(lab.claim_work(), steady_log(321, 1)).status() == 200
     statuses = simulate(only: [], () => {
-      tasks.map_index(2, i => decide(lab.mia, id, ["scrap", "repeat"][i]).status())
+      tasks.map_index(2, i => lab.decide(id, ["scrap", "repeat"][i]).status())
     })
 
     expect statuses.sorted() == [200, 409]
@@ -437,7 +464,7 @@ test "a lost log frees the furnace and holds the samples" with scenarios {
     expect lost.text_at("places.0.judgment.cause") == "log_lost"
     expect lab.progress(id) == "held, step 1, 20 min"
 
-    expect decide(lab.mia, id, "resume").status() == 200
+    expect lab.decide(id, "resume").status() == 200
     expect lab.claim_work().int_at("setting.minutes") == 40
   })
 }
@@ -467,8 +494,8 @@ test "ten unlogged hours hold a sample that has its minutes" with scenarios {
     expect lab.progress(id) == "held, step 1, 60 min"
     expect load.json_at("places.0.judgment") == held_for("log_gap", 60)
     expect load.int_at("log.unlogged_seconds") == 36_000
-    expect decide(lab.mia, id, "resume").text_at("error") == "nothing_to_resume"
-    expect decide(lab.mia, id, "advance").text_at("status") == "finished"
+    expect lab.decide(id, "resume").text_at("error") == "nothing_to_resume"
+    expect lab.decide(id, "advance").text_at("status") == "finished"
   })
 }
 
@@ -506,7 +533,7 @@ test "a gap holds a sample that needs more time, and it resumes from its minutes
     id = request(lab.mia, [annealing()])
     expect lab.heat(readings_to(1_200) + reading(1_320, 20)).json_at("places.0.judgment")
       == held_for("log_gap", 20)
-    expect decide(lab.mia, id, "resume").status() == 200
+    expect lab.decide(id, "resume").status() == 200
     expect lab.heat(readings_to(2_400)).int_at("setting.minutes") == 40
     expect lab.progress(id) == "finished, step 1, 60 min"
 
@@ -604,7 +631,7 @@ test "when a metallurgist leaves, a manager can hand their held sample to anothe
 
     expect lab.boss.delete("/people/{mia_id}").status() == 204
     expect lab.tom.get("/people").json_at("people.1.disabled") == "true"
-    expect decide(lab.mia, id, "advance").status() == 401
+    expect lab.decide(id, "advance").status() == 401
     boss_id = lab.tom.get("/people").text_at("people.0.id")
     for unable in [mia_id, load.text_at("technician"), boss_id] {
       expect hand_over(lab.boss, id, unable).text_at("error") == "unknown_metallurgist"
@@ -613,7 +640,7 @@ test "when a metallurgist leaves, a manager can hand their held sample to anothe
     max = log_in("max")
     expect hand_over(max, id, max_id).status() == 403
     expect hand_over(lab.boss, id, max_id).text_at("status") == "held"
-    expect decide(max, id, "scrap").text_at("status") == "scrapped"
+    expect send_decision(max, id, lab.decision(id, "scrap")).text_at("status") == "scrapped"
   })
 }
 
@@ -731,7 +758,7 @@ test "the server agrees with a plain model of the lab" (seed: u64) with scenario
         if rng.below(2) == 0 {
           decision = Decision.all[rng.below(Decision.all.size)]
           status = if sample.decide(decision) { 200 } else { 409 }
-          expect decide(lab.mia, sample.id, decision.name).status() == status
+          expect lab.decide(sample.id, decision.name).status() == status
         }
 
         expect lab.progress(sample.id)
@@ -762,10 +789,10 @@ fn set_up_customer(name: Str) -> Customer {
   _ = technician.post("/loads/{lab.claim_work(name).text_at("id")}/cancel", "")
   _ = lab.return_log(lab.claim_work(name), steady_log(310, 1))
   _ = lab.return_log(lab.claim_work(name), steady_log(321, 1))
-  _ = decide(metallurgist, samples[0], "repeat")
+  _ = lab.decide(samples[0], "repeat")
   _ = technician.post("/loads/{lab.claim_work(name).text_at("id")}/log-lost", "")
-  _ = decide(metallurgist, samples[0], "resume")
-  _ = decide(metallurgist, samples[1], "scrap")
+  _ = lab.decide(samples[0], "resume")
+  _ = lab.decide(samples[1], "scrap")
   _ = lab.claim_work(name)
 
   leaver = hire(boss, "{name}-leaver", "metallurgist")
