@@ -653,6 +653,15 @@ data ModelSample {
   status: Status = :waiting,
   step: Int = 1,
   minutes: Int = 0,
+  last_load: Text = "",
+  sent: List<ModelDecision> = [],
+}
+
+// `hold` is the load that had the sample held when the request's `body` was written.
+data ModelDecision { decision: Decision, hold: Text?, body: Text }
+
+fn ModelSample.hold(self) -> Text? {
+  if @status is :held { @last_load } else { none }
 }
 
 fn ModelSample.limits(self) -> Step { @steps[@step - 1] }
@@ -683,18 +692,39 @@ fn ModelSample.heat(edit self, celsius: Celsius, logged: Int, unlogged: Int) -> 
   }
 }
 
-// Returns whether the decision is accepted.
-fn ModelSample.decide(edit self, decision: Decision) -> Bool {
-  if @status is not :held { return false }
-  match decision {
+// Returns why the decision is refused, or none if it's accepted.
+fn ModelSample.decide(edit self, sent: ModelDecision) -> Text? {
+  if @status is not :held { return "not_held" }
+  if sent.hold != @hold() { return "wrong_hold" }
+  match sent.decision {
     :advance => @pass_step()
-    :resume if @minutes >= @limits().min_minutes => return false
+    :resume if @minutes >= @limits().min_minutes => return "nothing_to_resume"
     :resume => @status = :waiting
     :repeat => self = ModelSample { ..self, status: :waiting, minutes: 0 }
     :scrap => @status = :scrapped
   }
 
-  true
+  none
+}
+
+fn Lab.expect_decision(self, edit sample: ModelSample, sent: ModelDecision) {
+  reply = send_decision(@mia, sample.id, sent.body)
+  match sample.decide(sent) {
+    some(refusal) => expect reply.status() == 409 and reply.text_at("error") == refusal
+    none => expect reply.status() == 200
+  }
+}
+
+// An earlier request may arrive again, and a new one may follow it.
+fn Lab.decide_at_random(self, edit sample: ModelSample, edit rng: random.Rng) {
+  if rng.choice(sample.sent) is some(earlier) { @expect_decision(edit sample, earlier) }
+  if rng.below(2) == 0 {
+    decision = Decision.all[rng.below(Decision.all.size)]
+    body = @decision(sample.id, decision.name)
+    sent = ModelDecision { decision, hold: sample.hold(), body }
+    @expect_decision(edit sample, sent)
+    sample.sent.push(sent)
+  }
 }
 
 fn Lab.random_request(self, edit rng: random.Rng) -> ModelSample {
@@ -733,6 +763,7 @@ fn Lab.end_at_random(self, load: Reply, edit model: List<ModelSample>, edit rng:
 
   for edit sample in model {
     at = samples_in(load).find(sample.id) else continue
+    sample.last_load = load.text_at("id")
     match route {
       "cancel" => sample.status = :waiting
       "log-lost" => sample.status = :held
@@ -755,12 +786,7 @@ test "the server agrees with a plain model of the lab" (seed: u64) with scenario
       lab.end_at_random(load, edit model, edit rng)
 
       for edit sample in model {
-        if rng.below(2) == 0 {
-          decision = Decision.all[rng.below(Decision.all.size)]
-          status = if sample.decide(decision) { 200 } else { 409 }
-          expect lab.decide(sample.id, decision.name).status() == status
-        }
-
+        lab.decide_at_random(edit sample, edit rng)
         expect lab.progress(sample.id)
           == "{sample.status}, step {sample.step}, {sample.minutes} min"
       }
