@@ -9,7 +9,6 @@
 - **How long are records kept?** Today for good, with no quota, and all but the logs in memory. A claim and a cancellation of 200 samples keep 80 to 180 KB, so a script that repeats them fills 256 MB in about 20 seconds, and other people's writes then start to get 507. The alternatives are a time after which records go, or a limit on each person's writes. One metallurgist can also take the whole queue.
 - **What do the lab's loggers send?** A log is refused if it has a third decimal, or over 100,000 readings, which is 28 hours at one a second. Rounding or thinning it by hand could lose a hot reading. The alternative is to take larger and finer logs.
 - **Are there treatments below room temperature?** They're accepted, but a log that begins at room temperature overheats them. The alternative is to ignore readings from before such a sample first reaches its range.
-- **Should a decision name the hold that it's about?** Today it doesn't, so an `advance` that's sent again without its idempotency key also passes a later overheating. The alternative is to require the load's id.
 - **What if the furnace can't run the oldest request?** It serves the oldest that it can run, and the other keeps its place for another furnace.
 - **Who says which alloys are incompatible?** Metallurgists do, pair by pair. Alloys may share a load unless someone has said that they can't. If that's said while they share one, only the speaker is told, and the samples are judged as usual. The alternative is to hold them.
 
@@ -24,6 +23,7 @@
 8. Once my sample is finished, scrapped or withdrawn, it stays so.
 9. After a log with a gap, my sample is held unless it has its minutes, and those minutes plus every unlogged second of that log are within its maximum.
 10. A load that has run for over 10 minutes ends only by its log, or by holding its samples.
+11. My decision applies only to the hold that it names.
 
 ## Other rules
 - A request keeps its age through all its steps, and when it comes back from a load or a hold.
@@ -40,6 +40,7 @@
 - The gaps of an earlier log aren't counted again once the metallurgist has resumed the step.
 - A lost log counts as overheating, with the cause `log_lost`.
 - A held sample whose step already has all its minutes can't be resumed.
+- A decision's refusals come in the order 400, 404, 403, `not_held`, `wrong_hold` and `nothing_to_resume`.
 - A new incompatibility, or a change to a furnace, applies from the next claim. It doesn't stop a load that's running.
 - A manager's own account can't decide about a sample. But they choose each person's first password, and can act as that person until it's changed.
 - Names of furnaces and alloys are up to 64 lower-case letters, digits and hyphens. Temperatures are -273.15 to 10,000 degrees Celsius, with at most two decimals.

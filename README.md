@@ -54,7 +54,7 @@ Bodies are JSON. Everyone who is signed in may use every GET. A write that repea
 | `DELETE /alloys/:name/incompatible/:other` | manager | Lets them share again |
 | `POST /samples` | metallurgist | Requests `{label, alloy, steps}` |
 | `POST /samples/:id/withdraw` | its metallurgist | Takes a waiting sample out of the queue |
-| `POST /samples/:id/decision` | its metallurgist | `{decision, note}` for a held sample: `advance`, `resume` the step, `repeat` it from 0 minutes, or `scrap` |
+| `POST /samples/:id/decision` | its metallurgist | `{decision, load, note}` for a held sample: `advance`, `resume` the step, `repeat` it from 0 minutes, or `scrap`. `load` has to be the sample's `held_by`, and any other id gets 409 `wrong_hold` |
 | `POST /samples/:id/handover` | manager | Gives a disabled metallurgist's sample to `{metallurgist}`, an id |
 | `POST /furnaces/:name/claim` | technician | 201 with a load, or 204 if the furnace can run nothing that's waiting |
 | `POST /loads/:id/log` | technician | Judges each sample by `{readings}`, which should be at most 65 seconds apart |
@@ -64,7 +64,7 @@ Bodies are JSON. Everyone who is signed in may use every GET. A write that repea
 | `GET /samples`, `/samples/:id`, `/samples/:id/history` | | Oldest first. The list takes `?status=`: `waiting`, `in_load`, `held`, `finished`, `scrapped` or `withdrawn` |
 | `GET /loads`, `/loads/:id`, `/loads/:id/log` | | Newest first |
 
-Samples, histories and loads come in pages: pass `?limit=` (up to 200), and a reply's `next` as `?from=`. The atmospheres are `air`, `vacuum`, `argon`, `helium`, `nitrogen`, `hydrogen` and `forming_gas`.
+A held sample shows `held_by`, the id of the load that held it. Samples, histories and loads come in pages: pass `?limit=` (up to 200), and a reply's `next` as `?from=`. The atmospheres are `air`, `vacuum`, `argon`, `helium`, `nitrogen`, `hydrogen` and `forming_gas`.
 
 ## Logs
 
@@ -94,12 +94,13 @@ Canceling a load more than 10 minutes after its `claimed_at` gets 409 `too_late_
 - Only a manager gives roles, changes a furnace, lifts an incompatibility or hands a sample over.
 - A sample is only requested for, or handed to, someone who has the metallurgist's role. Only a technician starts or ends a load.
 
-**Proved of the functions that the routes call,** once the caller has been let in (src/alloys.stet, src/loads.stet and src/lab/):
+**Proved of the functions that the routes call,** once the caller has been let in (src/alloys.stet, src/loads.stet, src/samples.stet and src/lab/):
 - Every incompatibility that's accepted is saved, whether it comes by itself or in a new alloy's list.
 - A claim is refused only if the furnace is unknown, out of service or busy, and gets no load only if the furnace can run nothing that's waiting.
 - A plan leaves out no sample of its queue that could be added to it, at any setting. The saved load has the plan's setting, number of samples and `is_fullest`.
 - Ending a load is refused only if it isn't running, or it's a cancellation after more than 10 minutes. It saves the log that it's given.
-- A decision is refused only if the sample isn't held, or it would resume a step that has all its minutes.
+- A sample has a `held_by` exactly when it's held, and that's the load of the last judgment in its history. A decision is only carried out if it names that load.
+- Its metallurgist's decision is refused only if the sample isn't held, or it names another load, or it would resume a step that has all its minutes.
 
 **Where the proofs stop.** They assume that the store works as its authors say. They cover calls that return, so a request could still panic or run into a limit, and then saves nothing. They don't see requests or replies. "Oldest" means the lowest id. What suits a sample is defined by `Setting.suits`, a whole minute by `whole_minutes` and a gap by `seconds_in_gaps`, so those three are worth reading.
 
@@ -108,7 +109,7 @@ Canceling a load more than 10 minutes after its `claimed_at` gets 409 `too_late_
 **Only tested:**
 - That no other choice of samples would make a fuller load where `is_fullest` says so, and that older requests win a tie. The plan is compared with trying every possible load, on small queues. On queues of up to 1,000, it has to find a larger batch that's hidden among them.
 - That the routes act on what was sent, give the planner the whole queue and show what was saved, and that ids follow the order of requests. The server is compared with a plain model of the lab, as well as with examples.
-- What a history says of events other than decisions.
+- What a history says of events other than decisions, and their order. So it's only tested that the last judgment there names the load that held the sample.
 - Signing in, that only a metallurgist requests a sample or adds an alloy or an incompatibility, and that only a leaver's sample is handed over.
 - What happens with simultaneous requests, crashes and disk faults.
 - The largest sizes, in test/run.stet. A claim on a queue of 10,000 took about 0.25 s at worst.

@@ -389,9 +389,18 @@ test "whatever fails, an acknowledged log is kept, and a retry counts it once" w
   })
 }
 
+fn Lab.held_by(self, id: Str) -> Text? {
+  sample = @tom.get("/samples/{id}")
+  if sample.contains("held_by") { sample.text_at("held_by") } else { none }
+}
+
+fn decision_about(load: Str, decision: Str) -> Text {
+  json.object().put("decision", decision).put("load", load).put("note", "hardness checked").finish()
+}
+
 // The body of a decision about the sample as it's shown now.
-fn Lab.decision(self, _id: Str, decision: Str) -> Text {
-  json.object().put("decision", decision).put("note", "hardness checked").finish()
+fn Lab.decision(self, id: Str, decision: Str) -> Text {
+  decision_about(@held_by(id) else "", decision)
 }
 
 fn send_decision(by: TestClient, id: Str, body: Str) -> Reply {
@@ -426,19 +435,45 @@ test "an overheated sample waits for its own metallurgist" with scenarios {
 test "a decision that's sent again doesn't pass a later hold" with scenarios {
   with_lab(lab => {
     id = request(lab.mia, [annealing(), annealing()])
-    _ = lab.heat(reading(0, 600))
+    first = lab.heat(reading(0, 600))
+    expect lab.held_by(id) == first.text_at("id")
+    expect send_decision(lab.mia, id, `{"decision":"advance"}`).status() == 400
+
     advance = lab.decision(id, "advance")
-    expect send_decision(lab.mia, id, advance).status() == 200
+    accepted = send_decision(lab.mia, id, advance)
+    expect accepted.status() == 200 and not accepted.contains("held_by")
     expect lab.progress(id) == "waiting, step 2, 0 min"
     expect send_decision(lab.mia, id, advance).text_at("error") == "not_held"
 
-    _ = lab.tom.post("/loads/{lab.claim_work().text_at("id")}/log-lost", "")
+    second = lab.tom.post("/loads/{lab.claim_work().text_at("id")}/log-lost", "")
+    expect lab.held_by(id) == second.text_at("id")
+    expect send_decision(lab.tom, id, advance).status() == 403
+
     history = lab.mia.get("/samples/{id}/history")
     again = send_decision(lab.mia, id, advance)
     expect lab.progress(id) == "held, step 2, 0 min"
     expect again.status() == 409 and again.text_at("error") == "wrong_hold"
     expect lab.mia.get("/samples/{id}/history").body == history.body
     expect lab.decide(id, "advance").text_at("status") == "finished"
+  })
+}
+
+test "lists show each held sample's own load, even after the clock goes back" with scenarios {
+  with_lab(lab => {
+    ids = ["nivarox", "cube"].map(alloy => request(lab.mia, [annealing()], alloy))
+    _ = lab.heat(reading(0, 600))
+    cube_load = lab.heat(reading(0, 600)).text_at("id")
+    expect lab.decide(ids[0], "repeat").status() == 200
+
+    move_clock(-1h)
+    kill()
+    start([])
+    nivarox_load = lab.heat(reading(0) + reading(66)).text_at("id")
+    for path in ["/samples", "/samples?status=held"] {
+      list = lab.tom.get(path)
+      expect List.filled_by(2, i => list.text_at("samples.{i}.held_by"))
+        == [nivarox_load, cube_load]
+    }
   })
 }
 
@@ -639,7 +674,8 @@ test "when a metallurgist leaves, a manager can hand their held sample to anothe
 
     max = log_in("max")
     expect hand_over(max, id, max_id).status() == 403
-    expect hand_over(lab.boss, id, max_id).text_at("status") == "held"
+    handed = hand_over(lab.boss, id, max_id)
+    expect handed.text_at("status") == "held" and handed.text_at("held_by") == load.text_at("id")
     expect send_decision(max, id, lab.decision(id, "scrap")).text_at("status") == "scrapped"
   })
 }
@@ -787,6 +823,7 @@ test "the server agrees with a plain model of the lab" (seed: u64) with scenario
 
       for edit sample in model {
         lab.decide_at_random(edit sample, edit rng)
+        expect lab.held_by(sample.id) == sample.hold()
         expect lab.progress(sample.id)
           == "{sample.status}, step {sample.step}, {sample.minutes} min"
       }
@@ -814,11 +851,11 @@ fn set_up_customer(name: Str) -> Customer {
   lab = Lab { boss, mia: metallurgist, tom: technician }
   _ = technician.post("/loads/{lab.claim_work(name).text_at("id")}/cancel", "")
   _ = lab.return_log(lab.claim_work(name), steady_log(310, 1))
-  _ = lab.return_log(lab.claim_work(name), steady_log(321, 1))
-  _ = lab.decide(samples[0], "repeat")
-  _ = technician.post("/loads/{lab.claim_work(name).text_at("id")}/log-lost", "")
-  _ = lab.decide(samples[0], "resume")
-  _ = lab.decide(samples[1], "scrap")
+  hot = lab.return_log(lab.claim_work(name), steady_log(321, 1)).text_at("id")
+  _ = send_decision(metallurgist, samples[0], decision_about(hot, "repeat"))
+  lost = technician.post("/loads/{lab.claim_work(name).text_at("id")}/log-lost", "").text_at("id")
+  _ = send_decision(metallurgist, samples[0], decision_about(lost, "resume"))
+  _ = send_decision(metallurgist, samples[1], decision_about(hot, "scrap"))
   _ = lab.claim_work(name)
 
   leaver = hire(boss, "{name}-leaver", "metallurgist")

@@ -2,6 +2,7 @@
 import error
 import json { Json }
 import server/http { Created, Reply, Request, Response, SignedIn, Staff }
+import server/saved_state { Tx }
 import server/verbs { Verbs }
 import ./access
 import ./lab/code { Code }
@@ -26,14 +27,16 @@ data SampleView is Json {
   label: Text,
   alloy: Text,
   status: Status,
-  step: Int,  // counted from 1
+  held_by: Text?,  // a load's id
+  step: Int,       // counted from 1
   minutes_done: Int,
   steps: Steps,
 }
 
-fn view(id: Str, sample: Sample) -> SampleView {
+fn view(state: State, id: Str, sample: Sample) -> SampleView {
   Sample { metallurgist, label, alloy, steps, status, step_index, minutes_done } = sample
-  SampleView { id, metallurgist, label, alloy, status, step: step_index + 1, minutes_done, steps }
+  (held_by, step) = (state.held_by(id), step_index + 1)
+  SampleView { id, metallurgist, label, alloy, status, held_by, step, minutes_done, steps }
 }
 
 data Wanted is http.Query { status: Status?, from: Text = "", limit: PageSize = paging.usual_size }
@@ -44,9 +47,9 @@ fn list(_: SignedIn<Text>, request: Request, wanted: Wanted) -> SampleList {
   database.read(request, state => {
     page = if wanted.status is some(status) {
       rows = state.samples.all_with_key(it => it.status, status.name)
-      rows.page(wanted.from, wanted.limit, (id, sample) => view(id, sample))
+      rows.page(wanted.from, wanted.limit, (id, sample) => view(state, id, sample))
     } else {
-      state.samples.all().page(wanted.from, wanted.limit, (id, sample) => view(id, sample))
+      state.samples.all().page(wanted.from, wanted.limit, (id, sample) => view(state, id, sample))
     }
 
     SampleList { samples: page.items, next: page.next }
@@ -54,7 +57,7 @@ fn list(_: SignedIn<Text>, request: Request, wanted: Wanted) -> SampleList {
 }
 
 fn show(_: SignedIn<Text>, request: Request, id: Str) -> SampleView {
-  database.read(request, state => view(id, error.found(state.samples.get(id))))
+  database.read(request, state => view(state, id, error.found(state.samples.get(id))))
 }
 
 data HistoryWanted is http.Query { from: Text = "", limit: PageSize = paging.usual_size }
@@ -85,7 +88,7 @@ fn create(caller: SignedIn<Text>, request: Request, new: NewSample) -> Response 
 
     state.samples.insert(id, sample)
     state.record(edit tx, id, :requested)
-    Created(view(id, sample)).respond()
+    Created(view(state, id, sample)).respond()
   })
 }
 
@@ -99,27 +102,36 @@ fn withdraw(caller: SignedIn<Text>, request: Request, id: Str) -> Response {
     sample.status = :withdrawn
     state.samples.put(id, sample)
     state.record(edit tx, id, :withdrawn)
-    http.json_of(200, view(id, sample))
+    http.json_of(200, view(state, id, sample))
   })
 }
 
-data NewDecision is Json { decision: Decision, note: Note = "" }
+data NewDecision is Json { decision: Decision, load: Text, note: Note = "" }
 
 fn decide(caller: SignedIn<Text>, request: Request, id: Str, new: NewDecision) -> Response {
   database.write(request, caller, (state, tx) => {
-    var sample = access.own_sample(state, tx, id)
-    sample.decide(new.decision) catch refusal {
-      fail match refusal {
-        :not_held => error.conflict("that sample isn't held", code: "not_held")
-        :nothing_to_resume =>
-          error.conflict("that step has all its minutes", code: "nothing_to_resume")
-      }
-    }
-
-    state.samples.put(id, sample)
-    state.record(edit tx, id, :decided(Decided { decision: new.decision, note: new.note }))
-    http.json_of(200, view(id, sample))
+    sample = carry_out(edit state, edit tx, id, new)
+    http.json_of(200, view(state, id, sample))
   })
+}
+
+fn carry_out(edit state: State, edit tx: Tx, id: Str, new: NewDecision) -> Sample {
+  // A decision applies only to the hold that it names.
+  claim if succeeds { (old state).was_last_judged_in(id, new.load) }
+
+  var sample = access.own_sample(state, tx, id)
+  sample.decide(new.decision, new.load, state.held_by(id)) catch refusal {
+    fail match refusal {
+      :not_held => error.conflict("that sample isn't held", code: "not_held")
+      :wrong_hold => error.conflict("that isn't the load that held the sample", code: "wrong_hold")
+      :nothing_to_resume =>
+        error.conflict("that step has all its minutes", code: "nothing_to_resume")
+    }
+  }
+
+  state.samples.put(id, sample)
+  state.record(edit tx, id, :decided(Decided { decision: new.decision, note: new.note }))
+  sample
 }
 
 data Successor is Json { metallurgist: Text }
@@ -139,6 +151,6 @@ fn hand_over(caller: Staff<Text>, request: Request, id: Str, successor: Successo
     sample.metallurgist = successor.metallurgist
     state.samples.put(id, sample)
     state.record(edit tx, id, :handed_over(handover))
-    http.json_of(200, view(id, sample))
+    http.json_of(200, view(state, id, sample))
   })
 }

@@ -77,6 +77,31 @@ pub spec fn State.is_busy(self, furnace: Str) -> Bool {
   any id: Text { @loads.row(id) is some(load) and load.occupies(furnace) }
 }
 
+// Returns the id of the load that held the sample, or none if it isn't held. Only a judgment holds
+// a sample, and it isn't judged again while it's held, so that's the last one in its history.
+pub fn State.held_by(self, id: Str) -> Text? {
+  claim (result is not none) == (@samples.row(id)?.status == :held)
+  claim if result is some(load) { @was_last_judged_in(id, load) }
+
+  if @sample(id).status is not :held { return none }
+  for row in @history.all().under(id).reversed() {
+    if row.value().event is :judged(judged) { return judged.load }
+  }
+
+  panic("a held sample has been judged")
+}
+
+pub spec fn State.was_last_judged_in(self, id: Str, load: Str) -> Bool {
+  any key: (Text, Text) {
+    key.0 == id
+      and @history.row(key)?.event is some(:judged(judged))
+      and judged.load == load
+      and every later: (Text, Text) {
+        if later.0 == id and later.1 > key.1 { @history.row(later)?.event is not some(:judged(_)) }
+      }
+  }
+}
+
 pub spec fn State.entry_count(self, sample_id: Text) -> Int { @history.count_in(:under(sample_id)) }
 
 pub fn State.record(edit self, edit tx: Tx, sample_id: Str, take event: Event) {

@@ -127,11 +127,13 @@ pub fn Sample.judge_without_log(edit self) -> Judgment {
 pub type Decision = advance | resume | repeat | scrap
 pub Decision is Json
 
-pub type Refusal = not_held | nothing_to_resume
+pub type Refusal = not_held | wrong_hold | nothing_to_resume
 
-pub fn Sample.decide(edit self, decision: Decision) {
+// `load` is the one that the decision names, and `held_by` is the one that held the sample.
+pub fn Sample.decide(edit self, decision: Decision, load: Str, held_by: Text?) {
   claim fails
     == (old @status is not :held
+      or held_by != load
       or (decision is :resume and old @minutes_done >= (old self).step().min_minutes))
 
   claim if fails { self == old self }
@@ -151,6 +153,7 @@ pub fn Sample.decide(edit self, decision: Decision) {
   claim @status is :waiting or @minutes_done == old @minutes_done
 
   if @status is not :held { fail Refusal.not_held }
+  if held_by != load { fail Refusal.wrong_hold }
   match decision {
     :advance => @advance(@minutes_done)
     :resume if @minutes_done >= @step().min_minutes => fail Refusal.nothing_to_resume

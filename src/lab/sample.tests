@@ -84,14 +84,15 @@ test "each decision about a held sample" {
   )
 
   var sample = Sample { ..with_two_steps(), status: :held, minutes_done: 20 }
-  sample.decide(decision)
+  sample.decide(decision, "a", held_by: "a")
   expect sample == Sample { ..with_two_steps(), status, step_index, minutes_done }
-  expect sample.decide(decision) fails :not_held
+  expect sample.decide(decision, "a", held_by: "a") fails :not_held
 }
 
 test "a step that has all its minutes can't be resumed" {
   var sample = Sample { ..with_two_steps(), status: :held, step_index: 1, minutes_done: 60 }
-  expect sample.decide(:resume) fails :nothing_to_resume
-  sample.decide(:advance)
+  expect sample.decide(:resume, "a", held_by: "a") fails :nothing_to_resume
+  expect sample.decide(:resume, "b", held_by: "a") fails :wrong_hold
+  sample.decide(:advance, "a", held_by: "a")
   expect sample.status is :finished
 }
