@@ -88,6 +88,15 @@ test "an incompatibility holds both ways, until a manager lifts it" with scenari
   })
 }
 
+test "a saved alloy can't be made incompatible with itself" with scenarios {
+  with_lab(lab => {
+    alloys = lab.mia.get("/alloys")
+    refusal = lab.mia.put("/alloys/cube/incompatible/cube", "")
+    expect refusal.status() == 400 and refusal.text_at("error") == "same_alloy"
+    expect lab.mia.get("/alloys").body == alloys.body
+  })
+}
+
 fn step(
   celsius: (Celsius, Celsius) = (300, 320),
   minutes: (Minutes, Minutes) = (60, 90),

@@ -49,6 +49,14 @@ test "only a manager lifts an incompatibility" {
   expect broken_rule(before, user_id, state => state.alloys.remove("cube")) == rule
 }
 
+test "no alloy is incompatible with itself, whether it's new or not" {
+  var before = State {}
+  if each(false, true) { before.alloys.put("cube", Alloy {}) }
+  alloy = Alloy { incompatible_with: Set.of(["cube"]) }
+  expect broken_rule(before, each("mia", "boss"), state => state.alloys.put("cube", alloy))
+    == "no alloy is incompatible with itself"
+}
+
 const aging = Step {
   min_celsius: 300,
   max_celsius: 320,
