@@ -24,6 +24,7 @@
 9. After a log with a gap, my sample is held unless it has its minutes, and those minutes plus every unlogged second of that log are within its maximum.
 10. A load that has run for over 10 minutes ends only by its log, or by holding its samples.
 11. My decision applies only to the hold that it names.
+12. No alloy is incompatible with itself.
 
 ## Other rules
 - A request keeps its age through all its steps, and when it comes back from a load or a hold.

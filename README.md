@@ -91,6 +91,7 @@ Canceling a load more than 10 minutes after its `claimed_at` gets 409 `too_late_
 - A held sample keeps its status, step and minutes until its metallurgist decides. It then advances one step, resumes, repeats or is scrapped, as its history says was decided. No sample advances but by that or by a log.
 - A new sample has had no treatment. Only its metallurgist withdraws it, and only while it waits. One that's finished, scrapped or withdrawn stays so.
 - Each change to a sample adds to its history. Histories, logs and a sample's alloy and steps are never rewritten.
+- No alloy is made incompatible with itself.
 - Only a manager gives roles, changes a furnace, lifts an incompatibility or hands a sample over.
 - A sample is only requested for, or handed to, someone who has the metallurgist's role. Only a technician starts or ends a load.
 

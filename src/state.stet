@@ -146,6 +146,16 @@ pub State is saved_state.Stored {
     kept_pairs = tx.keeps_rule("only a manager lifts an incompatibility", pairs_stay_apart)
     proved require kept_pairs
 
+    // This judges what a change adds, since a proof starts from any rows at all.
+    pairs_are_of_two = alloys.all_changes(before.alloys, (name, old_row, new_row) => {
+      now = new_row else return true
+      not now.incompatible_with.has(name)
+        or (old_row is some(was) and was.incompatible_with.has(name))
+    })
+
+    kept_two = tx.keeps_rule("no alloy is incompatible with itself", pairs_are_of_two)
+    proved require kept_two
+
     requests_are_fixed = samples.all_changes(before.samples, (_, old_row, new_row) => {
       was = old_row else return true
       new_row is some(now) and now.alloy == was.alloy and now.steps == was.steps
