@@ -2,15 +2,6 @@
 
 ## Open questions about the spec
 - **Should the seconds that are rounded off each stretch count against the maximum after a gap?** Today they don't: rule 9 adds the gaps to the step's whole minutes, by the owner's formula. So a sample that may have 90 minutes advances after 60:59 in range, a gap of 30:00 and another 0:59, though the same run with the gap logged in range has 91 minutes and is `too_long`. Each stretch can hide up to 59 seconds. The alternative is to add the gaps to all of the log's seconds in range.
-- **Is a duration one number or a range?** Taken as a range, `min_minutes` to `max_minutes`, since a load's time has to suit several samples. Equal numbers ask for an exact time.
-- **What if a sample is in its range for longer than `max_minutes`?** The spec has three outcomes and doesn't say. It counts as overheated, with the cause `too_long`, so its metallurgist decides. A load's time can be right on one sample's `max_minutes`, so a single extra minute of heating or cooling inside its range holds it. The alternative is a margin of time for each furnace, like `tolerance_celsius`.
-- **What is a whole minute logged?** Taken as 60 seconds of an unbroken stretch of readings that are all inside the range, with no more than 65 seconds between neighbors. Each stretch is rounded down by itself.
-- **May a manager give a held sample to someone else?** Today yes, once its metallurgist is disabled. So a manager can disable them, add an account, hand it the sample and decide from it. The history shows the handover. The alternative is that a leaver's held samples can only be scrapped.
-- **How long are records kept?** Today for good, with no quota, and all but the logs in memory. A claim and a cancellation of 200 samples keep 80 to 180 KB, so a script that repeats them fills 256 MB in about 20 seconds, and other people's writes then start to get 507. The alternatives are a time after which records go, or a limit on each person's writes. One metallurgist can also take the whole queue.
-- **What do the lab's loggers send?** A log is refused if it has a third decimal, or over 100,000 readings, which is 28 hours at one a second. Rounding or thinning it by hand could lose a hot reading. The alternative is to take larger and finer logs.
-- **Are there treatments below room temperature?** They're accepted, but a log that begins at room temperature overheats them. The alternative is to ignore readings from before such a sample first reaches its range.
-- **What if the furnace can't run the oldest request?** It serves the oldest that it can run, and the other keeps its place for another furnace.
-- **Who says which alloys are incompatible?** Metallurgists do, pair by pair. Alloys may share a load unless someone has said that they can't. If that's said while they share one, only the speaker is told, and the samples are judged as usual. The alternative is to hold them.
 
 ## Rules that must always hold
 1. My sample is never put in a load whose temperature, time or atmosphere is outside its limits.
@@ -27,6 +18,10 @@
 12. No alloy is incompatible with itself.
 
 ## Other rules
+- A duration is a range, `min_minutes` to `max_minutes`. Equal numbers ask for an exact time.
+- A load's time can be right on one sample's `max_minutes`, so a single extra minute inside its range holds it as `too_long`.
+- A whole minute is 60 seconds of an unbroken stretch of readings that are all inside the range, with no gap. Each stretch is rounded down by itself.
+- A request that a furnace can't run keeps its place for another furnace.
 - A request keeps its age through all its steps, and when it comes back from a load or a hold.
 - Between loads with equally many samples, the one with the older requests wins.
 - The search for the fullest load has a budget. If that runs out, the load is the best one found, no other waiting sample could be added to it, and it has `is_fullest: false`. In trials that took hundreds of waiting samples in 40 or more alloys, or thousands of samples whose limits were chosen to defeat it.
@@ -42,7 +37,12 @@
 - A lost log counts as overheating, with the cause `log_lost`.
 - A held sample whose step already has all its minutes can't be resumed.
 - A decision's refusals come in the order 400, 404, 403, `not_held`, `wrong_hold` and `nothing_to_resume`.
-- A new incompatibility, or a change to a furnace, applies from the next claim. It doesn't stop a load that's running.
+- Metallurgists say which alloys are incompatible, pair by pair. Any other pair may share a load.
+- A new incompatibility, or a change to a furnace, applies from the next claim. It doesn't stop a load that's running, whose samples are judged as usual. Only whoever declared the incompatibility is told of that load.
 - A manager's own account can't decide about a sample. But they choose each person's first password, and can act as that person until it's changed.
+- A manager may hand over any sample of a disabled metallurgist, even a held one, and its new metallurgist then decides. So a manager could disable someone, add an account and decide from it. The history shows the handover.
+- A log with a third decimal or over 100,000 readings is refused, and never rounded or thinned.
+- A treatment may be below room temperature, and a warm first reading overheats it like any other.
+- Records are kept for good, with no quota on them. One metallurgist may take the whole queue.
 - Names of furnaces and alloys are up to 64 lower-case letters, digits and hyphens. Temperatures are -273.15 to 10,000 degrees Celsius, with at most two decimals.
 - The limits are 200 furnaces of 200 places, 500 alloys, 10,000 waiting samples, 50 steps of 30 days each, 100,000 readings over 60 days in a log, 500 bytes in a label and 4,000 in a note.

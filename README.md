@@ -68,14 +68,20 @@ A held sample shows `held_by`, the id of the load that held it. Samples, histori
 
 ## Logs
 
-Neighboring readings that are more than 65 seconds apart leave a gap, whatever their temperatures. A gap earns nothing, and all of it counts in the load's `unlogged_seconds`. Time before the first reading or after the last can't be seen, so log the whole run.
+Neighboring readings that are more than 65 seconds apart leave a gap, whatever their temperatures. A gap earns nothing, and all of it counts in the load's `unlogged_seconds`. Time before the first reading or after the last can't be seen, so log the whole run. But a treatment below room temperature needs a log that starts cold, since any reading above its range overheats it.
 
 A sample is held as `overheated` for the first of these causes that applies, and keeps the minutes that it earned:
 - `too_hot`: a reading is above its range.
 - `too_long`: its step has had more than `max_minutes`.
 - `log_gap`: the log has a gap, and either the step is short of `min_minutes`, or its minutes so far plus this log's `unlogged_seconds` come to more than `max_minutes`.
 
-Canceling a load more than 10 minutes after its `claimed_at` gets 409 `too_late_to_cancel`. Return its log, or report it lost. If it was never heated, a cold log ends it: one reading at room temperature is enough, and its samples wait again with the minutes that they had.
+Canceling a load more than 10 minutes after its `claimed_at` gets 409 `too_late_to_cancel`. Return its log, or report it lost. If it was never heated, a cold log ends it: one reading below its samples' ranges is enough, and its samples wait again with the minutes that they had.
+
+## Running out of room
+
+Records are kept for good, with no quota, and all but the logs are in memory. The environment variable `STET_MEMORY` sets the limit, which is otherwise the container's or the machine's. With `STET_MEMORY=256M`, about 38,000 ordinary loads fit, which is roughly 150,000 for each GB. Each of those had 8 new samples of one step and a log of 121 readings, and the data folder came to 350 MB. Larger loads take more, and so does each claim that's canceled: 80 to 180 KB for 200 samples.
+
+When memory or the disk is full, writes get 507 and save nothing, and reads go on. If the error is `memory`, restart the service with a higher `STET_MEMORY`, on a larger machine if need be. Otherwise, make room on the disk that has `DATA`, without deleting anything in that folder. Then have people send the refused requests again.
 
 ## What's proved, and what isn't
 
