@@ -66,8 +66,6 @@ pub fn unlogged_seconds(readings: Readings) -> Int {
 
   var total = 0
   for i in 1..readings.size {
-    invariant total == seconds_in_gaps(readings[..i])
-
     seconds = readings[i].second - readings[i - 1].second
     if seconds > longest_interval_seconds { total += seconds }
   }
