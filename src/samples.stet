@@ -119,6 +119,14 @@ fn carry_out(edit state: State, edit tx: Tx, id: Str, new: NewDecision) -> Sampl
   // A decision applies only to the hold that it names.
   claim if succeeds { (old state).was_last_judged_in(id, new.load) }
 
+  // Its metallurgist can always settle that hold.
+  claim if (old state).samples.row(id) is some(was) and was.metallurgist == (old tx).user_id {
+    succeeds
+      == (was.status is :held
+        and (old state).was_last_judged_in(id, new.load)
+        and (new.decision is not :resume or was.minutes_done < was.step().min_minutes))
+  }
+
   var sample = access.own_sample(state, tx, id)
   sample.decide(new.decision, new.load, state.held_by(id)) catch refusal {
     fail match refusal {
