@@ -1,7 +1,7 @@
 # Notes
 
 ## Open questions about the spec
-- **Should the seconds that are rounded off each stretch count against the maximum after a gap?** Today they don't: rule 9 adds the gaps to the step's whole minutes, by the owner's formula. So a sample that may have 90 minutes advances after 60:59 in range, a gap of 30:00 and another 0:59, though the same run with the gap logged in range has 91 minutes and is `too_long`. Each stretch can hide up to 59 seconds. The alternative is to add the gaps to all of the log's seconds in range.
+- **Should the seconds that are rounded off each stretch count against the maximum after a gap?** Today they don't: rule 9 adds the gaps to the step's whole minutes, by the owner's formula. So a sample that may have 90 minutes advances after 60:59 in range, a gap of 30:00 and another 0:59, though the same run with the gap logged in range has 91 minutes and is `too_long`. Each stretch can hide up to 59 seconds, so this falls short of a strict reading of "within its maximum even if it spent every unlogged second in range". The alternative is to add the gaps to all of the log's seconds in range.
 
 ## Rules that must always hold
 1. My sample is never put in a load whose temperature, time or atmosphere is outside its limits.
