@@ -1,7 +1,7 @@
 # Notes
 
 ## Open questions about the spec
-- **Should the seconds that are rounded off each stretch count against the maximum after a gap?** Today they don't: rule 9 adds the gaps to the step's whole minutes, by the owner's formula. So a sample that may have 90 minutes advances after 60:59 in range, a gap of 30:00 and another 0:59, though the same run with the gap logged in range has 91 minutes and is `too_long`. Each stretch can hide up to 59 seconds, so this falls short of a strict reading of "within its maximum even if it spent every unlogged second in range". The alternative is to add the gaps to all of the log's seconds in range.
+None.
 
 ## Rules that must always hold
 1. My sample is never put in a load whose temperature, time or atmosphere is outside its limits.
@@ -12,20 +12,26 @@
 6. A sample is in one load at a time, a furnace runs one load at a time, and a log counts once.
 7. A load keeps its setting and its samples, and a sample is `in_load` exactly while a running load has it.
 8. Once my sample is finished, scrapped or withdrawn, it stays so.
-9. After a log with a gap, my sample is held unless it has its minutes, and those minutes plus every unlogged second of that log are within its maximum.
+9. After a log with a gap, my sample is held unless it has its minutes, and those whole minutes plus every unlogged second of that log are within its maximum. My sample's `unseen_seconds` are such a gap, for it alone.
 10. A load that has run for over 10 minutes ends only by its log, or by holding its samples.
 11. My decision applies only to the hold that it names.
 12. No alloy is incompatible with itself.
+13. My sample is never put in a load that, run as set at its rates and within its tolerance, would keep it in range beyond its maximum.
+14. A load is judged by the rates that it was claimed with.
+15. My waiting sample shows `can_run` exactly when some furnace in service could take it.
 
 ## Other rules
-- A duration is a range, `min_minutes` to `max_minutes`. Equal numbers ask for an exact time.
-- A load's time can be right on one sample's `max_minutes`, so a single extra minute inside its range holds it as `too_long`.
+- A duration is a range, `min_minutes` to `max_minutes`. Equal numbers ask for an exact time, which leaves no room for a ramp.
+- A load's time plus a sample's ramp can be right on its `max_minutes`, so a single extra minute inside its range holds it as `too_long`.
 - A whole minute is 60 seconds of an unbroken stretch of readings that are all inside the range, with no gap. Each stretch is rounded down by itself.
+- The seconds that are rounded off each stretch aren't added to a gap, so each stretch can hide 59 seconds from rule 9.
 - A request that a furnace can't run keeps its place for another furnace.
 - A request keeps its age through all its steps, and when it comes back from a load or a hold.
 - Between loads with equally many samples, the one with the older requests wins.
 - The search for the fullest load has a budget. If that runs out, the load is the best one found, no other waiting sample could be added to it, and it has `is_fullest: false`. In trials that took hundreds of waiting samples in 40 or more alloys, or thousands of samples whose limits were chosen to defeat it.
-- A setting is the middle of the temperatures that suit the whole load, for the shortest time that suits it.
+- A setting has the shortest time that suits the whole load. Its temperature is halfway between the lowest and highest hundredth of a degree that suit the load for that time.
+- A setting only suits a sample if its minutes plus the sample's ramp are within what's left of `max_minutes`. A ramp never shortens a setting's time.
+- A rate that's sent as null is left out.
 - A setting stays the furnace's `tolerance_celsius` inside each sample's range. With the default of 0, it can be right on a limit.
 - A sample takes one of a furnace's places, however many springs it has.
 - A request that no furnace can run is accepted, and waits until one can.
@@ -33,7 +39,8 @@
 - Minutes inside the range count while the furnace heats and cools too, toward `max_minutes` as well. They add up across loads, but don't carry into the next step.
 - A log isn't compared with the clock, and any technician may end any load.
 - The 10 minutes for canceling go by the server's clock, so setting that back lengthens them.
-- The gaps of an earlier log aren't counted again once the metallurgist has resumed the step.
+- The gaps and `unseen_seconds` of an earlier log aren't counted again once the metallurgist has resumed the step.
+- A log's only reading is both its first and its last, so it can give `unseen_seconds` at both rates.
 - A lost log counts as overheating, with the cause `log_lost`.
 - A held sample whose step already has all its minutes can't be resumed.
 - A decision's refusals come in the order 400, 404, 403, `not_held`, `wrong_hold` and `nothing_to_resume`.
