@@ -2,7 +2,7 @@
 
 An HTTP service for a lab that heat-treats small batches of watch springs. Metallurgists request a sequence of treatments for each sample. A technician claims work for a free furnace, and gets a setting that serves the oldest request and as many others as fit. When the temperature log comes back, each sample advances, needs more time, or is held as overheated until its metallurgist decides.
 
-NOTES.md has the open questions about the spec, and the finer rules.
+NOTES.md has the rules that must always hold, and the finer ones.
 
 ## Running it
 
@@ -74,6 +74,8 @@ A sample is held as `overheated` for the first of these causes that applies, and
 - `too_hot`: a reading is above its range.
 - `too_long`: its step has had more than `max_minutes`.
 - `log_gap`: the log has a gap, and either the step is short of `min_minutes`, or its minutes so far plus this log's `unlogged_seconds` come to more than `max_minutes`.
+
+The rule for `log_gap` goes by whole minutes, so each stretch in range can hide 59 seconds from it. A sample that may have 90 minutes advances after 60:59 in range, a gap of 30:00 and another 0:59.
 
 Canceling a load more than 10 minutes after its `claimed_at` gets 409 `too_late_to_cancel`. Return its log, or report it lost. If it was never heated, a cold log ends it: one reading below its samples' ranges is enough, and its samples wait again with the minutes that they had.
 

@@ -63,7 +63,7 @@ test "too many minutes come before a gap" {
     == :too_long
 }
 
-// NOTES.md asks the owner about this. Had the gap been logged in range, there would be 91 minutes.
+// The owner chose this, though with the gap logged in range there would be 91 minutes.
 test "the seconds that are rounded off each stretch aren't added to a gap" {
   rest = [3_659, 5_459, 5_518].map(second => Reading { second, celsius: 310 })
   expect first_judgment(steady(310, 60) + rest) == Judgment { verdict: :advances, minutes: 60 }
