@@ -28,7 +28,7 @@ fn list(_: SignedIn<Text>, request: Request) -> FurnaceList {
   })
 }
 
-// A load that's already running keeps its setting and its samples.
+// A load that's already running keeps its setting, its rates and its samples.
 fn save(caller: Staff<Text>, request: Request, name: Code, furnace: Furnace) -> Response {
   database.write(request, caller, (state, _) => {
     status: u16 = if state.furnaces.has(name) { 200 } else { 201 }

@@ -1,5 +1,6 @@
 // The routes by which technicians claim loads and end them.
 import error
+import format
 import json { Json }
 import server/http { Created, Reply, Request, Response, SignedIn }
 import server/saved_state { Tx }
@@ -9,6 +10,7 @@ import ./lab/history { InLoad, Judged }
 import ./lab/load { Load, LoadStatus, LogSummary, Place, are_same_places, has_sample }
 import ./lab/moves
 import ./lab/planner
+import ./lab/rates { Rates }
 import ./lab/sample { Judgment, Sample, Status }
 import ./lab/setting { Setting }
 import ./lab/temperature_log { Readings }
@@ -38,14 +40,16 @@ data LoadView is Json {
   claimed_at: Moment,
   status: LoadStatus,
   setting: Setting,
+  rates: format.Flat<Rates>,
   places: List<Place>,
   is_fullest: Bool,
   log: LogSummary?,
 }
 
 fn view(id: Str, load: Load) -> LoadView {
-  Load { furnace, technician, claimed_at, setting, places, is_fullest, status, log } = load
-  LoadView { id, furnace, technician, claimed_at, status, setting, places, is_fullest, log }
+  Load { furnace, technician, claimed_at, setting, places, is_fullest, status, log, .. } = load
+  rates = format.Flat(load.rates)
+  LoadView { id, furnace, technician, claimed_at, status, setting, rates, places, is_fullest, log }
 }
 
 data Wanted is http.Query { from: Text = "", limit: PageSize = paging.usual_size }
@@ -81,6 +85,7 @@ fn start_load(edit state: State, edit tx: Tx, name: Str) -> (Text, Load)? {
 
   claim if succeeds and result is some((_, load)) { (old state).is_ready_for(load) }
   claim if succeeds and result is some((_, load)) { (old state).setting_suits_all(load) }
+  claim if succeeds and result is some((_, load)) { (old state).has_rates_of(load) }
   claim if succeeds and result is some((_, load)) { not (old state).mixes_incompatible(load) }
   claim if succeeds and result is some((_, load)) { (old state).oldest_leads(load) }
 
@@ -137,6 +142,7 @@ fn start_load(edit state: State, edit tx: Tx, name: Str) -> (Text, Load)? {
     technician: tx.user_id,
     claimed_at: tx.now,
     setting: plan.setting,
+    rates: furnace.rates(),
     places,
     is_fullest: plan.is_fullest,
   }

@@ -651,6 +651,57 @@ test "a load that's too old to cancel can be reported lost" with scenarios {
   })
 }
 
+const heats = `,"heating_per_minute":10`
+const cools = `,"cooling_per_minute":2`
+
+// A furnace for eight samples, which strays by 2 degrees. `more` has any other fields.
+fn tube_with(more: Str = heats + cools) -> Text {
+  `{"min_celsius":100,"max_celsius":900,"tolerance_celsius":2,"atmospheres":["argon"],"capacity":8`
+    + more
+    + "}"
+}
+
+fn Lab.refit_tube(self, more: Str = heats + cools) {
+  expect @boss.put("/furnaces/tube", tube_with(more)).status() == 200
+}
+
+test "a furnace may have either rate, from 0.01 to 10,000" with scenarios {
+  with_lab(lab => {
+    lab.refit_tube(`,"heating_per_minute":0.01,"cooling_per_minute":10000`)
+    for field in ["heating_per_minute", "cooling_per_minute"] {
+      for bad in ["0", "-1", "1.001", "10000.01"] {
+        expect lab.boss.put("/furnaces/tube", tube_with(",\"{field}\":{bad}")).status() == 400
+      }
+    }
+
+    listed = lab.tom.get("/furnaces")
+    expect listed.json_at("furnaces.0.heating_per_minute") == "0.01"
+    expect listed.json_at("furnaces.0.cooling_per_minute") == "10000.00"
+
+    lab.refit_tube(cools)
+    expect not lab.tom.get("/furnaces").contains("heating_per_minute")
+    lab.refit_tube(`,"cooling_per_minute":null`)
+    expect not lab.tom.get("/furnaces").contains("per_minute")
+  })
+}
+
+test "a load keeps the rates that its furnace had at the claim" with scenarios {
+  with_lab(lab => {
+    lab.refit_tube()
+    _ = request(lab.mia, [annealing()])
+    load = lab.claim_work()
+    expect load.json_at("heating_per_minute") == "10.00"
+    expect load.json_at("cooling_per_minute") == "2.00"
+
+    lab.refit_tube("")
+    kill()
+    start([])
+    expect lab.mia.get("/loads/{load.text_at("id")}").body == load.body
+    expect lab.cancel(load).json_at("cooling_per_minute") == "2.00"
+    expect not lab.claim_work().contains("per_minute")
+  })
+}
+
 test "a new password shuts out whoever knew the first" with scenarios {
   with_lab(lab => {
     change = `{"old_password":"mia password","password":"only mia knows"}`

@@ -244,6 +244,13 @@ pub State is saved_state.Stored {
     kept_settings = tx.keeps_rule("a load's setting suits every sample", settings_suit)
     proved require kept_settings
 
+    rates_are_copied = loads.all_changes(before.loads, (_, old_row, new_row) => {
+      old_row is not none or (new_row is some(load) and before.has_rates_of(load))
+    })
+
+    kept_rates = tx.keeps_rule("a new load has its furnace's rates", rates_are_copied)
+    proved require kept_rates
+
     alloys_can_share = loads.all_changes(before.loads, (_, old_row, new_row) => {
       old_row is not none or (new_row is some(load) and not before.mixes_incompatible(load))
     })
@@ -421,6 +428,12 @@ pub fn State.setting_suits_all(self, load: Load) -> Bool {
   load.places.all(place => {
     @samples.get(place.sample) is some(sample) and load.setting.suits(furnace, sample)
   })
+}
+
+pub fn State.has_rates_of(self, load: Load) -> Bool {
+  furnace = @furnaces.get(load.furnace) else return false
+  load.rates.heating_per_minute == furnace.heating_per_minute
+    and load.rates.cooling_per_minute == furnace.cooling_per_minute
 }
 
 // `is_ready_for` sees to it that each place has its sample's alloy.

@@ -2,6 +2,7 @@
 // would notice if a rule were weakened or removed.
 import ./lab/history { Decided }
 import ./lab/load { LogSummary, Place }
+import ./lab/rates { Rates }
 import ./lab/sample { Cause, Decision, Judgment, Verdict }
 import ./lab/temperature_log { Reading }
 import ./lab/treatment { Celsius, Step }
@@ -164,6 +165,15 @@ test "a new load has waiting samples that fit, and describes them truly" {
   expect broken_rule(before, "tom", state => state.start_load(bad)) == rule
 }
 
+test "a new load has its furnace's rates" {
+  var before = with_sample(:waiting)
+  before.furnaces.put("tube", Furnace { ..tube, heating_per_minute: 10, cooling_per_minute: 2 })
+  good = Rates { heating_per_minute: 10, cooling_per_minute: 2 }
+  rates = each(good, Rates { ..good, heating_per_minute: 9 }, Rates { heating_per_minute: 10 })
+  expect broken_rule(before, "tom", state => state.start_load(Load { ..load_of(["a"]), rates }))
+    == if rates == good { "" } else { "a new load has its furnace's rates" }
+}
+
 // Mia's sample is in the tube, in a load whose id is "run".
 fn with_running_load() -> State {
   var state = with_sample(:in_load)
@@ -181,13 +191,23 @@ fn State.cancel_load(edit self) {
   @change_sample("a", sample => sample.status = :waiting)
 }
 
-type Tampering = heat | time | atmosphere | furnace | add_sample | swap_sample | drop_sample | alloy
+type Tampering =
+  | heat
+  | time
+  | atmosphere
+  | rate
+  | furnace
+  | add_sample
+  | swap_sample
+  | drop_sample
+  | alloy
 
 fn Load.tamper(edit self, tampering: Tampering) {
   match tampering {
     :heat => @setting.celsius += 1
     :time => @setting.minutes += 1
     :atmosphere => @setting.atmosphere = :air
+    :rate => @rates.cooling_per_minute = 2
     :furnace => @furnace = "box"
     :add_sample => @places = load_of(["a", "b"]).places
     :swap_sample => @places[0].sample = "b"

@@ -1,5 +1,6 @@
 // What a furnace can do.
 import json { Json }
+import ./rates { Rate, Rates }
 import ./treatment { Atmosphere, Celsius, Degrees }
 
 // A sample takes one place, however many springs it has.
@@ -16,6 +17,12 @@ pub data Furnace {
   atmospheres: Atmospheres,
   capacity: Capacity,
   in_service: Bool = true,
+  heating_per_minute: Rate? = none,
+  cooling_per_minute: Rate? = none,
 } where min_celsius <= max_celsius, "min_celsius can't be above max_celsius"
 
 pub Furnace is Json
+
+pub fn Furnace.rates(self) -> Rates {
+  Rates { heating_per_minute: @heating_per_minute, cooling_per_minute: @cooling_per_minute }
+}

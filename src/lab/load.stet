@@ -1,5 +1,6 @@
 // One run of a furnace.
 import json { Json }
+import ./rates { Rates }
 import ./sample { Judgment, Sample }
 import ./setting { Setting }
 import ./temperature_log { Readings }
@@ -35,7 +36,8 @@ pub data Load {
   technician: Text,
   claimed_at: Moment,
   setting: Setting,
-  places: List<Place>,  // oldest request first
+  rates: Rates = Rates {},  // its furnace's, at the claim
+  places: List<Place>,      // oldest request first
   is_fullest: Bool,
   status: LoadStatus = :running,
   log: LogSummary? = none,
