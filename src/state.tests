@@ -131,6 +131,12 @@ test "a new load has to suit its samples, and one that has ended never changes" 
   expect broken_rule(before, "tom", state => state.loads.put("old", load_of(["a"])))
     == "a load that has ended never changes"
 
+  var slow = copy before
+  slow.furnaces.put("tube", Furnace { ..tube, cooling_per_minute: 0.33 })
+  too_slow = Load { ..load_of(["a"]), rates: Rates { cooling_per_minute: 0.33 } }
+  expect broken_rule(slow, "tom", state => state.start_load(too_slow))
+    == "a load's setting suits every sample"
+
   var mixed = load_of(["a", "b"])
   mixed.places[1].alloy = "nivarox"
   if each(false, true) { mixed.places.reverse() }

@@ -1,6 +1,7 @@
 import random
 import ./alloy { Alloy }
 import ./code { Code }
+import ./rates { Rate }
 import ./treatment { Atmosphere, Celsius, Degrees, Minutes, Step }
 
 const tube = Furnace {
@@ -80,6 +81,40 @@ test "one awkward sample doesn't shut out two others" {
     == [0, 2, 3]
 }
 
+const gradual = Furnace { ..tube, heating_per_minute: 10, cooling_per_minute: 2 }
+
+test "with ramps, three samples may not fit together, though each pair does" {
+  (hot, long) = (wants((320, 400), (10, 200)), wants((300, 400), (50, 200)))
+  tight = wants((300, 400), (10, 60))
+  expect [[hot, long], [hot, tight], [long, tight]].all(pair => chosen(pair, gradual) == [0, 1])
+  expect chosen([tight, hot, long], gradual) == [0, 1]
+  expect chosen([tight, hot, long, long], gradual) == [0, 2, 3]
+
+  roomy = Furnace { ..gradual, capacity: 8 }
+  plan = plan_load(roomy, [wants((300, 400), (10, 200)), hot, long, tight, tight], Map())
+  expect plan?.chosen == [0, 1, 3, 4] and plan?.is_fullest == true
+}
+
+test "the widest limits can be planned at the slowest and the fastest rates" {
+  rates: List<Rate?> = [none, 0.01, 9_999.99, 10_000]
+  furnace = Furnace {
+    ..tube,
+    min_celsius: -273.15,
+    max_celsius: 10_000,
+    heating_per_minute: each(rates),
+    cooling_per_minute: each(rates),
+  }
+
+  queue = [wants((-273.15, 10_000), (1, 43_200)), wants((10_000, 10_000), (43_200, 43_200))]
+  plan = plan_load(furnace, queue, Map()) else panic("the furnace can run both")
+  expect plan.chosen.all(at => plan.setting.suits(furnace, queue[at]))
+}
+
+test "below zero, a setting is still rounded toward it" {
+  furnace = Furnace { ..tube, min_celsius: -200, cooling_per_minute: 0.03 }
+  expect plan_load(furnace, [wants((-80, -70), (5, 6))], Map())?.setting.celsius == -79.98
+}
+
 test "a search that gives up says so, and still gives a load" {
   queue = [wants((300, 400)), wants((390, 400)), wants(), wants()]
   plan = plan_load(tube, queue, Map(), max_steps: 0)
@@ -88,8 +123,12 @@ test "a search that gives up says so, and still gives a load" {
 
 data Case { furnace: Furnace, queue: List<Sample>, pairs: List<(Text, Text)> }
 
+fn random_rate(edit rng: random.Rng, most_hundredths: Int) -> Rate? {
+  if rng.below(5) == 0 { none } else { Degrees.units(1 + rng.below(most_hundredths)) }
+}
+
 // The numbers are few, so that ranges often touch and overlap.
-fn random_case(seed: u64, queue_size: Size) -> Case {
+fn random_case(seed: u64, queue_size: Size, has_rates: Bool) -> Case {
   var rng = random.new(seed), queue = List<Sample>(), pairs = List<(Text, Text)>()
   for _ in 0..queue_size {
     (celsius, minutes) = (1 + rng.below(5), 1 + rng.below(4))
@@ -114,25 +153,35 @@ fn random_case(seed: u64, queue_size: Size) -> Case {
     max_celsius: 0.09,
     tolerance_celsius: if rng.below(4) == 0 { 0.01 } else { 0 },
     capacity: 1 + rng.below(7),
+    heating_per_minute: if has_rates { random_rate(edit rng, 9) } else { none },
+    cooling_per_minute: if has_rates { random_rate(edit rng, 9) } else { none },
   }
 
   Case { furnace, queue, pairs }
 }
 
-// Tries every setting that the furnace has.
 fn Case.allows(self, group: [Size]) -> Bool {
   alloys = group.map(at => @queue[at].alloy)
   if group.size > @furnace.capacity { return false }
   if @pairs.any(((a, b)) => alloys.has(a) and alloys.has(b)) { return false }
-  for units in 2..=9 {
-    for minutes in 1..=8 {
-      atmosphere = @queue[group[0]].step().atmosphere
+  @setting_for(group) is not none
+}
+
+// Tries every setting that the furnace has, and takes the middle of those with the shortest time.
+fn Case.setting_for(self, group: [Size]) -> Setting? {
+  atmosphere = @queue[try group.first()].step().atmosphere
+  for minutes in 1..=8 {
+    var suitable = List<Int>()
+    for units in 2..=9 {
       setting = Setting { celsius: Degrees.units(units), minutes, atmosphere }
-      if group.all(at => setting.suits(@furnace, @queue[at])) { return true }
+      if group.all(at => setting.suits(@furnace, @queue[at])) { suitable.push(units) }
     }
+
+    (some(lowest), some(highest)) = (suitable.first(), suitable.last()) else continue
+    return Setting { celsius: Degrees.units((lowest + highest) / 2), minutes, atmosphere }
   }
 
-  false
+  none
 }
 
 // Of all the possible loads: the oldest request, then the most samples, then the oldest others.
@@ -146,16 +195,18 @@ fn Case.best_load(self) -> List<Size> {
 }
 
 test "the plan is the best of all the possible loads" (seed: u64) {
+  has_rates = each(false, true)
   for round in 0..20 {
-    case = random_case(seed +% u64(round), 10)
+    case = random_case(seed +% u64(round), 10, has_rates)
     plan = plan_load(case.furnace, case.queue, kept_apart(case.pairs))
     expect (plan?.chosen else []) == case.best_load()
+    expect plan?.setting == case.setting_for(plan?.chosen else [])
     expect plan?.is_fullest != false
   }
 }
 
 test "wherever the search gives up, no sample that's left could be added" (seed: u64, steps: u8) {
-  case = random_case(seed, 10)
+  case = random_case(seed, 10, has_rates: each(false, true))
   plan = plan_load(case.furnace, case.queue, kept_apart(case.pairs), steps)
   loaded = plan?.chosen else []
   for at in 0..case.queue.size { expect loaded.has(at) or not case.allows(loaded + [at]) }
@@ -234,4 +285,16 @@ test "with up to 20 alloys and 1,000 samples, the search doesn't give up" (seed:
   var rng = random.new(seed)
   case = crowded_case(edit rng, 1 + rng.below(20))
   expect plan_load(large, case.queue, kept_apart(case.pairs))?.is_fullest == true
+}
+
+test "nor does it give up in a furnace with rates" (seed: u64) {
+  var rng = random.new(seed)
+  case = crowded_case(edit rng, 1 + rng.below(20))
+  furnace = Furnace {
+    ..large,
+    heating_per_minute: random_rate(edit rng, 2_000),
+    cooling_per_minute: random_rate(edit rng, 500),
+  }
+
+  expect plan_load(furnace, case.queue, kept_apart(case.pairs))?.is_fullest == true
 }

@@ -6,6 +6,7 @@
 // sample again as it builds the load.
 import ./alloy { Alloys, are_incompatible }
 import ./setting { Window }
+import ./treatment { Degrees }
 
 // A sample that could share a load with the oldest. `at` is its position in the queue, and `window`
 // has the settings that suit them both.
@@ -72,15 +73,16 @@ fn Search.spend(edit self, steps: Size) {
 fn Search.try_settings(edit self, entrants: [(Entrant, Window)], pass: Pass) {
   while @better_group(entrants.map(((entrant, _)) => entrant), pass) is some(group) {
     @spend(steps_to_cut_one * entrants.size)
-    cut = cleanest_cut(entrants.map(((_, window)) => window)) else {
+    cut = cleanest_cut(entrants) else {
       @best = group
       continue
     }
 
     below = entrants.filter(((_, window)) => cut.has_below(window))
-    above = entrants.filter(((_, window)) => cut.has_above(window))
+    var above = entrants.filter(((_, window)) => cut.has_above(window))
+    for edit entrant in above { cut.trim_below(edit entrant.1) }
     for side in if below.size >= above.size { [below, above] } else { [above, below] } {
-      // allow(may-not-terminate): each side has at least one entrant fewer, and spends steps.
+      // allow(may-not-terminate): each side has fewer entrants or fewer settings, and spends steps.
       @try_settings(side, pass)
     }
 
@@ -177,8 +179,8 @@ data Span { low: Int, high: Int }
 
 fn Axis.span(self, window: Window) -> Span {
   match self {
-    :celsius => Span { low: window.min_celsius.units, high: window.max_celsius.units }
-    :minutes => Span { low: window.min_minutes, high: window.max_minutes }
+    :celsius => Span { low: window.min_celsius.units, high: window.hottest().units }
+    :minutes => Span { low: window.min_minutes, high: window.longest() }
   }
 }
 
@@ -188,16 +190,44 @@ data Cut { axis: Axis, point: Int }
 fn Cut.has_below(self, window: Window) -> Bool { @axis.span(window).low <= @point }
 fn Cut.has_above(self, window: Window) -> Bool { @axis.span(window).high > @point }
 
+// Drops the settings that are below the cut. With ramps, that also shrinks the window along the
+// other axis. There's no need to trim above one, since less heat or time never lengthens a run.
+fn Cut.trim_below(self, edit window: Window) {
+  match @axis {
+    :celsius => window.min_celsius = max(window.min_celsius, Degrees.units(@point + 1))
+    :minutes => window.min_minutes = max(window.min_minutes, @point + 1)
+  }
+}
+
 // Returns none if one setting is in all the windows.
-fn cleanest_cut(windows: [Window]) -> Cut? {
-  cuts = Axis.all.filter_map(axis => middle_cut(windows, axis))
-  cuts.min_by(cut => windows.count(window => cut.has_below(window) and cut.has_above(window)))
+fn cleanest_cut(entrants: [(Entrant, Window)]) -> Cut? {
+  spans = Axis.all.map(axis => entrants.map(((_, window)) => axis.span(window)))
+  var cuts = Axis.all.filter_map(axis => middle_cut(spans[Int(axis)], axis))
+
+  // With ramps, windows can overlap along each axis and still share no setting: one needs heat,
+  // another needs time, and a third can't take both.
+  if cuts.is_empty() and not share_a_setting(entrants) {
+    cuts = Axis.all.filter_map(axis => cut_between_starts(spans[Int(axis)], axis))
+  }
+
+  cuts.min_by(cut => spans[Int(cut.axis)].count(span => span.low <= cut.point < span.high))
+}
+
+fn share_a_setting(entrants: [(Entrant, Window)]) -> Bool {
+  var common = entrants.first()?.1 else return true
+  for (_, window) in entrants { common = common.overlap(window) else return false }
+  true
 }
 
 // Cuts halfway between the first window to end and the last to begin, if those don't overlap.
-fn middle_cut(windows: [Window], axis: Axis) -> Cut? {
-  first_end = try windows.map(window => axis.span(window).high).min()
-  last_start = try windows.map(window => axis.span(window).low).max()
+fn middle_cut(spans: [Span], axis: Axis) -> Cut? {
+  first_end = try spans.map(span => span.high).min()
+  last_start = try spans.map(span => span.low).max()
   if last_start <= first_end { return none }
   Cut { axis, point: first_end + (last_start - first_end) / 2 }
+}
+
+// Cuts halfway between the first window to begin and the last, if they don't begin together.
+fn cut_between_starts(spans: [Span], axis: Axis) -> Cut? {
+  middle_cut(spans.map(span => Span { ..span, high: span.low }), axis)
 }

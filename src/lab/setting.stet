@@ -1,6 +1,7 @@
 // A furnace's setting, and the settings that suit a sample.
 import json { Json }
 import ./furnace { Furnace }
+import ./rates { Pace }
 import ./sample { Sample }
 import ./treatment { Atmosphere, Degrees }
 
@@ -17,20 +18,31 @@ pub fn Setting.suits(self, furnace: Furnace, sample: Sample) -> Bool {
     and @atmosphere == step.atmosphere
     and step.min_celsius + margin <= @celsius <= step.max_celsius - margin
     and step.min_minutes - sample.minutes_done <= @minutes <= step.max_minutes - sample.minutes_done
+    and @minutes + @ramp_minutes(furnace, sample) <= step.max_minutes - sample.minutes_done
 }
 
-// A set of settings, which is never empty.
+// How long the sample may be in its range while the furnace heats to this setting and cools again.
+pub fn Setting.ramp_minutes(self, furnace: Furnace, sample: Sample) -> Int {
+  rise = @celsius + furnace.tolerance_celsius - sample.steps[sample.step_index].min_celsius
+  furnace.rates().minutes_for(rise, rise)
+}
+
+// A set of settings, which is never empty. `max_ticks` limits the whole run with its ramps, so a
+// hotter setting has less time.
 pub data Window {
   min_celsius: Degrees,
   max_celsius: Degrees,
   min_minutes: Int,
-  max_minutes: Int,
+  max_ticks: Int,
+  pace: Pace,
   atmosphere: Atmosphere,
-} where min_celsius <= max_celsius, min_minutes <= max_minutes
+} where min_celsius <= max_celsius, pace.ticks(min_celsius, min_minutes) <= max_ticks
 
 pub spec fn Window.has(self, setting: Setting) -> Bool {
   @min_celsius <= setting.celsius <= @max_celsius
-    and @min_minutes <= setting.minutes <= @max_minutes
+    and @min_minutes <= setting.minutes
+    and setting.celsius.units * @pace.per_hundredth + setting.minutes * @pace.per_minute
+      <= @max_ticks
     and @atmosphere == setting.atmosphere
 }
 
@@ -40,20 +52,20 @@ pub fn window_for(furnace: Furnace, sample: Sample) -> Window? {
     setting.suits(furnace, sample) == (result is some(window) and window.has(setting))
   }
 
-  step = sample.step()
-  min_celsius = max(step.min_celsius + furnace.tolerance_celsius, furnace.min_celsius)
-  max_celsius = min(step.max_celsius - furnace.tolerance_celsius, furnace.max_celsius)
+  (step, margin, pace) = (sample.step(), furnace.tolerance_celsius, furnace.rates().pace())
+  min_celsius = max(step.min_celsius + margin, furnace.min_celsius)
+  max_celsius = min(step.max_celsius - margin, furnace.max_celsius)
   if min_celsius > max_celsius or not furnace.atmospheres.has(step.atmosphere) { return none }
-  Window {
-    min_celsius,
-    max_celsius,
-    min_minutes: step.min_minutes - sample.minutes_done,
-    max_minutes: step.max_minutes - sample.minutes_done,
-    atmosphere: step.atmosphere,
-  }
+
+  // A furnace that strays upward reaches the range when it should be `margin` below it.
+  max_ticks = pace.ticks(step.min_celsius - margin, step.max_minutes - sample.minutes_done)
+  min_minutes = step.min_minutes - sample.minutes_done
+  if pace.ticks(min_celsius, min_minutes) > max_ticks { return none }
+  Window { min_celsius, max_celsius, min_minutes, max_ticks, pace, atmosphere: step.atmosphere }
 }
 
 pub fn Window.overlap(self, other: Window) -> Window? {
+  require @pace == other.pace
   claim every setting: Setting {
     (@has(setting) and other.has(setting)) == (result is some(both) and both.has(setting))
   }
@@ -61,19 +73,29 @@ pub fn Window.overlap(self, other: Window) -> Window? {
   min_celsius = max(@min_celsius, other.min_celsius)
   max_celsius = min(@max_celsius, other.max_celsius)
   min_minutes = max(@min_minutes, other.min_minutes)
-  max_minutes = min(@max_minutes, other.max_minutes)
-  if @atmosphere != other.atmosphere or min_celsius > max_celsius or min_minutes > max_minutes {
-    return none
-  }
-
-  Window { min_celsius, max_celsius, min_minutes, max_minutes, atmosphere: @atmosphere }
+  max_ticks = min(@max_ticks, other.max_ticks)
+  if @atmosphere != other.atmosphere or min_celsius > max_celsius { return none }
+  if @pace.ticks(min_celsius, min_minutes) > max_ticks { return none }
+  Window { ..self, min_celsius, max_celsius, min_minutes, max_ticks }
 }
+
+// What its coolest, shortest setting leaves of `max_ticks`.
+fn Window.spare_ticks(self) -> Int { @max_ticks - @pace.ticks(@min_celsius, @min_minutes) }
+
+// Its highest temperature, which it has at its shortest time.
+pub fn Window.hottest(self) -> Degrees {
+  if @pace.per_hundredth == 0 { return @max_celsius }
+  min(@max_celsius, @min_celsius + Degrees.units(@spare_ticks() / @pace.per_hundredth))
+}
+
+// Its longest time, which it has at its lowest temperature.
+pub fn Window.longest(self) -> Int { @min_minutes + @spare_ticks() / @pace.per_minute }
 
 // The middle temperature leaves the furnace the most room to stray. The shortest time is safest,
 // since a later load can add minutes but can't take any back.
 pub fn Window.safest(self) -> Setting {
   claim @has(result)
 
-  celsius = (@min_celsius + @max_celsius).div(2, :down)
+  celsius = (@min_celsius + @hottest()).div(2, :down)
   Setting { celsius, minutes: @min_minutes, atmosphere: @atmosphere }
 }
