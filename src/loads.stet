@@ -6,6 +6,7 @@ import server/http { Created, Reply, Request, Response, SignedIn }
 import server/saved_state { Tx }
 import server/verbs { Verbs }
 import ./access
+import ./lab/furnace { Furnace }
 import ./lab/history { InLoad, Judged }
 import ./lab/load { Load, LoadStatus, LogSummary, Place, are_same_places, has_sample }
 import ./lab/moves
@@ -86,6 +87,7 @@ fn start_load(edit state: State, edit tx: Tx, name: Str) -> (Text, Load)? {
   claim if succeeds and result is some((_, load)) { (old state).is_ready_for(load) }
   claim if succeeds and result is some((_, load)) { (old state).setting_suits_all(load) }
   claim if succeeds and result is some((_, load)) { (old state).has_rates_of(load) }
+  claim if succeeds and result is some((_, load)) { (old state).has_ramps_of(load) }
   claim if succeeds and result is some((_, load)) { not (old state).mixes_incompatible(load) }
   claim if succeeds and result is some((_, load)) { (old state).oldest_leads(load) }
 
@@ -131,7 +133,8 @@ fn start_load(edit state: State, edit tx: Tx, name: Str) -> (Text, Load)? {
   plan = try planner.plan_load(furnace, queue, alloys)
 
   load_id = tx.new_id()
-  places = fill_furnace(edit state, edit tx, plan.chosen.map(at => ids[at]), load_id)
+  chosen = plan.chosen.map(at => ids[at])
+  places = fill_furnace(edit state, edit tx, chosen, load_id, furnace, plan.setting)
 
   // These carry the planner's claim about alloys over to the stored rows.
   prove every alloy: Text { identical(alloys.get(alloy), (old state).alloys.row(alloy)) }
@@ -151,16 +154,25 @@ fn start_load(edit state: State, edit tx: Tx, name: Str) -> (Text, Load)? {
   (load_id, load)
 }
 
-fn fill_furnace(edit state: State, edit tx: Tx, ids: [Text], load_id: Str) -> List<Place> {
+fn fill_furnace(
+  edit state: State,
+  edit tx: Tx,
+  ids: [Text],
+  load_id: Str,
+  furnace: Furnace,
+  setting: Setting,
+) -> List<Place> {
   claim result.size == ids.size and every at, place in result { place.sample == ids[at] }
   claim are_put_in(old state, state, result)
+  claim have_ramps(old state, result, furnace, setting)
 
   var places = List<Place>()
   for done, id in ids {
     invariant places.size == done and every at, place in places { place.sample == ids[at] }
     invariant are_put_in(old state, state, places)
+    invariant have_ramps(old state, places, furnace, setting)
 
-    places.push(put_in(edit state, edit tx, id, load_id))
+    places.push(put_in(edit state, edit tx, id, load_id, furnace, setting))
   }
 
   places
@@ -175,6 +187,13 @@ spec fn are_put_in(before: State, after: State, places: [Place]) -> Bool {
   })
     and are_others_unchanged(before, after, places)
     and are_recorded(before, after, places)
+}
+
+spec fn have_ramps(before: State, places: [Place], furnace: Furnace, setting: Setting) -> Bool {
+  every place in places {
+    before.samples.row(place.sample) is some(was)
+      and place.ramp_minutes == setting.ramp_minutes(furnace, was)
+  }
 }
 
 spec fn are_others_unchanged(before: State, after: State, places: [Place]) -> Bool {
@@ -197,12 +216,25 @@ spec fn are_recorded(before: State, after: State, places: [Place]) -> Bool {
     }
 }
 
-fn put_in(edit state: State, edit tx: Tx, id: Str, load_id: Str) -> Place {
+fn put_in(
+  edit state: State,
+  edit tx: Tx,
+  id: Str,
+  load_id: Str,
+  furnace: Furnace,
+  setting: Setting,
+) -> Place {
   var sample = state.sample(id)
   sample.enter_load()
   state.samples.put(id, sample)
   state.record(edit tx, id, :loaded(InLoad { load: load_id }))
-  Place { sample: id, label: sample.label, alloy: sample.alloy, step: sample.step_index + 1 }
+  Place {
+    sample: id,
+    label: sample.label,
+    alloy: sample.alloy,
+    step: sample.step_index + 1,
+    ramp_minutes: setting.ramp_minutes(furnace, sample),
+  }
 }
 
 // This is for a load that was never heated. Its samples get their places in the queue back.

@@ -704,19 +704,20 @@ test "a load keeps the rates that its furnace had at the claim" with scenarios {
 
 fn tempering(max_minutes: Minutes = 40) -> Step { step((500, 540), (30, max_minutes)) }
 
-// Describes a load, as in "508.33 for 30".
+// Describes a load, as in "508.33 for 30, ramps [7]".
 fn plan_of(load: Reply) -> Text {
-  "{load.json_at("setting.celsius")} for {load.int_at("setting.minutes")}"
+  ramps = List.filled_by(load.int_at("places.size"), i => load.int_at("places.{i}.ramp_minutes"))
+  "{load.json_at("setting.celsius")} for {load.int_at("setting.minutes")}, ramps {ramps}"
 }
 
 test "a setting leaves time for the rates that its furnace has" with scenarios {
   with_lab(lab => {
     _ = request(lab.mia, [tempering()])
     for (rates, plan) in [
-      (heats + cools, "508.33 for 30"),
-      (cools, "510.00 for 30"),
-      (heats, "520.00 for 30"),
-      ("", "520.00 for 30"),
+      (heats + cools, "508.33 for 30, ramps [7]"),
+      (cools, "510.00 for 30, ramps [6]"),
+      (heats, "520.00 for 30, ramps [3]"),
+      ("", "520.00 for 30, ramps [0]"),
     ] {
       lab.refit_tube(rates)
       load = lab.claim_work()
@@ -738,12 +739,12 @@ test "ramps decide which samples fit together" with scenarios {
     lab.refit_tube()
     load = lab.claim_work()
     expect samples_in(load) == [ids[0], ids[2]] and load.json_at("is_fullest") == "true"
-    expect plan_of(load) == "512.50 for 31"
+    expect plan_of(load) == "512.50 for 31, ramps [9, 3]"
 
     expect lab.cancel(load).status() == 200
     lab.refit_tube("")
     quenched = lab.claim_work()
-    expect samples_in(quenched) == ids and plan_of(quenched) == "525.00 for 37"
+    expect samples_in(quenched) == ids and plan_of(quenched) == "525.00 for 37, ramps [0, 0, 0, 0]"
   })
 }
 
@@ -752,7 +753,7 @@ test "a request with no room for a ramp doesn't block a younger one" with scenar
     lab.refit_tube()
     ids = [tempering(32), tempering(33)].map(only => request(lab.mia, [only]))
     load = lab.claim_work()
-    expect samples_in(load) == [ids[1]] and plan_of(load) == "502.50 for 30"
+    expect samples_in(load) == [ids[1]] and plan_of(load) == "502.50 for 30, ramps [3]"
   })
 }
 
@@ -760,7 +761,7 @@ test "the times to heat and to cool are added before they're rounded" with scena
   with_lab(lab => {
     lab.refit_tube(`,"heating_per_minute":3,"cooling_per_minute":6`)
     _ = request(lab.mia, [step((500, 504), (30, 32))])
-    expect plan_of(lab.claim_work()) == "502.00 for 30"
+    expect plan_of(lab.claim_work()) == "502.00 for 30, ramps [2]"
   })
 }
 

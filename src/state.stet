@@ -251,6 +251,13 @@ pub State is saved_state.Stored {
     kept_rates = tx.keeps_rule("a new load has its furnace's rates", rates_are_copied)
     proved require kept_rates
 
+    ramps_are_true = loads.all_changes(before.loads, (_, old_row, new_row) => {
+      old_row is not none or (new_row is some(load) and before.has_ramps_of(load))
+    })
+
+    kept_ramps = tx.keeps_rule("each new place has its sample's ramp", ramps_are_true)
+    proved require kept_ramps
+
     alloys_can_share = loads.all_changes(before.loads, (_, old_row, new_row) => {
       old_row is not none or (new_row is some(load) and not before.mixes_incompatible(load))
     })
@@ -434,6 +441,14 @@ pub fn State.has_rates_of(self, load: Load) -> Bool {
   furnace = @furnaces.get(load.furnace) else return false
   load.rates.heating_per_minute == furnace.heating_per_minute
     and load.rates.cooling_per_minute == furnace.cooling_per_minute
+}
+
+pub fn State.has_ramps_of(self, load: Load) -> Bool {
+  furnace = @furnaces.get(load.furnace) else return false
+  load.places.all(place => {
+    @samples.get(place.sample) is some(sample)
+      and place.ramp_minutes == load.setting.ramp_minutes(furnace, sample)
+  })
 }
 
 // `is_ready_for` sees to it that each place has its sample's alloy.

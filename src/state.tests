@@ -176,8 +176,19 @@ test "a new load has its furnace's rates" {
   before.furnaces.put("tube", Furnace { ..tube, heating_per_minute: 10, cooling_per_minute: 2 })
   good = Rates { heating_per_minute: 10, cooling_per_minute: 2 }
   rates = each(good, Rates { ..good, heating_per_minute: 9 }, Rates { heating_per_minute: 10 })
-  expect broken_rule(before, "tom", state => state.start_load(Load { ..load_of(["a"]), rates }))
+  var load = Load { ..load_of(["a"]), rates }
+  load.places[0].ramp_minutes = 6
+  expect broken_rule(before, "tom", state => state.start_load(load))
     == if rates == good { "" } else { "a new load has its furnace's rates" }
+}
+
+test "each new place has its sample's ramp" {
+  var before = with_sample(:waiting)
+  before.furnaces.put("tube", Furnace { ..tube, tolerance_celsius: 2, cooling_per_minute: 5 })
+  var load = Load { ..load_of(["a"]), rates: Rates { cooling_per_minute: 5 } }
+  load.places[0].ramp_minutes = each(0, 2, 3, 4)
+  expect broken_rule(before, "tom", state => state.start_load(load))
+    == if load.places[0].ramp_minutes == 3 { "" } else { "each new place has its sample's ramp" }
 }
 
 // Mia's sample is in the tube, in a load whose id is "run".
@@ -202,6 +213,7 @@ type Tampering =
   | time
   | atmosphere
   | rate
+  | ramp
   | furnace
   | add_sample
   | swap_sample
@@ -214,6 +226,7 @@ fn Load.tamper(edit self, tampering: Tampering) {
     :time => @setting.minutes += 1
     :atmosphere => @setting.atmosphere = :air
     :rate => @rates.cooling_per_minute = 2
+    :ramp => @places[0].ramp_minutes += 1
     :furnace => @furnace = "box"
     :add_sample => @places = load_of(["a", "b"]).places
     :swap_sample => @places[0].sample = "b"

@@ -10,7 +10,15 @@ pub type LoadStatus = running | judged | log_lost | canceled
 pub LoadStatus is Json
 
 // A sample's place in a load. `step` is counted from 1.
-pub data Place { sample: Text, label: Text, alloy: Text, step: Int, judgment: Judgment? = none }
+pub data Place {
+  sample: Text,
+  label: Text,
+  alloy: Text,
+  step: Int,
+  ramp_minutes: Int = 0,
+  judgment: Judgment? = none,
+}
+
 pub Place is Json
 
 pub fn Place.is_new_place_of(self, sample: Sample) -> Bool {
