@@ -304,7 +304,7 @@ fn end_load(edit state: State, edit tx: Tx, id: Str, ending: Ending) -> Load {
     )
   }
 
-  load.places = empty_furnace(edit state, edit tx, load.places, id, ending)
+  load.places = empty_furnace(edit state, edit tx, load.places, id, ending, load.rates)
   load.status = ending.status()
   load.log = ending.summary()
   state.loads.put(id, load)
@@ -319,16 +319,17 @@ fn empty_furnace(
   places: [Place],
   load_id: Str,
   ending: Ending,
+  rates: Rates,
 ) -> List<Place> {
   claim are_same_places(result, places)
-  claim are_taken_out(old state, state, result, ending)
+  claim are_taken_out(old state, state, result, ending, rates)
 
   var emptied = List<Place>()
   for at, place in places {
     invariant are_same_places(emptied, places[..at])
-    invariant are_taken_out(old state, state, emptied, ending)
+    invariant are_taken_out(old state, state, emptied, ending, rates)
 
-    judgment = take_out(edit state, edit tx, place.sample, load_id, ending)
+    judgment = take_out(edit state, edit tx, place.sample, load_id, ending, rates)
     emptied.push(Place { ..place, judgment })
   }
 
@@ -336,16 +337,28 @@ fn empty_furnace(
 }
 
 // These places' samples have been taken out, and no other sample has changed.
-spec fn are_taken_out(before: State, after: State, places: [Place], ending: Ending) -> Bool {
+spec fn are_taken_out(
+  before: State,
+  after: State,
+  places: [Place],
+  ending: Ending,
+  rates: Rates,
+) -> Bool {
   (every place in places {
     id = place.sample
-    is_taken_out(before.samples.row(id), after.samples.row(id), place.judgment, ending)
+    is_taken_out(before.samples.row(id), after.samples.row(id), place.judgment, ending, rates)
   })
     and are_others_unchanged(before, after, places)
     and are_recorded(before, after, places)
 }
 
-spec fn is_taken_out(before: Sample?, after: Sample?, judgment: Judgment?, ending: Ending) -> Bool {
+spec fn is_taken_out(
+  before: Sample?,
+  after: Sample?,
+  judgment: Judgment?,
+  ending: Ending,
+  rates: Rates,
+) -> Bool {
   (some(was), some(now)) = (before, after) else return false
   was.status is :in_load and now.status is not :in_load and match ending {
     :canceled => moves.follows_cancellation(was, now, judgment)
@@ -353,20 +366,28 @@ spec fn is_taken_out(before: Sample?, after: Sample?, judgment: Judgment?, endin
     :judged(readings) => moves.follows_log(was, now, judgment, LogSummary.of(readings))
       and judgment is some(given)
       and given.minutes == temperature_log.whole_minutes(readings, was.step())
+      and given.unseen_seconds == temperature_log.unseen_seconds(readings, was.step(), rates)
       and given.minutes * 60 <= temperature_log.seconds_inside(readings, was.step())
   }
 }
 
-fn take_out(edit state: State, edit tx: Tx, id: Str, load_id: Str, ending: Ending) -> Judgment? {
+fn take_out(
+  edit state: State,
+  edit tx: Tx,
+  id: Str,
+  load_id: Str,
+  ending: Ending,
+  rates: Rates,
+) -> Judgment? {
   claim state.samples.differs_only_at(old state.samples, id)
-  claim is_taken_out((old state).samples.row(id), state.samples.row(id), result, ending)
+  claim is_taken_out((old state).samples.row(id), state.samples.row(id), result, ending, rates)
 
   var sample = state.sample(id)
   var judgment: Judgment? = none
   match ending {
     :canceled => sample.leave_unheated()
     :log_lost => judgment = sample.judge_without_log()
-    :judged(readings) => judgment = sample.judge(readings)
+    :judged(readings) => judgment = sample.judge(readings, rates)
   }
 
   state.samples.put(id, sample)

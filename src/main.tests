@@ -6,7 +6,7 @@ import tasks
 import server/access_test { Customer }
 import server/request_search
 import server/scenarios { Reply, TestClient, anonymous, as_user, kill, move_clock, start }
-import ./lab/sample { Decision, Status }
+import ./lab/sample { Decision, Judgment, Status }
 import ./lab/temperature_log { Reading, Second }
 import ./lab/treatment { Atmosphere, Celsius, Minutes, Step }
 
@@ -762,6 +762,79 @@ test "the times to heat and to cool are added before they're rounded" with scena
     lab.refit_tube(`,"heating_per_minute":3,"cooling_per_minute":6`)
     _ = request(lab.mia, [step((500, 504), (30, 32))])
     expect plan_of(lab.claim_work()) == "502.00 for 30, ramps [2]"
+  })
+}
+
+// Describes one place's judgment, as in "log_gap, 30 min, 360 s unseen".
+fn judgment_of(load: Reply, at: Size = 0) -> Text {
+  given = json.decode<Judgment>(load.json_at("places.{at}.judgment"))
+  "{given.cause?.name else given.verdict.name}, {given.minutes} min, {given.unseen_seconds} s unseen"
+}
+
+test "a log that starts and stops hot has unseen seconds, by its load's own rates" with scenarios {
+  with_lab(lab => {
+    for (readings, judgment, unlogged_seconds) in [
+      (readings_to(5_040), "advances, 84 min, 360 s unseen", 0),
+      (readings_to(5_100), "log_gap, 85 min, 360 s unseen", 0),
+      (readings_to(1_800), "log_gap, 30 min, 360 s unseen", 0),
+      (readings_to(3_600) + reading(5_040), "advances, 60 min, 360 s unseen", 1_440),
+      (readings_to(3_600) + reading(5_041), "log_gap, 60 min, 360 s unseen", 1_441),
+    ] {
+      lab.refit_tube()
+      id = request(lab.mia, [annealing()])
+      load = lab.claim_work()
+      expect plan_of(load) == "510.00 for 60, ramps [8]"
+
+      lab.refit_tube("")
+      judged = lab.return_log(load, log_of(readings))
+      expect judgment_of(judged) == judgment
+      expect judged.int_at("log.unlogged_seconds") == unlogged_seconds
+      expect lab.mia.get("/samples/{id}/history").int_at("history.2.event.judgment.unseen_seconds")
+        == 360
+    }
+  })
+}
+
+test "rates that are added after a claim don't judge its load" with scenarios {
+  with_lab(lab => {
+    _ = request(lab.mia, [annealing()])
+    load = lab.claim_work()
+    lab.refit_tube()
+    expect lab.return_log(load, log_of(readings_to(1_800))).json_at("places.0.judgment")
+      == `{"verdict":"needs_more_time","minutes":30}`
+  })
+}
+
+// A reading a minute up to `last`, of `celsius` apart from the first and the last.
+fn log_between(ends: Celsius, celsius: Celsius, last: Second) -> Text {
+  log_of(List.filled_by(last / 60 + 1, i => {
+    Reading { second: i * 60, celsius: if i == 0 or i * 60 == last { ends } else { celsius } }
+  }))
+}
+
+test "a log that starts and stops below the range has none, and a top-up has a ramp"
+    with scenarios {
+  with_lab(lab => {
+    lab.refit_tube()
+    id = request(lab.mia, [tempering()])
+    expect lab.return_log(lab.claim_work(), log_between(499, 510, 1_320))
+        .json_at("places.0.judgment")
+      == `{"verdict":"needs_more_time","minutes":20}`
+
+    expect plan_of(lab.heat(reading(0, 20))) == "508.33 for 10, ramps [7]"
+    expect lab.progress(id) == "waiting, step 1, 20 min"
+  })
+}
+
+test "unseen seconds are a gap for just the samples whose range they're in" with scenarios {
+  with_lab(lab => {
+    lab.refit_tube()
+    ids = [step((500, 540)), step((510, 540))].map(only => request(lab.mia, [only]))
+    load = lab.return_log(lab.claim_work(), log_between(505, 525, 1_920))
+    expect plan_of(load) == "525.00 for 60, ramps [17, 11]"
+    expect judgment_of(load) == "log_gap, 32 min, 180 s unseen"
+    expect load.json_at("places.1.judgment") == `{"verdict":"needs_more_time","minutes":30}`
+    expect ids.map(id => lab.progress(id)) == ["held, step 1, 32 min", "waiting, step 1, 30 min"]
   })
 }
 

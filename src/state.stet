@@ -375,10 +375,14 @@ pub proof fn new_state_is_valid() { claim State {}.is_valid() }
 spec fn judgments_count_the_log(before: State, after: State) -> Bool {
   every id: Text {
     if before.logs.row(id) is none and after.logs.row(id) is some(readings) {
-      after.loads.row(id) is some(load) and every place in load.places {
-        before.samples.row(place.sample) is some(was)
-          and place.judgment?.minutes == temperature_log.whole_minutes(readings, was.step())
-      }
+      before.loads.row(id) is some(claimed)
+        and after.loads.row(id) is some(load)
+        and every place in load.places {
+          before.samples.row(place.sample) is some(was)
+            and place.judgment?.minutes == temperature_log.whole_minutes(readings, was.step())
+            and place.judgment?.unseen_seconds
+              == temperature_log.unseen_seconds(readings, was.step(), claimed.rates)
+        }
     }
   }
 }

@@ -322,11 +322,11 @@ fn State.judge_load(edit self, peak: Celsius, judgment: Judgment, gap: Int = 0) 
 }
 
 // Lists each judgment and move that the rules accept after such a log.
-fn accepted_outcomes(minutes: Int, peak: Celsius, gap: Int) -> Text {
+fn accepted_outcomes(minutes: Int, peak: Celsius, gap: Int, unseen_seconds: Int = 0) -> Text {
   var accepted = List<Text>()
   for verdict in Verdict.all {
     for cause in [none] + Cause.all.map(cause => some(cause)) {
-      judgment = Judgment { verdict, cause, minutes }
+      judgment = Judgment { verdict, cause, minutes, unseen_seconds }
       allowed = accepted_moves(with_load_to_end(), "tom", s => s.judge_load(peak, judgment, gap))
       for move in allowed { accepted.push("{cause?.name else verdict.name}: {move}") }
     }
@@ -348,6 +348,12 @@ test accepted_outcomes {
   40, 320, 1_800 => "advances: waiting 1 0"
   40, 320, 1_801 => "log_gap: held 0 60"
   71, 320, 66    => "too_long: held 0 91"
+}
+
+test "unseen seconds are added to a log's gaps" {
+  expect accepted_outcomes(30, 320, 0, unseen_seconds: 1) == "log_gap: held 0 50"
+  expect accepted_outcomes(40, 320, 1_000, unseen_seconds: 800) == "advances: waiting 1 0"
+  expect accepted_outcomes(40, 320, 1_000, unseen_seconds: 801) == "log_gap: held 0 60"
 }
 
 test "a log can't pass a sample over" {

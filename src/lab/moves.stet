@@ -37,17 +37,17 @@ pub fn follows_lost_log(was: Sample, now: Sample, judgment: Judgment?) -> Bool {
     and only_becomes(was, now, :held)
 }
 
-// This takes the judgment's word for the minutes, which are slow to count again.
+// This takes the judgment's word for the minutes and the unseen seconds, which need the readings.
 pub fn follows_log(was: Sample, now: Sample, judgment: Judgment?, log: LogSummary) -> Bool {
-  Judgment { verdict, cause, minutes } = judgment else return false
+  Judgment { verdict, cause, minutes, unseen_seconds } = judgment else return false
   (step, total) = (was.step(), was.minutes_done + minutes)
+  gaps = log.unlogged_seconds + unseen_seconds
   held = Progress { status: :held, step_index: was.step_index, minutes_done: total }
   if log.peak_celsius > step.max_celsius {
     verdict is :overheated and cause == :too_hot and now.progress() == held
   } else if total > step.max_minutes {
     verdict is :overheated and cause == :too_long and now.progress() == held
-  } else if log.unlogged_seconds > 0
-      and (total < step.min_minutes or log.unlogged_seconds > (step.max_minutes - total) * 60) {
+  } else if gaps > 0 and (total < step.min_minutes or gaps > (step.max_minutes - total) * 60) {
     verdict is :overheated and cause == :log_gap and now.progress() == held
   } else if total < step.min_minutes {
     waiting = Progress { ..held, status: :waiting }

@@ -2,6 +2,7 @@ import random
 import ./alloy { Alloy }
 import ./code { Code }
 import ./rates { Rate }
+import ./temperature_log { Reading }
 import ./treatment { Atmosphere, Celsius, Degrees, Minutes, Step }
 
 const tube = Furnace {
@@ -119,6 +120,42 @@ test "a search that gives up says so, and still gives a load" {
   queue = [wants((300, 400)), wants((390, 400)), wants(), wants()]
   plan = plan_load(tube, queue, Map(), max_steps: 0)
   expect plan?.chosen == [0, 1] and plan?.is_fullest == false
+}
+
+// The log of a run that heats from 250 degrees at 10 a minute, and cools back at 2.
+fn log_of_run(celsius: Degrees, minutes: Int) -> List<Reading> {
+  heated_at = ((celsius - 250).units * 60).ceil_div(1_000)
+  cools_at = heated_at + minutes * 60
+  var readings = List<Reading>()
+  for second in 0..cools_at + (celsius - 250).units * 60 / 200 {
+    if second % 30 != 0 and second != heated_at and second != cools_at { continue }
+    below = max((heated_at - second) * 1_000, (second - cools_at) * 200) / 60
+    readings.push(Reading { second, celsius: celsius - Degrees.units(max(below, 0)) })
+  }
+
+  readings
+}
+
+test "of 200 ordinary requests, every one whose load runs as set advances" (seed: u64) {
+  var rng = random.new(seed)
+  var queue = List.filled_by(200, _ => {
+    (celsius, minutes) = (Degrees(300 + rng.below(60)), 20 + rng.below(40))
+    wants((celsius, celsius + Degrees(10 + rng.below(40))), (minutes, minutes + 3 + rng.below(30)))
+  })
+
+  furnace = Furnace { ..gradual, tolerance_celsius: 2, capacity: 8 }
+  while plan_load(furnace, queue, Map()) is some(plan) {
+    strayed = plan.setting.celsius + Degrees(2 * rng.below(3) - 2)
+    readings = log_of_run(strayed, plan.setting.minutes)
+    for at in plan.chosen {
+      queue[at].enter_load()
+      expect queue[at].judge(readings, furnace.rates()).verdict is :advances
+    }
+
+    queue.retain(sample => sample.status is :waiting)
+  }
+
+  expect queue.is_empty()
 }
 
 data Case { furnace: Furnace, queue: List<Sample>, pairs: List<(Text, Text)> }

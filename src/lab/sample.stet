@@ -1,6 +1,7 @@
 // A small batch of springs, and how far it has got through its treatment.
 import json { Json }
 import ./code { Code }
+import ./rates { Rates }
 import ./temperature_log { Readings }
 import ./treatment { Step }
 
@@ -47,17 +48,18 @@ pub type Verdict = advances | needs_more_time | overheated
 pub type Cause = too_hot | too_long | log_lost | log_gap
 
 // `minutes` is what this one log counted for. Only an overheated sample has a `cause`.
-pub data Judgment { verdict: Verdict, cause: Cause? = none, minutes: Int }
-pub Judgment is Json
+pub data Judgment { verdict: Verdict, cause: Cause? = none, minutes: Int, unseen_seconds: Int = 0 }
+pub Judgment is Json { omits_defaults = true }
 
-// Takes the sample out of its load, and judges it by the load's log.
-pub fn Sample.judge(edit self, readings: Readings) -> Judgment {
+// Takes the sample out of its load, and judges it by the load's log and rates.
+pub fn Sample.judge(edit self, readings: Readings, rates: Rates) -> Judgment {
   require @status is :in_load
   claim result.minutes == temperature_log.whole_minutes(readings, (old self).step())
+  claim result.unseen_seconds == temperature_log.unseen_seconds(readings, (old self).step(), rates)
   claim (result.verdict is :overheated)
     == (readings.any(reading => reading.celsius > (old self).step().max_celsius)
       or old @minutes_done + result.minutes > (old self).step().max_minutes
-      or (old self).is_in_doubt(readings))
+      or (old self).is_in_doubt(readings, result.unseen_seconds))
 
   claim match result.verdict {
     :overheated => @status is :held and @step_index == old @step_index
@@ -89,7 +91,8 @@ pub fn Sample.judge(edit self, readings: Readings) -> Judgment {
   step = @step()
   minutes = temperature_log.minutes_inside(readings, step)
   total = @minutes_done + minutes
-  unlogged = temperature_log.unlogged_seconds(readings)
+  unseen_seconds = temperature_log.unseen_seconds(readings, step, rates)
+  unlogged = temperature_log.unlogged_seconds(readings) + unseen_seconds
   is_surely_done = total >= step.min_minutes and total * 60 + unlogged <= step.max_minutes * 60
   cause: Cause? = if temperature_log.peak(readings) > step.max_celsius {
     :too_hot
@@ -103,13 +106,13 @@ pub fn Sample.judge(edit self, readings: Readings) -> Judgment {
 
   if cause is not none {
     self = Sample { ..self, status: :held, minutes_done: total }
-    Judgment { verdict: :overheated, cause, minutes }
+    Judgment { verdict: :overheated, cause, minutes, unseen_seconds }
   } else if total < step.min_minutes {
     self = Sample { ..self, status: :waiting, minutes_done: total }
-    Judgment { verdict: :needs_more_time, minutes }
+    Judgment { verdict: :needs_more_time, minutes, unseen_seconds }
   } else {
     @advance(total)
-    Judgment { verdict: :advances, minutes }
+    Judgment { verdict: :advances, minutes, unseen_seconds }
   }
 }
 
@@ -174,9 +177,9 @@ fn Sample.advance(edit self, minutes_done: Size) {
 
 // Whether the log has a gap, and leaves the sample either short of its minutes, or over its maximum
 // if it spent all of the gaps in range.
-spec fn Sample.is_in_doubt(self, readings: Readings) -> Bool {
+spec fn Sample.is_in_doubt(self, readings: Readings, unseen_seconds: Int) -> Bool {
   total = @minutes_done + temperature_log.whole_minutes(readings, @step())
-  gaps = temperature_log.seconds_in_gaps(readings)
+  gaps = temperature_log.seconds_in_gaps(readings) + unseen_seconds
   gaps > 0 and (total < @step().min_minutes or gaps > (@step().max_minutes - total) * 60)
 }
 

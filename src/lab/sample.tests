@@ -17,14 +17,14 @@ fn steady(celsius: Celsius, minutes: Size) -> List<Reading> {
   List.filled_by(minutes + 1, i => Reading { second: i * 60, celsius })
 }
 
-fn Sample.heat(edit self, readings: Readings) -> Judgment {
+fn Sample.heat(edit self, readings: Readings, rates: Rates = Rates {}) -> Judgment {
   @enter_load()
-  @judge(readings)
+  @judge(readings, rates)
 }
 
-fn first_judgment(readings: Readings) -> Judgment {
+fn first_judgment(readings: Readings, rates: Rates = Rates {}) -> Judgment {
   var sample = with_two_steps()
-  sample.heat(readings)
+  sample.heat(readings, rates)
 }
 
 test "the verdict changes exactly at each limit" {
@@ -61,6 +61,14 @@ test "two loads together can be too long" {
 test "too many minutes come before a gap" {
   expect first_judgment(steady(310, 91) + [Reading { second: 9_999, celsius: 310 }]).cause
     == :too_long
+}
+
+test "too hot and too long come before unseen seconds, which are still shown" {
+  rates = Rates { cooling_per_minute: 2 }
+  expect first_judgment(steady(321, 1), rates)
+    == Judgment { verdict: :overheated, cause: :too_hot, minutes: 0, unseen_seconds: 630 }
+  expect first_judgment(steady(310, 91), rates)
+    == Judgment { verdict: :overheated, cause: :too_long, minutes: 91, unseen_seconds: 300 }
 }
 
 // The owner chose this, though with the gap logged in range there would be 91 minutes.

@@ -1,5 +1,6 @@
 // A load's temperature log, and what it shows about one step of a treatment.
 import json { Json }
+import ./rates { Rates }
 import ./treatment { Celsius, Step }
 
 // A log may cover twice the longest step, which leaves time to heat up and cool down.
@@ -71,6 +72,18 @@ pub fn unlogged_seconds(readings: Readings) -> Int {
   }
 
   total
+}
+
+// How long the furnace would have been in the step's range before the first reading and after the
+// last, at these rates.
+pub fn unseen_seconds(readings: Readings, step: Step, rates: Rates) -> Int {
+  claim result >= 0
+
+  up = max(readings[0].celsius - step.min_celsius, 0)
+  down = max(readings[readings.size - 1].celsius - step.min_celsius, 0)
+
+  // It takes as many seconds as sixty times the degrees would take minutes.
+  rates.minutes_for(up * 60, down * 60)
 }
 
 // The seconds between the last two readings, if there's no gap there and both are in range.

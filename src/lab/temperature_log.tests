@@ -1,3 +1,5 @@
+import ./rates { Rate }
+
 const aging = Step {
   min_celsius: 300,
   max_celsius: 320,
@@ -42,6 +44,30 @@ test "a gap is unlogged whatever the readings on each side" {
 
 test "one interval of a drifting logger can end two minutes" {
   expect minutes([(0, 310), (55, 310), (120, 310)]) == 2
+}
+
+fn unseen(first: Celsius, last: Celsius, heating: Rate?, cooling: Rate?) -> Int {
+  rates = Rates { heating_per_minute: heating, cooling_per_minute: cooling }
+  unseen_seconds(log_of([(0, first), (60, 310), (120, last)]), aging, rates)
+}
+
+test unseen {
+  310, 304, 10, 2            => 180
+  310, 304, 10, none         => 60
+  310, 304, none, 2          => 120
+  310, 304, none, none       => 0
+  300, 300, 10, 2            => 0
+  20, 304, 10, 2             => 120
+  310, 20, 10, 2             => 60
+  301, 302, 180, 180         => 1
+  301, 302.01, 180, 180      => 2
+  300.01, 20, 10_000, 10_000 => 1
+  10_000, 10_000, 0.01, 0.01 => 116_400_000
+}
+
+test "a log's only reading is both its first and its last" {
+  rates = Rates { heating_per_minute: 10, cooling_per_minute: 2 }
+  expect unseen_seconds(log_of([(0, 310)]), aging, rates) == 360
 }
 
 table Pause | seconds: Int {
