@@ -8,6 +8,7 @@ import ./access
 import ./lab/code { Code }
 import ./lab/history { Decided, Entry, HandedOver, Note }
 import ./lab/sample { Decision, Label, Sample, Status, Steps }
+import ./lab/setting { Obstacle, obstacle_to }
 import ./paging { PageSize }
 import ./state { database, State }
 
@@ -15,6 +16,7 @@ pub fn add_routes(edit router: http.Router<Text>) {
   router.read("GET /samples", list)
   router.read("GET /samples/:id", show)
   router.read("GET /samples/:id/history", show_history)
+  router.read("GET /samples/:id/furnaces", show_furnaces)
   router.write("POST /samples", create)
   router.write("POST /samples/:id/withdraw", withdraw)
   router.write("POST /samples/:id/decision", decide)
@@ -28,15 +30,29 @@ data SampleView is Json {
   alloy: Text,
   status: Status,
   held_by: Text?,  // a load's id
+  can_run: Bool?,  // only while it waits
   step: Int,       // counted from 1
   minutes_done: Int,
   steps: Steps,
 }
 
 fn view(state: State, id: Str, sample: Sample) -> SampleView {
+  claim (result.can_run is not none) == (sample.status is :waiting)
+  claim if result.can_run is some(can_run) and state.samples.row(id) == sample {
+    can_run == any name: Text {
+      state.furnaces.row(name)?.in_service == true and state.is_work_for(name, id)
+    }
+  }
+
+  can_run: Bool? = if sample.status is :waiting {
+    state.furnaces.all().any(row => obstacle_to(row.value(), sample) is none)
+  } else {
+    none
+  }
+
   Sample { metallurgist, label, alloy, steps, status, step_index, minutes_done } = sample
   (held_by, step) = (state.held_by(id), step_index + 1)
-  SampleView { id, metallurgist, label, alloy, status, held_by, step, minutes_done, steps }
+  SampleView { id, metallurgist, label, alloy, status, held_by, can_run, step, minutes_done, steps }
 }
 
 data Wanted is http.Query { status: Status?, from: Text = "", limit: PageSize = paging.usual_size }
@@ -68,6 +84,25 @@ fn show_history(_: SignedIn<Text>, request: Request, id: Str, wanted: HistoryWan
     if not state.samples.has(id) { fail error.not_found() }
     page = state.history.all().under(id).page(wanted.from, wanted.limit, (_, entry) => entry)
     History { history: page.items, next: page.next }
+  })
+}
+
+data FurnaceFit is Json { name: Text, can_run: Bool, reason: Obstacle? }
+data FurnaceFits is Json { furnaces: List<FurnaceFit> }
+
+fn show_furnaces(_: SignedIn<Text>, request: Request, id: Str) -> FurnaceFits {
+  database.read(request, state => {
+    sample = error.found(state.samples.get(id))
+    if sample.status is not :waiting {
+      fail error.conflict("that sample isn't waiting for a furnace", code: "not_waiting")
+    }
+
+    furnaces = state.furnaces.all().map(row => {
+      reason = obstacle_to(row.value(), sample)
+      FurnaceFit { name: row.key(), can_run: reason is none, reason }
+    })
+
+    FurnaceFits { furnaces }
   })
 }
 

@@ -3,7 +3,7 @@ import json { Json }
 import ./furnace { Furnace }
 import ./rates { Pace }
 import ./sample { Sample }
-import ./treatment { Atmosphere, Degrees }
+import ./treatment { Atmosphere, Degrees, Step }
 
 // `minutes` is the time to hold the temperature, once the furnace has reached it.
 pub data Setting { celsius: Degrees, minutes: Int, atmosphere: Atmosphere }
@@ -53,8 +53,7 @@ pub fn window_for(furnace: Furnace, sample: Sample) -> Window? {
   }
 
   (step, margin, pace) = (sample.step(), furnace.tolerance_celsius, furnace.rates().pace())
-  min_celsius = max(step.min_celsius + margin, furnace.min_celsius)
-  max_celsius = min(step.max_celsius - margin, furnace.max_celsius)
+  (min_celsius, max_celsius) = celsius_limits(furnace, step)
   if min_celsius > max_celsius or not furnace.atmospheres.has(step.atmosphere) { return none }
 
   // A furnace that strays upward reaches the range when it should be `margin` below it.
@@ -62,6 +61,28 @@ pub fn window_for(furnace: Furnace, sample: Sample) -> Window? {
   min_minutes = step.min_minutes - sample.minutes_done
   if pace.ticks(min_celsius, min_minutes) > max_ticks { return none }
   Window { min_celsius, max_celsius, min_minutes, max_ticks, pace, atmosphere: step.atmosphere }
+}
+
+fn celsius_limits(furnace: Furnace, step: Step) -> (Degrees, Degrees) {
+  lowest = max(step.min_celsius + furnace.tolerance_celsius, furnace.min_celsius)
+  highest = min(step.max_celsius - furnace.tolerance_celsius, furnace.max_celsius)
+  (lowest, highest)
+}
+
+pub type Obstacle = out_of_service | atmosphere | temperature | ramp
+pub Obstacle is Json
+
+// Returns the first reason why the furnace couldn't run the sample's step, even alone.
+pub fn obstacle_to(furnace: Furnace, sample: Sample) -> Obstacle? {
+  claim (result is none)
+    == (furnace.in_service and any setting: Setting { setting.suits(furnace, sample) })
+
+  if not furnace.in_service { return :out_of_service }
+  if not furnace.atmospheres.has(sample.step().atmosphere) { return :atmosphere }
+  (lowest, highest) = celsius_limits(furnace, sample.step())
+  if lowest > highest { return :temperature }
+  if window_for(furnace, sample) is none { return :ramp }
+  none
 }
 
 pub fn Window.overlap(self, other: Window) -> Window? {
