@@ -8,7 +8,7 @@ import server/request_search
 import server/scenarios { Reply, TestClient, anonymous, as_user, kill, move_clock, start }
 import ./lab/sample { Decision, Judgment, Status }
 import ./lab/temperature_log { Reading, Second }
-import ./lab/treatment { Atmosphere, Celsius, Minutes, Step }
+import ./lab/treatment { Atmosphere, Celsius, Degrees, Minutes, Step }
 
 fn with_server(scenario: fn()) {
   scenarios.run(main, settings: ["MANAGER_NAME=boss", "MANAGER_PASSWORD=boss password"], scenario)
@@ -962,6 +962,37 @@ fn ModelSample.hold(self) -> Text? {
 
 fn ModelSample.limits(self) -> Step { @steps[@step - 1] }
 
+// The seconds that it takes to heat and to cool by one degree, and how far it may stray.
+data ModelFurnace { heating: Int = 0, cooling: Int = 0, tolerance: Celsius = 0 }
+
+fn Lab.refit_at_random(self, edit rng: random.Rng) -> ModelFurnace {
+  (heating, cooling) = ([0, 1, 6][rng.below(3)], [0, 3, 12][rng.below(3)])
+  furnace = ModelFurnace { heating, cooling, tolerance: if rng.below(2) == 0 { 2 } else { 0 } }
+  var fields = ",\"tolerance_celsius\":{furnace.tolerance}"
+  if heating > 0 { fields += ",\"heating_per_minute\":{60 / heating}" }
+  if cooling > 0 { fields += ",\"cooling_per_minute\":{60 / cooling}" }
+  expect @boss.put("/furnaces/tube", tube.replace(":3", ":3{fields}")).status() == 200
+  furnace
+}
+
+// The seconds to heat from the bottom of the step's range to `first`, and to cool there from
+// `last`.
+fn ModelFurnace.ramp_seconds(self, limits: Step, first: Degrees, last: Degrees) -> Int {
+  (up, down) = (max(first - limits.min_celsius, 0), max(last - limits.min_celsius, 0))
+  (up * @heating + down * @cooling).to_int(:ceiling)
+}
+
+fn ModelFurnace.ramp_minutes(self, limits: Step, celsius: Degrees) -> Int {
+  @ramp_seconds(limits, celsius + @tolerance, celsius + @tolerance).ceil_div(60)
+}
+
+// The model's ranges are all wide enough, so only a ramp can keep a sample out.
+fn ModelFurnace.can_run(self, sample: ModelSample) -> Bool? {
+  if sample.status is not :waiting { return none }
+  limits = sample.limits()
+  limits.min_minutes + @ramp_minutes(limits, limits.min_celsius + @tolerance) <= limits.max_minutes
+}
+
 fn ModelSample.pass_step(edit self) {
   self = if @step == @steps.size {
     ModelSample { ..self, status: :finished }
@@ -1030,21 +1061,30 @@ fn Lab.random_request(self, edit rng: random.Rng) -> ModelSample {
   ModelSample { id: request(@mia, steps, alloy), alloy, steps }
 }
 
-fn expect_safe_load(load: Reply, model: [ModelSample]) {
+fn expect_safe_load(load: Reply, model: [ModelSample], furnace: ModelFurnace) {
   loaded = model.filter(sample => samples_in(load).has(sample.id))
   expect loaded.map(sample => sample.id) == samples_in(load)
-  expect model.first_where(sample => sample.status is :waiting)?.id == loaded[0].id
+  expect model.first_where(sample => furnace.can_run(sample) == true)?.id == loaded[0].id
 
   celsius = json.decode<Celsius>(load.json_at("setting.celsius"))
-  for sample in loaded {
+  for at, sample in loaded {
     (limits, minutes) = (sample.limits(), sample.minutes + load.int_at("setting.minutes"))
     expect sample.status is :waiting and sample.alloy == loaded[0].alloy
     expect limits.min_celsius <= celsius <= limits.max_celsius
-    expect limits.min_minutes <= minutes <= limits.max_minutes
+
+    ramp = furnace.ramp_minutes(limits, celsius)
+    expect load.int_at("places.{at}.ramp_minutes") == ramp
+    expect limits.min_minutes <= minutes <= limits.max_minutes - ramp
   }
 }
 
-fn Lab.end_at_random(self, load: Reply, edit model: List<ModelSample>, edit rng: random.Rng) {
+fn Lab.end_at_random(
+  self,
+  load: Reply,
+  furnace: ModelFurnace,
+  edit model: List<ModelSample>,
+  edit rng: random.Rng,
+) {
   temperatures: List<Celsius> = [299, 310, 320, 320, 330]
   celsius = temperatures[rng.below(temperatures.size)]
   (intervals, apart) = (rng.below(5), [60, 65][rng.below(2)])
@@ -1064,7 +1104,9 @@ fn Lab.end_at_random(self, load: Reply, edit model: List<ModelSample>, edit rng:
       "cancel" => sample.status = :waiting
       "log-lost" => sample.status = :held
       else => {
-        verdict = sample.heat(celsius, logged, unlogged)
+        unseen = furnace.ramp_seconds(sample.limits(), celsius, readings[readings.size - 1].celsius)
+        expect json.decode<Judgment>(ended.json_at("places.{at}.judgment")).unseen_seconds == unseen
+        verdict = sample.heat(celsius, logged, unlogged + unseen)
         expect ended.text_at("places.{at}.judgment.verdict") == verdict
       }
     }
@@ -1073,17 +1115,24 @@ fn Lab.end_at_random(self, load: Reply, edit model: List<ModelSample>, edit rng:
 
 test "the server agrees with a plain model of the lab" (seed: u64) with scenarios {
   set_time_limit(5m)
+  is_refitted = each(false, true)
   with_lab(lab => {
-    var rng = random.new(seed), model = List<ModelSample>()
+    var rng = random.new(seed), model = List<ModelSample>(), furnace = ModelFurnace {}
     for _ in 0..8 {
       model.push(lab.random_request(edit rng))
-      load = lab.claim_work()
-      expect_safe_load(load, model)
-      lab.end_at_random(load, edit model, edit rng)
+      (load, as_claimed) = (lab.claim_work(), furnace)
+      if is_refitted { furnace = lab.refit_at_random(edit rng) }
+      if model.any(sample => as_claimed.can_run(sample) == true) {
+        expect_safe_load(load, model, as_claimed)
+        lab.end_at_random(load, as_claimed, edit model, edit rng)
+      } else {
+        expect load.status() == 204
+      }
 
       for edit sample in model {
         lab.decide_at_random(edit sample, edit rng)
         expect lab.held_by(sample.id) == sample.hold()
+        expect lab.can_run(sample.id) == furnace.can_run(sample)
         expect lab.progress(sample.id)
           == "{sample.status}, step {sample.step}, {sample.minutes} min"
       }
@@ -1101,6 +1150,7 @@ fn set_up_customer(name: Str) -> Customer {
   atmosphere: Atmosphere = if name == access_test.names[0] { :argon } else { :helium }
   steps: List<Step> = [step(minutes: (1, 2), atmosphere: atmosphere), step(atmosphere: atmosphere)]
   _ = boss.put("/furnaces/{name}", tube.replace("argon", atmosphere.name))
+  _ = boss.put("/furnaces/{name}-slow", tube_with().replace("argon", atmosphere.name))
   _ = add_alloy(metallurgist, name)
   _ = add_alloy(metallurgist, "{name}-copper", [name])
   _ = boss.delete("/alloys/{name}/incompatible/{name}-copper")
