@@ -12,6 +12,10 @@ data TemperatureLog is Json { readings: List<Reading> }
 data Judgment is Json { verdict: Text, minutes: Int }
 data Place is Json { sample: Text, judgment: Judgment? }
 data Load is Json { id: Text, places: List<Place>, is_fullest: Bool }
+data Sample is Json { id: Text, can_run: Bool }
+data Samples is Json { samples: List<Sample> }
+data Fit is Json { can_run: Bool }
+data Fits is Json { furnaces: List<Fit> }
 
 data Step is Json {
   min_celsius: Int,
@@ -57,19 +61,26 @@ fn hire(boss: web.Client, name: Str, role: Str) -> web.Client {
 }
 
 // These are the most that the service allows.
+const furnace_count = 200
 const alloy_count = 500
 const queue_size = 10_000
 const capacity = 200
 const step_count = 50
 const reading_count = 100_000
 
-fn add_furnace(boss: web.Client) {
-  furnace = json.object()
+// `rate` is for both heating and cooling.
+fn add_furnace(boss: web.Client, name: Str, rate: F64? = none, tolerance: Int = 0) {
+  var furnace = json.object()
     .put("min_celsius", 20)
     .put("max_celsius", 1_200)
     .put("atmospheres", ["argon"])
     .put("capacity", capacity)
-  _ = boss.request("/furnaces/tube", web.Request { method: "PUT", body: :json(furnace.finish()) })
+    .put("tolerance_celsius", tolerance)
+  if rate is some(degrees) {
+    furnace = furnace.put("heating_per_minute", degrees).put("cooling_per_minute", degrees)
+  }
+
+  _ = boss.request("/furnaces/{name}", web.Request { method: "PUT", body: :json(furnace.finish()) })
 }
 
 // Three quarters of the pairs are incompatible, so a mixed load takes a long search.
@@ -112,7 +123,7 @@ fn main() {
   var server = start(), rng = random.new(1)
   boss = log_in("boss")
   (mia, tom) = (hire(boss, "mia", "metallurgist"), hire(boss, "tom", "technician"))
-  add_furnace(boss)
+  add_furnace(boss, "tube")
   add_alloys(mia, edit rng)
 
   // The oldest have one alloy, so that the first load is full.
@@ -139,6 +150,22 @@ fn main() {
   again = tom.post_json<Load>("/furnaces/tube/claim", "\{}")
   _ = timed_post("lost log", tom, "/loads/{again.id}/log-lost", "\{}")
   hard = timed_post("hard claim", tom, "/furnaces/tube/claim", "\{}")
+
+  add_furnace(boss, "tube-with-rates", rate: 0.37)
+  ramped = timed_post("hard claim with rates", tom, "/furnaces/tube-with-rates/claim", "\{}")
+  _ = timed_post("longest log with rates", tom, "/loads/{ramped.id}/log", json.encode(log))
+
+  // These come first by name, and are too slow for any sample.
+  for number in 2..furnace_count {
+    add_furnace(boss, "slow-{number}", rate: 0.01, tolerance: 10)
+  }
+
+  started = Clock.monotonic()
+  waiting = mia.get_json<Samples>("/samples?status=waiting&limit=200").samples
+  fits = mia.get_json<Fits>("/samples/{waiting[0].id}/furnaces").furnaces
+  Console.print("a page of waiting samples, and one's furnaces: {Clock.monotonic() - started}")
+  if waiting.any(sample => not sample.can_run) { panic("a sample can't run") }
+  if fits.size != furnace_count or fits.count(fit => fit.can_run) != 2 { panic("a fit is wrong") }
 
   // It's all really on the disk.
   _ = exec.stop(server, :kill, 0s)
