@@ -1,6 +1,9 @@
 // What a metallurgist must never find that a saved change has done to their sample. These are
 // worded from their side, without the judge or src/lab/moves.stet, so that a mistake in both is
 // still caught.
+import ./lab/furnace { Furnace }
+import ./lab/load { Load }
+import ./lab/rates { Rates }
 import ./lab/sample { Sample }
 import ./lab/temperature_log { Readings, seconds_in_gaps, seconds_inside, whole_minutes }
 import ./state { State }
@@ -10,8 +13,10 @@ pub spec fn are_avoided(before: State, after: State, user_id: Str) -> Bool {
     if before.samples.row(id) is some(was) {
       after.samples.row(id) is some(now)
         and not is_revived(was, now)
+        and not is_set_to_overstay(before, after, id, was)
         and not escapes_overheating(before, after, id, was, now)
         and not escapes_unseen_heat(before, after, id, was, now)
+        and not escapes_unseen_ramp(before, after, id, was, now)
         and not gains_unearned(before, after, id, was, now, user_id)
     }
   }
@@ -20,6 +25,34 @@ pub spec fn are_avoided(before: State, after: State, user_id: Str) -> Bool {
 // Its treatment was over, and now it isn't, or it has ended another way.
 spec fn is_revived(was: Sample, now: Sample) -> Bool {
   was.status is :finished | :scrapped | :withdrawn and now.status != was.status
+}
+
+// It's in a new load that would keep it in range past its maximum, if that ran as set, at its rates
+// and at the top of its furnace's tolerance.
+spec fn is_set_to_overstay(before: State, after: State, id: Str, was: Sample) -> Bool {
+  any load_id: Text {
+    before.loads.row(load_id) is none
+      and after.loads.row(load_id) is some(load)
+      and load.is_running_with(id)
+      and before.furnaces.row(load.furnace) is some(furnace)
+      and overstays(load, furnace, was)
+  }
+}
+
+spec fn overstays(load: Load, furnace: Furnace, sample: Sample) -> Bool {
+  opaque
+  step = sample.steps[sample.step_index]
+  peak = load.setting.celsius.units + furnace.tolerance_celsius.units
+  height = peak - step.min_celsius.units
+  spare_minutes = step.max_minutes - sample.minutes_done - load.setting.minutes
+  load.rates.take_over(height, height, spare_minutes * 60)
+}
+
+proof fn suitable_load_ends_in_time(load: Load, furnace: Furnace, sample: Sample) {
+  about overstays
+  claim if load.rates == furnace.rates() and load.setting.suits(furnace, sample) {
+    not overstays(load, furnace, sample)
+  }
 }
 
 // Its load's log has a reading above its range, and it isn't held on that step.
@@ -54,6 +87,30 @@ spec fn escapes_unseen_heat(
         or whole_minutes(readings, step) * 60 + seconds_in_gaps(readings)
           > (step.max_minutes - was.minutes_done) * 60)
   }
+}
+
+// The same, where the log starts or stops above the bottom of its range, by the rates of the claim.
+spec fn escapes_unseen_ramp(
+  before: State,
+  after: State,
+  id: Str,
+  was: Sample,
+  now: Sample,
+) -> Bool {
+  not (now.status is :held and now.step_index == was.step_index) and any load_id: Text {
+    new_log_of(before, after, load_id, id) is some(readings)
+      and before.loads.row(load_id) is some(claimed)
+      and has_doubtful_ends(readings, claimed.rates, was)
+  }
+}
+
+spec fn has_doubtful_ends(readings: Readings, rates: Rates, sample: Sample) -> Bool {
+  step = sample.steps[sample.step_index]
+  up = max(readings[0].celsius.units - step.min_celsius.units, 0)
+  down = max(readings[readings.size - 1].celsius.units - step.min_celsius.units, 0)
+  minutes = sample.minutes_done + whole_minutes(readings, step)
+  spare_seconds = (step.max_minutes - minutes) * 60 - seconds_in_gaps(readings)
+  rates.take_over(up, down, if minutes < step.min_minutes { 0 } else { spare_seconds })
 }
 
 // It has gained minutes or passed a step, by neither its metallurgist's word nor time in its range.

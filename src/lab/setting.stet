@@ -38,11 +38,14 @@ pub data Window {
   atmosphere: Atmosphere,
 } where min_celsius <= max_celsius, pace.ticks(min_celsius, min_minutes) <= max_ticks
 
+spec fn Setting.ticks(self, pace: Pace) -> Int {
+  @celsius.units * pace.per_hundredth + @minutes * pace.per_minute
+}
+
 pub spec fn Window.has(self, setting: Setting) -> Bool {
   @min_celsius <= setting.celsius <= @max_celsius
     and @min_minutes <= setting.minutes
-    and setting.celsius.units * @pace.per_hundredth + setting.minutes * @pace.per_minute
-      <= @max_ticks
+    and setting.ticks(@pace) <= @max_ticks
     and @atmosphere == setting.atmosphere
 }
 
@@ -59,8 +62,31 @@ pub fn window_for(furnace: Furnace, sample: Sample) -> Window? {
   // A furnace that strays upward reaches the range when it should be `margin` below it.
   max_ticks = pace.ticks(step.min_celsius - margin, step.max_minutes - sample.minutes_done)
   min_minutes = step.min_minutes - sample.minutes_done
+  prove every setting: Setting {
+    if min_celsius <= setting.celsius <= max_celsius and min_minutes <= setting.minutes {
+      setting.suits(furnace, sample)
+          == (setting.atmosphere == step.atmosphere and setting.ticks(pace) <= max_ticks)
+        and pace.ticks(min_celsius, min_minutes) <= setting.ticks(pace)
+    }
+  } by {
+    ramp_in_ticks(furnace, sample, setting)
+  }
+
   if pace.ticks(min_celsius, min_minutes) > max_ticks { return none }
   Window { min_celsius, max_celsius, min_minutes, max_ticks, pace, atmosphere: step.atmosphere }
+}
+
+// A ramp that's rounded up fits just when the exact one does, since the limits are whole minutes.
+proof fn ramp_in_ticks(furnace: Furnace, sample: Sample, setting: Setting) {
+  spec step = sample.step()
+  spec left = step.max_minutes - sample.minutes_done
+  spec pace = furnace.rates().pace()
+
+  require step.min_celsius <= setting.celsius <= step.max_celsius
+
+  claim setting.ramp_minutes(furnace, sample) >= 0
+  claim (setting.minutes + setting.ramp_minutes(furnace, sample) <= left)
+    == (setting.ticks(pace) <= pace.ticks(step.min_celsius - furnace.tolerance_celsius, left))
 }
 
 fn celsius_limits(furnace: Furnace, step: Step) -> (Degrees, Degrees) {
@@ -77,11 +103,16 @@ pub fn obstacle_to(furnace: Furnace, sample: Sample) -> Obstacle? {
   claim (result is none)
     == (furnace.in_service and any setting: Setting { setting.suits(furnace, sample) })
 
+  claim (result == :out_of_service) == not furnace.in_service
+  claim (result == :atmosphere)
+    == (furnace.in_service and not furnace.atmospheres.has(sample.step().atmosphere))
+
   if not furnace.in_service { return :out_of_service }
   if not furnace.atmospheres.has(sample.step().atmosphere) { return :atmosphere }
   (lowest, highest) = celsius_limits(furnace, sample.step())
   if lowest > highest { return :temperature }
-  if window_for(furnace, sample) is none { return :ramp }
+  window = window_for(furnace, sample) else return :ramp
+  prove window.safest().suits(furnace, sample)
   none
 }
 

@@ -78,6 +78,13 @@ pub fn unlogged_seconds(readings: Readings) -> Int {
 // last, at these rates.
 pub fn unseen_seconds(readings: Readings, step: Step, rates: Rates) -> Int {
   claim result >= 0
+  claim every seconds: Int {
+    (result > seconds) == rates.take_over(
+      max(readings[0].celsius.units - step.min_celsius.units, 0),
+      max(readings[readings.size - 1].celsius.units - step.min_celsius.units, 0),
+      seconds,
+    )
+  }
 
   up = max(readings[0].celsius - step.min_celsius, 0)
   down = max(readings[readings.size - 1].celsius - step.min_celsius, 0)
