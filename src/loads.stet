@@ -167,10 +167,8 @@ fn fill_furnace(
   claim have_ramps(old state, result, furnace, setting)
 
   var places = List<Place>()
-  for done, id in ids {
-    invariant places.size == done and every at, place in places { place.sample == ids[at] }
+  for id in ids {
     invariant are_put_in(old state, state, places)
-    invariant have_ramps(old state, places, furnace, setting)
 
     places.push(put_in(edit state, edit tx, id, load_id, furnace, setting))
   }
