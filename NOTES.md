@@ -10,7 +10,7 @@ None.
 4. If my sample is overheated, it doesn't advance until I decide.
 5. A claim serves the oldest request that the furnace can run, and as many others as fit.
 6. A sample is in one load at a time, a furnace runs one load at a time, and a log counts once.
-7. A load keeps its setting and its samples, and a sample is `in_load` exactly while a running load has it.
+7. A load keeps its setting, its rates and its samples, and a sample is `in_load` exactly while a running load has it.
 8. Once my sample is finished, scrapped or withdrawn, it stays so.
 9. After a log with a gap, my sample is held unless it has its minutes, and those whole minutes plus every unlogged second of that log are within its maximum. My sample's `unseen_seconds` are such a gap, for it alone.
 10. A load that has run for over 10 minutes ends only by its log, or by holding its samples.
@@ -28,7 +28,7 @@ None.
 - A request that a furnace can't run keeps its place for another furnace.
 - A request keeps its age through all its steps, and when it comes back from a load or a hold.
 - Between loads with equally many samples, the one with the older requests wins.
-- The search for the fullest load has a budget. If that runs out, the load is the best one found, no other waiting sample could be added to it, and it has `is_fullest: false`. In trials that took hundreds of waiting samples in 40 or more alloys, or thousands of samples whose limits were chosen to defeat it.
+- The search for the fullest load has a budget. If that runs out, the load is the best one found, no other waiting sample could be added to it, and it has `is_fullest: false`. In trials that took hundreds of waiting samples in 40 or more alloys, or thousands of samples whose limits were chosen to defeat it. With rates, some queues of 10,000 samples in 20 alloys did too.
 - A setting has the shortest time that suits the whole load. Its temperature is halfway between the lowest and highest hundredth of a degree that suit the load for that time.
 - A setting only suits a sample if its minutes plus the sample's ramp are within what's left of `max_minutes`. A ramp never shortens a setting's time.
 - A rate that's sent as null is left out.

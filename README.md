@@ -48,7 +48,7 @@ Bodies are JSON. Everyone who is signed in may use every GET. A write that repea
 | `POST /password` | anyone signed in | `{old_password, password}` gets a new `token` |
 | `POST /people` | manager | Adds `{name, password, role}`, a `metallurgist` or a `technician` |
 | `DELETE /people/:id` | manager | Disables an account for good |
-| `PUT /furnaces/:name` | manager | Saves `{min_celsius, max_celsius, atmospheres, capacity}`, with `tolerance_celsius` and `in_service`. Left out, those become 0 and true, whatever they were |
+| `PUT /furnaces/:name` | manager | Saves `{min_celsius, max_celsius, atmospheres, capacity}`, with `tolerance_celsius` and `in_service`. Left out, those become 0 and true, whatever they were. `heating_per_minute` and `cooling_per_minute` are removed if they're left out |
 | `POST /alloys` | metallurgist | Adds `{name, incompatible_with}` |
 | `PUT /alloys/:name/incompatible/:other` | metallurgist | Keeps two alloys apart, and lists the `running_loads` that already have both |
 | `DELETE /alloys/:name/incompatible/:other` | manager | Lets them share again |
@@ -62,18 +62,31 @@ Bodies are JSON. Everyone who is signed in may use every GET. A write that repea
 | `POST /loads/:id/log-lost` | technician | Holds the samples of a load that was heated, but has no log |
 | `GET /people`, `/furnaces`, `/alloys` | | Lists them all. A busy furnace has its `load` |
 | `GET /samples`, `/samples/:id`, `/samples/:id/history` | | Oldest first. The list takes `?status=`: `waiting`, `in_load`, `held`, `finished`, `scrapped` or `withdrawn` |
+| `GET /samples/:id/furnaces` | | Lists every furnace as `{name, can_run}`, with a `reason` if it can't. A sample that isn't waiting gets 409 `not_waiting` |
 | `GET /loads`, `/loads/:id`, `/loads/:id/log` | | Newest first |
 
 A held sample shows `held_by`, the id of the load that held it. Samples, histories and loads come in pages: pass `?limit=` (up to 200), and a reply's `next` as `?from=`. The atmospheres are `air`, `vacuum`, `argon`, `helium`, `nitrogen`, `hydrogen` and `forming_gas`.
+
+## Ramps
+
+Springs are in range while a furnace heats and cools. To plan for that, give the furnace `heating_per_minute` and `cooling_per_minute`, in degrees from 0.01 to 10,000. One that's left out takes no time, as in a quench. **Leave both off a furnace for cold treatments,** since ramps assume that a run starts and ends below a sample's range. A load shows the rates that its furnace had at the claim, and is judged by them.
+
+A sample's rise is the setting's temperature, plus the furnace's tolerance, minus its step's `min_celsius`. Its ramp is the rise divided by each rate, added exactly and then rounded up to whole minutes. A setting only suits it if the setting's minutes plus that ramp are within what's left of `max_minutes`. A ramp never shortens a setting's time, so a tight request gets a cooler setting, or fewer companions. Each place shows its `ramp_minutes`.
+
+Say that a furnace strays by 2 degrees, heats by 10 a minute and cools by 2. A sample of 500 to 540 degrees for 30 to 40 minutes has 10 minutes to spare, which allow 502 to 514.66 degrees. So it's set at 508.33 for 30 minutes, with a ramp of 7.
+
+With at most 32 minutes, it would suit no setting of that furnace. Such a request is still accepted. A waiting sample shows `can_run`, which is true if some furnace in service, busy or not, could run its current step alone. `GET /samples/:id/furnaces` gives the first reason why each one can't: `out_of_service`, `atmosphere`, `temperature` or `ramp`.
 
 ## Logs
 
 Neighboring readings that are more than 65 seconds apart leave a gap, whatever their temperatures. A gap earns nothing, and all of it counts in the load's `unlogged_seconds`. Time before the first reading or after the last can't be seen, so log the whole run. But a treatment below room temperature needs a log that starts cold, since any reading above its range overheats it.
 
+If the load has rates, a log that starts late or stops early gives a sample `unseen_seconds`. They're the time to heat from its `min_celsius` to the first reading, and to cool there from the last, added exactly and then rounded up. A reading that isn't above `min_celsius` gives none. They earn nothing, and are a gap for that sample alone. Its judgment shows them unless they're 0, and they aren't in the load's `unlogged_seconds`.
+
 A sample is held as `overheated` for the first of these causes that applies, and keeps the minutes that it earned:
 - `too_hot`: a reading is above its range.
 - `too_long`: its step has had more than `max_minutes`.
-- `log_gap`: the log has a gap, and either the step is short of `min_minutes`, or its minutes so far plus this log's `unlogged_seconds` come to more than `max_minutes`.
+- `log_gap`: the log has a gap or the sample has `unseen_seconds`, and either the step is short of `min_minutes`, or its minutes so far plus this log's `unlogged_seconds` and those `unseen_seconds` come to more than `max_minutes`.
 
 The rule for `log_gap` goes by whole minutes, so each stretch in range can hide 59 seconds from it. A sample that may have 90 minutes advances after 60:59 in range, a gap of 30:00 and another 0:59.
 
@@ -89,11 +102,12 @@ When memory or the disk is full, writes get 507 and save nothing, and reads go o
 
 **Proved of every change that a route saves,** including routes that are added later (src/state.stet, src/lab/moves.stet and src/harms.stet):
 - A new load has only waiting samples, each once, and fits a furnace that's in service. Its setting is one that the furnace can run, and is within the temperature, remaining time and atmosphere of each sample. No two of its alloys are incompatible at that time.
+- A new load has its furnace's rates, and each place has its sample's ramp. Run as set, at those rates and at the top of the furnace's tolerance, it keeps no sample in range for more than what's left of its `max_minutes`.
 - A new load is led by the oldest waiting request that its furnace could run.
-- A load keeps its furnace, setting and samples. It only changes by ending, once, and is never removed.
+- A load keeps its furnace, setting, rates, samples and ramps. It only changes by ending, once, and is never removed.
 - A sample is `in_load` exactly when a running load has it, and no two running loads share a sample or a furnace. This holds of any data that began empty and was only changed by this version. Data from before isn't scanned.
 - A load is judged exactly when a log is saved for it. That log counts for exactly its whole minutes inside each sample's range, and never for more time than it shows there. Nothing else adds minutes.
-- A log holds a sample exactly when one of the three causes under Logs applies. Otherwise the sample advances one step if it has enough minutes, and waits for more if it doesn't. The load records that verdict and cause, and the log's `unlogged_seconds`.
+- A log holds a sample exactly when one of the three causes under Logs applies. Otherwise the sample advances one step if it has enough minutes, and waits for more if it doesn't. The load records that verdict and cause, the log's `unlogged_seconds`, and the sample's `unseen_seconds` at the rates of the claim.
 - A canceled load's samples wait again, and a lost log holds them, on the same step with the same minutes.
 - A load's `claimed_at` is the time of its claim. More than 10 minutes later, it only ends by its log or by a lost log.
 - A held sample keeps its status, step and minutes until its metallurgist decides. It then advances one step, resumes, repeats or is scrapped, as its history says was decided. No sample advances but by that or by a log.
@@ -107,16 +121,18 @@ When memory or the disk is full, writes get 507 and save nothing, and reads go o
 - Every incompatibility that's accepted is saved, whether it comes by itself or in a new alloy's list.
 - A claim is refused only if the furnace is unknown, out of service or busy, and gets no load only if the furnace can run nothing that's waiting.
 - A plan leaves out no sample of its queue that could be added to it, at any setting. The saved load has the plan's setting, number of samples and `is_fullest`.
+- A sample has `can_run` exactly when it's waiting. For the sample as it's saved, that's true exactly when some setting of a furnace in service would suit it. A furnace has no `reason` exactly when it's such a furnace.
 - Ending a load is refused only if it isn't running, or it's a cancellation after more than 10 minutes. It saves the log that it's given.
 - A sample has a `held_by` exactly when it's held, and that's the load of the last judgment in its history. A decision is only carried out if it names that load.
 - Its metallurgist's decision is refused only if the sample isn't held, or it names another load, or it would resume a step that has all its minutes.
 
-**Where the proofs stop.** They assume that the store works as its authors say. They cover calls that return, so a request could still panic or run into a limit, and then saves nothing. They don't see requests or replies. "Oldest" means the lowest id. What suits a sample is defined by `Setting.suits`, a whole minute by `whole_minutes` and a gap by `seconds_in_gaps`, so those three are worth reading.
+**Where the proofs stop.** They assume that the store works as its authors say. They cover calls that return, so a request could still panic or run into a limit, and then saves nothing. They don't see requests or replies. "Oldest" means the lowest id. What suits a sample is defined by `Setting.suits`, a whole minute by `whole_minutes`, a gap by `seconds_in_gaps` and the time to heat and cool by `Rates.take_over`, so those four are worth reading.
 
-**Checked before each change is saved:** the quotas, which aren't proved, and the first list once more, apart from the oldest request and the count of a log's minutes.
+**Checked before each change is saved:** the quotas, which aren't proved, and the first list once more, apart from the oldest request and the count of a log's minutes and unseen seconds.
 
 **Only tested:**
 - That no other choice of samples would make a fuller load where `is_fullest` says so, and that older requests win a tie. The plan is compared with trying every possible load, on small queues. On queues of up to 1,000, it has to find a larger batch that's hidden among them.
+- That a setting has the shortest time and the middle temperature, and whether a furnace's `reason` is `temperature` or `ramp`.
 - That the routes act on what was sent, give the planner the whole queue and show what was saved, and that ids follow the order of requests. The server is compared with a plain model of the lab, as well as with examples.
 - What a history says of events other than decisions, and their order. So it's only tested that the last judgment there names the load that held the sample.
 - Signing in, that only a metallurgist requests a sample or adds an alloy or an incompatibility, and that only a leaver's sample is handed over.
