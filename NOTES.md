@@ -1,10 +1,12 @@
 # Notes
 
 ## Open questions about the spec
-None.
+New durations are meant to apply at once, and to end a step that has their minimum. That clashes with older rules in two places, where the older rules are kept.
+- **Should a change of duration release a held sample?** It doesn't, by rules 4 and 11. The limits change, and the sample stays held until its metallurgist decides, even if it has the new minimum.
+- **Should a change be accepted that conflicts with the sample's running load?** It gets 409 `conflicts_with_load` if the load would be too short or too long for the new limits (SPEC.md, and rules 1 and 13), or if it would end the step while the sample is in the furnace (rule 7). So a metallurgist can't ask for more time than the load is set to give, unless it's canceled. Other changes to a sample in a load are accepted.
 
 ## Rules that must always hold
-1. My sample is never put in a load whose temperature, time or atmosphere is outside its limits.
+1. My sample is never put in a load whose temperature, time or atmosphere is outside its limits, and no change of duration leaves it in one.
 2. My sample is never put in a load with an alloy that's incompatible with it.
 3. Only whole minutes logged inside my sample's range count toward its treatment, and it doesn't advance by itself until it has enough.
 4. If my sample is overheated, it doesn't advance until I decide.
@@ -16,9 +18,12 @@ None.
 10. A load that has run for over 10 minutes ends only by its log, or by holding its samples.
 11. My decision applies only to the hold that it names.
 12. No alloy is incompatible with itself.
-13. My sample is never put in a load that, run as set at its rates and within its tolerance, would keep it in range beyond its maximum.
+13. My sample is never put in a load that, run as set at its rates and within its tolerance, would keep it in range beyond its maximum, and no change of duration leaves it in one.
 14. A load is judged by the rates that it was claimed with.
 15. My waiting sample shows `can_run` exactly when some furnace in service could take it.
+16. Only I change my sample's durations, and its history shows every change.
+17. My sample's alloy, temperatures, atmospheres and number of steps never change, nor does a step that it has passed.
+18. A change of duration earns my sample no minutes.
 
 ## Other rules
 - A duration is a range, `min_minutes` to `max_minutes`. Equal numbers ask for an exact time, which leaves no room for a ramp.
@@ -44,6 +49,8 @@ None.
 - A lost log counts as overheating, with the cause `log_lost`.
 - A held sample whose step already has all its minutes can't be resumed.
 - A decision's refusals come in the order 400, 404, 403, `not_held`, `wrong_hold` and `nothing_to_resume`.
+- A log is judged by the durations that each sample has when it's returned.
+- A change of duration goes by the step's logged minutes. Gaps and `unseen_seconds` don't count toward `already_longer`.
 - Metallurgists say which alloys are incompatible, pair by pair. Any other pair may share a load.
 - A new incompatibility, or a change to a furnace, applies from the next claim. It doesn't stop a load that's running, whose samples are judged as usual. Only whoever declared the incompatibility is told of that load.
 - A manager's own account can't decide about a sample. But they choose each person's first password, and can act as that person until it's changed.
