@@ -3,10 +3,11 @@ import json { Json }
 import ./code { Code }
 import ./rates { Rates }
 import ./temperature_log { Readings }
-import ./treatment { Step }
+import ./treatment { Step, TimeLimits }
 
 pub type Label = Text where 1 <= it.size <= 500
 pub type Steps = List<Step> where 1 <= it.size <= 50
+pub type StepNumber = Int where it >= 1
 
 // A sample that's `held` waits for its metallurgist's decision.
 pub type Status = waiting | in_load | held | finished | scrapped | withdrawn
@@ -164,6 +165,47 @@ pub fn Sample.decide(edit self, decision: Decision, load: Str, held_by: Text?) {
     :repeat => self = Sample { ..self, status: :waiting, minutes_done: 0 }
     :scrap => @status = :scrapped
   }
+}
+
+// The time in its range that a running load is set to give a sample.
+pub data Run { minutes: Int, ramp_minutes: Int }
+
+pub type DurationRefusal =
+  | treatment_ended
+  | no_such_step
+  | step_passed
+  | already_longer
+  | conflicts_with_load
+
+// Returns the limits that the step had. `run` is none unless the sample is in a load.
+pub fn Sample.change_duration(
+  edit self,
+  step: StepNumber,
+  to: TimeLimits,
+  run: Run?,
+) -> TimeLimits {
+  index = step - 1
+  if @status is :finished | :scrapped | :withdrawn { fail DurationRefusal.treatment_ended }
+  if index >= @steps.size { fail DurationRefusal.no_such_step }
+  if index < @step_index { fail DurationRefusal.step_passed }
+
+  is_current = index == @step_index
+  if is_current and @minutes_done > to.max_minutes { fail DurationRefusal.already_longer }
+
+  // A running load can neither give up a sample nor change its setting.
+  has_enough = is_current and @minutes_done >= to.min_minutes
+  if is_current and run is some(Run { minutes, ramp_minutes }) {
+    still_suits = to.min_minutes <= @minutes_done + minutes <= to.max_minutes - ramp_minutes
+    if has_enough or not still_suits { fail DurationRefusal.conflicts_with_load }
+  }
+
+  // A held sample only moves by a decision. A waiting one advances before its limits change, since
+  // a Sample can't be waiting on a step that has all its minutes.
+  if has_enough and @status is :waiting { @advance(@minutes_done) }
+
+  from = @steps[index].time_limits()
+  @steps[index] = Step { ..@steps[index], min_minutes: to.min_minutes, max_minutes: to.max_minutes }
+  from
 }
 
 // A finished sample stays on its last step, and shows the minutes that it had there.

@@ -1,5 +1,5 @@
 import ./temperature_log { Reading }
-import ./treatment { Celsius }
+import ./treatment { Celsius, Minutes }
 
 const aging = Step {
   min_celsius: 300,
@@ -103,4 +103,54 @@ test "a step that has all its minutes can't be resumed" {
   expect sample.decide(:resume, "b", held_by: "a") fails :wrong_hold
   sample.decide(:advance, "a", held_by: "a")
   expect sample.status is :finished
+}
+
+// Changes a sample that has had 20 minutes of the second of its three steps. If it's in a load,
+// that's set for 40 more, with a ramp of 5. Returns the refusal, or where the sample stands.
+fn after_change(
+  status: Status,
+  step: StepNumber,
+  min_minutes: Minutes,
+  max_minutes: Minutes,
+) -> Text {
+  steps: Steps = [aging, aging, aging]
+  was = Sample { ..with_two_steps(), steps, status, step_index: 1, minutes_done: 20 }
+  run: Run? = if status is :in_load { Run { minutes: 40, ramp_minutes: 5 } } else { none }
+
+  var sample = copy was
+  from = sample.change_duration(step, TimeLimits { min_minutes, max_minutes }, run) catch refusal {
+    expect sample == was
+    return refusal.name
+  }
+
+  expect from == TimeLimits { min_minutes: 60, max_minutes: 90 }
+  for at, limits in sample.steps {
+    expect limits == if at + 1 == step { Step { ..aging, min_minutes, max_minutes } } else { aging }
+  }
+
+  "{sample.status}, step {sample.step_index + 1}, {sample.minutes_done} min"
+}
+
+test after_change {
+  :finished, 4, 1, 1  => "treatment_ended"
+  :scrapped, 1, 1, 1  => "treatment_ended"
+  :withdrawn, 2, 1, 1 => "treatment_ended"
+  :waiting, 4, 1, 1   => "no_such_step"
+  :waiting, 1, 1, 1   => "step_passed"
+  :waiting, 2, 1, 19  => "already_longer"
+  :waiting, 2, 20, 20 => "waiting, step 3, 0 min"
+  :waiting, 2, 21, 21 => "waiting, step 2, 20 min"
+  :waiting, 3, 1, 1   => "waiting, step 2, 20 min"
+  :held, 2, 1, 19     => "already_longer"
+  :held, 2, 20, 20    => "held, step 2, 20 min"
+  :held, 2, 21, 21    => "held, step 2, 20 min"
+  :held, 3, 1, 1      => "held, step 2, 20 min"
+  :in_load, 1, 1, 1   => "step_passed"
+  :in_load, 2, 1, 19  => "already_longer"
+  :in_load, 2, 20, 90 => "conflicts_with_load"
+  :in_load, 2, 21, 90 => "in_load, step 2, 20 min"
+  :in_load, 2, 60, 65 => "in_load, step 2, 20 min"
+  :in_load, 2, 61, 65 => "conflicts_with_load"
+  :in_load, 2, 60, 64 => "conflicts_with_load"
+  :in_load, 3, 1, 1   => "in_load, step 2, 20 min"
 }

@@ -22,3 +22,10 @@ pub data Step {
     min_minutes <= max_minutes, "min_minutes can't be above max_minutes"
 
 pub Step is Json
+
+// The part of a step that its metallurgist may change.
+pub data TimeLimits { min_minutes: Minutes, max_minutes: Minutes } where min_minutes <= max_minutes
+
+pub fn Step.time_limits(self) -> TimeLimits {
+  TimeLimits { min_minutes: @min_minutes, max_minutes: @max_minutes }
+}
