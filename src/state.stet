@@ -158,11 +158,20 @@ pub State is saved_state.Stored {
 
     requests_are_fixed = samples.all_changes(before.samples, (_, old_row, new_row) => {
       was = old_row else return true
-      new_row is some(now) and now.alloy == was.alloy and now.steps == was.steps
+      new_row is some(now) and moves.keeps_request(was, now)
     })
 
-    kept_requests = tx.keeps_rule("a sample's alloy and steps never change", requests_are_fixed)
+    kept_requests =
+      tx.keeps_rule("a request only changes in the durations ahead", requests_are_fixed)
     proved require kept_requests
+
+    durations_by_owner = samples.all_changes(before.samples, (_, old_row, new_row) => {
+      (some(was), some(now)) = (old_row, new_row) else return true
+      now.steps == was.steps or was.metallurgist == tx.user_id
+    })
+
+    kept_durations = tx.keeps_rule("only its metallurgist changes a duration", durations_by_owner)
+    proved require kept_durations
 
     holds_are_kept = samples.all_changes(before.samples, (_, old_row, new_row) => {
       was = old_row else return true
@@ -224,6 +233,14 @@ pub State is saved_state.Stored {
 
     kept_decisions = tx.keeps_rule("a held sample moves as was decided", decisions_are_followed)
     proved require kept_decisions
+
+    changes_are_shown = history.all_changes(before.history, ((id, _), _, new_row) => {
+      entry = new_row else return true
+      moves.agrees_on_duration(before.samples.get(id), samples.get(id), entry)
+    })
+
+    kept_changes = tx.keeps_rule("durations change as the history says", changes_are_shown)
+    proved require kept_changes
 
     loads_by_technician =
       loads.all_changes(before.loads, (_, _, _) => before.roles.get(tx.user_id) == :technician)

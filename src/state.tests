@@ -1,11 +1,11 @@
 // These tests break each rule in `State.rules` on purpose. The routes never do, so nothing else
 // would notice if a rule were weakened or removed.
-import ./lab/history { Decided }
+import ./lab/history { Decided, DurationChanged }
 import ./lab/load { LogSummary, Place }
 import ./lab/rates { Rates }
-import ./lab/sample { Cause, Decision, Judgment, Verdict }
+import ./lab/sample { Cause, Decision, Judgment, StepNumber, Verdict }
 import ./lab/temperature_log { Reading }
-import ./lab/treatment { Celsius, Step }
+import ./lab/treatment { Celsius, Step, TimeLimits }
 
 // Returns the name of the rule that `user_id` breaks by this edit, or "" if it's allowed.
 fn broken_rule(
@@ -82,10 +82,91 @@ fn State.change_sample(edit self, id: Str, change: fn(edit Sample), event: Event
 
 fn decided(decision: Decision) -> Event { :decided(Decided { decision, note: "" }) }
 
-test "a sample's alloy and steps never change" {
-  (before, rule) = (with_sample(:waiting), "a sample's alloy and steps never change")
+test "a sample's alloy, temperatures, atmospheres and number of steps never change" {
+  (before, rule) =
+    (with_sample(:waiting, step_count: 2), "a request only changes in the durations ahead")
   expect broken_rule(before, "mia", state => state.change_sample("a", s => s.alloy = "tin")) == rule
   expect broken_rule(before, "mia", state => state.samples.remove("a")) == rule
+
+  other_steps: List<List<Step>> = [
+    [aging],
+    [aging, aging, aging],
+    [aging, Step { ..aging, min_celsius: 301 }],
+    [aging, Step { ..aging, max_celsius: 321 }],
+    [aging, Step { ..aging, atmosphere: :air }],
+  ]
+
+  for steps in other_steps {
+    expect broken_rule(before, "mia", state => state.change_sample("a", s => s.steps = steps))
+      == rule
+  }
+}
+
+fn duration_changed(
+  step: StepNumber,
+  to: TimeLimits,
+  from: TimeLimits = aging.time_limits(),
+) -> Event {
+  :duration_changed(DurationChanged { step, from, to })
+}
+
+fn State.change_duration(edit self, step: StepNumber, to: TimeLimits) {
+  changed = Step { ..aging, min_minutes: to.min_minutes, max_minutes: to.max_minutes }
+  @change_sample("a", sample => sample.steps[step - 1] = changed, duration_changed(step, to))
+}
+
+const longer = TimeLimits { min_minutes: 60, max_minutes: 120 }
+
+test "a step's duration is fixed once the step or the treatment has ended" {
+  (status, step) = (each(Status.all), each(1, 2, 3))
+  var before = with_sample(status, step_count: 3)
+  before.samples.put("a", Sample { ..before.sample("a"), step_index: 1 })
+  is_ahead = step > 1 and status is :waiting | :in_load | :held
+  if status is :in_load { before.loads.put("run", load_of(["a"])) }
+  expect broken_rule(before, "mia", state => state.change_duration(step, longer))
+    == if is_ahead { "" } else { "a request only changes in the durations ahead" }
+}
+
+test "only its metallurgist changes a duration" {
+  user_id = each("mia", "max", "tom", "boss")
+  expect broken_rule(with_sample(:waiting), user_id, state => state.change_duration(1, longer))
+    == if user_id == "mia" { "" } else { "only its metallurgist changes a duration" }
+}
+
+test "durations change as the history says" {
+  good = Entry { at: Moment.epoch(), by: "mia", event: duration_changed(1, longer) }
+  entry = each(
+    good,
+    Entry { ..good, by: "max" },
+    Entry { ..good, event: :requested },
+    Entry { ..good, event: duration_changed(2, longer) },
+    Entry { ..good, event: duration_changed(3, longer) },
+    Entry { ..good, event: duration_changed(1, aging.time_limits()) },
+    Entry { ..good, event: duration_changed(2, aging.time_limits()) },
+    Entry { ..good, event: duration_changed(1, longer, from: longer) },
+  )
+
+  expect broken_rule(with_sample(:waiting, step_count: 2), "mia", state => {
+    state.change_duration(1, longer)
+    state.history.put(("a", "1"), entry)
+  }) == if entry == good { "" } else { "durations change as the history says" }
+}
+
+test "a longer duration earns no minutes, and moves no sample" {
+  (status, event) = (each(Status.waiting, Status.held), duration_changed(1, longer))
+  before = with_sample(status, minutes_done: 20, step_count: 3)
+  expect accepted_moves(before, "mia", state => state.change_duration(1, longer), event).join(", ")
+    == "{status} 0 20"
+}
+
+test "a shorter duration only passes a waiting sample, whose minutes are within it" {
+  (status, minutes) = (each(Status.waiting, Status.held), each(19, 20, 21))
+  broken = broken_rule(with_sample(status, minutes_done: 20), "mia", state => {
+    state.change_sample("a", sample => sample.status = :finished)
+    state.change_duration(1, TimeLimits { min_minutes: minutes, max_minutes: minutes })
+  })
+
+  expect broken.is_empty() == (status is :waiting and minutes == 20)
 }
 
 test "each change to a sample is recorded, for good" {

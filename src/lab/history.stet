@@ -1,6 +1,7 @@
 // The record of what has happened to a sample.
 import json { Json }
-import ./sample { Decision, Judgment }
+import ./sample { Decision, Judgment, StepNumber }
+import ./treatment { TimeLimits }
 
 pub type Event =
   | requested
@@ -10,6 +11,7 @@ pub type Event =
   | decided(Decided)
   | handed_over(HandedOver)
   | withdrawn
+  | duration_changed(DurationChanged)
 
 pub Event is Json { tag = :member("type") }
 
@@ -17,6 +19,7 @@ pub data InLoad { load: Text }
 pub data Judged { load: Text, judgment: Judgment }
 pub data Decided { decision: Decision, note: Note }
 pub data HandedOver { from: Text, to: Text }
+pub data DurationChanged { step: StepNumber, from: TimeLimits, to: TimeLimits }
 
 pub type Note = Text where it.size <= 4_000
 

@@ -3,6 +3,7 @@
 import ./history { Entry }
 import ./load { Load, LogSummary }
 import ./sample { Decision, Judgment, Progress, Sample, Status }
+import ./treatment { Step, TimeLimits }
 
 pub fn is_untreated(sample: Sample) -> Bool {
   sample.progress() == Progress { status: :waiting, step_index: 0, minutes_done: 0 }
@@ -10,11 +11,31 @@ pub fn is_untreated(sample: Sample) -> Bool {
 
 pub fn is_allowed(was: Sample, now: Sample) -> Bool {
   now.progress() == was.progress() or match was.status {
-    :waiting => only_becomes(was, now, :in_load) or only_becomes(was, now, :withdrawn)
+    :waiting => only_becomes(was, now, :in_load)
+      or only_becomes(was, now, :withdrawn)
+      or passes_shortened_step(was, now)
     // Its step and its minutes are left to `follows_ending`.
     :in_load => now.status is :waiting | :held | :finished
     :held => Decision.all.any(decision => follows_decision(was, now, decision))
     :finished | :scrapped | :withdrawn => false
+  }
+}
+
+fn passes_shortened_step(was: Sample, now: Sample) -> Bool {
+  now.steps.get(was.step_index) is some(step)
+    and step.min_minutes <= was.minutes_done <= step.max_minutes
+    and now.progress() == after_step(was, was.minutes_done)
+}
+
+// Whether its alloy and steps are as they were, apart from the durations of steps that hadn't
+// ended.
+pub fn keeps_request(was: Sample, now: Sample) -> Bool {
+  now.alloy == was.alloy and now.steps.size == was.steps.size and every at, step in was.steps {
+    if at < was.step_index or was.status is :finished | :scrapped | :withdrawn {
+      now.steps[at] == step
+    } else {
+      Step { ..now.steps[at], min_minutes: step.min_minutes, max_minutes: step.max_minutes } == step
+    }
   }
 }
 
@@ -81,6 +102,27 @@ fn follows_decision(was: Sample, now: Sample, decision: Decision) -> Bool {
     :repeat => now.progress() == Progress { ..was.progress(), status: :waiting, minutes_done: 0 }
     :scrap => only_becomes(was, now, :scrapped)
   }
+}
+
+// Whether a new entry in a sample's history is true about durations: they only change as an entry
+// says, and a change is only recorded if its metallurgist made it and it was carried out.
+pub fn agrees_on_duration(before: Sample?, after: Sample?, entry: Entry) -> Bool {
+  (some(was), some(now)) = (before, after) else return entry.event is not :duration_changed(_)
+  :duration_changed(change) = entry.event else return now.steps == was.steps
+
+  changed = change.step - 1
+  entry.by == was.metallurgist
+    and changed < was.steps.size
+    and now.steps.size == was.steps.size
+    and has_limits(was.steps[changed], change.from)
+    and has_limits(now.steps[changed], change.to)
+    and (every at, step in was.steps { at == changed or now.steps[at] == step })
+    and (now.progress() == was.progress()
+      or (was.status is :waiting and passes_shortened_step(was, now)))
+}
+
+fn has_limits(step: Step, limits: TimeLimits) -> Bool {
+  step.min_minutes == limits.min_minutes and step.max_minutes == limits.max_minutes
 }
 
 // Where a sample stands once its step has ended with this many minutes.
