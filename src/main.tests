@@ -902,6 +902,157 @@ test "unseen seconds are a gap for just the samples whose range they're in" with
   })
 }
 
+fn duration(number: Int, min_minutes: Int, max_minutes: Int) -> Text {
+  json.object()
+    .put("step", number)
+    .put("min_minutes", min_minutes)
+    .put("max_minutes", max_minutes)
+    .finish()
+}
+
+fn send_duration(by: TestClient, id: Str, body: Str) -> Reply {
+  by.post("/samples/{id}/duration", body)
+}
+
+fn Lab.event_types(self, id: Str) -> List<Text> {
+  history = @tom.get("/samples/{id}/history?limit=200")
+  List.filled_by(history.int_at("history.size"), i => history.text_at("history.{i}.event.type"))
+}
+
+// Returns the sample's progress after the change, or the code of a 409.
+fn Lab.change(self, id: Str, number: Int, min_minutes: Int, max_minutes: Int) -> Text {
+  (was, events) = (@tom.get("/samples/{id}"), @event_types(id))
+  reply = send_duration(@mia, id, duration(number, min_minutes, max_minutes))
+  now = @tom.get("/samples/{id}")
+  if reply.status() == 409 {
+    expect now.body == was.body and @event_types(id) == events
+    return reply.text_at("error")
+  }
+
+  expect reply.status() == 200 and reply.body == now.body
+  expect now.int_at("steps.{number - 1}.min_minutes") == min_minutes
+  expect now.int_at("steps.{number - 1}.max_minutes") == max_minutes
+  expect @event_types(id) == events + ["duration_changed"]
+  @progress(id)
+}
+
+// A log with these minutes at 510 degrees, which starts and stops below 500.
+fn whole_log(minutes: Size) -> Text { log_between(499, 510, (minutes + 2) * 60) }
+
+// Returns the id of a new sample that has had 20 minutes in a furnace with rates.
+fn Lab.half_tempered(self, step_count: Size = 1) -> Text {
+  @refit_tube()
+  id = request(@mia, List.filled(step_count, tempering()))
+  _ = @return_log(@claim_work(), whole_log(20))
+  expect @progress(id) == "waiting, step 1, 20 min"
+  id
+}
+
+test "a longer maximum lets a sample run, from its old place in the queue" with scenarios {
+  with_lab(lab => {
+    lab.refit_tube()
+    id = request(lab.mia, [tempering(32)])
+    _ = request(lab.mia, [step((600, 640), (30, 60))])
+    expect lab.can_run(id) == false
+    expect lab.change(id, 1, 30, 33) == "waiting, step 1, 0 min"
+    expect lab.can_run(id) == true
+
+    load = lab.claim_work()
+    expect samples_in(load) == [id] and plan_of(load) == "502.50 for 30, ramps [3]"
+
+    kill()
+    start([])
+    expect lab.event_types(id) == ["requested", "duration_changed", "loaded"]
+    history = lab.tom.get("/samples/{id}/history")
+    expect history.text_at("history.1.by") == lab.tom.get("/samples/{id}").text_at("metallurgist")
+    expect history.json_at("history.1.event")
+      == `{"type":"duration_changed","step":1,"from":{"min_minutes":30,"max_minutes":32},`
+        + `"to":{"min_minutes":30,"max_minutes":33}}`
+  })
+}
+
+test "a sample keeps its minutes toward a longer minimum" with scenarios {
+  with_lab(lab => {
+    id = lab.half_tempered()
+    expect lab.change(id, 1, 45, 46) == "waiting, step 1, 20 min"
+    expect lab.can_run(id) == false and lab.claim_work().status() == 204
+    expect lab.change(id, 1, 45, 55) == "waiting, step 1, 20 min"
+    expect plan_of(lab.return_log(lab.claim_work(), whole_log(25))) == "508.33 for 25, ramps [7]"
+    expect lab.progress(id) == "finished, step 1, 45 min"
+  })
+}
+
+test "a step that already has its new minimum is passed" with scenarios {
+  with_lab(lab => {
+    id = lab.half_tempered(step_count: 2)
+    expect lab.change(id, 1, 10, 19) == "already_longer"
+    expect lab.change(id, 1, 21, 31) == "waiting, step 1, 20 min"
+    expect lab.change(id, 1, 20, 20) == "waiting, step 2, 0 min"
+    expect lab.change(id, 1, 20, 20) == "step_passed"
+    expect lab.event_types(id).count(name => name == "duration_changed") == 2
+  })
+}
+
+test "a change can finish a sample, and none is accepted once its treatment has ended"
+    with scenarios {
+  with_lab(lab => {
+    finished = lab.half_tempered()
+    expect lab.change(finished, 1, 15, 40) == "finished, step 1, 20 min"
+    expect lab.can_run(finished) is none
+
+    withdrawn = request(lab.mia, [tempering()])
+    expect lab.mia.post("/samples/{withdrawn}/withdraw", "").status() == 200
+    for id in [finished, withdrawn] {
+      for number in [1, 2] { expect lab.change(id, number, 30, 40) == "treatment_ended" }
+    }
+  })
+}
+
+test "the current step's minutes don't count toward a later one that's changed" with scenarios {
+  with_lab(lab => {
+    id = lab.half_tempered(step_count: 2)
+    expect lab.change(id, 2, 5, 15) == "waiting, step 1, 20 min"
+    expect lab.tom.get("/samples/{id}").json_at("steps.0") == json.encode(tempering())
+    expect plan_of(lab.return_log(lab.claim_work(), whole_log(10))) == "508.33 for 10, ramps [7]"
+    expect plan_of(lab.claim_work()) == "508.33 for 5, ramps [7]"
+  })
+}
+
+test "a change needs limits that make sense, a real step and the sample's metallurgist"
+    with scenarios {
+  with_lab(lab => {
+    lab.refit_tube()
+    requested = try_request(lab.mia, [tempering()], "nivarox")
+    (id, good) = (requested.text_at("id"), duration(1, 30, 40))
+    for bad in [
+      duration(1, 0, 10),
+      duration(1, 31, 30),
+      duration(1, 30, 43_201),
+      good.replace("30", "30.5"),
+      duration(0, 30, 40),
+      good.replace(`,"max_minutes":40`, ""),
+      good.replace("40", `40,"max_celsius":540`),
+    ] {
+      expect send_duration(lab.mia, id, bad).status() == 400
+      expect send_duration(lab.tom, "unknown", bad).status() == 400
+    }
+
+    for number in [2, 51, Int.max_value()] {
+      expect lab.change(id, number, 30, 40) == "no_such_step"
+    }
+
+    for other in [hire(lab.boss, "max", "metallurgist"), lab.tom, lab.boss] {
+      expect send_duration(other, id, good).status() == 403
+      expect send_duration(other, id, duration(2, 30, 40)).status() == 403
+      expect send_duration(other, "unknown", good).status() == 404
+    }
+
+    expect lab.tom.get("/samples/{id}").body == requested.body
+    expect lab.event_types(id) == ["requested"]
+    expect lab.change(id, 1, 30, 40) == "waiting, step 1, 0 min"
+  })
+}
+
 test "a new password shuts out whoever knew the first" with scenarios {
   with_lab(lab => {
     change = `{"old_password":"mia password","password":"only mia knows"}`
@@ -1157,6 +1308,7 @@ fn set_up_customer(name: Str) -> Customer {
   _ = metallurgist.put("/alloys/{name}/incompatible/{name}-copper", "")
   samples = List.filled_by(5, _ => request(metallurgist, steps, name))
   _ = metallurgist.get("/samples/{samples[4]}/furnaces")
+  _ = send_duration(metallurgist, samples[0], duration(2, 30, 90))
   _ = metallurgist.post("/samples/{samples[4]}/withdraw", "")
 
   lab = Lab { boss, mia: metallurgist, tom: technician }

@@ -6,9 +6,10 @@ import server/saved_state { Tx }
 import server/verbs { Verbs }
 import ./access
 import ./lab/code { Code }
-import ./lab/history { Decided, Entry, HandedOver, Note }
-import ./lab/sample { Decision, Label, Sample, Status, Steps }
+import ./lab/history { Decided, DurationChanged, Entry, HandedOver, Note }
+import ./lab/sample { Decision, Label, Sample, Status, StepNumber, Steps }
 import ./lab/setting { Obstacle, obstacle_to }
+import ./lab/treatment { Minutes, TimeLimits }
 import ./paging { PageSize }
 import ./state { database, State }
 
@@ -20,6 +21,7 @@ pub fn add_routes(edit router: http.Router<Text>) {
   router.write("POST /samples", create)
   router.write("POST /samples/:id/withdraw", withdraw)
   router.write("POST /samples/:id/decision", decide)
+  router.write("POST /samples/:id/duration", change_duration)
   router.write("POST /samples/:id/handover", hand_over)
 }
 
@@ -174,6 +176,44 @@ fn carry_out(edit state: State, edit tx: Tx, id: Str, new: NewDecision) -> Sampl
 
   state.samples.put(id, sample)
   state.record(edit tx, id, :decided(Decided { decision: new.decision, note: new.note }))
+  sample
+}
+
+data NewDuration is Json { step: StepNumber, min_minutes: Minutes, max_minutes: Minutes }
+  where min_minutes <= max_minutes, "min_minutes can't be above max_minutes"
+
+fn change_duration(
+  caller: SignedIn<Text>,
+  request: Request,
+  id: Str,
+  new: NewDuration,
+) -> Response {
+  database.write(request, caller, (state, tx) => {
+    sample = save_duration(edit state, edit tx, id, new)
+    http.json_of(200, view(state, id, sample))
+  })
+}
+
+fn save_duration(edit state: State, edit tx: Tx, id: Str, new: NewDuration) -> Sample {
+  var sample = access.own_sample(state, tx, id)
+  to = TimeLimits { min_minutes: new.min_minutes, max_minutes: new.max_minutes }
+  from = sample.change_duration(new.step, to, state.run_of(id)) catch refusal {
+    fail match refusal {
+      :treatment_ended =>
+        error.conflict("that sample's treatment has ended", code: "treatment_ended")
+      :no_such_step => error.conflict("that sample has no such step", code: "no_such_step")
+      :step_passed => error.conflict("that sample is on a later step", code: "step_passed")
+      :already_longer =>
+        error.conflict("that step has had more than max_minutes", code: "already_longer")
+      :conflicts_with_load => error.conflict(
+        "that step is in a running load, which those limits wouldn't suit or wouldn't need",
+        code: "conflicts_with_load",
+      )
+    }
+  }
+
+  state.samples.put(id, sample)
+  state.record(edit tx, id, :duration_changed(DurationChanged { step: new.step, from, to }))
   sample
 }
 

@@ -9,7 +9,7 @@ import ./lab/furnace { Furnace }
 import ./lab/history { Entry, Event }
 import ./lab/load { Load }
 import ./lab/moves
-import ./lab/sample { Sample, Status }
+import ./lab/sample { Run, Sample, Status }
 import ./lab/setting { Setting }
 import ./lab/temperature_log { Readings }
 
@@ -75,6 +75,15 @@ pub fn State.running_load(self, furnace: Str) -> Text? {
 
 pub spec fn State.is_busy(self, furnace: Str) -> Bool {
   any id: Text { @loads.row(id) is some(load) and load.occupies(furnace) }
+}
+
+// Returns none unless a running load has the sample. Its ramp is the one from the claim, whatever
+// has become of the furnace.
+pub fn State.run_of(self, id: Str) -> Run? {
+  (_, load) = try @loads.find(it => it.sample, id)
+  place =
+    load.places.first_where(it => it.sample == id) else panic("a load is indexed by its places")
+  Run { minutes: load.setting.minutes, ramp_minutes: place.ramp_minutes }
 }
 
 // Returns the id of the load that held the sample, or none if it isn't held. Only a judgment holds
