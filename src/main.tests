@@ -1053,6 +1053,77 @@ test "a change needs limits that make sense, a real step and the sample's metall
   })
 }
 
+test "a held sample takes new limits, and still waits for a decision" with scenarios {
+  with_lab(lab => {
+    id = lab.half_tempered()
+    load = lab.heat(reading(0, 600))
+    expect lab.change(id, 1, 10, 19) == "already_longer"
+    expect lab.change(id, 1, 15, 40) == "held, step 1, 20 min"
+    expect lab.held_by(id) == load.text_at("id")
+    expect lab.decide(id, "resume").text_at("error") == "nothing_to_resume"
+    expect lab.decide(id, "repeat").status() == 200
+
+    too_long = lab.return_log(lab.claim_work(), whole_log(41))
+    expect too_long.int_at("setting.minutes") == 15
+    expect lab.change(id, 1, 15, 50) == "held, step 1, 41 min"
+    expect lab.change(id, 1, 45, 55) == "held, step 1, 41 min"
+    expect lab.decide(id, "resume").status() == 200
+    expect plan_of(lab.claim_work()) == "508.33 for 4, ramps [7]"
+  })
+}
+
+test "a step that's in a load only takes limits that the load suits, as it was claimed"
+    with scenarios {
+  with_lab(lab => {
+    id = lab.half_tempered(step_count: 2)
+    companion = request(lab.mia, [step((506, 540), (10, 40))])
+    load = lab.claim_work()
+    expect plan_of(load) == "511.33 for 10, ramps [8, 5]"
+
+    lab.refit_tube("")
+    expect lab.change(id, 1, 10, 19) == "already_longer"
+    for (least, most) in [(30, 37), (31, 40), (20, 40)] {
+      expect lab.change(id, 1, least, most) == "conflicts_with_load"
+    }
+
+    expect lab.change(id, 1, 30, 40) == "in_load, step 1, 20 min"
+    expect lab.change(id, 1, 21, 38) == "in_load, step 1, 20 min"
+    expect lab.change(id, 2, 1, 1) == "in_load, step 1, 20 min"
+    expect lab.change(companion, 1, 10, 14) == "conflicts_with_load"
+    expect lab.change(companion, 1, 10, 15) == "in_load, step 1, 0 min"
+    expect lab.tom.get("/loads/{load.text_at("id")}").body == load.body
+
+    expect lab.cancel(load).status() == 200
+    expect lab.change(id, 1, 20, 40) == "waiting, step 2, 0 min"
+  })
+}
+
+test "a log is judged by limits that were changed during its load" with scenarios {
+  with_lab(lab => {
+    ids = List.filled_by(2, _ => request(lab.mia, [tempering()]))
+    load = lab.claim_work()
+    expect lab.change(ids[0], 1, 30, 50) == "in_load, step 1, 0 min"
+    _ = lab.return_log(load, whole_log(50))
+    expect ids.map(id => lab.progress(id)) == ["finished, step 1, 50 min", "held, step 1, 50 min"]
+  })
+}
+
+test "of a claim and a change that it wouldn't suit, at the same time, just one is made"
+    with scenarios {
+  (body, status) = each((duration(1, 30, 32), "waiting"), (duration(1, 20, 40), "finished"))
+  with_lab(lab => {
+    id = lab.half_tempered()
+    statuses = simulate(only: [], () => tasks.map_index(2, i => {
+      reply = if i == 0 { lab.claim_work() } else { send_duration(lab.mia, id, body) }
+      reply.status()
+    }))
+
+    is_claimed = statuses[0] == 201
+    expect statuses == if is_claimed { [201, 409] } else { [204, 200] }
+    expect lab.progress(id) == "{if is_claimed { "in_load" } else { status }}, step 1, 20 min"
+  })
+}
+
 test "a new password shuts out whoever knew the first" with scenarios {
   with_lab(lab => {
     change = `{"old_password":"mia password","password":"only mia knows"}`
@@ -1087,6 +1158,7 @@ test "when a metallurgist leaves, a manager can hand their held sample to anothe
     expect hand_over(max, id, max_id).status() == 403
     handed = hand_over(lab.boss, id, max_id)
     expect handed.text_at("status") == "held" and handed.text_at("held_by") == load.text_at("id")
+    expect send_duration(max, id, duration(1, 30, 40)).text_at("held_by") == load.text_at("id")
     expect send_decision(max, id, lab.decision(id, "scrap")).text_at("status") == "scrapped"
   })
 }
