@@ -1173,6 +1173,8 @@ data ModelSample {
   step: Int = 1,
   minutes: Int = 0,
   last_load: Text = "",
+  // Its step's minutes once that load has run as set, without its ramp and with it.
+  planned: (Int, Int) = (0, 0),
   sent: List<ModelDecision> = [],
 }
 
@@ -1277,6 +1279,37 @@ fn Lab.decide_at_random(self, edit sample: ModelSample, edit rng: random.Rng) {
   }
 }
 
+fn ModelSample.progress(self) -> Text { "{@status}, step {@step}, {@minutes} min" }
+
+// Returns why the change is refused, or its progress after it.
+fn ModelSample.change(edit self, number: Int, least: Minutes, most: Minutes) -> Text {
+  if @status is not (:waiting | :in_load | :held) { return "treatment_ended" }
+  if number > @steps.size { return "no_such_step" }
+  if number < @step { return "step_passed" }
+
+  had = if number == @step { @minutes } else { 0 }
+  if had > most { return "already_longer" }
+  if @status is :in_load and number == @step {
+    if had >= least or @planned.0 < least or @planned.1 > most { return "conflicts_with_load" }
+  }
+
+  @steps[number - 1] = Step { ..@steps[number - 1], min_minutes: least, max_minutes: most }
+  if @status is :waiting and had >= least { @pass_step() }
+  @progress()
+}
+
+// Most changes are to a sample's current step.
+fn Lab.change_at_random(self, edit model: List<ModelSample>, edit rng: random.Rng) {
+  for edit sample in model {
+    if sample.status is not :in_load and rng.below(3) != 0 { continue }
+    number = if rng.below(3) == 0 { 1 + rng.below(3) } else { sample.step }
+    least = 1 + rng.below(3)
+    most = least + rng.below(4)
+    expect @change(sample.id, number, least, most) == sample.change(number, least, most)
+    expect @tom.get("/samples/{sample.id}").json_at("steps") == json.encode(sample.steps)
+  }
+}
+
 fn Lab.random_request(self, edit rng: random.Rng) -> ModelSample {
   kinds = [step((300, 320), (2, 4)), step((310, 330), (3, 3)), step((320, 340), (1, 5))]
   steps = List.filled_by(1 + rng.below(3), _ => kinds[rng.below(kinds.size)])
@@ -1301,6 +1334,16 @@ fn expect_safe_load(load: Reply, model: [ModelSample], furnace: ModelFurnace) {
   }
 }
 
+fn note_claim(load: Reply, edit model: List<ModelSample>) {
+  for edit sample in model {
+    at = samples_in(load).find(sample.id) else continue
+    minutes = sample.minutes + load.int_at("setting.minutes")
+    sample.status = :in_load
+    sample.last_load = load.text_at("id")
+    sample.planned = (minutes, minutes + load.int_at("places.{at}.ramp_minutes"))
+  }
+}
+
 fn Lab.end_at_random(
   self,
   load: Reply,
@@ -1322,7 +1365,6 @@ fn Lab.end_at_random(
 
   for edit sample in model {
     at = samples_in(load).find(sample.id) else continue
-    sample.last_load = load.text_at("id")
     match route {
       "cancel" => sample.status = :waiting
       "log-lost" => sample.status = :held
@@ -1338,7 +1380,7 @@ fn Lab.end_at_random(
 
 test "the server agrees with a plain model of the lab" (seed: u64) with scenarios {
   set_time_limit(5m)
-  is_refitted = each(false, true)
+  (is_refitted, has_changes) = each((false, false), (true, false), (true, true))
   with_lab(lab => {
     var rng = random.new(seed), model = List<ModelSample>(), furnace = ModelFurnace {}
     for _ in 0..8 {
@@ -1347,17 +1389,19 @@ test "the server agrees with a plain model of the lab" (seed: u64) with scenario
       if is_refitted { furnace = lab.refit_at_random(edit rng) }
       if model.any(sample => as_claimed.can_run(sample) == true) {
         expect_safe_load(load, model, as_claimed)
+        note_claim(load, edit model)
+        if has_changes { lab.change_at_random(edit model, edit rng) }
         lab.end_at_random(load, as_claimed, edit model, edit rng)
       } else {
         expect load.status() == 204
       }
 
+      if has_changes { lab.change_at_random(edit model, edit rng) }
       for edit sample in model {
         lab.decide_at_random(edit sample, edit rng)
         expect lab.held_by(sample.id) == sample.hold()
         expect lab.can_run(sample.id) == furnace.can_run(sample)
-        expect lab.progress(sample.id)
-          == "{sample.status}, step {sample.step}, {sample.minutes} min"
+        expect lab.progress(sample.id) == sample.progress()
       }
     }
   })
