@@ -14,6 +14,8 @@ data Place is Json { sample: Text, judgment: Judgment? }
 data Load is Json { id: Text, places: List<Place>, is_fullest: Bool }
 data Sample is Json { id: Text, can_run: Bool }
 data Samples is Json { samples: List<Sample> }
+data Limit is Json { max_minutes: Int }
+data Treatment is Json { steps: List<Limit> }
 data Fit is Json { can_run: Bool }
 data Fits is Json { furnaces: List<Fit> }
 
@@ -119,6 +121,16 @@ fn timed_post(what: Literal, client: web.Client, path: Url, body: json.Whole) ->
   load
 }
 
+// Gives the last sample of a running load the longest maximum for its first step.
+fn lengthen_last(mia: web.Client, load: Load) {
+  id = load.places[load.places.size - 1].sample
+  limits = json.object().put("step", 1).put("min_minutes", 1).put("max_minutes", 43_200)
+  started = Clock.monotonic()
+  changed = mia.post_json<Treatment>("/samples/{id}/duration", limits.finish())
+  Console.print("a change of duration in a full load: {Clock.monotonic() - started}")
+  if changed.steps[0].max_minutes != 43_200 { panic("the duration didn't change") }
+}
+
 fn main() {
   var server = start(), rng = random.new(1)
   boss = log_in("boss")
@@ -137,6 +149,7 @@ fn main() {
 
   full = timed_post("full claim", tom, "/furnaces/tube/claim", "\{}")
   if full.places.size != capacity { panic("the furnace isn't full") }
+  lengthen_last(mia, full)
 
   log = TemperatureLog {
     readings: List.filled_by(reading_count, second => Reading { second, celsius: 500.25 }),
