@@ -14,6 +14,8 @@ pub spec fn are_avoided(before: State, after: State, user_id: Str) -> Bool {
       after.samples.row(id) is some(now)
         and not is_revived(was, now)
         and not is_set_to_overstay(before, after, id, was)
+        and not is_left_in_unsuitable_load(before, id, was, now)
+        and not is_put_over_maximum(was, now)
         and not escapes_overheating(before, after, id, was, now)
         and not escapes_unseen_heat(before, after, id, was, now)
         and not escapes_unseen_ramp(before, after, id, was, now)
@@ -53,6 +55,29 @@ proof fn suitable_load_ends_in_time(load: Load, furnace: Furnace, sample: Sample
   claim if load.rates == furnace.rates() and load.setting.suits(furnace, sample) {
     not overstays(load, furnace, sample)
   }
+}
+
+// Its step has changed while it's in a load, which is now set to give it too little time, or too
+// much with its ramp.
+spec fn is_left_in_unsuitable_load(before: State, id: Str, was: Sample, now: Sample) -> Bool {
+  now.steps.get(was.step_index) is some(step)
+    and step != was.steps[was.step_index]
+    and any load_id: Text {
+      before.loads.row(load_id) is some(load)
+        and load.is_running_with(id)
+        and not load.gives_between(
+          id,
+          step.min_minutes - was.minutes_done,
+          step.max_minutes - was.minutes_done,
+        )
+    }
+}
+
+// Its step has changed, and has already had more than its new maximum.
+spec fn is_put_over_maximum(was: Sample, now: Sample) -> Bool {
+  now.steps.get(was.step_index) is some(step)
+    and step != was.steps[was.step_index]
+    and was.minutes_done > step.max_minutes
 }
 
 // Its load's log has a reading above its range, and it isn't held on that step.
@@ -127,6 +152,14 @@ spec fn gains_unearned(
     now.step_index > was.step_index or (now.status is :finished and was.status is not :finished)
   if has_passed and was.status is :held and was.metallurgist == user_id { return false }
   if not has_passed and now.minutes_done <= was.minutes_done { return false }
+
+  // Its metallurgist may have lowered the minimum to what it had already earned.
+  had_enough =
+    now.steps.get(was.step_index) is some(asked) and was.minutes_done >= asked.min_minutes
+  if was.status is :waiting and was.metallurgist == user_id and had_enough {
+    return now.step_index > was.step_index + 1
+      or now.minutes_done > if now.step_index == was.step_index { was.minutes_done } else { 0 }
+  }
 
   credited = if has_passed { max(step.min_minutes, now.minutes_done) } else { now.minutes_done }
   not any load_id: Text {

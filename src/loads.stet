@@ -358,15 +358,18 @@ spec fn is_taken_out(
   rates: Rates,
 ) -> Bool {
   (some(was), some(now)) = (before, after) else return false
-  was.status is :in_load and now.status is not :in_load and match ending {
-    :canceled => moves.follows_cancellation(was, now, judgment)
-    :log_lost => moves.follows_lost_log(was, now, judgment)
-    :judged(readings) => moves.follows_log(was, now, judgment, LogSummary.of(readings))
-      and judgment is some(given)
-      and given.minutes == temperature_log.whole_minutes(readings, was.step())
-      and given.unseen_seconds == temperature_log.unseen_seconds(readings, was.step(), rates)
-      and given.minutes * 60 <= temperature_log.seconds_inside(readings, was.step())
-  }
+  was.status is :in_load
+    and now.status is not :in_load
+    and now.steps == was.steps
+    and match ending {
+      :canceled => moves.follows_cancellation(was, now, judgment)
+      :log_lost => moves.follows_lost_log(was, now, judgment)
+      :judged(readings) => moves.follows_log(was, now, judgment, LogSummary.of(readings))
+        and judgment is some(given)
+        and given.minutes == temperature_log.whole_minutes(readings, was.step())
+        and given.unseen_seconds == temperature_log.unseen_seconds(readings, was.step(), rates)
+        and given.minutes * 60 <= temperature_log.seconds_inside(readings, was.step())
+    }
 }
 
 fn take_out(

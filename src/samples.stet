@@ -195,6 +195,22 @@ fn change_duration(
 }
 
 fn save_duration(edit state: State, edit tx: Tx, id: Str, new: NewDuration) -> Sample {
+  claim succeeds
+    == ((old state).samples.row(id) is some(was)
+      and was.metallurgist == (old tx).user_id
+      and can_take(old state, id, was, new))
+
+  // What's saved is what was asked for, and it ends the step just if that was waiting with enough.
+  claim if succeeds and (old state).samples.row(id) is some(was) {
+    is_done = was.status is :waiting
+      and new.step == was.step_index + 1
+      and was.minutes_done >= new.min_minutes
+    state.samples.row(id) == result
+      and result.steps.get(new.step - 1)?.min_minutes == new.min_minutes
+      and result.steps.get(new.step - 1)?.max_minutes == new.max_minutes
+      and (result.progress() != was.progress()) == is_done
+  }
+
   var sample = access.own_sample(state, tx, id)
   to = TimeLimits { min_minutes: new.min_minutes, max_minutes: new.max_minutes }
   from = sample.change_duration(new.step, to, state.run_of(id)) catch refusal {
@@ -215,6 +231,19 @@ fn save_duration(edit state: State, edit tx: Tx, id: Str, new: NewDuration) -> S
   state.samples.put(id, sample)
   state.record(edit tx, id, :duration_changed(DurationChanged { step: new.step, from, to }))
   sample
+}
+
+spec fn can_take(state: State, id: Str, sample: Sample, new: NewDuration) -> Bool {
+  if sample.status is :finished | :scrapped | :withdrawn { return false }
+  current = sample.step_index + 1
+  if new.step != current { return current < new.step <= sample.steps.size }
+
+  (least, most) = (new.min_minutes - sample.minutes_done, new.max_minutes - sample.minutes_done)
+  most >= 0 and every load_id: Text {
+    if state.loads.row(load_id) is some(load) and load.is_running_with(id) {
+      least > 0 and load.gives_between(id, least, most)
+    }
+  }
 }
 
 data Successor is Json { metallurgist: Text }

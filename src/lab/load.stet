@@ -87,4 +87,10 @@ pub spec fn Load.is_running_with(self, id: Str) -> Bool {
   @status is :running and has_sample(@places, id)
 }
 
+// Whether it's set to give the sample at least `least` minutes, and at most `most` with its ramp.
+pub spec fn Load.gives_between(self, id: Str, least: Int, most: Int) -> Bool {
+  @places.first_where(it => it.sample == id) is some(place)
+    and least <= @setting.minutes <= most - place.ramp_minutes
+}
+
 pub spec fn has_sample(places: [Place], id: Str) -> Bool { places.any(place => place.sample == id) }
