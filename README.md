@@ -55,6 +55,7 @@ Bodies are JSON. Everyone who is signed in may use every GET. A write that repea
 | `POST /samples` | metallurgist | Requests `{label, alloy, steps}` |
 | `POST /samples/:id/withdraw` | its metallurgist | Takes a waiting sample out of the queue |
 | `POST /samples/:id/decision` | its metallurgist | `{decision, load, note}` for a held sample: `advance`, `resume` the step, `repeat` it from 0 minutes, or `scrap`. `load` has to be the sample's `held_by`, and any other id gets 409 `wrong_hold` |
+| `POST /samples/:id/duration` | its metallurgist | Replaces a step's limits with `{step, min_minutes, max_minutes}`. See Changing a duration |
 | `POST /samples/:id/handover` | manager | Gives a disabled metallurgist's sample to `{metallurgist}`, an id |
 | `POST /furnaces/:name/claim` | technician | 201 with a load, or 204 if the furnace can run nothing that's waiting |
 | `POST /loads/:id/log` | technician | Judges each sample by `{readings}`, which should be at most 65 seconds apart |
@@ -76,6 +77,31 @@ A sample's rise is the setting's temperature, plus the furnace's tolerance, minu
 Say that a furnace strays by 2 degrees, heats by 10 a minute and cools by 2. A sample of 500 to 540 degrees for 30 to 40 minutes has 10 minutes to spare, which allow 502 to 514.66 degrees. So it's set at 508.33 for 30 minutes, with a ramp of 7.
 
 With at most 32 minutes, it would suit no setting of that furnace. Such a request is still accepted. A waiting sample shows `can_run`, which is true if some furnace in service, busy or not, could run its current step alone. `GET /samples/:id/furnaces` gives the first reason why each one can't: `out_of_service`, `atmosphere`, `temperature` or `ramp`.
+
+## Changing a duration
+
+Until a sample's treatment has ended, its metallurgist may replace `min_minutes` and `max_minutes` on its current step or a later one. Send `POST /samples/:id/duration` both limits and the `step`, counted from 1, as in `{"step": 1, "min_minutes": 30, "max_minutes": 33}`. The reply is 200 with the sample, which keeps its age in the queue and its minutes. The new limits apply at once, and `can_run` follows them.
+
+- A **waiting** sample whose current step already has the new `min_minutes` goes on to its next step with 0 minutes, or finishes with the minutes that it had.
+- A **held** sample stays held until its metallurgist decides, whatever its new limits.
+- A sample that's **in a load** stays there, and the load's log is judged by the new limits.
+
+Each change adds one `duration_changed` event to the history, even if the step already had those limits. It has the `step`, and `from` and `to`, which are each `{min_minutes, max_minutes}`.
+
+A refusal changes nothing, and is the first of these that applies:
+
+| Reply | Why |
+|-|-|
+| 400 | A field is missing or unknown, `step` is below 1, or the limits aren't whole minutes from 1 to 43,200 with the minimum at most the maximum |
+| 404 | There's no such sample |
+| 403 | The caller isn't its metallurgist |
+| 409 `treatment_ended` | It's finished, scrapped or withdrawn |
+| 409 `no_such_step` | It has fewer steps than that |
+| 409 `step_passed` | It's already on a later step |
+| 409 `already_longer` | The step has had more than the new `max_minutes` |
+| 409 `conflicts_with_load` | The step is in a running load, and already has the new `min_minutes`, or the load's minutes would leave it short of that, or those and its `ramp_minutes` would take it past the new `max_minutes` |
+
+To make a change that conflicts with a load, have a technician cancel the load first, if it hasn't been heated. Otherwise its log is judged by the limits as they stand, and may pass the step.
 
 ## Logs
 
@@ -110,9 +136,12 @@ When memory or the disk is full, writes get 507 and save nothing, and reads go o
 - A log holds a sample exactly when one of the three causes under Logs applies. Otherwise the sample advances one step if it has enough minutes, and waits for more if it doesn't. The load records that verdict and cause, the log's `unlogged_seconds`, and the sample's `unseen_seconds` at the rates of the claim.
 - A canceled load's samples wait again, and a lost log holds them, on the same step with the same minutes.
 - A load's `claimed_at` is the time of its claim. More than 10 minutes later, it only ends by its log or by a lost log.
-- A held sample keeps its status, step and minutes until its metallurgist decides. It then advances one step, resumes, repeats or is scrapped, as its history says was decided. No sample advances but by that or by a log.
+- A held sample keeps its status, step and minutes until its metallurgist decides. It then advances one step, resumes, repeats or is scrapped, as its history says was decided. No sample advances but by that, by a log, or because its metallurgist gave its step limits that its minutes were within while it waited.
 - A new sample has had no treatment. Only its metallurgist withdraws it, and only while it waits. One that's finished, scrapped or withdrawn stays so.
-- Each change to a sample adds to its history. Histories, logs and a sample's alloy and steps are never rewritten.
+- Each change to a sample adds to its history. Histories and logs are never rewritten.
+- A sample's alloy, temperatures, atmospheres and number of steps never change. Nor does a step that it has passed, or any step once its treatment has ended.
+- Only its metallurgist changes a sample's durations, and its history then shows who did, the step, and the limits before and after. A change adds no minutes, and doesn't move a sample that's held or in a load.
+- A step's new limits never leave it over its maximum, or in a running load that's set to give it too little time, or too much with its ramp.
 - No alloy is made incompatible with itself.
 - Only a manager gives roles, changes a furnace, lifts an incompatibility or hands a sample over.
 - A sample is only requested for, or handed to, someone who has the metallurgist's role. Only a technician starts or ends a load.
@@ -125,16 +154,18 @@ When memory or the disk is full, writes get 507 and save nothing, and reads go o
 - Ending a load is refused only if it isn't running, or it's a cancellation after more than 10 minutes. It saves the log that it's given.
 - A sample has a `held_by` exactly when it's held, and that's the load of the last judgment in its history. A decision is only carried out if it names that load.
 - Its metallurgist's decision is refused only if the sample isn't held, or it names another load, or it would resume a step that has all its minutes.
+- A change of duration is refused exactly when a 404, 403 or 409 under Changing a duration applies. Otherwise it saves the limits that it's given, and ends the step exactly when the sample was waiting on it with the new minimum.
 
 **Where the proofs stop.** They assume that the store works as its authors say. They cover calls that return, so a request could still panic or run into a limit, and then saves nothing. They don't see requests or replies. "Oldest" means the lowest id. What suits a sample is defined by `Setting.suits`, a whole minute by `whole_minutes`, a gap by `seconds_in_gaps` and the time to heat and cool by `Rates.take_over`, so those four are worth reading.
 
-**Checked before each change is saved:** the quotas, which aren't proved, and the first list once more, apart from the oldest request and the count of a log's minutes and unseen seconds.
+**Checked before each change is saved:** the quotas, which aren't proved, and the first list once more, apart from the oldest request, the count of a log's minutes and unseen seconds, and whether new limits suit a step's minutes and its running load.
 
 **Only tested:**
 - That no other choice of samples would make a fuller load where `is_fullest` says so, and that older requests win a tie. The plan is compared with trying every possible load, on small queues. On queues of up to 1,000, it has to find a larger batch that's hidden among them.
 - That a setting has the shortest time and the middle temperature, and whether a furnace's `reason` is `temperature` or `ramp`.
 - That the routes act on what was sent, give the planner the whole queue and show what was saved, and that ids follow the order of requests. The server is compared with a plain model of the lab, as well as with examples.
-- What a history says of events other than decisions, and their order. So it's only tested that the last judgment there names the load that held the sample.
+- What a history says of events other than decisions and changes of duration, and their order. So it's only tested that the last judgment there names the load that held the sample.
+- Which refusal a change of duration gets, and that an accepted one adds exactly one event.
 - Signing in, that only a metallurgist requests a sample or adds an alloy or an incompatibility, and that only a leaver's sample is handed over.
 - What happens with simultaneous requests, crashes and disk faults.
 - The largest sizes, in test/run.stet. A claim on a queue of 10,000 took about 0.25 s at worst.
