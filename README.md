@@ -40,7 +40,7 @@ api $tom POST /loads/$load/log '{"readings": [{"second": 0, "celsius": 514.5},
 
 ## Routes
 
-Bodies are JSON. Everyone who is signed in may use every GET. A write that repeats an `idempotency-key` header within a day gets its first reply, unless it has a password: a repeat of `POST /people` gets 409 `already_done`, and a login runs again. An error is `{"error": code, "message": text}`.
+Bodies are JSON. Everyone who is signed in may use every GET. A write that repeats an `idempotency-key` header within a day gets its first reply, unless it has a password: a repeat of `POST /people` gets 409 `already_done`, and a login runs again. A write that was refused also runs again. An error is `{"error": code, "message": text}`.
 
 | Route | Who | What it does |
 |-|-|-|
@@ -126,6 +126,8 @@ When memory or the disk is full, writes get 507 and save nothing, and reads go o
 
 ## What's proved, and what isn't
 
+**These rules count only the whole minutes that were logged.** A sample may really have spent longer in its range, even past its `max_minutes`. Its minutes leave out the seconds that are rounded off each stretch, and any time that no log saw. Gaps and `unseen_seconds` can hold a sample when their own log is judged, but later loads and changes of duration ignore them.
+
 **Proved of every change that a route saves,** including routes that are added later (src/state.stet, src/lab/moves.stet and src/harms.stet):
 - A new load has only waiting samples, each once, and fits a furnace that's in service. Its setting is one that the furnace can run, and is within the temperature, remaining time and atmosphere of each sample. No two of its alloys are incompatible at that time.
 - A new load has its furnace's rates, and each place has its sample's ramp. Run as set, at those rates and at the top of the furnace's tolerance, it keeps no sample in range for more than what's left of its `max_minutes`.
@@ -136,36 +138,37 @@ When memory or the disk is full, writes get 507 and save nothing, and reads go o
 - A log holds a sample exactly when one of the three causes under Logs applies. Otherwise the sample advances one step if it has enough minutes, and waits for more if it doesn't. The load records that verdict and cause, the log's `unlogged_seconds`, and the sample's `unseen_seconds` at the rates of the claim.
 - A canceled load's samples wait again, and a lost log holds them, on the same step with the same minutes.
 - A load's `claimed_at` is the time of its claim. More than 10 minutes later, it only ends by its log or by a lost log.
-- A held sample keeps its status, step and minutes until its metallurgist decides. It then advances one step, resumes, repeats or is scrapped, as its history says was decided. No sample advances but by that, by a log, or because its metallurgist gave its step limits that its minutes were within while it waited.
+- A held sample keeps its status, step and minutes until its metallurgist decides. It then advances one step, resumes, repeats or is scrapped, and its history shows that decision.
+- A sample advances in only three ways: by a log, by such a decision, or because its metallurgist lowered `min_minutes` while it waited, and it already had that many.
 - A new sample has had no treatment. Only its metallurgist withdraws it, and only while it waits. One that's finished, scrapped or withdrawn stays so.
 - Each change to a sample adds to its history. Histories and logs are never rewritten.
 - A sample's alloy, temperatures, atmospheres and number of steps never change. Nor does a step that it has passed, or any step once its treatment has ended.
 - Only its metallurgist changes a sample's durations, and its history then shows who did, the step, and the limits before and after. A change adds no minutes, and doesn't move a sample that's held or in a load.
-- A step's new limits never leave it over its maximum, or in a running load that's set to give it too little time, or too much with its ramp.
+- A step's new `max_minutes` is never below the minutes that it has. If the step is in a running load, that load's time suits the new limits, allowing for its ramp.
 - No alloy is made incompatible with itself.
 - Only a manager gives roles, changes a furnace, lifts an incompatibility or hands a sample over.
 - A sample is only requested for, or handed to, someone who has the metallurgist's role. Only a technician starts or ends a load.
 
-**Proved of the functions that the routes call,** once the caller has been let in (src/alloys.stet, src/loads.stet, src/samples.stet and src/lab/):
+**Proved of the functions that the routes call,** for a well-formed request from a caller who may use the route (src/alloys.stet, src/loads.stet, src/samples.stet and src/lab/):
 - Every incompatibility that's accepted is saved, whether it comes by itself or in a new alloy's list.
 - A claim is refused only if the furnace is unknown, out of service or busy, and gets no load only if the furnace can run nothing that's waiting.
-- A plan leaves out no sample of its queue that could be added to it, at any setting. The saved load has the plan's setting, number of samples and `is_fullest`.
-- A sample has `can_run` exactly when it's waiting. For the sample as it's saved, that's true exactly when some setting of a furnace in service would suit it. A furnace has no `reason` exactly when it's such a furnace.
+- Of the samples that it's given, the planner leaves out none that could be added to its load, at any setting. The saved load has the planned setting, number of samples and `is_fullest`. That it's the fullest possible load is only tested.
+- Waiting samples show `can_run`, and no others do. It's true exactly when some furnace in service has a setting that suits the sample. Each furnace that can't run it gets a `reason`, and no other does.
 - Ending a load is refused only if it isn't running, or it's a cancellation after more than 10 minutes. It saves the log that it's given.
 - A sample has a `held_by` exactly when it's held, and that's the load of the last judgment in its history. A decision is only carried out if it names that load.
 - Its metallurgist's decision is refused only if the sample isn't held, or it names another load, or it would resume a step that has all its minutes.
-- A change of duration is refused exactly when a 404, 403 or 409 under Changing a duration applies. Otherwise it saves the limits that it's given, and ends the step exactly when the sample was waiting on it with the new minimum.
+- A change of duration is refused exactly when a 404, 403 or 409 under Changing a duration applies. Otherwise it saves the limits that it's given. It ends the step exactly when the sample was waiting on that step and already had the new `min_minutes`.
 
 **Where the proofs stop.** They assume that the store works as its authors say. They cover calls that return, so a request could still panic or run into a limit, and then saves nothing. They don't see requests or replies. "Oldest" means the lowest id. What suits a sample is defined by `Setting.suits`, a whole minute by `whole_minutes`, a gap by `seconds_in_gaps` and the time to heat and cool by `Rates.take_over`, so those four are worth reading.
 
-**Checked before each change is saved:** the quotas, which aren't proved, and the first list once more, apart from the oldest request, the count of a log's minutes and unseen seconds, and whether new limits suit a step's minutes and its running load.
+**Checked before each change is saved:** the limits on the number of furnaces, alloys and waiting samples, which aren't proved. Most of the first list is checked again then, too. Three parts rest on their proofs alone: that the oldest request leads a load, the count of a log's minutes and unseen seconds, and that new limits suit a step's minutes and its running load.
 
 **Only tested:**
 - That no other choice of samples would make a fuller load where `is_fullest` says so, and that older requests win a tie. The plan is compared with trying every possible load, on small queues. On queues of up to 1,000, it has to find a larger batch that's hidden among them.
 - That a setting has the shortest time and the middle temperature, and whether a furnace's `reason` is `temperature` or `ramp`.
 - That the routes act on what was sent, give the planner the whole queue and show what was saved, and that ids follow the order of requests. The server is compared with a plain model of the lab, as well as with examples.
 - What a history says of events other than decisions and changes of duration, and their order. So it's only tested that the last judgment there names the load that held the sample.
-- Which refusal a change of duration gets, and that an accepted one adds exactly one event.
+- Which requests get 400, which refusal a change of duration gets, and that an accepted one adds exactly one event.
 - Signing in, that only a metallurgist requests a sample or adds an alloy or an incompatibility, and that only a leaver's sample is handed over.
 - What happens with simultaneous requests, crashes and disk faults.
 - The largest sizes, in test/run.stet. A claim on a queue of 10,000 took about 0.25 s at worst.
