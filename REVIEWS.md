@@ -24,3 +24,32 @@ Each of these was seen, and could hurt a user. All but the last follow README.md
 9. **A data file that's cut short after a crash loses saved work.** After a kill, with `state.1` cut in half, the server started without its samples and load. It only logged that it had removed an incomplete line. After a clean stop, it refused to start on such a file. That's how the store recovers, but README.md doesn't say how to make a safe backup.
 
 README.md also says that any write that repeats an `idempotency-key` gets its first reply. One that was refused runs again: a withdrawal got 409, and then 200 under the same key once its load was canceled. That's reasonable, so it's the sentence that needs correcting.
+
+## 2027-01-08, at 8a0a3f7
+
+**No bug found.** This looked where the review above didn't. On the built server:
+- Upgrading the data of three older builds (f4d044f, 60cd8f7 and d821a9f), directly and in turn, after clean stops and kills, with loads running and samples held. Every record, token and repeated key was kept, and work went on. Each older build refused the newer data, and left it usable.
+- Canceling in real time, across a kill: accepted at 9:58, and refused at 10:01.
+- 1,878 logs of up to 100,000 readings from 4 callers, through 27 kills and stops, in 256 MB. Each counted once and read back exactly. Five copies of the folder, taken while it was busy, all started and had the logs that were acknowledged before them.
+- Paging through samples, loads and histories at four sizes, and across a withdrawal and a restart. Nothing was skipped or repeated.
+- Changing passwords, signing out, guessing, a second manager, handovers, keys shared between callers, and logs with repeated fields.
+- 200 claims racing a new incompatibility, 100 departures racing a decision and a change of duration, and 40 logins racing a new password.
+- 500 alloys with the longest names, nearly all incompatible. It works, though the data came to 2.7 GB, and a start after a kill took 10 s.
+- 90 claims on queues of 50 to 100 samples, each of its own alloy, against an exact search. `is_fullest: true` was always right.
+
+In simulation only: a full disk, failing syncs, power cuts, a 30-day run, and moving the clock both ways. Nothing that was acknowledged was lost, and requests kept their order.
+
+### More for the owner to decide
+Each of these was seen, and could hurt a user. None breaks a rule as README.md and NOTES.md give it.
+
+10. **A short queue can get a load that's half of what fits.** NOTES.md allows for the search giving up, but says that it took hundreds of samples in trials. It can take 62. Take a furnace of 100 places, and samples with the same step, each of its own alloy, in this order:
+    - one that suits all the others;
+    - X, and then 20 that are each incompatible with X alone;
+    - 10 groups B, C, D and E, where only B–C, B–D and C–E are incompatible.
+
+    The claim has 22 samples, with `is_fullest: false`. With X withdrawn, it has 41. Random queues of 100 alloys, with about 100 incompatible pairs, fell short in 6 of 10 claims, at worst with 49 of 54. Queues in 40 alloys or fewer all had `is_fullest: true`. Will the lab have 60 alloys waiting at once?
+11. **A manager who leaves can't be shut out.** Starting with a new `MANAGER_NAME` adds a second manager, but `DELETE /people/:id` on the first gets 403 `outranked`, even from that account itself. Starting with a new `MANAGER_PASSWORD` changes nothing. The first manager could still log in, and disable a technician for good. Only someone who knows that password can change it, and README.md mentions none of this.
+12. **A forgotten password costs the account.** No route resets one, and a disabled person's name gets 409 `taken`. They need a new name, and a handover of each sample. Until then nobody can withdraw those samples, and they still go into loads.
+13. **A log that's sent to the wrong route is dropped without a word.** `POST /loads/:id/cancel`, with readings of 700 degrees as its body, got 200 within the 10 minutes, and its 500–540 degree sample waited again. `/log-lost` ignores a log too. Should they refuse a body?
+14. **Lists ignore what they don't understand.** `GET /samples?from=zzz` starts from the first page, and `GET /loads?status=running` and `GET /samples?metallurgist=x` get 200 with no filter.
+15. **Two gaps that NOTES.md and README.md name were confirmed.** After `too_late_to_cancel`, setting the clock back let the same load be canceled. A full disk refuses a cancellation and a login too, so the 10 minutes can run out meanwhile.
