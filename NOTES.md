@@ -1,10 +1,5 @@
 # Notes
 
-## Open questions about the spec
-New durations are meant to apply at once, and to end a step that has their minimum. That clashes with older rules in two places, where the older rules are kept.
-- **Should a change of duration release a held sample?** It doesn't, by rules 4 and 11. The limits change, and the sample stays held until its metallurgist decides, even if it has the new minimum.
-- **Should a change be accepted that conflicts with the sample's running load?** It gets 409 `conflicts_with_load` if the load would be too short or too long for the new limits (SPEC.md, and rules 1 and 13), or if it would end the step while the sample is in the furnace (rule 7). So a metallurgist can't ask for more time than the load is set to give, unless it's canceled. Other changes to a sample in a load are accepted.
-
 ## Rules that must always hold
 1. My sample is never put in a load whose temperature, time or atmosphere is outside its limits, and no change of duration leaves it in one.
 2. My sample is never put in a load with an alloy that's incompatible with it.
@@ -49,6 +44,8 @@ New durations are meant to apply at once, and to end a step that has their minim
 - A lost log counts as overheating, with the cause `log_lost`.
 - A held sample whose step already has all its minutes can't be resumed.
 - A decision's refusals come in the order 400, 404, 403, `not_held`, `wrong_hold` and `nothing_to_resume`.
+- A change of duration never releases a held sample, even one that has the new minimum.
+- A change of duration that conflicts with the sample's running load is refused. So a metallurgist can't ask for more time than the load is set to give, unless it's canceled.
 - A log is judged by the durations that each sample has when it's returned.
 - A change of duration goes by the step's logged minutes. Gaps and `unseen_seconds` don't count toward `already_longer`.
 - Metallurgists say which alloys are incompatible, pair by pair. Any other pair may share a load.
