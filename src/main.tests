@@ -1124,6 +1124,35 @@ test "of a claim and a change that it wouldn't suit, at the same time, just one 
   })
 }
 
+// A log that's read each second, with stretches of these many seconds at 502 degrees. It has one
+// reading of 499 before and after each.
+fn dipping(stretches: [Size]) -> List<Reading> {
+  var readings = reading(0, 499)
+  for seconds in stretches {
+    for _ in 0..=seconds { readings += reading(readings.size, 502) }
+    readings += reading(readings.size, 499)
+  }
+
+  readings
+}
+
+test "a log that dips out of range each minute holds its sample" with scenarios {
+  with_lab(lab => {
+    lab.refit_tube()
+    id = request(lab.mia, [tempering(33)])
+    load = lab.heat(dipping(List.filled(30, 58)))
+    expect load.json_at("places.0.judgment")
+      == `{"verdict":"overheated","cause":"unsteady","minutes":0,"lost_minutes":29}`
+    expect lab.held_by(id) == load.text_at("id")
+
+    expect lab.decide(id, "resume").status() == 200
+    steady = lab.heat(dipping([1_800]))
+    expect plan_of(steady) == "502.50 for 30, ramps [3]"
+    expect steady.json_at("places.0.judgment") == `{"verdict":"advances","minutes":30}`
+    expect lab.progress(id) == "finished, step 1, 30 min"
+  })
+}
+
 test "a new password shuts out whoever knew the first" with scenarios {
   with_lab(lab => {
     change = `{"old_password":"mia password","password":"only mia knows"}`
