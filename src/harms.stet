@@ -19,6 +19,7 @@ pub spec fn are_avoided(before: State, after: State, user_id: Str) -> Bool {
         and not escapes_overheating(before, after, id, was, now)
         and not escapes_unseen_heat(before, after, id, was, now)
         and not escapes_unseen_ramp(before, after, id, was, now)
+        and not escapes_overstaying(before, after, id, was, now)
         and not gains_unearned(before, after, id, was, now, user_id)
     }
   }
@@ -136,6 +137,22 @@ spec fn has_doubtful_ends(readings: Readings, rates: Rates, sample: Sample) -> B
   minutes = sample.minutes_done + whole_minutes(readings, step)
   spare_seconds = (step.max_minutes - minutes) * 60 - seconds_in_gaps(readings)
   rates.take_over(up, down, if minutes < step.min_minutes { 0 } else { spare_seconds })
+}
+
+// Its step's logs show it in range for a minute or more past its maximum, in stretches of any
+// length, and it isn't held on that step.
+spec fn escapes_overstaying(
+  before: State,
+  after: State,
+  id: Str,
+  was: Sample,
+  now: Sample,
+) -> Bool {
+  step = was.steps[was.step_index]
+  not (now.status is :held and now.step_index == was.step_index) and any load_id: Text {
+    new_log_of(before, after, load_id, id) is some(readings)
+      and was.minutes_done * 60 + seconds_inside(readings, step) >= (step.max_minutes + 1) * 60
+  }
 }
 
 // It has gained minutes or passed a step, by neither its metallurgist's word nor time in its range.

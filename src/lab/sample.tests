@@ -77,6 +77,36 @@ test "the seconds that are rounded off each stretch aren't added to a gap" {
   expect first_judgment(steady(310, 60) + rest) == Judgment { verdict: :advances, minutes: 60 }
 }
 
+type Stretch = Int where 0 <= it <= 130
+
+// A log that's read each second, and is too cold before and after each of these stretches.
+fn dipping(stretches: [Stretch]) -> List<Reading> {
+  var temperatures: List<Celsius> = [299]
+  for seconds in stretches {
+    temperatures.grow_by(seconds + 1, 310)
+    temperatures.push(299)
+  }
+
+  List.filled_by(temperatures.size, second => Reading { second, celsius: temperatures[second] })
+}
+
+test "a minute too many in range holds a sample, however stretches and loads divide its time" (
+  logs: List<List<Stretch>>,
+) {
+  var sample = Sample {
+    ..with_two_steps(),
+    steps: [Step { ..aging, min_minutes: 4, max_minutes: 6 }],
+  }
+
+  var seconds_in_range = 0
+  for stretches in logs {
+    if sample.status is not :waiting { break }
+    _ = sample.heat(dipping(stretches))
+    for seconds in stretches { seconds_in_range += seconds }
+    expect sample.status is :held or seconds_in_range < 7 * 60
+  }
+}
+
 test "a lost log holds a sample, with the minutes that it had" {
   var sample = Sample { ..with_two_steps(), status: :in_load, minutes_done: 59 }
   expect sample.judge_without_log().cause == :log_lost
