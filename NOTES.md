@@ -19,12 +19,14 @@
 16. Only I change my sample's durations, and its history shows every change.
 17. My sample's alloy, temperatures, atmospheres and number of steps never change, nor does a step that it has passed.
 18. A change of duration earns my sample no minutes.
+19. No log advances my sample if its step's minutes and lost minutes are over its maximum.
 
 ## Other rules
 - A duration is a range, `min_minutes` to `max_minutes`. Equal numbers ask for an exact time, which leaves no room for a ramp.
 - A load's time plus a sample's ramp can be right on its `max_minutes`, so a single extra minute inside its range holds it as `too_long`.
 - A whole minute is 60 seconds of an unbroken stretch of readings that are all inside the range, with no gap. Each stretch is rounded down by itself.
-- The seconds that are rounded off each stretch aren't added to a gap, so each stretch can hide 59 seconds from rule 9.
+- Rules 1 and 13 go by the minutes that a sample has earned, without its lost minutes. So a top-up that runs as set can still hold it as `unsteady`.
+- Only a log's judgment shows `lost_minutes`. The sample itself doesn't, nor does the judgment for a lost log. A canceled load leaves them as they were.
 - A request that a furnace can't run keeps its place for another furnace.
 - A request keeps its age through all its steps, and when it comes back from a load or a hold.
 - Between loads with equally many samples, the one with the older requests wins.
@@ -47,7 +49,7 @@
 - A change of duration never releases a held sample, even one that has the new minimum.
 - A change of duration that conflicts with the sample's running load is refused. So a metallurgist can't ask for more time than the load is set to give, unless it's canceled.
 - A log is judged by the durations that each sample has when it's returned.
-- A change of duration goes by the step's logged minutes. Gaps and `unseen_seconds` don't count toward `already_longer`.
+- A change of duration goes by the step's logged minutes. Lost minutes, gaps and `unseen_seconds` don't count toward `already_longer`.
 - Metallurgists say which alloys are incompatible, pair by pair. Any other pair may share a load.
 - A new incompatibility, or a change to a furnace, applies from the next claim. It doesn't stop a load that's running, whose samples are judged as usual. Only whoever declared the incompatibility is told of that load.
 - A manager's own account can't decide about a sample. But they choose each person's first password, and can act as that person until it's changed.

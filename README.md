@@ -109,12 +109,15 @@ Neighboring readings that are more than 65 seconds apart leave a gap, whatever t
 
 If the load has rates, a log that starts late or stops early gives a sample `unseen_seconds`. They're the time to heat from its `min_celsius` to the first reading, and to cool there from the last, added exactly and then rounded up. A reading that isn't above `min_celsius` gives none. They earn nothing, and are a gap for that sample alone. Its judgment shows them unless they're 0, and they aren't in the load's `unlogged_seconds`.
 
+Each unbroken stretch in range earns its whole minutes, and the seconds that are left over are lost. They earn nothing, but add up across a step's loads, and start from 0 on a new step and after any decision. Their total, rounded down to minutes, is the sample's `lost_minutes`. A log's judgment shows that total, this log included, unless it's 0. Settings, `can_run` and changes of duration ignore them. Logs that were judged by a version without lost minutes add none.
+
 A sample is held as `overheated` for the first of these causes that applies, and keeps the minutes that it earned:
 - `too_hot`: a reading is above its range.
 - `too_long`: its step has had more than `max_minutes`.
 - `log_gap`: the log has a gap or the sample has `unseen_seconds`, and either the step is short of `min_minutes`, or its minutes so far plus this log's `unlogged_seconds` and those `unseen_seconds` come to more than `max_minutes`.
+- `unsteady`: its minutes so far or its `min_minutes`, whichever is more, plus its `lost_minutes`, this log's `unlogged_seconds` and its `unseen_seconds` come to more than `max_minutes`.
 
-The rule for `log_gap` goes by whole minutes, so each stretch in range can hide 59 seconds from it. A sample that may have 90 minutes advances after 60:59 in range, a gap of 30:00 and another 0:59.
+**Rounding can still hide up to 59 seconds** in all, since `lost_minutes` is rounded down. A sample that may have 33 minutes advances after 33:59 in range. A stretch also runs only from its first reading in range to its last, so up to 65 seconds at each end count as neither earned nor lost. A log that's read each minute, with every other reading too cold, shows no time in range at all. So read often where a furnace runs close to a limit.
 
 Canceling a load more than 10 minutes after its `claimed_at` gets 409 `too_late_to_cancel`. Return its log, or report it lost. If it was never heated, a cold log ends it: one reading below its samples' ranges is enough, and its samples wait again with the minutes that they had.
 
@@ -126,7 +129,7 @@ When memory or the disk is full, writes get 507 and save nothing, and reads go o
 
 ## What's proved, and what isn't
 
-**These rules count only the whole minutes that were logged.** A sample may really have spent longer in its range, even past its `max_minutes`. Its minutes leave out the seconds that are rounded off each stretch, and any time that no log saw. Gaps and `unseen_seconds` can hold a sample when their own log is judged, but later loads and changes of duration ignore them.
+**A sample's minutes are only the whole ones that were logged.** It may really have spent longer in its range, even past its `max_minutes`. Lost minutes can hold it when a log is judged, but settings and changes of duration ignore them, and a decision clears them. Gaps and `unseen_seconds` can hold a sample when their own log is judged, but later loads and changes of duration ignore them.
 
 **Proved of every change that a route saves,** including routes that are added later (src/state.stet, src/lab/moves.stet and src/harms.stet):
 - A new load has only waiting samples, each once, and fits a furnace that's in service. Its setting is one that the furnace can run, and is within the temperature, remaining time and atmosphere of each sample. No two of its alloys are incompatible at that time.
@@ -135,7 +138,9 @@ When memory or the disk is full, writes get 507 and save nothing, and reads go o
 - A load keeps its furnace, setting, rates, samples and ramps. It only changes by ending, once, and is never removed.
 - A sample is `in_load` exactly when a running load has it, and no two running loads share a sample or a furnace. This holds of any data that began empty and was only changed by this version. Data from before isn't scanned.
 - A load is judged exactly when a log is saved for it. That log counts for exactly its whole minutes inside each sample's range, and never for more time than it shows there. Nothing else adds minutes.
-- A log holds a sample exactly when one of the three causes under Logs applies. Otherwise the sample advances one step if it has enough minutes, and waits for more if it doesn't. The load records that verdict and cause, the log's `unlogged_seconds`, and the sample's `unseen_seconds` at the rates of the claim.
+- A log holds a sample exactly when one of the four causes under Logs applies. Otherwise the sample advances one step if it has enough minutes, and waits for more if it doesn't. The load records that verdict and cause, the log's `unlogged_seconds`, the sample's `unseen_seconds` at the rates of the claim, and its `lost_minutes`.
+- A log adds all its other seconds in range to a sample's lost ones. Only a decision or the end of the step clears those, and each always does.
+- A log holds any sample whose minutes and lost minutes come to more than its `max_minutes`.
 - A canceled load's samples wait again, and a lost log holds them, on the same step with the same minutes.
 - A load's `claimed_at` is the time of its claim. More than 10 minutes later, it only ends by its log or by a lost log.
 - A held sample keeps its status, step and minutes until its metallurgist decides. It then advances one step, resumes, repeats or is scrapped, and its history shows that decision.
@@ -161,7 +166,7 @@ When memory or the disk is full, writes get 507 and save nothing, and reads go o
 
 **Where the proofs stop.** They assume that the store works as its authors say. They cover calls that return, so a request could still panic or run into a limit, and then saves nothing. They don't see requests or replies. "Oldest" means the lowest id. What suits a sample is defined by `Setting.suits`, a whole minute by `whole_minutes`, a gap by `seconds_in_gaps` and the time to heat and cool by `Rates.take_over`, so those four are worth reading.
 
-**Checked before each change is saved:** the limits on the number of furnaces, alloys and waiting samples, which aren't proved. Most of the first list is checked again then, too. Three parts rest on their proofs alone: that the oldest request leads a load, the count of a log's minutes and unseen seconds, and that new limits suit a step's minutes and its running load.
+**Checked before each change is saved:** the limits on the number of furnaces, alloys and waiting samples, which aren't proved. Most of the first list is checked again then, too. Three parts rest on their proofs alone: that the oldest request leads a load, the count of a log's minutes and its lost and unseen seconds, and that new limits suit a step's minutes and its running load.
 
 **Only tested:**
 - That no other choice of samples would make a fuller load where `is_fullest` says so, and that older requests win a tie. The plan is compared with trying every possible load, on small queues. On queues of up to 1,000, it has to find a larger batch that's hidden among them.

@@ -148,11 +148,15 @@ spec fn escapes_overstaying(
   was: Sample,
   now: Sample,
 ) -> Bool {
-  step = was.steps[was.step_index]
   not (now.status is :held and now.step_index == was.step_index) and any load_id: Text {
-    new_log_of(before, after, load_id, id) is some(readings)
-      and was.minutes_done * 60 + seconds_inside(readings, step) >= (step.max_minutes + 1) * 60
+    new_log_of(before, after, load_id, id) is some(readings) and has_overstayed(readings, was)
   }
+}
+
+pub spec fn has_overstayed(readings: Readings, sample: Sample) -> Bool {
+  step = sample.steps[sample.step_index]
+  seconds = sample.minutes_done * 60 + sample.lost_seconds + seconds_inside(readings, step)
+  seconds >= (step.max_minutes + 1) * 60
 }
 
 // It has gained minutes or passed a step, by neither its metallurgist's word nor time in its range.

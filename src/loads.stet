@@ -6,6 +6,7 @@ import server/http { Created, Reply, Request, Response, SignedIn }
 import server/saved_state { Tx }
 import server/verbs { Verbs }
 import ./access
+import ./harms
 import ./lab/furnace { Furnace }
 import ./lab/history { InLoad, Judged }
 import ./lab/load { Load, LoadStatus, LogSummary, Place, are_same_places, has_sample }
@@ -366,9 +367,9 @@ spec fn is_taken_out(
       :log_lost => moves.follows_lost_log(was, now, judgment)
       :judged(readings) => moves.follows_log(was, now, judgment, LogSummary.of(readings))
         and judgment is some(given)
-        and given.minutes == temperature_log.whole_minutes(readings, was.step())
-        and given.unseen_seconds == temperature_log.unseen_seconds(readings, was.step(), rates)
+        and moves.counts_log(was, now, given, readings, rates)
         and given.minutes * 60 <= temperature_log.seconds_inside(readings, was.step())
+        and (now.status is :held or not harms.has_overstayed(readings, was))
     }
 }
 

@@ -1201,6 +1201,7 @@ data ModelSample {
   status: Status = :waiting,
   step: Int = 1,
   minutes: Int = 0,
+  lost_seconds: Int = 0,
   last_load: Text = "",
   // Its step's minutes once that load has run as set, without its ramp and with it.
   planned: (Int, Int) = (0, 0),
@@ -1251,25 +1252,30 @@ fn ModelSample.pass_step(edit self) {
   self = if @step == @steps.size {
     ModelSample { ..self, status: :finished }
   } else {
-    ModelSample { ..self, status: :waiting, step: @step + 1, minutes: 0 }
+    ModelSample { ..self, status: :waiting, step: @step + 1, minutes: 0, lost_seconds: 0 }
   }
 }
 
-// Takes the seconds of one steady stretch and of a gap, and returns the verdict.
-fn ModelSample.heat(edit self, celsius: Celsius, logged: Int, unlogged: Int) -> Text {
+// Takes the seconds of one steady stretch and of a gap, and returns the verdict and lost minutes.
+fn ModelSample.heat(edit self, celsius: Celsius, logged: Int, unlogged: Int) -> (Text, Int) {
   limits = @limits()
-  if limits.min_celsius <= celsius <= limits.max_celsius { @minutes += logged / 60 }
-  is_too_long = @minutes * 60 + unlogged > limits.max_minutes * 60
+  if limits.min_celsius <= celsius <= limits.max_celsius {
+    @minutes += logged / 60
+    @lost_seconds += logged % 60
+  }
+
+  lost = @lost_seconds / 60
+  is_too_long = (max(@minutes, limits.min_minutes) + lost) * 60 + unlogged > limits.max_minutes * 60
   is_short_after_gap = unlogged > 0 and @minutes < limits.min_minutes
   if celsius > limits.max_celsius or is_too_long or is_short_after_gap {
     @status = :held
-    "overheated"
+    ("overheated", lost)
   } else if @minutes < limits.min_minutes {
     @status = :waiting
-    "needs_more_time"
+    ("needs_more_time", lost)
   } else {
     @pass_step()
-    "advances"
+    ("advances", lost)
   }
 }
 
@@ -1285,6 +1291,7 @@ fn ModelSample.decide(edit self, sent: ModelDecision) -> Text? {
     :scrap => @status = :scrapped
   }
 
+  @lost_seconds = 0
   none
 }
 
@@ -1399,8 +1406,9 @@ fn Lab.end_at_random(
       "log-lost" => sample.status = :held
       else => {
         unseen = furnace.ramp_seconds(sample.limits(), celsius, readings[readings.size - 1].celsius)
-        expect json.decode<Judgment>(ended.json_at("places.{at}.judgment")).unseen_seconds == unseen
-        verdict = sample.heat(celsius, logged, unlogged + unseen)
+        (verdict, lost_minutes) = sample.heat(celsius, logged, unlogged + unseen)
+        given = json.decode<Judgment>(ended.json_at("places.{at}.judgment"))
+        expect given.unseen_seconds == unseen and given.lost_minutes == lost_minutes
         expect ended.text_at("places.{at}.judgment.verdict") == verdict
       }
     }

@@ -52,7 +52,7 @@ fn view(state: State, id: Str, sample: Sample) -> SampleView {
     none
   }
 
-  Sample { metallurgist, label, alloy, steps, status, step_index, minutes_done } = sample
+  Sample { metallurgist, label, alloy, steps, status, step_index, minutes_done, .. } = sample
   (held_by, step) = (state.held_by(id), step_index + 1)
   SampleView { id, metallurgist, label, alloy, status, held_by, can_run, step, minutes_done, steps }
 }

@@ -405,9 +405,9 @@ spec fn judgments_count_the_log(before: State, after: State) -> Bool {
         and after.loads.row(id) is some(load)
         and every place in load.places {
           before.samples.row(place.sample) is some(was)
-            and place.judgment?.minutes == temperature_log.whole_minutes(readings, was.step())
-            and place.judgment?.unseen_seconds
-              == temperature_log.unseen_seconds(readings, was.step(), claimed.rates)
+            and after.samples.row(place.sample) is some(now)
+            and place.judgment is some(judgment)
+            and moves.counts_log(was, now, judgment, readings, claimed.rates)
         }
     }
   }

@@ -2,7 +2,9 @@
 // mustn't call the methods that the routes move a sample with.
 import ./history { Entry }
 import ./load { Load, LogSummary }
+import ./rates { Rates }
 import ./sample { Decision, Judgment, Progress, Sample, Status }
+import ./temperature_log { Readings }
 import ./treatment { Step, TimeLimits }
 
 pub fn is_untreated(sample: Sample) -> Bool {
@@ -58,18 +60,29 @@ pub fn follows_lost_log(was: Sample, now: Sample, judgment: Judgment?) -> Bool {
     and only_becomes(was, now, :held)
 }
 
-// This takes the judgment's word for the minutes and the unseen seconds, which need the readings.
+// This takes the judgment's word for its figures, and leaves those to `counts_log`.
 pub fn follows_log(was: Sample, now: Sample, judgment: Judgment?, log: LogSummary) -> Bool {
-  Judgment { verdict, cause, minutes, unseen_seconds } = judgment else return false
+  Judgment { verdict, cause, minutes, unseen_seconds, lost_minutes } = judgment else return false
   (step, total) = (was.step(), was.minutes_done + minutes)
   gaps = log.unlogged_seconds + unseen_seconds
-  held = Progress { status: :held, step_index: was.step_index, minutes_done: total }
+  spare_minutes = step.max_minutes - max(total, step.min_minutes)
+  held = Progress {
+    ..now.progress(),
+    status: :held,
+    step_index: was.step_index,
+    minutes_done: total,
+  }
+
+  if verdict is not :advances and now.lost_seconds / 60 != lost_minutes { return false }
+
   if log.peak_celsius > step.max_celsius {
     verdict is :overheated and cause == :too_hot and now.progress() == held
   } else if total > step.max_minutes {
     verdict is :overheated and cause == :too_long and now.progress() == held
   } else if gaps > 0 and (total < step.min_minutes or gaps > (step.max_minutes - total) * 60) {
     verdict is :overheated and cause == :log_gap and now.progress() == held
+  } else if lost_minutes * 60 + gaps > spare_minutes * 60 {
+    verdict is :overheated and cause == :unsteady and now.progress() == held
   } else if total < step.min_minutes {
     waiting = Progress { ..held, status: :waiting }
     verdict is :needs_more_time and cause is none and now.progress() == waiting
@@ -78,7 +91,22 @@ pub fn follows_log(was: Sample, now: Sample, judgment: Judgment?, log: LogSummar
   }
 }
 
-// Whether the sample takes this status, and keeps its step and its minutes.
+// Whether a judgment's figures, and the lost seconds that the sample keeps, are true to the log.
+pub spec fn counts_log(
+  was: Sample,
+  now: Sample,
+  judgment: Judgment,
+  readings: Readings,
+  rates: Rates,
+) -> Bool {
+  lost_seconds = was.lost_seconds + temperature_log.seconds_lost(readings, was.step())
+  judgment.minutes == temperature_log.whole_minutes(readings, was.step())
+    and judgment.unseen_seconds == temperature_log.unseen_seconds(readings, was.step(), rates)
+    and judgment.lost_minutes == lost_seconds / 60
+    and (judgment.verdict is :advances or now.lost_seconds == lost_seconds)
+}
+
+// Whether the sample takes this status, and keeps its step, its minutes and its lost seconds.
 fn only_becomes(was: Sample, now: Sample, status: Status) -> Bool {
   now.progress() == Progress { ..was.progress(), status }
 }
@@ -96,11 +124,12 @@ pub fn agrees_on_decision(before: Sample?, after: Sample?, entry: Entry) -> Bool
 }
 
 fn follows_decision(was: Sample, now: Sample, decision: Decision) -> Bool {
-  match decision {
-    :advance => now.progress() == after_step(was, was.minutes_done)
-    :resume => only_becomes(was, now, :waiting)
-    :repeat => now.progress() == Progress { ..was.progress(), status: :waiting, minutes_done: 0 }
-    :scrap => only_becomes(was, now, :scrapped)
+  settled = Progress { ..was.progress(), lost_seconds: 0 }
+  now.progress() == match decision {
+    :advance => after_step(was, was.minutes_done)
+    :resume => Progress { ..settled, status: :waiting }
+    :repeat => Progress { ..settled, status: :waiting, minutes_done: 0 }
+    :scrap => Progress { ..settled, status: :scrapped }
   }
 }
 

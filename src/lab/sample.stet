@@ -21,16 +21,19 @@ pub data Sample {
   status: Status = :waiting,
   step_index: Size = 0,
   minutes_done: Size = 0,  // toward the current step
+  // Its time in range that earned no whole minute, since the step began or the last decision.
+  lost_seconds: Size = 0,
 }
   where step_index < steps.size,
     status is not (:waiting | :in_load) or minutes_done < steps[step_index].min_minutes
 
 pub fn Sample.step(self) -> Step { @steps[@step_index] }
 
-pub data Progress { status: Status, step_index: Int, minutes_done: Int }
+pub data Progress { status: Status, step_index: Int, minutes_done: Int, lost_seconds: Int = 0 }
 
 pub fn Sample.progress(self) -> Progress {
-  Progress { status: @status, step_index: @step_index, minutes_done: @minutes_done }
+  Sample { status, step_index, minutes_done, lost_seconds, .. } = self
+  Progress { status, step_index, minutes_done, lost_seconds }
 }
 
 pub fn Sample.enter_load(edit self) {
@@ -46,10 +49,16 @@ pub fn Sample.leave_unheated(edit self) {
 }
 
 pub type Verdict = advances | needs_more_time | overheated
-pub type Cause = too_hot | too_long | log_lost | log_gap
+pub type Cause = too_hot | too_long | log_lost | log_gap | unsteady
 
-// `minutes` is what this one log counted for. Only an overheated sample has a `cause`.
-pub data Judgment { verdict: Verdict, cause: Cause? = none, minutes: Int, unseen_seconds: Int = 0 }
+pub data Judgment {
+  verdict: Verdict,
+  cause: Cause? = none,  // only if it's overheated
+  minutes: Int,          // what this one log counted for
+  unseen_seconds: Int = 0,
+  lost_minutes: Int = 0,  // the sample's total, with this log
+}
+
 pub Judgment is Json { omits_defaults = true }
 
 // Takes the sample out of its load, and judges it by the load's log and rates.
@@ -57,10 +66,12 @@ pub fn Sample.judge(edit self, readings: Readings, rates: Rates) -> Judgment {
   require @status is :in_load
   claim result.minutes == temperature_log.whole_minutes(readings, (old self).step())
   claim result.unseen_seconds == temperature_log.unseen_seconds(readings, (old self).step(), rates)
+  claim result.lost_minutes == (old self).lost_seconds_with(readings) / 60
   claim (result.verdict is :overheated)
     == (readings.any(reading => reading.celsius > (old self).step().max_celsius)
       or old @minutes_done + result.minutes > (old self).step().max_minutes
-      or (old self).is_in_doubt(readings, result.unseen_seconds))
+      or (old self).is_in_doubt(readings, result.unseen_seconds)
+      or (old self).is_out_of_time(readings, result.unseen_seconds))
 
   claim match result.verdict {
     :overheated => @status is :held and @step_index == old @step_index
@@ -71,6 +82,8 @@ pub fn Sample.judge(edit self, readings: Readings, rates: Rates) -> Judgment {
   }
 
   claim if @step_index == old @step_index { @minutes_done == old @minutes_done + result.minutes }
+  claim @lost_seconds
+    == if result.verdict is :advances { 0 } else { (old self).lost_seconds_with(readings) }
   claim @is_same_request(old self)
 
   claim result.cause
@@ -78,8 +91,10 @@ pub fn Sample.judge(edit self, readings: Readings, rates: Rates) -> Judgment {
       some(Cause.too_hot)
     } else if old @minutes_done + result.minutes > (old self).step().max_minutes {
       some(Cause.too_long)
-    } else if result.verdict is :overheated {
+    } else if (old self).is_in_doubt(readings, result.unseen_seconds) {
       some(Cause.log_gap)
+    } else if result.verdict is :overheated {
+      some(Cause.unsteady)
     } else {
       none
     }
@@ -90,8 +105,10 @@ pub fn Sample.judge(edit self, readings: Readings, rates: Rates) -> Judgment {
   }
 
   step = @step()
-  minutes = temperature_log.minutes_inside(readings, step)
-  total = @minutes_done + minutes
+  inside = temperature_log.time_inside(readings, step)
+  total = @minutes_done + inside.minutes
+  lost_seconds = @lost_seconds + inside.lost_seconds
+  lost_minutes = lost_seconds / 60
   unseen_seconds = temperature_log.unseen_seconds(readings, step, rates)
   unlogged = temperature_log.unlogged_seconds(readings) + unseen_seconds
   is_surely_done = total >= step.min_minutes and total * 60 + unlogged <= step.max_minutes * 60
@@ -101,20 +118,24 @@ pub fn Sample.judge(edit self, readings: Readings, rates: Rates) -> Judgment {
     :too_long
   } else if unlogged > 0 and not is_surely_done {
     :log_gap
+  } else if (max(total, step.min_minutes) + lost_minutes) * 60 + unlogged > step.max_minutes * 60 {
+    :unsteady
   } else {
     none
   }
 
-  if cause is not none {
-    self = Sample { ..self, status: :held, minutes_done: total }
-    Judgment { verdict: :overheated, cause, minutes, unseen_seconds }
+  verdict: Verdict = if cause is not none {
+    self = Sample { ..self, status: :held, minutes_done: total, lost_seconds }
+    :overheated
   } else if total < step.min_minutes {
-    self = Sample { ..self, status: :waiting, minutes_done: total }
-    Judgment { verdict: :needs_more_time, minutes, unseen_seconds }
+    self = Sample { ..self, status: :waiting, minutes_done: total, lost_seconds }
+    :needs_more_time
   } else {
     @advance(total)
-    Judgment { verdict: :advances, minutes, unseen_seconds }
+    :advances
   }
+
+  Judgment { verdict, cause, minutes: inside.minutes, unseen_seconds, lost_minutes }
 }
 
 // With no log, nobody can say that the sample wasn't overheated, so it's treated as if it was.
@@ -142,6 +163,7 @@ pub fn Sample.decide(edit self, decision: Decision, load: Str, held_by: Text?) {
 
   claim if fails { self == old self }
   claim @is_same_request(old self)
+  claim if succeeds { @lost_seconds == 0 }
   claim if decision is not :advance { @step_index == old @step_index }
   claim if succeeds {
     match decision {
@@ -165,6 +187,8 @@ pub fn Sample.decide(edit self, decision: Decision, load: Str, held_by: Text?) {
     :repeat => self = Sample { ..self, status: :waiting, minutes_done: 0 }
     :scrap => @status = :scrapped
   }
+
+  @lost_seconds = 0
 }
 
 // The time in its range that a running load is set to give a sample.
@@ -210,6 +234,7 @@ pub fn Sample.change_duration(
 
 // A finished sample stays on its last step, and shows the minutes that it had there.
 fn Sample.advance(edit self, minutes_done: Size) {
+  @lost_seconds = 0
   self = if @step_index + 1 == @steps.size {
     Sample { ..self, status: :finished, minutes_done }
   } else {
@@ -223,6 +248,19 @@ spec fn Sample.is_in_doubt(self, readings: Readings, unseen_seconds: Int) -> Boo
   total = @minutes_done + temperature_log.whole_minutes(readings, @step())
   gaps = temperature_log.seconds_in_gaps(readings) + unseen_seconds
   gaps > 0 and (total < @step().min_minutes or gaps > (@step().max_minutes - total) * 60)
+}
+
+spec fn Sample.lost_seconds_with(self, readings: Readings) -> Int {
+  @lost_seconds + temperature_log.seconds_lost(readings, @step())
+}
+
+// Whether its lost minutes and this log's gaps leave too little of its maximum for the minutes that
+// it has, or for those that it needs.
+spec fn Sample.is_out_of_time(self, readings: Readings, unseen_seconds: Int) -> Bool {
+  total = @minutes_done + temperature_log.whole_minutes(readings, @step())
+  gaps = temperature_log.seconds_in_gaps(readings) + unseen_seconds
+  seconds_left = (@step().max_minutes - @lost_seconds_with(readings) / 60) * 60 - gaps
+  total * 60 > seconds_left or @step().min_minutes * 60 > seconds_left
 }
 
 spec fn Sample.is_one_step_after(self, earlier: Sample) -> Bool {

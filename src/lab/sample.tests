@@ -71,10 +71,10 @@ test "too hot and too long come before unseen seconds, which are still shown" {
     == Judgment { verdict: :overheated, cause: :too_long, minutes: 91, unseen_seconds: 300 }
 }
 
-// The owner chose this, though with the gap logged in range there would be 91 minutes.
-test "the seconds that are rounded off each stretch aren't added to a gap" {
+test "lost minutes are added to a gap" {
   rest = [3_659, 5_459, 5_518].map(second => Reading { second, celsius: 310 })
-  expect first_judgment(steady(310, 60) + rest) == Judgment { verdict: :advances, minutes: 60 }
+  expect first_judgment(steady(310, 60) + rest)
+    == Judgment { verdict: :overheated, cause: :unsteady, minutes: 60, lost_minutes: 1 }
 }
 
 type Stretch = Int where 0 <= it <= 130

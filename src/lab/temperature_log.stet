@@ -21,23 +21,27 @@ const longest_interval_seconds = 65
 
 fn Reading.is_inside(self, step: Step) -> Bool { step.min_celsius <= @celsius <= step.max_celsius }
 
-// Returns the whole minutes that were logged inside the step's range. Each unbroken stretch is
-// rounded down by itself, so a furnace that keeps dipping out of range earns nothing.
-pub fn minutes_inside(readings: Readings, step: Step) -> Int {
-  claim result == whole_minutes(readings, step)
+// `lost_seconds` are those that earn no whole minute.
+pub data TimeInside { minutes: Int, lost_seconds: Int }
+
+// Returns the time that was logged inside the step's range. Each unbroken stretch is rounded down
+// by itself, so a furnace that keeps dipping out of range earns nothing.
+pub fn time_inside(readings: Readings, step: Step) -> TimeInside {
+  claim result.minutes == whole_minutes(readings, step)
+  claim result.lost_seconds == seconds_lost(readings, step)
 
   // A sample is never credited with time that it wasn't seen to spend in its range.
-  claim 0 <= result * 60 <= seconds_inside(readings, step)
-  claim result * 60 <= readings[readings.size - 1].second - readings[0].second
+  claim 0 <= result.minutes * 60 <= seconds_inside(readings, step)
+  claim result.minutes * 60 <= readings[readings.size - 1].second - readings[0].second
 
-  var minutes = 0, stretch = 0
+  var minutes = 0, lost_seconds = 0, stretch = 0
   for i in 1..readings.size {
     invariant stretch == last_stretch(readings[..i], step)
 
-    // `minutes` covers the stretches that have ended, and `stretch` is the one still going.
+    // `stretch` is the one that's still going, and the other two cover those that have ended.
     invariant minutes + stretch / 60 == whole_minutes(readings[..i], step)
-    invariant minutes >= 0 and stretch >= 0
-    invariant minutes * 60 + stretch <= seconds_inside(readings[..i], step)
+    invariant minutes >= 0 and lost_seconds >= 0 and stretch >= 0
+    invariant minutes * 60 + lost_seconds + stretch == seconds_inside(readings[..i], step)
     invariant minutes * 60 + stretch <= readings[i - 1].second - readings[0].second
 
     (earlier, later) = (readings[i - 1], readings[i])
@@ -46,11 +50,12 @@ pub fn minutes_inside(readings: Readings, step: Step) -> Int {
       stretch += seconds
     } else {
       minutes += stretch / 60
+      lost_seconds += stretch % 60
       stretch = 0
     }
   }
 
-  minutes + stretch / 60
+  TimeInside { minutes: minutes + stretch / 60, lost_seconds: lost_seconds + stretch % 60 }
 }
 
 pub fn peak(readings: Readings) -> Celsius {
@@ -105,6 +110,10 @@ spec fn last_interval(readings: [Reading], step: Step) -> Int {
 pub spec fn seconds_inside(readings: [Reading], step: Step) -> Int {
   if readings.size < 2 { return 0 }
   seconds_inside(readings[..readings.size - 1], step) + last_interval(readings, step)
+}
+
+pub spec fn seconds_lost(readings: [Reading], step: Step) -> Int {
+  seconds_inside(readings, step) - whole_minutes(readings, step) * 60
 }
 
 // The seconds between neighboring readings that are more than 65 seconds apart.

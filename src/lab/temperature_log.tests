@@ -12,7 +12,7 @@ fn log_of(points: [(Second, Celsius)]) -> Readings {
   points.map(((second, celsius)) => Reading { second, celsius })
 }
 
-fn minutes(points: [(Second, Celsius)]) -> Int { minutes_inside(log_of(points), aging) }
+fn minutes(points: [(Second, Celsius)]) -> Int { time_inside(log_of(points), aging).minutes }
 
 test "only whole minutes count" {
   expect minutes([(0, 310)]) == 0
@@ -34,7 +34,7 @@ test "parts of a minute on either side of a dip don't add up" {
 
 test "a gap in the log earns nothing" {
   readings = log_of([(0, 310), (60, 310), (126, 315), (186, 310)])
-  expect minutes_inside(readings, aging) == 2
+  expect time_inside(readings, aging) == TimeInside { minutes: 2, lost_seconds: 0 }
   expect unlogged_seconds(readings) == 66 and peak(readings) == 315
 }
 
@@ -89,11 +89,12 @@ table Heat | celsius: Celsius {
 
 test "it agrees with a stopwatch that ticks each second" (moves: List<(Pause, Heat)>) {
   var readings: List<Reading> = [Reading { second: 0, celsius: 310 }]
-  var now = 0, was = Heat.middle, stopwatch = 0, expected = 0
+  var now = 0, was = Heat.middle, stopwatch = 0, expected = 0, lost = 0
   for (pause, heat) in moves {
     is_good = pause is not :gap and [was, heat].all(h => h is :low | :middle | :high)
     for _ in 0..pause.seconds {
       now += 1
+      if not is_good { lost += stopwatch }
       stopwatch = if is_good { stopwatch + 1 } else { 0 }
       if stopwatch == 60 {
         expected += 1
@@ -105,5 +106,6 @@ test "it agrees with a stopwatch that ticks each second" (moves: List<(Pause, He
     was = heat
   }
 
-  expect minutes_inside(readings, aging) == expected
+  expect time_inside(readings, aging)
+    == TimeInside { minutes: expected, lost_seconds: lost + stopwatch }
 }
