@@ -1153,6 +1153,74 @@ test "a log that dips out of range each minute holds its sample" with scenarios 
   })
 }
 
+// Describes the first place's judgment, as in "unsteady, 30 min, 4 lost".
+fn losses_of(load: Reply) -> Text {
+  given = json.decode<Judgment>(load.json_at("places.0.judgment"))
+  "{given.cause?.name else given.verdict.name}, {given.minutes} min, {given.lost_minutes} lost"
+}
+
+test "lost minutes may take a sample right up to its maximum" with scenarios {
+  with_lab(lab => {
+    lab.refit_tube()
+    for (log, judgment, progress) in [
+      (dipping([1_800, 59, 59, 59, 59, 3]), "advances, 30 min, 3 lost", "finished, step 1, 30 min"),
+      (dipping([1_800, 59, 59, 59, 59, 4]), "unsteady, 30 min, 4 lost", "held, step 1, 30 min"),
+      (dipping([2_040, 59, 59]), "too_long, 34 min, 1 lost", "held, step 1, 34 min"),
+    ] {
+      id = request(lab.mia, [tempering(33)])
+      expect losses_of(lab.heat(log)) == judgment
+      expect lab.progress(id) == progress
+      if progress.starts_with("held") {
+        expect lab.decide(id, "resume").text_at("error") == "nothing_to_resume"
+      }
+    }
+  })
+}
+
+test "lost seconds add up across loads and a restart, but not across steps" with scenarios {
+  last = each(39, 40)
+  with_lab(lab => {
+    lab.refit_tube()
+    id = request(lab.mia, [tempering(33), tempering(33)])
+    expect losses_of(lab.heat(dipping([1_250, 50, 50]))) == "needs_more_time, 20 min, 2 lost"
+
+    kill()
+    start([])
+    top_up = lab.heat(dipping([650, last]))
+    expect plan_of(top_up) == "502.50 for 10, ramps [3]"
+    if last == 40 {
+      expect losses_of(top_up) == "unsteady, 10 min, 4 lost"
+      expect lab.progress(id) == "held, step 1, 30 min"
+    } else {
+      expect losses_of(top_up) == "advances, 10 min, 3 lost"
+      expect losses_of(lab.heat(dipping([2_039]))) == "advances, 33 min, 0 lost"
+      expect lab.progress(id) == "finished, step 2, 33 min"
+    }
+  })
+}
+
+test "a log's gap is added to a sample's lost minutes" with scenarios {
+  with_lab(lab => {
+    lab.refit_tube()
+    log = dipping([1_830, 30])
+    for (gap, outcome) in [(120, "advances"), (121, "unsteady")] {
+      _ = request(lab.mia, [tempering(33)])
+      expect losses_of(lab.heat(log + reading(log.size - 1 + gap, 499)))
+        == "{outcome}, 30 min, 1 lost"
+    }
+  })
+}
+
+test "a cancellation and a change of duration ignore lost minutes, and keep them" with scenarios {
+  with_lab(lab => {
+    id = request(lab.mia, [tempering(33)])
+    expect losses_of(lab.heat(dipping([1_250, 50, 50]))) == "needs_more_time, 20 min, 2 lost"
+    expect lab.cancel(lab.claim_work()).status() == 200
+    expect lab.change(id, 1, 21, 21) == "waiting, step 1, 20 min" and lab.can_run(id) == true
+    expect losses_of(lab.heat(dipping([60]))) == "unsteady, 1 min, 2 lost"
+  })
+}
+
 test "a new password shuts out whoever knew the first" with scenarios {
   with_lab(lab => {
     change = `{"old_password":"mia password","password":"only mia knows"}`

@@ -80,6 +80,10 @@ fn State.change_sample(edit self, id: Str, change: fn(edit Sample), event: Event
   @history.put((id, "1"), Entry { at: Moment.epoch(), by: "mia", event })
 }
 
+fn State.set_lost_seconds(edit self, lost_seconds: Size) {
+  @samples.put("a", Sample { ..@sample("a"), lost_seconds })
+}
+
 fn decided(decision: Decision) -> Event { :decided(Decided { decision, note: "" }) }
 
 test "a sample's alloy, temperatures, atmospheres and number of steps never change" {
@@ -403,12 +407,22 @@ fn State.judge_load(edit self, peak: Celsius, judgment: Judgment, gap: Int = 0) 
 }
 
 // Lists each judgment and move that the rules accept after such a log.
-fn accepted_outcomes(minutes: Int, peak: Celsius, gap: Int, unseen_seconds: Int = 0) -> Text {
+fn accepted_outcomes(
+  minutes: Int,
+  peak: Celsius,
+  gap: Int,
+  unseen_seconds: Int = 0,
+  lost_minutes: Int = 0,
+) -> Text {
   var accepted = List<Text>()
   for verdict in Verdict.all {
     for cause in [none] + Cause.all.map(cause => some(cause)) {
-      judgment = Judgment { verdict, cause, minutes, unseen_seconds }
-      allowed = accepted_moves(with_load_to_end(), "tom", s => s.judge_load(peak, judgment, gap))
+      judgment = Judgment { verdict, cause, minutes, unseen_seconds, lost_minutes }
+      allowed = accepted_moves(with_load_to_end(), "tom", state => {
+        state.judge_load(peak, judgment, gap)
+        if verdict is not :advances { state.set_lost_seconds(lost_minutes * 60) }
+      })
+
       for move in allowed { accepted.push("{cause?.name else verdict.name}: {move}") }
     }
   }
@@ -435,6 +449,27 @@ test "unseen seconds are added to a log's gaps" {
   expect accepted_outcomes(30, 320, 0, unseen_seconds: 1) == "log_gap: held 0 50"
   expect accepted_outcomes(40, 320, 1_000, unseen_seconds: 800) == "advances: waiting 1 0"
   expect accepted_outcomes(40, 320, 1_000, unseen_seconds: 801) == "log_gap: held 0 60"
+}
+
+test "lost minutes have to leave room for a sample's minutes, or for its minimum" {
+  expect accepted_outcomes(30, 320, 0, lost_minutes: 30) == "needs_more_time: waiting 0 50"
+  expect accepted_outcomes(30, 320, 0, lost_minutes: 31) == "unsteady: held 0 50"
+  expect accepted_outcomes(40, 320, 120, lost_minutes: 28) == "advances: waiting 1 0"
+  expect accepted_outcomes(40, 320, 121, lost_minutes: 28) == "unsteady: held 0 60"
+}
+
+test "each decision clears a sample's lost seconds, and a cancellation doesn't" {
+  var held = with_sample(:held), running = with_running_load()
+  held.set_lost_seconds(30)
+  running.set_lost_seconds(30)
+
+  (event, left) = (decided(each(Decision.all)), each(0, 30))
+  expect accepted_moves(held, "mia", state => state.set_lost_seconds(left), event).size
+    == if left == 0 { 1 } else { 0 }
+  expect broken_rule(running, "tom", state => {
+    state.cancel_load()
+    state.set_lost_seconds(left)
+  }) == if left == 30 { "" } else { "a load's samples follow how it ended" }
 }
 
 test "a log can't pass a sample over" {
@@ -563,6 +598,7 @@ test "a new sample is waiting, on its first step, with no minutes" {
     Sample { ..new, status: :finished },
     Sample { ..new, step_index: 1 },
     Sample { ..new, minutes_done: 1 },
+    Sample { ..new, lost_seconds: 1 },
   )
 
   broken = broken_rule(State {}, "mia", state => {

@@ -77,6 +77,26 @@ test "lost minutes are added to a gap" {
     == Judgment { verdict: :overheated, cause: :unsteady, minutes: 60, lost_minutes: 1 }
 }
 
+test "unseen seconds are added to lost minutes, and the other causes come first" {
+  (log, cause) = each<(List<Reading>, Cause?)>(
+    (steady(310, 82), none),
+    (steady(310, 83), :unsteady),
+    (steady(310, 86), :log_gap),
+    (steady(310, 91), :too_long),
+    (steady(400, 1), :too_hot),
+  )
+
+  var sample = Sample { ..with_two_steps(), lost_seconds: 239 }
+  judgment = sample.heat(log, Rates { cooling_per_minute: 2 })
+  expect judgment.cause == cause and judgment.lost_minutes == 3
+}
+
+test "a change of duration that ends a step clears its lost seconds" {
+  var sample = Sample { ..with_two_steps(), minutes_done: 20, lost_seconds: 150 }
+  _ = sample.change_duration(1, TimeLimits { min_minutes: 20, max_minutes: 20 }, none)
+  expect sample.step_index == 1 and sample.lost_seconds == 0
+}
+
 type Stretch = Int where 0 <= it <= 130
 
 // A log that's read each second, and is too cold before and after each of these stretches.
