@@ -651,6 +651,21 @@ test "a load that's too old to cancel can be reported lost" with scenarios {
   })
 }
 
+test "a log that's sent to cancel a load or report it lost is refused, and can still be returned"
+    with scenarios {
+  route = each("cancel", "log-lost")
+  with_lab(lab => {
+    id = request(lab.mia, [annealing()])
+    (load, log) = (lab.claim_work(), log_of(reading(0, 700)))
+    paths = ["/loads/{load.text_at("id")}", "/samples/{id}", "/samples/{id}/history"]
+    was = paths.map(path => lab.mia.get(path).body)
+
+    expect lab.tom.post("{paths[0]}/{route}", log).status() == 400
+    expect paths.map(path => lab.mia.get(path).body) == was
+    expect lab.return_log(load, log).json_at("places.0.judgment") == held_for("too_hot", 0)
+  })
+}
+
 const heats = `,"heating_per_minute":10`
 const cools = `,"cooling_per_minute":2`
 
