@@ -666,6 +666,27 @@ test "a log that's sent to cancel a load or report it lost is refused, and can s
   })
 }
 
+test "every route that writes to a load either judges a log or refuses it" with scenarios {
+  readings = each(reading(0, 700), readings_to(3_000, apart: 1))
+  (body, body_type) = (each(log_of(readings), json.encode(readings)), each(scenarios.BodyType.all))
+  with_lab(lab => {
+    for (method, pattern) in scenarios.served_routes() {
+      if method == "GET" or not pattern.starts_with("/loads/:id") { continue }
+      _ = request(lab.mia, [annealing()])
+      load = lab.claim_work()
+      id = load.text_at("id")
+      if lab.tom.call(method, pattern.replace(":id", id), body, body_type).status() is 400 | 413
+          | 415 {
+        expect lab.mia.get("/loads/{id}").body == load.body
+        expect lab.cancel(load).status() == 200
+      } else {
+        expect lab.mia.get("/loads/{id}").text_at("status") == "judged"
+        expect lab.mia.get("/loads/{id}/log").body == log_of(readings)
+      }
+    }
+  })
+}
+
 const heats = `,"heating_per_minute":10`
 const cools = `,"cooling_per_minute":2`
 
