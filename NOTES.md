@@ -20,6 +20,7 @@
 17. My sample's alloy, temperatures, atmospheres and number of steps never change, nor does a step that it has passed.
 18. A change of duration earns my sample no minutes.
 19. No log advances my sample if its step's minutes and lost minutes are over its maximum.
+20. A log that I send to a load is either judged or refused.
 
 ## Other rules
 - A duration is a range, `min_minutes` to `max_minutes`. Equal numbers ask for an exact time, which leaves no room for a ramp.

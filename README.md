@@ -119,6 +119,8 @@ A sample is held as `overheated` for the first of these causes that applies, and
 
 **Rounding can still hide up to 59 seconds** in all, since `lost_minutes` is rounded down. A sample that may have 33 minutes advances after 33:59 in range. A stretch also runs only from its first reading in range to its last, so up to 65 seconds at each end count as neither earned nor lost. A log that's read each minute, with every other reading too cold, shows no time in range at all. So read often where a furnace runs close to a limit.
 
+`/cancel` and `/log-lost` take no body, or an empty JSON object. Anything else, such as a log, gets 400, or 413 if it's over 64 KiB, and the load keeps running.
+
 Canceling a load more than 10 minutes after its `claimed_at` gets 409 `too_late_to_cancel`. Return its log, or report it lost. If it was never heated, a cold log ends it: one reading below its samples' ranges is enough, and its samples wait again with the minutes that they had.
 
 ## Running out of room
@@ -174,6 +176,7 @@ When memory or the disk is full, writes get 507 and save nothing, and reads go o
 - That the routes act on what was sent, give the planner the whole queue and show what was saved, and that ids follow the order of requests. The server is compared with a plain model of the lab, as well as with examples.
 - What a history says of events other than decisions and changes of duration, and their order. So it's only tested that the last judgment there names the load that held the sample.
 - Which requests get 400, which refusal a change of duration gets, and that an accepted one adds exactly one event.
+- That each route that writes to a load either judges a log that it's sent or refuses it.
 - Signing in, that only a metallurgist requests a sample or adds an alloy or an incompatibility, and that only a leaver's sample is handed over.
 - What happens with simultaneous requests, crashes and disk faults.
 - The largest sizes, in test/run.stet. A claim on a queue of 10,000 took about 0.25 s at worst.

@@ -237,7 +237,8 @@ fn put_in(
 }
 
 // This is for a load that was never heated. Its samples get their places in the queue back.
-fn cancel(caller: SignedIn<Text>, request: Request, id: Str) -> Response {
+fn cancel(caller: SignedIn<Text>, request: Request, id: Str, body: http.Body) -> Response {
+  require_empty(body)
   end(caller, request, id, :canceled)
 }
 
@@ -247,8 +248,21 @@ fn return_log(caller: SignedIn<Text>, request: Request, id: Str, log: Temperatur
   end(caller, request, id, :judged(log.readings))
 }
 
-fn report_lost_log(caller: SignedIn<Text>, request: Request, id: Str) -> Response {
+fn report_lost_log(caller: SignedIn<Text>, request: Request, id: Str, body: http.Body) -> Response {
+  require_empty(body)
   end(caller, request, id, :log_lost)
+}
+
+data NoFields is Json {}
+
+// Anything else may be a log that was sent to the wrong route, and a load only ends once.
+fn require_empty(body: http.Body) {
+  if body.bytes.is_empty() { return }
+  _ = json.decode_strict<NoFields>(body.bytes) catch _ {
+    fail error.bad_request(
+      "this takes no body but an empty object, and a log goes to /loads/:id/log"
+    )
+  }
 }
 
 type Ending = canceled | log_lost | judged(Readings)

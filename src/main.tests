@@ -687,6 +687,22 @@ test "every route that writes to a load either judges a log or refuses it" with 
   })
 }
 
+test "a cancellation or a lost log takes no body but an empty object" with scenarios {
+  route = each("cancel", "log-lost")
+  with_lab(lab => {
+    for empty in ["", `{}`, " \{ }\n"] {
+      _ = request(lab.mia, [annealing()])
+      path = "/loads/{lab.claim_work().text_at("id")}/{route}"
+      for other in [" ", "null", "[]", `""`, "0,700", `{`, `{}{}`, `{"readings":null}`] {
+        expect lab.tom.post(path, other).status() == 400
+      }
+
+      expect lab.tom.post(path, log_of(readings_to(3_000, apart: 1))).status() == 413
+      expect lab.tom.post(path, empty).status() == 200
+    }
+  })
+}
+
 const heats = `,"heating_per_minute":10`
 const cools = `,"cooling_per_minute":2`
 
