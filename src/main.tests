@@ -737,6 +737,28 @@ test "a furnace may have either rate, from 0.01 to 10,000" with scenarios {
   })
 }
 
+test "saving a furnace keeps the settings that are left out" with scenarios {
+  with_lab(lab => {
+    lab.refit_tube(heats + cools + `,"in_service":false`)
+    required = `{"min_celsius":100,"max_celsius":900,"atmospheres":["argon"],"capacity":10}`
+    larger = lab.boss.put("/furnaces/tube", required)
+    expect larger.int_at("capacity") == 10 and larger.json_at("in_service") == "false"
+    expect larger.json_at("cooling_per_minute") == "2.00"
+
+    changes = `:10,"in_service":true,"cooling_per_minute":null}`
+    quenching = lab.boss.put("/furnaces/tube", required.replace(":10}", changes))
+    expect quenching.json_at("in_service") == "true" and not quenching.contains("cooling")
+    for saved in [larger, quenching] {
+      expect saved.json_at("tolerance_celsius") == "2.00"
+      expect saved.json_at("heating_per_minute") == "10.00"
+    }
+
+    new = lab.boss.put("/furnaces/box", required)
+    expect new.status() == 201 and new.json_at("in_service") == "true"
+    expect new.json_at("tolerance_celsius") == "0.00" and not new.contains("per_minute")
+  })
+}
+
 test "a load keeps the rates that its furnace had at the claim" with scenarios {
   with_lab(lab => {
     lab.refit_tube()
