@@ -759,6 +759,51 @@ test "saving a furnace keeps the settings that are left out" with scenarios {
   })
 }
 
+table OptionalSetting | low: Str | high: Str  | may_be_null: Bool {
+  tolerance_celsius   | "0.00"   | "999.99"   | false
+  in_service          | "false"  | "true"     | false
+  heating_per_minute  | "0.01"   | "10000.00" | true
+  cooling_per_minute  | "0.07"   | "9999.99"  | true
+}
+
+type Sending = left_out | null | low | high
+
+test "a furnace has the last value that was accepted for each setting" (saves: [[Sending; 4]; 8])
+    with scenarios {
+  with_server(() => {
+    boss = log_in("boss")
+    expect boss.put("/furnaces/tube", tube).status() == 201
+    var expected: List<Text> = ["0.00", "true", "null", "null"]
+    for save in saves {
+      var fields = "", if_accepted = copy expected, is_refused = false
+      for at, setting in OptionalSetting.all {
+        if_accepted[at] = match save[at] {
+          :left_out => continue
+          :null => "null"
+          :low => setting.low
+          :high => setting.high
+        }
+
+        fields += ",\"{setting.name}\":{if_accepted[at]}"
+        if save[at] is :null and not setting.may_be_null { is_refused = true }
+      }
+
+      reply = boss.put("/furnaces/tube", tube.replace(":3", ":3{fields}"))
+      expect reply.status() == if is_refused { 400 } else { 200 }
+      if not is_refused { expected = if_accepted }
+
+      listed = boss.get("/furnaces")
+      expect expected == OptionalSetting.all.map(setting => {
+        if listed.contains(setting.name) {
+          listed.json_at("furnaces.0.{setting.name}")
+        } else {
+          "null"
+        }
+      })
+    }
+  })
+}
+
 test "a load keeps the rates that its furnace had at the claim" with scenarios {
   with_lab(lab => {
     lab.refit_tube()
