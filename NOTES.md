@@ -21,6 +21,7 @@
 18. A change of duration earns my sample no minutes.
 19. No log advances my sample if its step's minutes and lost minutes are over its maximum.
 20. A log that I send to a load is either judged or refused.
+21. Saving an existing furnace changes only what I sent.
 
 ## Other rules
 - A duration is a range, `min_minutes` to `max_minutes`. Equal numbers ask for an exact time, which leaves no room for a ramp.
@@ -34,7 +35,6 @@
 - The search for the fullest load has a budget. If that runs out, the load is the best one found, no other waiting sample could be added to it, and it has `is_fullest: false`. In trials that took hundreds of waiting samples in 40 or more alloys, or thousands of samples whose limits were chosen to defeat it. With rates, some queues of 10,000 samples in 20 alloys did too.
 - A setting has the shortest time that suits the whole load. Its temperature is halfway between the lowest and highest hundredth of a degree that suit the load for that time.
 - A setting only suits a sample if its minutes plus the sample's ramp are within what's left of `max_minutes`. A ramp never shortens a setting's time.
-- A rate that's sent as null is left out.
 - A setting stays the furnace's `tolerance_celsius` inside each sample's range. With the default of 0, it can be right on a limit.
 - A sample takes one of a furnace's places, however many springs it has.
 - A request that no furnace can run is accepted, and waits until one can.

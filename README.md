@@ -48,7 +48,7 @@ Bodies are JSON. Everyone who is signed in may use every GET. A write that repea
 | `POST /password` | anyone signed in | `{old_password, password}` gets a new `token` |
 | `POST /people` | manager | Adds `{name, password, role}`, a `metallurgist` or a `technician` |
 | `DELETE /people/:id` | manager | Disables an account for good |
-| `PUT /furnaces/:name` | manager | Saves `{min_celsius, max_celsius, atmospheres, capacity}`, with `tolerance_celsius` and `in_service`. Left out, those become 0 and true, whatever they were. `heating_per_minute` and `cooling_per_minute` are removed if they're left out |
+| `PUT /furnaces/:name` | manager | Saves `{min_celsius, max_celsius, atmospheres, capacity}`, and any of `tolerance_celsius`, `in_service`, `heating_per_minute` and `cooling_per_minute`. An existing furnace keeps those that are left out, and a new one gets 0, true and no rates. Send a rate as null to remove it |
 | `POST /alloys` | metallurgist | Adds `{name, incompatible_with}` |
 | `PUT /alloys/:name/incompatible/:other` | metallurgist | Keeps two alloys apart, and lists the `running_loads` that already have both |
 | `DELETE /alloys/:name/incompatible/:other` | manager | Lets them share again |
@@ -177,6 +177,7 @@ When memory or the disk is full, writes get 507 and save nothing, and reads go o
 - What a history says of events other than decisions and changes of duration, and their order. So it's only tested that the last judgment there names the load that held the sample.
 - Which requests get 400, which refusal a change of duration gets, and that an accepted one adds exactly one event.
 - That each route that writes to a load either judges a log that it's sent or refuses it.
+- That saving an existing furnace changes only what was sent.
 - Signing in, that only a metallurgist requests a sample or adds an alloy or an incompatibility, and that only a leaver's sample is handed over.
 - What happens with simultaneous requests, crashes and disk faults.
 - The largest sizes, in test/run.stet. A claim on a queue of 10,000 took about 0.25 s at worst.

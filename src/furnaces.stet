@@ -28,10 +28,24 @@ fn list(_: SignedIn<Text>, request: Request) -> FurnaceList {
   })
 }
 
-// A load that's already running keeps its setting, its rates and its samples.
-fn save(caller: Staff<Text>, request: Request, name: Code, furnace: Furnace) -> Response {
+// The body is read twice: as a new furnace, which needs every required field, and as changes to an
+// existing one. A load that's already running keeps its setting, its rates and its samples.
+fn save(
+  caller: Staff<Text>,
+  request: Request,
+  name: Code,
+  new: Furnace,
+  changes: http.Later<http.Patch<Furnace>>,
+) -> Response {
   database.write(request, caller, (state, _) => {
     status: u16 = if state.furnaces.has(name) { 200 } else { 201 }
+    furnace = if state.furnaces.get(name) is some(saved) {
+      // allow(mass-assignment): a manager may change every field of a furnace.
+      changes.read().applied_to(saved)
+    } else {
+      new
+    }
+
     state.furnaces.put(name, furnace)
     http.json_of(status, view(state, name, furnace))
   })

@@ -713,8 +713,14 @@ fn tube_with(more: Str = heats + cools) -> Text {
     + "}"
 }
 
+// This removes any rate that `more` doesn't give.
 fn Lab.refit_tube(self, more: Str = heats + cools) {
-  expect @boss.put("/furnaces/tube", tube_with(more)).status() == 200
+  var fields: Text = more
+  for rate in ["heating_per_minute", "cooling_per_minute"] {
+    if not more.contains(rate) { fields += ",\"{rate}\":null" }
+  }
+
+  expect @boss.put("/furnaces/tube", tube_with(fields)).status() == 200
 }
 
 test "a furnace may have either rate, from 0.01 to 10,000" with scenarios {
@@ -753,6 +759,7 @@ test "saving a furnace keeps the settings that are left out" with scenarios {
       expect saved.json_at("heating_per_minute") == "10.00"
     }
 
+    expect lab.boss.put("/furnaces/tube", `{"capacity":10}`).status() == 400
     new = lab.boss.put("/furnaces/box", required)
     expect new.status() == 201 and new.json_at("in_service") == "true"
     expect new.json_at("tolerance_celsius") == "0.00" and not new.contains("per_minute")
@@ -1411,8 +1418,10 @@ fn Lab.refit_at_random(self, edit rng: random.Rng) -> ModelFurnace {
   (heating, cooling) = ([0, 1, 6][rng.below(3)], [0, 3, 12][rng.below(3)])
   furnace = ModelFurnace { heating, cooling, tolerance: if rng.below(2) == 0 { 2 } else { 0 } }
   var fields = ",\"tolerance_celsius\":{furnace.tolerance}"
-  if heating > 0 { fields += ",\"heating_per_minute\":{60 / heating}" }
-  if cooling > 0 { fields += ",\"cooling_per_minute\":{60 / cooling}" }
+  for (rate, seconds) in [("heating_per_minute", heating), ("cooling_per_minute", cooling)] {
+    fields += if seconds > 0 { ",\"{rate}\":{60 / seconds}" } else { ",\"{rate}\":null" }
+  }
+
   expect @boss.put("/furnaces/tube", tube.replace(":3", ":3{fields}")).status() == 200
   furnace
 }
