@@ -1357,6 +1357,36 @@ test "a new password shuts out whoever knew the first" with scenarios {
   })
 }
 
+fn start_with_manager(name: Str) {
+  start(["MANAGER_NAME={name}", "MANAGER_PASSWORD={name} password"])
+}
+
+// `at` is the person's position in the list of people.
+fn disable(by: TestClient, at: Int) -> Reply {
+  by.delete("/people/{by.get("/people").text_at("people.{at}.id")}")
+}
+
+test "a new manager shuts out one who has left" with scenarios {
+  with_server(() => {
+    boss = log_in("boss")
+    start_with_manager("chief")
+    chief = log_in("chief")
+    expect boss.put("/furnaces/tube", tube).status() == 201
+    for manager in [boss, chief] {
+      refusal = disable(manager, 1)
+      expect refusal.status() == 403 and refusal.text_at("error") == "outranked"
+    }
+
+    expect disable(chief, 0).status() == 204
+    for is_restarted in [false, true] {
+      if is_restarted { start_with_manager("boss") }
+      expect boss.get("/people").status() == 401
+      expect try_log_in("boss", "boss password").text_at("error") == "shut_out"
+      expect chief.get("/people").json_at("people.0.disabled") == "true"
+    }
+  })
+}
+
 fn hand_over(by: TestClient, id: Str, to: Str) -> Reply {
   by.post("/samples/{id}/handover", json.object().put("metallurgist", to).finish())
 }
