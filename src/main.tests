@@ -1387,6 +1387,37 @@ test "a new manager shuts out one who has left" with scenarios {
   })
 }
 
+type Manager = boss | chief | head | dean
+
+test "whatever names it's started with, a manager can disable just those who were added earlier" (
+  starts: [Manager; 5],
+  attempts: [(Manager, Manager); 8],
+) with scenarios {
+  with_server(() => {
+    var added: List<Manager> = [:boss]
+    for manager in starts {
+      start_with_manager(manager.name)
+      added.push_unique(manager)
+    }
+
+    managers = added.map(manager => log_in(manager.name))
+    var disabled = Set<Int>()
+    for (by, target) in attempts {
+      (some(by_at), some(target_at)) = (added.find(by), added.find(target)) else continue
+      if disabled.has(by_at) { continue }
+      expect disable(managers[by_at], target_at).status()
+        == if target_at < by_at { 204 } else { 403 }
+      if target_at < by_at { disabled.add(target_at) }
+    }
+
+    for at, manager in managers {
+      status = if disabled.has(at) { 401 } else { 201 }
+      expect manager.put("/furnaces/{manager.name}", tube).status() == status
+      expect add_person(manager, "{manager.name}-technician", "technician").status() == status
+    }
+  })
+}
+
 fn hand_over(by: TestClient, id: Str, to: Str) -> Reply {
   by.post("/samples/{id}/handover", json.object().put("metallurgist", to).finish())
 }
