@@ -47,7 +47,7 @@ Bodies are JSON. Everyone who is signed in may use every GET. A write that repea
 | `POST /login`, `POST /logout` | anyone | `{name, password}` gets a bearer `token` |
 | `POST /password` | anyone signed in | `{old_password, password}` gets a new `token` |
 | `POST /people` | manager | Adds `{name, password, role}`, a `metallurgist` or a `technician` |
-| `DELETE /people/:id` | manager | Disables an account for good |
+| `DELETE /people/:id` | manager | Disables an account for good. See Replacing a manager |
 | `PUT /furnaces/:name` | manager | Saves `{min_celsius, max_celsius, atmospheres, capacity}`, and any of `tolerance_celsius`, `in_service`, `heating_per_minute` and `cooling_per_minute`. An existing furnace keeps those that are left out, and a new one gets 0, true and no rates. Send a rate as null to remove it |
 | `POST /alloys` | metallurgist | Adds `{name, incompatible_with}` |
 | `PUT /alloys/:name/incompatible/:other` | metallurgist | Keeps two alloys apart, and lists the `running_loads` that already have both |
@@ -123,6 +123,14 @@ A sample is held as `overheated` for the first of these causes that applies, and
 
 Canceling a load more than 10 minutes after its `claimed_at` gets 409 `too_late_to_cancel`. Return its log, or report it lost. If it was never heated, a cold log ends it: one reading below its samples' ranges is enough, and its samples wait again with the minutes that they had.
 
+## Replacing a manager
+
+1. Restart the service with a `MANAGER_NAME` that nobody has had, and that person's `MANAGER_PASSWORD`. This adds a manager. A name that's been used before changes nothing, so it neither resets a password nor brings back a disabled account.
+2. The new manager logs in, finds the old one's id in `GET /people`, and sends `DELETE /people/:id`. That ends the old manager's sessions, and they can't log in again.
+3. Anyone who still has the password that the old manager chose for them should change it.
+
+A manager can disable any manager who was added before them. Disabling themselves or a later one gets 403 `outranked`. Managers who were added by a version without this rule count as added together, so they can't disable each other, and a new one can disable any of them. In every other way, all managers can do the same.
+
 ## Running out of room
 
 Records are kept for good, with no quota, and all but the logs are in memory. The environment variable `STET_MEMORY` sets the limit, which is otherwise the container's or the machine's. With `STET_MEMORY=256M`, about 38,000 ordinary loads fit, which is roughly 150,000 for each GB. Each of those had 8 new samples of one step and a log of 121 readings, and the data folder came to 350 MB. Larger loads take more, and so does each claim that's canceled: 80 to 180 KB for 200 samples.
@@ -178,6 +186,6 @@ When memory or the disk is full, writes get 507 and save nothing, and reads go o
 - Which requests get 400, which refusal a change of duration gets, and that an accepted one adds exactly one event.
 - That each route that writes to a load either judges a log that it's sent or refuses it.
 - That saving an existing furnace changes only what was sent.
-- Signing in, that only a metallurgist requests a sample or adds an alloy or an incompatibility, and that only a leaver's sample is handed over.
+- Signing in, who may disable whom, that only a metallurgist requests a sample or adds an alloy or an incompatibility, and that only a leaver's sample is handed over.
 - What happens with simultaneous requests, crashes and disk faults.
 - The largest sizes, in test/run.stet. A claim on a queue of 10,000 took about 0.25 s at worst.

@@ -4,7 +4,7 @@ import server/account
 import server/http { Anyone, Created, NoLimit, Reply, Request, Response, SignedIn, Staff }
 import server/members
 import server/verbs { Verbs }
-import ./state { database, Role }
+import ./state { database, manager_rank, Role }
 
 pub fn add_routes(edit router: http.Router<Text>) {
   router.write("POST /logout", log_out)
@@ -17,6 +17,13 @@ pub fn add_routes(edit router: http.Router<Text>) {
     group.write("POST /people", add_person)
     group.write("POST /password", change_password)
   })
+}
+
+// A manager can only disable people of a lower rank, so each new one is ranked above everyone else.
+// A name that's already in use keeps its rank.
+pub fn add_manager_from_env() {
+  rank = database.members().list().items.map(member => member.role + 1).max() else manager_rank
+  members.add_admin_from_env("MANAGER_NAME", "MANAGER_PASSWORD", database, rank)
 }
 
 // server/members limits this itself.

@@ -40,7 +40,7 @@ fn main() {
   // Check the settings first, since opening the data may upgrade it, and that can't be undone.
   http_config.validate(host)
   with saved_state.Store = saved_state_disk.open(database) {
-    members.add_admin_from_env("MANAGER_NAME", "MANAGER_PASSWORD", database, manager_rank)
+    accounts.add_manager_from_env()
     cores.each(config.core_count(port), _ => {
       http.serve(
         host,

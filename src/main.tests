@@ -1418,6 +1418,37 @@ test "whatever names it's started with, a manager can disable just those who wer
   })
 }
 
+// Earlier versions gave every manager the same rank.
+fn add_older_managers() {
+  with saved_state.Store = saved_state_disk.open(database) {
+    members.add_admin_from_env("FIRST", "FIRST_PASSWORD", database, role: 1)
+    members.add_admin_from_env("SECOND", "SECOND_PASSWORD", database, role: 1)
+  }
+}
+
+fn main_with_older_managers() -> u8 {
+  add_older_managers() catch _ { return 1 }
+  main()
+}
+
+test "managers from older data can't disable each other, and a new one can disable both"
+    with scenarios {
+  older: List<Str> = [
+    "FIRST=boss",
+    "FIRST_PASSWORD=boss password",
+    "SECOND=head",
+    "SECOND_PASSWORD=head password",
+  ]
+  scenarios.run(main_with_older_managers, settings: older, () => {
+    start_with_manager("head")
+    expect disable(log_in("head"), 0).text_at("error") == "outranked"
+    expect disable(log_in("boss"), 1).text_at("error") == "outranked"
+
+    start_with_manager("chief")
+    for at in 0..2 { expect disable(log_in("chief"), at).status() == 204 }
+  })
+}
+
 fn hand_over(by: TestClient, id: Str, to: Str) -> Reply {
   by.post("/samples/{id}/handover", json.object().put("metallurgist", to).finish())
 }

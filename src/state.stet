@@ -13,7 +13,7 @@ import ./lab/sample { Run, Sample, Status }
 import ./lab/setting { Setting }
 import ./lab/temperature_log { Readings }
 
-// The library's rank for a manager's account. Everyone else has 0, and a Role.
+// The library's rank for a manager's account is at least this. Everyone else has 0, and a Role.
 pub const manager_rank = 1
 
 pub type Role = metallurgist | technician
