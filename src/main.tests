@@ -173,6 +173,20 @@ test "requests queue in order, and only their metallurgist withdraws one" with s
   })
 }
 
+test "a list refuses a filter that it doesn't have" with scenarios {
+  with_lab(lab => {
+    id = request(lab.mia, [step()])
+    for (path, name) in [
+      ("/loads?status=running", "status"),
+      ("/samples?metallurgist=x", "metallurgist"),
+      ("/samples/:id/history?status=held", "status"),
+    ] {
+      refusal = lab.mia.get(path.replace(":id", id))
+      expect refusal.status() == 400 and refusal.text_at("message").starts_with("{name}: ")
+    }
+  })
+}
+
 fn Lab.claim_work(self, furnace: Str = "tube") -> Reply {
   @tom.post("/furnaces/{furnace}/claim", "")
 }
