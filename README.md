@@ -66,7 +66,7 @@ Bodies are JSON. Everyone who is signed in may use every GET. A write that repea
 | `GET /samples/:id/furnaces` | | Lists every furnace as `{name, can_run}`, with a `reason` if it can't. A sample that isn't waiting gets 409 `not_waiting` |
 | `GET /loads`, `/loads/:id`, `/loads/:id/log` | | Newest first |
 
-A held sample shows `held_by`, the id of the load that held it. Samples, histories and loads come in pages: pass `?limit=` (up to 200), and a reply's `next` as `?from=`. The atmospheres are `air`, `vacuum`, `argon`, `helium`, `nitrogen`, `hydrogen` and `forming_gas`.
+A held sample shows `held_by`, the id of the load that held it. Samples, histories and loads come in pages: pass `?limit=` (up to 200), and a reply's `next` as `?from=`. A query parameter that one of those lists doesn't take gets 400 `unknown_name`, with its name in `field`. The atmospheres are `air`, `vacuum`, `argon`, `helium`, `nitrogen`, `hydrogen` and `forming_gas`.
 
 ## Ramps
 

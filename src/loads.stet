@@ -58,6 +58,7 @@ data Wanted is http.Query { from: Text = "", limit: PageSize = paging.usual_size
 data LoadList is Json { loads: List<LoadView>, next: Text? }
 
 fn list(_: SignedIn<Text>, request: Request, wanted: Wanted) -> LoadList {
+  paging.refuse_unknown_parameters(request)
   database.read(request, state => {
     page =
       state.loads.all().reversed().page(wanted.from, wanted.limit, (id, load) => view(id, load))

@@ -62,6 +62,7 @@ data SampleList is Json { samples: List<SampleView>, next: Text? }
 
 // The oldest come first, so the waiting ones are in the order of the queue.
 fn list(_: SignedIn<Text>, request: Request, wanted: Wanted) -> SampleList {
+  paging.refuse_unknown_parameters(request, filters: ["status"])
   database.read(request, state => {
     page = if wanted.status is some(status) {
       rows = state.samples.all_with_key(it => it.status, status.name)
@@ -82,6 +83,7 @@ data HistoryWanted is http.Query { from: Text = "", limit: PageSize = paging.usu
 data History is Json { history: List<Entry>, next: Text? }
 
 fn show_history(_: SignedIn<Text>, request: Request, id: Str, wanted: HistoryWanted) -> History {
+  paging.refuse_unknown_parameters(request)
   database.read(request, state => {
     if not state.samples.has(id) { fail error.not_found() }
     page = state.history.all().under(id).page(wanted.from, wanted.limit, (_, entry) => entry)
