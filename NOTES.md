@@ -55,6 +55,8 @@
 - A new incompatibility, or a change to a furnace, applies from the next claim. It doesn't stop a load that's running, whose samples are judged as usual. Only whoever declared the incompatibility is told of that load.
 - A manager's own account can't decide about a sample. But they choose each person's first password, and can act as that person until it's changed.
 - A manager may hand over any sample of a disabled metallurgist, even a held one, and its new metallurgist then decides. So a manager could disable someone, add an account and decide from it. The history shows the handover.
+- When a manager is disabled, the people whom they added or disabled stay as they are.
+- Only the lists that come in pages refuse a query parameter that they don't take, even an empty one. Other routes ignore their query.
 - A log with a third decimal or over 100,000 readings is refused, and never rounded or thinned.
 - A treatment may be below room temperature, and a warm first reading overheats it like any other.
 - Records are kept for good, with no quota on them. One metallurgist may take the whole queue.

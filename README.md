@@ -70,7 +70,7 @@ A held sample shows `held_by`, the id of the load that held it. Samples, histori
 
 ## Ramps
 
-Springs are in range while a furnace heats and cools. To plan for that, give the furnace `heating_per_minute` and `cooling_per_minute`, in degrees from 0.01 to 10,000. One that's left out takes no time, as in a quench. **Leave both off a furnace for cold treatments,** since ramps assume that a run starts and ends below a sample's range. A load shows the rates that its furnace had at the claim, and is judged by them.
+Springs are in range while a furnace heats and cools. To plan for that, give the furnace `heating_per_minute` and `cooling_per_minute`, in degrees from 0.01 to 10,000. A rate that it doesn't have takes no time, as in a quench. **Leave both off a furnace for cold treatments,** since ramps assume that a run starts and ends below a sample's range. A load shows the rates that its furnace had at the claim, and is judged by them.
 
 A sample's rise is the setting's temperature, plus the furnace's tolerance, minus its step's `min_celsius`. Its ramp is the rise divided by each rate, added exactly and then rounded up to whole minutes. A setting only suits it if the setting's minutes plus that ramp are within what's left of `max_minutes`. A ramp never shortens a setting's time, so a tight request gets a cooler setting, or fewer companions. Each place shows its `ramp_minutes`.
 
@@ -149,7 +149,7 @@ When memory or the disk is full, writes get 507 and save nothing, and reads go o
 - A sample is `in_load` exactly when a running load has it, and no two running loads share a sample or a furnace. This holds of any data that began empty and was only changed by this version. Data from before isn't scanned.
 - A load is judged exactly when a log is saved for it. That log counts for exactly its whole minutes inside each sample's range, and never for more time than it shows there. Nothing else adds minutes.
 - A log holds a sample exactly when one of the four causes under Logs applies. Otherwise the sample advances one step if it has enough minutes, and waits for more if it doesn't. The load records that verdict and cause, the log's `unlogged_seconds`, the sample's `unseen_seconds` at the rates of the claim, and its `lost_minutes`.
-- A log adds all its other seconds in range to a sample's lost ones. Only a decision or the end of the step clears those, and each always does.
+- A log's seconds in range that earn no whole minute are all added to the sample's lost seconds. Only a decision or the end of the step clears those, and each always does.
 - A log holds any sample whose minutes and lost minutes come to more than its `max_minutes`.
 - A canceled load's samples wait again, and a lost log holds them, on the same step with the same minutes.
 - A load's `claimed_at` is the time of its claim. More than 10 minutes later, it only ends by its log or by a lost log.
@@ -174,7 +174,7 @@ When memory or the disk is full, writes get 507 and save nothing, and reads go o
 - Its metallurgist's decision is refused only if the sample isn't held, or it names another load, or it would resume a step that has all its minutes.
 - A change of duration is refused exactly when a 404, 403 or 409 under Changing a duration applies. Otherwise it saves the limits that it's given. It ends the step exactly when the sample was waiting on that step and already had the new `min_minutes`.
 
-**Where the proofs stop.** They assume that the store works as its authors say. They cover calls that return, so a request could still panic or run into a limit, and then saves nothing. They don't see requests or replies. "Oldest" means the lowest id. What suits a sample is defined by `Setting.suits`, a whole minute by `whole_minutes`, a gap by `seconds_in_gaps` and the time to heat and cool by `Rates.take_over`, so those four are worth reading.
+**Where the proofs stop.** They assume that the store works as its authors say. They cover calls that return, so a request could still panic or run into a limit, and then saves nothing. They don't see requests or replies. "Oldest" means the lowest id. What suits a sample is defined by `Setting.suits`, time in range by `seconds_inside`, a whole minute by `whole_minutes`, a gap by `seconds_in_gaps` and the time to heat and cool by `Rates.take_over`, so those five are worth reading.
 
 **Checked before each change is saved:** the limits on the number of furnaces, alloys and waiting samples, which aren't proved. Most of the first list is checked again then, too. Three parts rest on their proofs alone: that the oldest request leads a load, the count of a log's minutes and its lost and unseen seconds, and that new limits suit a step's minutes and its running load.
 

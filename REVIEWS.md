@@ -1,5 +1,7 @@
 # Reviews
 
+Items 2, 5, 11 and 13, and the filters in item 14, have since been fixed. The owner has settled item 1 as built, and left the other gaps as they are.
+
 ## 2027-01-08, at 01dddf4
 
 **No bug found.** All of this was tried on the built server:
