@@ -41,8 +41,10 @@ pub fn time_inside(readings: Readings, step: Step) -> TimeInside {
     // `stretch` is the one that's still going, and the other two cover those that have ended.
     invariant minutes + stretch / 60 == whole_minutes(readings[..i], step)
     invariant minutes >= 0 and lost_seconds >= 0 and stretch >= 0
-    invariant minutes * 60 + lost_seconds + stretch == seconds_inside(readings[..i], step)
     invariant minutes * 60 + stretch <= readings[i - 1].second - readings[0].second
+
+    // Every second in range has been earned, or lost, or is in that stretch.
+    invariant minutes * 60 + lost_seconds + stretch == seconds_inside(readings[..i], step)
 
     (earlier, later) = (readings[i - 1], readings[i])
     seconds = later.second - earlier.second
