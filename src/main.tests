@@ -6,6 +6,7 @@ import tasks
 import server/access_test { Customer }
 import server/request_search
 import server/scenarios { Reply, TestClient, anonymous, as_user, kill, move_clock, start }
+import ./lab/fixtures { aging, annealing, step, tempering }
 import ./lab/sample { Decision, Judgment, Status }
 import ./lab/temperature_log { Reading, Second }
 import ./lab/treatment { Atmosphere, Celsius, Degrees, Minutes, Step }
@@ -97,20 +98,6 @@ test "a saved alloy can't be made incompatible with itself" with scenarios {
   })
 }
 
-fn step(
-  celsius: (Celsius, Celsius) = (300, 320),
-  minutes: (Minutes, Minutes) = (60, 90),
-  atmosphere: Atmosphere = :argon,
-) -> Step {
-  Step {
-    min_celsius: celsius.0,
-    max_celsius: celsius.1,
-    min_minutes: minutes.0,
-    max_minutes: minutes.1,
-    atmosphere,
-  }
-}
-
 fn try_request(by: TestClient, steps: List<Step>, alloy: Str) -> Reply {
   sample = json.object().put("label", "{by.name}'s springs").put("alloy", alloy).put("steps", steps)
   by.post("/samples", sample.finish())
@@ -144,11 +131,11 @@ fn Lab.progress(self, id: Str) -> Text {
 
 test "a request needs a metallurgist, a known alloy and steps that make sense" with scenarios {
   with_lab(lab => {
-    expect try_request(lab.tom, [step()], "cube").status() == 403
-    expect try_request(lab.mia, [step()], "brass").text_at("error") == "unknown_alloy"
+    expect try_request(lab.tom, [aging], "cube").status() == 403
+    expect try_request(lab.mia, [aging], "brass").text_at("error") == "unknown_alloy"
     expect try_request(lab.mia, [], "cube").status() == 400
 
-    good = `{"label":"a","alloy":"cube","steps":[` + json.encode(step()) + "]}"
+    good = `{"label":"a","alloy":"cube","steps":[` + json.encode(aging) + "]}"
     for (right, wrong) in [("300", "321"), ("60", "91"), ("60", "0"), ("argon", "smoke")] {
       expect lab.mia.post("/samples", good.replace(right, wrong)).status() == 400
     }
@@ -159,7 +146,7 @@ test "a request needs a metallurgist, a known alloy and steps that make sense" w
 
 test "requests queue in order, and only their metallurgist withdraws one" with scenarios {
   with_lab(lab => {
-    ids = List.filled_by(3, _ => request(lab.mia, [step()]))
+    ids = List.filled_by(3, _ => request(lab.mia, [aging]))
     max = hire(lab.boss, "max", "metallurgist")
     expect max.post("/samples/{ids[0]}/withdraw", "").status() == 403
     expect lab.mia.post("/samples/{ids[0]}/withdraw", "").text_at("status") == "withdrawn"
@@ -175,7 +162,7 @@ test "requests queue in order, and only their metallurgist withdraws one" with s
 
 test "a list refuses a filter that it doesn't have" with scenarios {
   with_lab(lab => {
-    id = request(lab.mia, [step()])
+    id = request(lab.mia, [aging])
     for (path, name) in [
       ("/loads?status=running", "status"),
       ("/samples?metallurgist=x", "metallurgist"),
@@ -193,7 +180,7 @@ test "every list that comes in pages names any parameter that it doesn't take" (
     with scenarios {
   if name is "from" | "limit" { return }
   with_lab(lab => {
-    id = request(lab.mia, [step()])
+    id = request(lab.mia, [aging])
     for (method, pattern) in scenarios.served_routes() {
       path = pattern.replace(":id", id)
       has_pages = method == "GET" and lab.mia.get("{path}?limit=0").status() == 400
@@ -222,8 +209,8 @@ fn samples_in(load: Reply) -> List<Text> {
 test "a claim fills a free furnace, and canceling it restores the queue" with scenarios {
   with_lab(lab => {
     expect lab.claim_work().status() == 204
-    oldest = request(lab.mia, [step()])
-    copper = request(lab.mia, [step()], "cube")
+    oldest = request(lab.mia, [aging])
+    copper = request(lab.mia, [aging], "cube")
     hotter = request(lab.mia, [step((310, 340), (75, 120))])
     expect lab.mia.post("/furnaces/tube/claim", "").status() == 403
     expect lab.claim_work("kiln").status() == 404
@@ -246,7 +233,7 @@ test "a claim fills a free furnace, and canceling it restores the queue" with sc
 
 test "a claim passes over one awkward sample to serve two others" with scenarios {
   with_lab(lab => {
-    steps = [step((300, 400)), step((390, 400)), step(), step()]
+    steps = [step((300, 400)), step((390, 400)), aging, aging]
     ids = steps.map(only => request(lab.mia, [only]))
     load = lab.claim_work()
     expect samples_in(load) == [ids[0], ids[2], ids[3]] and load.json_at("is_fullest") == "true"
@@ -258,7 +245,7 @@ test "a claim keeps the furnace's tolerance inside each sample's range" with sce
     straying = tube.replace(":3", `:3,"tolerance_celsius":2`)
     expect lab.boss.put("/furnaces/tube", straying).status() == 200
 
-    ids = [step(), step((316.01, 340)), step((316, 340))].map(only => request(lab.mia, [only]))
+    ids = [aging, step((316.01, 340)), step((316, 340))].map(only => request(lab.mia, [only]))
     load = lab.claim_work()
     expect samples_in(load) == [ids[0], ids[2]] and load.json_at("setting.celsius") == "318.00"
   })
@@ -266,7 +253,7 @@ test "a claim keeps the furnace's tolerance inside each sample's range" with sce
 
 test "a furnace that's out of service gets no work" with scenarios {
   with_lab(lab => {
-    _ = request(lab.mia, [step()])
+    _ = request(lab.mia, [aging])
     expect lab.boss.put("/furnaces/tube", tube.replace(":3", `:3,"in_service":false`)).status()
       == 200
     expect lab.claim_work().text_at("error") == "out_of_service"
@@ -277,7 +264,7 @@ test "a new incompatibility names the running loads, and splits the waiting samp
     with scenarios {
   with_lab(lab => {
     expect add_alloy(lab.mia, "steel").status() == 201
-    ids = ["steel", "cube"].map(alloy => request(lab.mia, [step()], alloy))
+    ids = ["steel", "cube"].map(alloy => request(lab.mia, [aging], alloy))
     load = lab.claim_work().text_at("id")
     expect lab.mia.put("/alloys/cube/incompatible/steel", "").text_at("running_loads.0") == load
     expect lab.tom.post("/loads/{load}/cancel", "").status() == 200
@@ -288,7 +275,7 @@ test "a new incompatibility names the running loads, and splits the waiting samp
 test "a new alloy is kept from every alloy on its list" with scenarios {
   with_lab(lab => {
     expect add_alloy(lab.mia, "steel", ["cube", "nivarox"]).status() == 201
-    ids = ["steel", "cube", "nivarox"].map(alloy => request(lab.mia, [step()], alloy))
+    ids = ["steel", "cube", "nivarox"].map(alloy => request(lab.mia, [aging], alloy))
     expect samples_in(lab.claim_work()) == [ids[0]]
 
     // A load that has only one of a pair isn't a worry.
@@ -299,7 +286,7 @@ test "a new alloy is kept from every alloy on its list" with scenarios {
 test "claims at the same time never share a furnace or a sample" with scenarios {
   with_lab(lab => {
     expect lab.boss.put("/furnaces/box", tube).status() == 201
-    ids = List.filled_by(5, _ => request(lab.mia, [step()]))
+    ids = List.filled_by(5, _ => request(lab.mia, [aging]))
     furnaces = ["tube", "tube", "box"]
     replies = simulate(only: [], () => tasks.map_index(3, i => lab.claim_work(furnaces[i])))
     expect replies.map(reply => reply.status()).sorted() == [201, 201, 409]
@@ -323,7 +310,7 @@ test "one log gives three samples three different verdicts" with scenarios {
     short = request(lab.mia, [step((300, 330), (60, 90))])
     enough = request(lab.mia, [step((300, 330), (45, 90)), step(atmosphere: :vacuum)])
     delicate = request(lab.mia, [step((300, 320), (45, 90))])
-    younger = request(lab.mia, [step()], "cube")
+    younger = request(lab.mia, [aging], "cube")
 
     load = lab.return_log(lab.claim_work(), steady_log(325, 50))
     expect load.json_at("places.0.judgment") == `{"verdict":"needs_more_time","minutes":50}`
@@ -352,7 +339,7 @@ test "one log gives three samples three different verdicts" with scenarios {
 
 test "a gap in a log earns nothing, and the load shows it" with scenarios {
   with_lab(lab => {
-    id = request(lab.mia, [step()])
+    id = request(lab.mia, [aging])
     log = `{"readings":[{"second":0,"celsius":310},{"second":3600,"celsius":315}]}`
     expect lab.return_log(lab.claim_work(), log).json_at("log")
       == `{"peak_celsius":315.00,"unlogged_seconds":3600}`
@@ -362,7 +349,7 @@ test "a gap in a log earns nothing, and the load shows it" with scenarios {
 
 test "a log that's empty, out of order or impossible is refused" with scenarios {
   with_lab(lab => {
-    id = request(lab.mia, [step()])
+    id = request(lab.mia, [aging])
     load = lab.claim_work()
     for readings in [
       "",
@@ -382,7 +369,7 @@ test "a log that's empty, out of order or impossible is refused" with scenarios 
 
 test "a log that's sent twice at once counts once" with scenarios {
   with_lab(lab => {
-    id = request(lab.mia, [step()])
+    id = request(lab.mia, [aging])
     load = lab.claim_work()
     statuses = simulate(only: [], () => {
       tasks.map_index(2, _ => lab.return_log(load, steady_log(310, 30)).status())
@@ -395,7 +382,7 @@ test "a log that's sent twice at once counts once" with scenarios {
 
 test "of a hot log and a cancellation at the same time, just one ends the load" with scenarios {
   with_lab(lab => {
-    id = request(lab.mia, [step()])
+    id = request(lab.mia, [aging])
     load = lab.claim_work().text_at("id")
     calls = [("log", steady_log(321, 1)), ("cancel", "")]
     statuses = simulate(only: [], () => {
@@ -410,7 +397,7 @@ test "of a hot log and a cancellation at the same time, just one ends the load" 
 
 test "a sample that's withdrawn as it's claimed goes just one way" with scenarios {
   with_lab(lab => {
-    id = request(lab.mia, [step()])
+    id = request(lab.mia, [aging])
     statuses = simulate(only: [], () => tasks.map_index(2, i => {
       reply = if i == 0 { lab.claim_work() } else { lab.mia.post("/samples/{id}/withdraw", "") }
       reply.status()
@@ -425,7 +412,7 @@ test "a sample that's withdrawn as it's claimed goes just one way" with scenario
 test "whatever fails, an acknowledged log is kept, and a retry counts it once" with scenarios {
   set_time_limit(5m)
   with_lab(lab => {
-    ids = List.filled_by(2, _ => request(lab.mia, [step()]))
+    ids = List.filled_by(2, _ => request(lab.mia, [aging]))
     path = "/loads/{lab.claim_work().text_at("id")}/log"
     (tom, log) = (lab.tom.with_header("idempotency-key", "log"), steady_log(310, 30))
     reply = simulate(() => tom.post(path, log))
@@ -460,7 +447,7 @@ fn Lab.decide(self, id: Str, decision: Str) -> Reply {
 
 test "an overheated sample waits for its own metallurgist" with scenarios {
   with_lab(lab => {
-    id = request(lab.mia, [step(), step()])
+    id = request(lab.mia, [aging, aging])
     expect lab.decide(id, "advance").text_at("error") == "not_held"
     expect lab.return_log(lab.claim_work(), steady_log(321, 60)).status() == 200
 
@@ -526,7 +513,7 @@ test "lists show each held sample's own load, even after the clock goes back" wi
 
 test "of two decisions at the same time, just one is carried out" with scenarios {
   with_lab(lab => {
-    id = request(lab.mia, [step()])
+    id = request(lab.mia, [aging])
     expect lab.return_log(lab.claim_work(), steady_log(321, 1)).status() == 200
     statuses = simulate(only: [], () => {
       tasks.map_index(2, i => lab.decide(id, ["scrap", "repeat"][i]).status())
@@ -540,7 +527,7 @@ test "of two decisions at the same time, just one is carried out" with scenarios
 
 test "a lost log frees the furnace and holds the samples" with scenarios {
   with_lab(lab => {
-    id = request(lab.mia, [step()])
+    id = request(lab.mia, [aging])
     expect lab.return_log(lab.claim_work(), steady_log(310, 20)).status() == 200
     lost = lab.tom.post("/loads/{lab.claim_work().text_at("id")}/log-lost", "")
     expect lost.text_at("places.0.judgment.cause") == "log_lost"
@@ -550,8 +537,6 @@ test "a lost log frees the furnace and holds the samples" with scenarios {
     expect lab.claim_work().int_at("setting.minutes") == 40
   })
 }
-
-fn annealing(max_minutes: Minutes = 90) -> Step { step((500, 520), (60, max_minutes)) }
 
 // Readings of 510 degrees, from second 0 up to `last`.
 fn readings_to(last: Size, apart: Size = 60) -> List<Reading> {
@@ -865,8 +850,6 @@ test "a load keeps the rates that its furnace had at the claim" with scenarios {
     expect not lab.claim_work().contains("per_minute")
   })
 }
-
-fn tempering(max_minutes: Minutes = 40) -> Step { step((500, 540), (30, max_minutes)) }
 
 // Describes a load, as in "508.33 for 30, ramps [7]".
 fn plan_of(load: Reply) -> Text {
@@ -1493,7 +1476,7 @@ fn hand_over(by: TestClient, id: Str, to: Str) -> Reply {
 
 test "when a metallurgist leaves, a manager can hand their held sample to another" with scenarios {
   with_lab(lab => {
-    id = request(lab.mia, [step()])
+    id = request(lab.mia, [aging])
     load = lab.return_log(lab.claim_work(), steady_log(321, 60))
     mia_id = lab.mia.get("/samples/{id}").text_at("metallurgist")
     max_id = add_person(lab.boss, "max", "metallurgist").text_at("id")

@@ -1,5 +1,6 @@
 // These tests break each rule in `State.rules` on purpose. The routes never do, so nothing else
 // would notice if a rule were weakened or removed.
+import ./lab/fixtures { aging }
 import ./lab/history { Decided, DurationChanged }
 import ./lab/load { LogSummary, Place }
 import ./lab/rates { Rates }
@@ -56,14 +57,6 @@ test "no alloy is incompatible with itself, whether it's new or not" {
   alloy = Alloy { incompatible_with: Set.of(["cube"]) }
   expect broken_rule(before, each("mia", "boss"), state => state.alloys.put("cube", alloy))
     == "no alloy is incompatible with itself"
-}
-
-const aging = Step {
-  min_celsius: 300,
-  max_celsius: 320,
-  min_minutes: 60,
-  max_minutes: 90,
-  atmosphere: :argon,
 }
 
 // Mia has one sample, whose id is "a".

@@ -1,6 +1,7 @@
 import random
 import ./alloy { Alloy }
 import ./code { Code }
+import ./fixtures { aging, step }
 import ./rates { Rate }
 import ./temperature_log { Reading }
 import ./treatment { Atmosphere, Celsius, Degrees, Minutes, Step }
@@ -12,21 +13,8 @@ const tube = Furnace {
   capacity: 3,
 }
 
-fn wants(
-  celsius: (Celsius, Celsius) = (300, 320),
-  minutes: (Minutes, Minutes) = (60, 90),
-  atmosphere: Atmosphere = :argon,
-  alloy: Code = "steel",
-) -> Sample {
-  step = Step {
-    min_celsius: celsius.0,
-    max_celsius: celsius.1,
-    min_minutes: minutes.0,
-    max_minutes: minutes.1,
-    atmosphere,
-  }
-
-  Sample { metallurgist: "mia", label: "springs", alloy, steps: [step] }
+fn wants(only: Step = aging, alloy: Code = "steel") -> Sample {
+  Sample { metallurgist: "mia", label: "springs", alloy, steps: [only] }
 }
 
 // Only the first alloy of each pair names the other.
@@ -41,21 +29,23 @@ fn chosen(queue: [Sample], furnace: Furnace = tube) -> List<Size> {
 }
 
 test "the setting is the middle of the shared range, for the shortest time that serves all" {
-  plan = plan_load(tube, [wants((300, 320), (60, 90)), wants((311, 340), (75, 120))], Map())
+  queue = [wants(step((300, 320), (60, 90))), wants(step((311, 340), (75, 120)))]
+  plan = plan_load(tube, queue, Map())
   expect plan?.setting == Setting { celsius: 315.5, minutes: 75, atmosphere: :argon }
 }
 
 test "the oldest request is served even if that leaves the furnace nearly empty" {
-  expect chosen([wants((500, 510)), wants(), wants()]) == [0]
+  expect chosen([wants(step((500, 510))), wants(), wants()]) == [0]
 }
 
 test "a request that the furnace can't run doesn't block the others" {
-  expect chosen([wants((950, 990)), wants(atmosphere: :air), wants()]) == [2]
-  expect chosen([wants((950, 990))]).is_empty() and chosen([]).is_empty()
+  expect chosen([wants(step((950, 990))), wants(step(atmosphere: :air)), wants()]) == [2]
+  expect chosen([wants(step((950, 990)))]).is_empty() and chosen([]).is_empty()
 }
 
 test "another atmosphere, another time or an incompatible alloy stays out" {
-  expect chosen([wants(), wants(atmosphere: :vacuum), wants(minutes: (91, 99)), wants()]) == [0, 3]
+  (in_vacuum, longer) = (wants(step(atmosphere: :vacuum)), wants(step(minutes: (91, 99))))
+  expect chosen([wants(), in_vacuum, longer, wants()]) == [0, 3]
   expect chosen([wants(), wants(alloy: "cube"), wants(alloy: "nivarox")]) == [0, 1]
   expect chosen([wants(alloy: "nivarox"), wants(alloy: "cube"), wants()]) == [0, 2]
 }
@@ -63,21 +53,21 @@ test "another atmosphere, another time or an incompatible alloy stays out" {
 test "the oldest get the places" { expect chosen(List.filled(5, wants())) == [0, 1, 2] }
 
 test "a furnace that strays isn't set at the edge of a range" {
-  queue = [wants((300, 320)), wants((320, 340))]
+  queue = [wants(step((300, 320))), wants(step((320, 340)))]
   expect chosen(queue) == [0, 1]
   expect chosen(queue, Furnace { ..tube, tolerance_celsius: 2 }) == [0]
 }
 
 test "minutes that are done come off both limits" {
-  queue = [Sample { ..wants(), minutes_done: 50 }, wants(), wants(minutes: (5, 40))]
+  queue = [Sample { ..wants(), minutes_done: 50 }, wants(), wants(step(minutes: (5, 40)))]
   expect chosen(queue) == [0, 2]
   expect plan_load(tube, queue, Map())?.setting.minutes == 10
 }
 
 test "one awkward sample doesn't shut out two others" {
-  wide = wants((300, 400), (10, 200))
-  expect chosen([wide, wants((390, 400)), wants(), wants()]) == [0, 2, 3]
-  expect chosen([wide, wants(minutes: (10, 20)), wants(), wants()]) == [0, 2, 3]
+  wide = wants(step((300, 400), (10, 200)))
+  expect chosen([wide, wants(step((390, 400))), wants(), wants()]) == [0, 2, 3]
+  expect chosen([wide, wants(step(minutes: (10, 20))), wants(), wants()]) == [0, 2, 3]
   expect chosen([wide, wants(alloy: "nivarox"), wants(alloy: "cube"), wants(alloy: "cube")])
     == [0, 2, 3]
 }
@@ -85,14 +75,14 @@ test "one awkward sample doesn't shut out two others" {
 const gradual = Furnace { ..tube, heating_per_minute: 10, cooling_per_minute: 2 }
 
 test "with ramps, three samples may not fit together, though each pair does" {
-  (hot, long) = (wants((320, 400), (10, 200)), wants((300, 400), (50, 200)))
-  tight = wants((300, 400), (10, 60))
+  (hot, long) = (wants(step((320, 400), (10, 200))), wants(step((300, 400), (50, 200))))
+  tight = wants(step((300, 400), (10, 60)))
   expect [[hot, long], [hot, tight], [long, tight]].all(pair => chosen(pair, gradual) == [0, 1])
   expect chosen([tight, hot, long], gradual) == [0, 1]
   expect chosen([tight, hot, long, long], gradual) == [0, 2, 3]
 
   roomy = Furnace { ..gradual, capacity: 8 }
-  plan = plan_load(roomy, [wants((300, 400), (10, 200)), hot, long, tight, tight], Map())
+  plan = plan_load(roomy, [wants(step((300, 400), (10, 200))), hot, long, tight, tight], Map())
   expect plan?.chosen == [0, 1, 3, 4] and plan?.is_fullest == true
 }
 
@@ -106,18 +96,21 @@ test "the widest limits can be planned at the slowest and the fastest rates" {
     cooling_per_minute: each(rates),
   }
 
-  queue = [wants((-273.15, 10_000), (1, 43_200)), wants((10_000, 10_000), (43_200, 43_200))]
+  queue = [
+    wants(step((-273.15, 10_000), (1, 43_200))),
+    wants(step((10_000, 10_000), (43_200, 43_200))),
+  ]
   plan = plan_load(furnace, queue, Map()) else panic("the furnace can run both")
   expect plan.chosen.all(at => plan.setting.suits(furnace, queue[at]))
 }
 
 test "below zero, a setting is still rounded toward it" {
   furnace = Furnace { ..tube, min_celsius: -200, cooling_per_minute: 0.03 }
-  expect plan_load(furnace, [wants((-80, -70), (5, 6))], Map())?.setting.celsius == -79.98
+  expect plan_load(furnace, [wants(step((-80, -70), (5, 6)))], Map())?.setting.celsius == -79.98
 }
 
 test "a search that gives up says so, and still gives a load" {
-  queue = [wants((300, 400)), wants((390, 400)), wants(), wants()]
+  queue = [wants(step((300, 400))), wants(step((390, 400))), wants(), wants()]
   plan = plan_load(tube, queue, Map(), max_steps: 0)
   expect plan?.chosen == [0, 1] and plan?.is_fullest == false
 }
@@ -140,7 +133,8 @@ test "of 200 ordinary requests, every one whose load runs as set advances" (seed
   var rng = random.new(seed)
   var queue = List.filled_by(200, _ => {
     (celsius, minutes) = (Degrees(300 + rng.below(60)), 20 + rng.below(40))
-    wants((celsius, celsius + Degrees(10 + rng.below(40))), (minutes, minutes + 3 + rng.below(30)))
+    (hottest, longest) = (celsius + Degrees(10 + rng.below(40)), minutes + 3 + rng.below(30))
+    wants(step((celsius, hottest), (minutes, longest)))
   })
 
   furnace = Furnace { ..gradual, tolerance_celsius: 2, capacity: 8 }
@@ -169,12 +163,12 @@ fn random_case(seed: u64, queue_size: Size, has_rates: Bool) -> Case {
   var rng = random.new(seed), queue = List<Sample>(), pairs = List<(Text, Text)>()
   for _ in 0..queue_size {
     (celsius, minutes) = (1 + rng.below(5), 1 + rng.below(4))
-    sample = wants(
+    only = step(
       (Degrees.units(celsius), Degrees.units(celsius + rng.below(7))),
       (minutes, minutes + rng.below(5)),
       if rng.below(10) == 0 { :vacuum } else { :argon },
-      "alloy-{rng.below(5)}",
     )
+    sample = wants(only, "alloy-{rng.below(5)}")
     queue.push(Sample { ..sample, minutes_done: rng.below(minutes) })
   }
 
@@ -253,7 +247,7 @@ test "wherever the search gives up, no sample that's left could be added" (seed:
 const large = Furnace { ..tube, capacity: 200 }
 
 // This one could share a load with any of the others below.
-fn easygoing() -> Sample { wants((100, 900), (1, 5_000)) }
+fn easygoing() -> Sample { wants(step((100, 900), (1, 5_000))) }
 
 test "a tangle of alloys at one temperature doesn't hide a fuller load at another" {
   var queue: List<Sample> = [easygoing()], pairs = List<(Text, Text)>()
@@ -262,7 +256,7 @@ test "a tangle of alloys at one temperature doesn't hide a fuller load at anothe
     queue += [wants(alloy: "left-{i}"), wants(alloy: "right-{i}")]
   }
 
-  queue += List.filled(40, wants((480, 500)))
+  queue += List.filled(40, wants(step((480, 500))))
   plan = plan_load(large, queue, kept_apart(pairs))
   expect plan?.chosen.size == 41 and plan?.is_fullest == true
 }
@@ -271,10 +265,10 @@ test "a long queue of one alloy doesn't hide a fuller load at a higher temperatu
   var queue: List<Sample> = [easygoing()]
   for i in 0..1_500 {
     celsius = Degrees.units(30_000 + 5 * i)
-    queue.push(wants((celsius, celsius + 50), (1 + i, 10 + i)))
+    queue.push(wants(step((celsius, celsius + 50), (1 + i, 10 + i))))
   }
 
-  queue += List.filled(150, wants((480, 500)))
+  queue += List.filled(150, wants(step((480, 500))))
   plan = plan_load(large, queue, Map())
   expect plan?.chosen.size == 151 and plan?.is_fullest == true
 }
@@ -285,13 +279,11 @@ fn crowded_case(edit rng: random.Rng, alloy_count: Size) -> Case {
   spread = 50 + rng.below(400)
   for _ in 0..rng.below(1_000) {
     (celsius, minutes) = (Degrees.units(30_000 + rng.below(10_000)), 30 + rng.below(spread))
-    queue.push(
-      wants(
-        (celsius, celsius + Degrees.units(rng.below(10_000))),
-        (minutes, minutes + rng.below(120)),
-        alloy: "alloy-{rng.below(alloy_count)}",
-      )
+    only = step(
+      (celsius, celsius + Degrees.units(rng.below(10_000))),
+      (minutes, minutes + rng.below(120)),
     )
+    queue.push(wants(only, alloy: "alloy-{rng.below(alloy_count)}"))
   }
 
   percent = rng.below(60)
@@ -313,7 +305,7 @@ test "in a busy lab, a larger batch isn't passed over" (seed: u64) {
   size = plan_load(large, case.queue, alloys)?.chosen.size else 0
 
   (celsius, minutes) = (Degrees.units(25_000 + rng.below(30_000)), 1 + rng.below(500))
-  batch = wants((celsius, celsius), (minutes, minutes), alloy: "alloy-0")
+  batch = wants(step((celsius, celsius), (minutes, minutes)), alloy: "alloy-0")
   case.queue += List.filled(size, batch)
   expect (plan_load(large, case.queue, alloys)?.chosen.size else 0) >= min(size + 1, large.capacity)
 }

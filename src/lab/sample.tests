@@ -1,13 +1,6 @@
+import ./fixtures { aging }
 import ./temperature_log { Reading }
 import ./treatment { Celsius, Minutes }
-
-const aging = Step {
-  min_celsius: 300,
-  max_celsius: 320,
-  min_minutes: 60,
-  max_minutes: 90,
-  atmosphere: :argon,
-}
 
 fn with_two_steps() -> Sample {
   Sample { metallurgist: "mia", label: "springs", alloy: "cube", steps: [aging, aging] }

@@ -1,12 +1,5 @@
+import ./fixtures { aging }
 import ./rates { Rate }
-
-const aging = Step {
-  min_celsius: 300,
-  max_celsius: 320,
-  min_minutes: 60,
-  max_minutes: 90,
-  atmosphere: :argon,
-}
 
 fn log_of(points: [(Second, Celsius)]) -> Readings {
   points.map(((second, celsius)) => Reading { second, celsius })
