@@ -6,7 +6,9 @@ import tasks
 import server/access_test { Customer }
 import server/request_search
 import server/scenarios { Reply, TestClient, anonymous, as_user, kill, move_clock, start }
-import ./lab/fixtures { aging, annealing, step, tempering }
+import ./lab/fixtures {
+  aging, annealing, dipping_log, ramped_log, reading, steady_log, step, tempering,
+}
 import ./lab/sample { Decision, Judgment, Status }
 import ./lab/temperature_log { Reading, Second }
 import ./lab/treatment { Atmosphere, Celsius, Degrees, Minutes, Step }
@@ -294,15 +296,14 @@ test "claims at the same time never share a furnace or a sample" with scenarios 
   })
 }
 
-fn log_of(readings: List<Reading>) -> Text { json.object().put("readings", readings).finish() }
+fn log_body(readings: List<Reading>) -> Text { json.object().put("readings", readings).finish() }
 
-// A log with one reading a minute.
-fn steady_log(celsius: Celsius, minutes: Size) -> Text {
-  log_of(List.filled_by(minutes + 1, i => Reading { second: i * 60, celsius }))
+fn Lab.send_log(self, load: Reply, body: Str) -> Reply {
+  @tom.post("/loads/{load.text_at("id")}/log", body)
 }
 
-fn Lab.return_log(self, load: Reply, log: Str) -> Reply {
-  @tom.post("/loads/{load.text_at("id")}/log", log)
+fn Lab.return_log(self, load: Reply, readings: List<Reading>) -> Reply {
+  @send_log(load, log_body(readings))
 }
 
 test "one log gives three samples three different verdicts" with scenarios {
@@ -312,7 +313,7 @@ test "one log gives three samples three different verdicts" with scenarios {
     delicate = request(lab.mia, [step((300, 320), (45, 90))])
     younger = request(lab.mia, [aging], "cube")
 
-    load = lab.return_log(lab.claim_work(), steady_log(325, 50))
+    load = lab.heat(steady_log(325, 50m))
     expect load.json_at("places.0.judgment") == `{"verdict":"needs_more_time","minutes":50}`
     expect load.json_at("places.1.judgment") == `{"verdict":"advances","minutes":50}`
     expect load.json_at("places.2.judgment")
@@ -323,15 +324,13 @@ test "one log gives three samples three different verdicts" with scenarios {
     expect lab.progress(short) == "waiting, step 1, 50 min"
     expect lab.progress(enough) == "waiting, step 2, 0 min"
     expect lab.progress(delicate) == "held, step 1, 0 min"
-    expect lab.mia.get("/loads/{load.text_at("id")}/log").body == steady_log(325, 50)
+    expect lab.mia.get("/loads/{load.text_at("id")}/log").body == log_body(steady_log(325, 50m))
 
     // Each keeps its request's place in the queue, and the held one is never loaded.
-    top_up = lab.return_log(lab.claim_work(), steady_log(315, 10))
+    top_up = lab.heat(steady_log(315, 10m))
     expect samples_in(top_up) == [short] and top_up.int_at("setting.minutes") == 10
     expect lab.progress(short) == "finished, step 1, 60 min"
-    for id in [enough, younger] {
-      expect samples_in(lab.return_log(lab.claim_work(), steady_log(310, 60))) == [id]
-    }
+    for id in [enough, younger] { expect samples_in(lab.heat(steady_log(310, 60m))) == [id] }
 
     expect lab.claim_work().status() == 204
   })
@@ -341,7 +340,7 @@ test "a gap in a log earns nothing, and the load shows it" with scenarios {
   with_lab(lab => {
     id = request(lab.mia, [aging])
     log = `{"readings":[{"second":0,"celsius":310},{"second":3600,"celsius":315}]}`
-    expect lab.return_log(lab.claim_work(), log).json_at("log")
+    expect lab.send_log(lab.claim_work(), log).json_at("log")
       == `{"peak_celsius":315.00,"unlogged_seconds":3600}`
     expect lab.progress(id) == "held, step 1, 0 min"
   })
@@ -360,7 +359,7 @@ test "a log that's empty, out of order or impossible is refused" with scenarios 
       `{"second":0,"celsius":-274}`,
       `{"second":0,"celsius":320.001}`,
     ] {
-      expect lab.return_log(load, `{"readings":[` + readings + "]}").status() == 400
+      expect lab.send_log(load, `{"readings":[` + readings + "]}").status() == 400
     }
 
     expect lab.progress(id) == "in_load, step 1, 0 min"
@@ -372,7 +371,7 @@ test "a log that's sent twice at once counts once" with scenarios {
     id = request(lab.mia, [aging])
     load = lab.claim_work()
     statuses = simulate(only: [], () => {
-      tasks.map_index(2, _ => lab.return_log(load, steady_log(310, 30)).status())
+      tasks.map_index(2, _ => lab.return_log(load, steady_log(310, 30m)).status())
     })
 
     expect statuses.sorted() == [200, 409]
@@ -384,7 +383,7 @@ test "of a hot log and a cancellation at the same time, just one ends the load" 
   with_lab(lab => {
     id = request(lab.mia, [aging])
     load = lab.claim_work().text_at("id")
-    calls = [("log", steady_log(321, 1)), ("cancel", "")]
+    calls = [("log", log_body(steady_log(321, 1m))), ("cancel", "")]
     statuses = simulate(only: [], () => {
       tasks.map_index(2, i => lab.tom.post("/loads/{load}/{calls[i].0}", calls[i].1).status())
     })
@@ -414,7 +413,7 @@ test "whatever fails, an acknowledged log is kept, and a retry counts it once" w
   with_lab(lab => {
     ids = List.filled_by(2, _ => request(lab.mia, [aging]))
     path = "/loads/{lab.claim_work().text_at("id")}/log"
-    (tom, log) = (lab.tom.with_header("idempotency-key", "log"), steady_log(310, 30))
+    (tom, log) = (lab.tom.with_header("idempotency-key", "log"), log_body(steady_log(310, 30m)))
     reply = simulate(() => tom.post(path, log))
     if reply.end is :status(200) { expect lab.mia.get(path).body == log }
 
@@ -449,7 +448,7 @@ test "an overheated sample waits for its own metallurgist" with scenarios {
   with_lab(lab => {
     id = request(lab.mia, [aging, aging])
     expect lab.decide(id, "advance").text_at("error") == "not_held"
-    expect lab.return_log(lab.claim_work(), steady_log(321, 60)).status() == 200
+    expect lab.heat(steady_log(321, 60m)).status() == 200
 
     for other in [lab.tom, lab.boss, hire(lab.boss, "max", "metallurgist")] {
       expect send_decision(other, id, lab.decision(id, "advance")).status() == 403
@@ -469,7 +468,7 @@ test "an overheated sample waits for its own metallurgist" with scenarios {
 test "a decision that's sent again doesn't pass a later hold" with scenarios {
   with_lab(lab => {
     id = request(lab.mia, [annealing(), annealing()])
-    first = lab.heat(reading(0, 600))
+    first = lab.heat([reading(0, 600)])
     expect lab.held_by(id) == first.text_at("id")
     expect send_decision(lab.mia, id, `{"decision":"advance"}`).status() == 400
 
@@ -495,14 +494,14 @@ test "a decision that's sent again doesn't pass a later hold" with scenarios {
 test "lists show each held sample's own load, even after the clock goes back" with scenarios {
   with_lab(lab => {
     ids = ["nivarox", "cube"].map(alloy => request(lab.mia, [annealing()], alloy))
-    _ = lab.heat(reading(0, 600))
-    cube_load = lab.heat(reading(0, 600)).text_at("id")
+    _ = lab.heat([reading(0, 600)])
+    cube_load = lab.heat([reading(0, 600)]).text_at("id")
     expect lab.decide(ids[0], "repeat").status() == 200
 
     move_clock(-1h)
     kill()
     start([])
-    nivarox_load = lab.heat(reading(0) + reading(66)).text_at("id")
+    nivarox_load = lab.heat([reading(0, 510), reading(66, 510)]).text_at("id")
     for path in ["/samples", "/samples?status=held"] {
       list = lab.tom.get(path)
       expect List.filled_by(2, i => list.text_at("samples.{i}.held_by"))
@@ -514,7 +513,7 @@ test "lists show each held sample's own load, even after the clock goes back" wi
 test "of two decisions at the same time, just one is carried out" with scenarios {
   with_lab(lab => {
     id = request(lab.mia, [aging])
-    expect lab.return_log(lab.claim_work(), steady_log(321, 1)).status() == 200
+    expect lab.heat(steady_log(321, 1m)).status() == 200
     statuses = simulate(only: [], () => {
       tasks.map_index(2, i => lab.decide(id, ["scrap", "repeat"][i]).status())
     })
@@ -528,7 +527,7 @@ test "of two decisions at the same time, just one is carried out" with scenarios
 test "a lost log frees the furnace and holds the samples" with scenarios {
   with_lab(lab => {
     id = request(lab.mia, [aging])
-    expect lab.return_log(lab.claim_work(), steady_log(310, 20)).status() == 200
+    expect lab.heat(steady_log(310, 20m)).status() == 200
     lost = lab.tom.post("/loads/{lab.claim_work().text_at("id")}/log-lost", "")
     expect lost.text_at("places.0.judgment.cause") == "log_lost"
     expect lab.progress(id) == "held, step 1, 20 min"
@@ -538,17 +537,8 @@ test "a lost log frees the furnace and holds the samples" with scenarios {
   })
 }
 
-// Readings of 510 degrees, from second 0 up to `last`.
-fn readings_to(last: Size, apart: Size = 60) -> List<Reading> {
-  List.filled_by(last / apart + 1, i => Reading { second: i * apart, celsius: 510 })
-}
-
-fn reading(second: Second, celsius: Celsius = 510) -> List<Reading> {
-  [Reading { second, celsius }]
-}
-
 // Claims a load, and returns its log.
-fn Lab.heat(self, readings: List<Reading>) -> Reply { @return_log(@claim_work(), log_of(readings)) }
+fn Lab.heat(self, readings: List<Reading>) -> Reply { @return_log(@claim_work(), readings) }
 
 fn held_for(cause: Str, minutes: Int) -> Text {
   json.object().put("verdict", "overheated").put("cause", cause).put("minutes", minutes).finish()
@@ -557,7 +547,7 @@ fn held_for(cause: Str, minutes: Int) -> Text {
 test "ten unlogged hours hold a sample that has its minutes" with scenarios {
   with_lab(lab => {
     id = request(lab.mia, [annealing()])
-    load = lab.heat(readings_to(3_600) + reading(39_600))
+    load = lab.heat(steady_log(510, 60m) + [reading(39_600, 510)])
     expect lab.progress(id) == "held, step 1, 60 min"
     expect load.json_at("places.0.judgment") == held_for("log_gap", 60)
     expect load.int_at("log.unlogged_seconds") == 36_000
@@ -568,13 +558,13 @@ test "ten unlogged hours hold a sample that has its minutes" with scenarios {
 
 test "readings may be 65 seconds apart, and no more" with scenarios {
   with_lab(lab => {
-    for (apart, last, judgment, unlogged_seconds) in [
-      (61, 10_797, held_for("too_long", 179), 0),
-      (65, 3_640, `{"verdict":"advances","minutes":60}`, 0),
-      (66, 3_630, held_for("log_gap", 0), 3_630),
+    for (apart, length, judgment, unlogged_seconds) in [
+      (61s, 10_797s, held_for("too_long", 179), 0),
+      (65s, 3_640s, `{"verdict":"advances","minutes":60}`, 0),
+      (66s, 3_630s, held_for("log_gap", 0), 3_630),
     ] {
       _ = request(lab.mia, [annealing()])
-      load = lab.heat(readings_to(last, apart))
+      load = lab.heat(steady_log(510, length, apart))
       expect load.json_at("places.0.judgment") == judgment
       expect load.int_at("log.unlogged_seconds") == unlogged_seconds
     }
@@ -588,7 +578,8 @@ test "a gap holds just the samples that it could have taken past their maximum" 
       (5_401, held_for("log_gap", 60), "held"),
     ] {
       ids = [annealing(), annealing(120)].map(only => request(lab.mia, [only]))
-      expect lab.heat(readings_to(3_600) + reading(last)).json_at("places.0.judgment") == judgment
+      expect lab.heat(steady_log(510, 60m) + [reading(last, 510)]).json_at("places.0.judgment")
+        == judgment
       expect lab.progress(ids[0]) == "{status}, step 1, 60 min"
       expect lab.progress(ids[1]) == "finished, step 1, 60 min"
     }
@@ -598,23 +589,24 @@ test "a gap holds just the samples that it could have taken past their maximum" 
 test "a gap holds a sample that needs more time, and it resumes from its minutes" with scenarios {
   with_lab(lab => {
     id = request(lab.mia, [annealing()])
-    expect lab.heat(readings_to(1_200) + reading(1_320, 20)).json_at("places.0.judgment")
+    expect lab.heat(steady_log(510, 20m) + [reading(1_320, 20)]).json_at("places.0.judgment")
       == held_for("log_gap", 20)
     expect lab.decide(id, "resume").status() == 200
-    expect lab.heat(readings_to(2_400)).int_at("setting.minutes") == 40
+    expect lab.heat(steady_log(510, 40m)).int_at("setting.minutes") == 40
     expect lab.progress(id) == "finished, step 1, 60 min"
 
     _ = request(lab.mia, [annealing()])
-    expect lab.heat(reading(0) + reading(600, 521)).text_at("places.0.judgment.cause") == "too_hot"
+    expect lab.heat([reading(0, 510), reading(600, 521)]).text_at("places.0.judgment.cause")
+      == "too_hot"
   })
 }
 
 test "a gap is added to the minutes from earlier loads too" with scenarios {
   with_lab(lab => {
     id = request(lab.mia, [annealing()])
-    expect lab.heat(readings_to(1_800)).json_at("places.0.judgment")
+    expect lab.heat(steady_log(510, 30m)).json_at("places.0.judgment")
       == `{"verdict":"needs_more_time","minutes":30}`
-    expect lab.heat(readings_to(1_800) + reading(3_601)).json_at("places.0.judgment")
+    expect lab.heat(steady_log(510, 30m) + [reading(3_601, 510)]).json_at("places.0.judgment")
       == held_for("log_gap", 30)
     expect lab.progress(id) == "held, step 1, 60 min"
   })
@@ -645,8 +637,8 @@ test "after 10 minutes, a load can't be canceled, and its log still counts" with
     _ = request(lab.mia, [annealing()])
     _ = request(lab.mia, [annealing()], "cube")
     for (log, judgment) in [
-      (reading(0, 600), held_for("too_hot", 0)),
-      (reading(0, 20), `{"verdict":"needs_more_time","minutes":0}`),
+      ([reading(0, 600)], held_for("too_hot", 0)),
+      ([reading(0, 20)], `{"verdict":"needs_more_time","minutes":0}`),
     ] {
       load = lab.claim_work()
       set_clock_after_claim(load, 601s)
@@ -658,7 +650,7 @@ test "after 10 minutes, a load can't be canceled, and its log still counts" with
       start([])
       expect lab.cancel(load).text_at("error") == "too_late_to_cancel"
       expect lab.mia.get("/loads/{load.text_at("id")}").body == load.body
-      expect lab.return_log(load, log_of(log)).json_at("places.0.judgment") == judgment
+      expect lab.return_log(load, log).json_at("places.0.judgment") == judgment
       expect lab.cancel(load).text_at("error") == "load_ended"
     }
   })
@@ -679,19 +671,20 @@ test "a log that's sent to cancel a load or report it lost is refused, and can s
   route = each("cancel", "log-lost")
   with_lab(lab => {
     id = request(lab.mia, [annealing()])
-    (load, log) = (lab.claim_work(), log_of(reading(0, 700)))
+    (load, log) = (lab.claim_work(), log_body([reading(0, 700)]))
     paths = ["/loads/{load.text_at("id")}", "/samples/{id}", "/samples/{id}/history"]
     was = paths.map(path => lab.mia.get(path).body)
 
     expect lab.tom.post("{paths[0]}/{route}", log).status() == 400
     expect paths.map(path => lab.mia.get(path).body) == was
-    expect lab.return_log(load, log).json_at("places.0.judgment") == held_for("too_hot", 0)
+    expect lab.send_log(load, log).json_at("places.0.judgment") == held_for("too_hot", 0)
   })
 }
 
 test "every route that writes to a load either judges a log or refuses it" with scenarios {
-  readings = each(reading(0, 700), readings_to(3_000, apart: 1))
-  (body, body_type) = (each(log_of(readings), json.encode(readings)), each(scenarios.BodyType.all))
+  readings = each<List<Reading>>([reading(0, 700)], steady_log(510, 50m, apart: 1s))
+  (body, body_type) =
+    (each(log_body(readings), json.encode(readings)), each(scenarios.BodyType.all))
   with_lab(lab => {
     for (method, pattern) in scenarios.served_routes() {
       if method == "GET" or not pattern.starts_with("/loads/:id") { continue }
@@ -704,7 +697,7 @@ test "every route that writes to a load either judges a log or refuses it" with 
         expect lab.cancel(load).status() == 200
       } else {
         expect lab.mia.get("/loads/{id}").text_at("status") == "judged"
-        expect lab.mia.get("/loads/{id}/log").body == log_of(readings)
+        expect lab.mia.get("/loads/{id}/log").body == log_body(readings)
       }
     }
   })
@@ -720,7 +713,7 @@ test "a cancellation or a lost log takes no body but an empty object" with scena
         expect lab.tom.post(path, other).status() == 400
       }
 
-      expect lab.tom.post(path, log_of(readings_to(3_000, apart: 1))).status() == 413
+      expect lab.tom.post(path, log_body(steady_log(510, 50m, apart: 1s))).status() == 413
       expect lab.tom.post(path, empty).status() == 200
     }
   })
@@ -962,7 +955,7 @@ test "can_run is about the step that a sample has reached" with scenarios {
   with_lab(lab => {
     id = request(lab.mia, [annealing(), step(atmosphere: :air)])
     expect lab.can_run(id) == true
-    _ = lab.heat(reading(0, 600))
+    _ = lab.heat([reading(0, 600)])
     expect lab.can_run(id) is none and lab.tom.get("/samples/{id}/furnaces").status() == 409
     expect lab.decide(id, "advance").json_at("can_run") == "false"
   })
@@ -985,11 +978,11 @@ fn judgment_of(load: Reply, at: Size = 0) -> Text {
 test "a log that starts and stops hot has unseen seconds, by its load's own rates" with scenarios {
   with_lab(lab => {
     for (readings, judgment, unlogged_seconds) in [
-      (readings_to(5_040), "advances, 84 min, 360 s unseen", 0),
-      (readings_to(5_100), "log_gap, 85 min, 360 s unseen", 0),
-      (readings_to(1_800), "log_gap, 30 min, 360 s unseen", 0),
-      (readings_to(3_600) + reading(5_040), "advances, 60 min, 360 s unseen", 1_440),
-      (readings_to(3_600) + reading(5_041), "log_gap, 60 min, 360 s unseen", 1_441),
+      (steady_log(510, 84m), "advances, 84 min, 360 s unseen", 0),
+      (steady_log(510, 85m), "log_gap, 85 min, 360 s unseen", 0),
+      (steady_log(510, 30m), "log_gap, 30 min, 360 s unseen", 0),
+      (steady_log(510, 60m) + [reading(5_040, 510)], "advances, 60 min, 360 s unseen", 1_440),
+      (steady_log(510, 60m) + [reading(5_041, 510)], "log_gap, 60 min, 360 s unseen", 1_441),
     ] {
       lab.refit_tube()
       id = request(lab.mia, [annealing()])
@@ -997,7 +990,7 @@ test "a log that starts and stops hot has unseen seconds, by its load's own rate
       expect plan_of(load) == "510.00 for 60, ramps [8]"
 
       lab.refit_tube("")
-      judged = lab.return_log(load, log_of(readings))
+      judged = lab.return_log(load, readings)
       expect judgment_of(judged) == judgment
       expect judged.int_at("log.unlogged_seconds") == unlogged_seconds
       expect lab.mia.get("/samples/{id}/history").int_at("history.2.event.judgment.unseen_seconds")
@@ -1011,16 +1004,9 @@ test "rates that are added after a claim don't judge its load" with scenarios {
     _ = request(lab.mia, [annealing()])
     load = lab.claim_work()
     lab.refit_tube()
-    expect lab.return_log(load, log_of(readings_to(1_800))).json_at("places.0.judgment")
+    expect lab.return_log(load, steady_log(510, 30m)).json_at("places.0.judgment")
       == `{"verdict":"needs_more_time","minutes":30}`
   })
-}
-
-// A reading a minute up to `last`, of `celsius` apart from the first and the last.
-fn log_between(ends: Celsius, celsius: Celsius, last: Second) -> Text {
-  log_of(List.filled_by(last / 60 + 1, i => {
-    Reading { second: i * 60, celsius: if i == 0 or i * 60 == last { ends } else { celsius } }
-  }))
 }
 
 test "a log that starts and stops below the range has none, and a top-up has a ramp"
@@ -1028,11 +1014,10 @@ test "a log that starts and stops below the range has none, and a top-up has a r
   with_lab(lab => {
     lab.refit_tube()
     id = request(lab.mia, [tempering()])
-    expect lab.return_log(lab.claim_work(), log_between(499, 510, 1_320))
-        .json_at("places.0.judgment")
+    expect lab.heat(ramped_log(510, 20m, ends: 499)).json_at("places.0.judgment")
       == `{"verdict":"needs_more_time","minutes":20}`
 
-    expect plan_of(lab.heat(reading(0, 20))) == "508.33 for 10, ramps [7]"
+    expect plan_of(lab.heat([reading(0, 20)])) == "508.33 for 10, ramps [7]"
     expect lab.progress(id) == "waiting, step 1, 20 min"
   })
 }
@@ -1041,7 +1026,7 @@ test "unseen seconds are a gap for just the samples whose range they're in" with
   with_lab(lab => {
     lab.refit_tube()
     ids = [step((500, 540)), step((510, 540))].map(only => request(lab.mia, [only]))
-    load = lab.return_log(lab.claim_work(), log_between(505, 525, 1_920))
+    load = lab.heat(ramped_log(525, 30m, ends: 505))
     expect plan_of(load) == "525.00 for 60, ramps [17, 11]"
     expect judgment_of(load) == "log_gap, 32 min, 180 s unseen"
     expect load.json_at("places.1.judgment") == `{"verdict":"needs_more_time","minutes":30}`
@@ -1083,14 +1068,11 @@ fn Lab.change(self, id: Str, number: Int, min_minutes: Int, max_minutes: Int) ->
   @progress(id)
 }
 
-// A log with these minutes at 510 degrees, which starts and stops below 500.
-fn whole_log(minutes: Size) -> Text { log_between(499, 510, (minutes + 2) * 60) }
-
 // Returns the id of a new sample that has had 20 minutes in a furnace with rates.
 fn Lab.half_tempered(self, step_count: Size = 1) -> Text {
   @refit_tube()
   id = request(@mia, List.filled(step_count, tempering()))
-  _ = @return_log(@claim_work(), whole_log(20))
+  _ = @return_log(@claim_work(), ramped_log(510, 20m))
   expect @progress(id) == "waiting, step 1, 20 min"
   id
 }
@@ -1124,7 +1106,7 @@ test "a sample keeps its minutes toward a longer minimum" with scenarios {
     expect lab.change(id, 1, 45, 46) == "waiting, step 1, 20 min"
     expect lab.can_run(id) == false and lab.claim_work().status() == 204
     expect lab.change(id, 1, 45, 55) == "waiting, step 1, 20 min"
-    expect plan_of(lab.return_log(lab.claim_work(), whole_log(25))) == "508.33 for 25, ramps [7]"
+    expect plan_of(lab.heat(ramped_log(510, 25m))) == "508.33 for 25, ramps [7]"
     expect lab.progress(id) == "finished, step 1, 45 min"
   })
 }
@@ -1160,7 +1142,7 @@ test "the current step's minutes don't count toward a later one that's changed" 
     id = lab.half_tempered(step_count: 2)
     expect lab.change(id, 2, 5, 15) == "waiting, step 1, 20 min"
     expect lab.tom.get("/samples/{id}").json_at("steps.0") == json.encode(tempering())
-    expect plan_of(lab.return_log(lab.claim_work(), whole_log(10))) == "508.33 for 10, ramps [7]"
+    expect plan_of(lab.heat(ramped_log(510, 10m))) == "508.33 for 10, ramps [7]"
     expect plan_of(lab.claim_work()) == "508.33 for 5, ramps [7]"
   })
 }
@@ -1203,14 +1185,14 @@ test "a change needs limits that make sense, a real step and the sample's metall
 test "a held sample takes new limits, and still waits for a decision" with scenarios {
   with_lab(lab => {
     id = lab.half_tempered()
-    load = lab.heat(reading(0, 600))
+    load = lab.heat([reading(0, 600)])
     expect lab.change(id, 1, 10, 19) == "already_longer"
     expect lab.change(id, 1, 15, 40) == "held, step 1, 20 min"
     expect lab.held_by(id) == load.text_at("id")
     expect lab.decide(id, "resume").text_at("error") == "nothing_to_resume"
     expect lab.decide(id, "repeat").status() == 200
 
-    too_long = lab.return_log(lab.claim_work(), whole_log(41))
+    too_long = lab.heat(ramped_log(510, 41m))
     expect too_long.int_at("setting.minutes") == 15
     expect lab.change(id, 1, 15, 50) == "held, step 1, 41 min"
     expect lab.change(id, 1, 45, 55) == "held, step 1, 41 min"
@@ -1250,7 +1232,7 @@ test "a log is judged by limits that were changed during its load" with scenario
     ids = List.filled_by(2, _ => request(lab.mia, [tempering()]))
     load = lab.claim_work()
     expect lab.change(ids[0], 1, 30, 50) == "in_load, step 1, 0 min"
-    _ = lab.return_log(load, whole_log(50))
+    _ = lab.return_log(load, ramped_log(510, 50m))
     expect ids.map(id => lab.progress(id)) == ["finished, step 1, 50 min", "held, step 1, 50 min"]
   })
 }
@@ -1271,29 +1253,17 @@ test "of a claim and a change that it wouldn't suit, at the same time, just one 
   })
 }
 
-// A log that's read each second, with stretches of these many seconds at 502 degrees. It has one
-// reading of 499 before and after each.
-fn dipping(stretches: [Size]) -> List<Reading> {
-  var readings = reading(0, 499)
-  for seconds in stretches {
-    for _ in 0..=seconds { readings += reading(readings.size, 502) }
-    readings += reading(readings.size, 499)
-  }
-
-  readings
-}
-
 test "a log that dips out of range each minute holds its sample" with scenarios {
   with_lab(lab => {
     lab.refit_tube()
     id = request(lab.mia, [tempering(33)])
-    load = lab.heat(dipping(List.filled(30, 58)))
+    load = lab.heat(dipping_log(List.filled(30, 58)))
     expect load.json_at("places.0.judgment")
       == `{"verdict":"overheated","cause":"unsteady","minutes":0,"lost_minutes":29}`
     expect lab.held_by(id) == load.text_at("id")
 
     expect lab.decide(id, "resume").status() == 200
-    steady = lab.heat(dipping([1_800]))
+    steady = lab.heat(dipping_log([1_800]))
     expect plan_of(steady) == "502.50 for 30, ramps [3]"
     expect steady.json_at("places.0.judgment") == `{"verdict":"advances","minutes":30}`
     expect lab.progress(id) == "finished, step 1, 30 min"
@@ -1310,9 +1280,13 @@ test "lost minutes may take a sample right up to its maximum" with scenarios {
   with_lab(lab => {
     lab.refit_tube()
     for (log, judgment, progress) in [
-      (dipping([1_800, 59, 59, 59, 59, 3]), "advances, 30 min, 3 lost", "finished, step 1, 30 min"),
-      (dipping([1_800, 59, 59, 59, 59, 4]), "unsteady, 30 min, 4 lost", "held, step 1, 30 min"),
-      (dipping([2_040, 59, 59]), "too_long, 34 min, 1 lost", "held, step 1, 34 min"),
+      (
+        dipping_log([1_800, 59, 59, 59, 59, 3]),
+        "advances, 30 min, 3 lost",
+        "finished, step 1, 30 min",
+      ),
+      (dipping_log([1_800, 59, 59, 59, 59, 4]), "unsteady, 30 min, 4 lost", "held, step 1, 30 min"),
+      (dipping_log([2_040, 59, 59]), "too_long, 34 min, 1 lost", "held, step 1, 34 min"),
     ] {
       id = request(lab.mia, [tempering(33)])
       expect losses_of(lab.heat(log)) == judgment
@@ -1329,18 +1303,18 @@ test "lost seconds add up across loads and a restart, but not across steps" with
   with_lab(lab => {
     lab.refit_tube()
     id = request(lab.mia, [tempering(33), tempering(33)])
-    expect losses_of(lab.heat(dipping([1_250, 50, 50]))) == "needs_more_time, 20 min, 2 lost"
+    expect losses_of(lab.heat(dipping_log([1_250, 50, 50]))) == "needs_more_time, 20 min, 2 lost"
 
     kill()
     start([])
-    top_up = lab.heat(dipping([650, last]))
+    top_up = lab.heat(dipping_log([650, last]))
     expect plan_of(top_up) == "502.50 for 10, ramps [3]"
     if last == 40 {
       expect losses_of(top_up) == "unsteady, 10 min, 4 lost"
       expect lab.progress(id) == "held, step 1, 30 min"
     } else {
       expect losses_of(top_up) == "advances, 10 min, 3 lost"
-      expect losses_of(lab.heat(dipping([2_039]))) == "advances, 33 min, 0 lost"
+      expect losses_of(lab.heat(dipping_log([2_039]))) == "advances, 33 min, 0 lost"
       expect lab.progress(id) == "finished, step 2, 33 min"
     }
   })
@@ -1349,10 +1323,10 @@ test "lost seconds add up across loads and a restart, but not across steps" with
 test "a log's gap is added to a sample's lost minutes" with scenarios {
   with_lab(lab => {
     lab.refit_tube()
-    log = dipping([1_830, 30])
+    log = dipping_log([1_830, 30])
     for (gap, outcome) in [(120, "advances"), (121, "unsteady")] {
       _ = request(lab.mia, [tempering(33)])
-      expect losses_of(lab.heat(log + reading(log.size - 1 + gap, 499)))
+      expect losses_of(lab.heat(log + [reading(log.size - 1 + gap, 499)]))
         == "{outcome}, 30 min, 1 lost"
     }
   })
@@ -1361,10 +1335,10 @@ test "a log's gap is added to a sample's lost minutes" with scenarios {
 test "a cancellation and a change of duration ignore lost minutes, and keep them" with scenarios {
   with_lab(lab => {
     id = request(lab.mia, [tempering(33)])
-    expect losses_of(lab.heat(dipping([1_250, 50, 50]))) == "needs_more_time, 20 min, 2 lost"
+    expect losses_of(lab.heat(dipping_log([1_250, 50, 50]))) == "needs_more_time, 20 min, 2 lost"
     expect lab.cancel(lab.claim_work()).status() == 200
     expect lab.change(id, 1, 21, 21) == "waiting, step 1, 20 min" and lab.can_run(id) == true
-    expect losses_of(lab.heat(dipping([60]))) == "unsteady, 1 min, 2 lost"
+    expect losses_of(lab.heat(dipping_log([60]))) == "unsteady, 1 min, 2 lost"
   })
 }
 
@@ -1477,7 +1451,7 @@ fn hand_over(by: TestClient, id: Str, to: Str) -> Reply {
 test "when a metallurgist leaves, a manager can hand their held sample to another" with scenarios {
   with_lab(lab => {
     id = request(lab.mia, [aging])
-    load = lab.return_log(lab.claim_work(), steady_log(321, 60))
+    load = lab.heat(steady_log(321, 60m))
     mia_id = lab.mia.get("/samples/{id}").text_at("metallurgist")
     max_id = add_person(lab.boss, "max", "metallurgist").text_at("id")
     expect hand_over(lab.boss, id, max_id).text_at("error") == "still_active"
@@ -1700,11 +1674,11 @@ fn Lab.end_at_random(
   celsius = temperatures[rng.below(temperatures.size)]
   (intervals, apart) = (rng.below(5), [60, 65][rng.below(2)])
   (logged, unlogged) = (intervals * apart, [0, 0, 0, 66, 120, 121][rng.below(6)])
-  var readings = List.filled_by(intervals + 1, i => Reading { second: i * apart, celsius })
-  if unlogged > 0 { readings += reading(logged + unlogged, 20) }
+  var readings = steady_log(celsius, 1s * logged, apart: 1s * apart)
+  if unlogged > 0 { readings.push(reading(logged + unlogged, 20)) }
 
   route = ["cancel", "log-lost", "log", "log", "log", "log"][rng.below(6)]
-  body = if route == "log" { log_of(readings) } else { "" }
+  body = if route == "log" { log_body(readings) } else { "" }
   ended = @tom.post("/loads/{load.text_at("id")}/{route}", body)
   expect @mia.get("/loads/{load.text_at("id")}").body == ended.body
 
@@ -1775,8 +1749,8 @@ fn set_up_customer(name: Str) -> Customer {
 
   lab = Lab { boss, mia: metallurgist, tom: technician }
   _ = technician.post("/loads/{lab.claim_work(name).text_at("id")}/cancel", "")
-  _ = lab.return_log(lab.claim_work(name), steady_log(310, 1))
-  hot = lab.return_log(lab.claim_work(name), steady_log(321, 1)).text_at("id")
+  _ = lab.return_log(lab.claim_work(name), steady_log(310, 1m))
+  hot = lab.return_log(lab.claim_work(name), steady_log(321, 1m)).text_at("id")
   _ = send_decision(metallurgist, samples[0], decision_about(hot, "repeat"))
   lost = technician.post("/loads/{lab.claim_work(name).text_at("id")}/log-lost", "").text_at("id")
   _ = send_decision(metallurgist, samples[0], decision_about(lost, "resume"))

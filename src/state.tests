@@ -1,6 +1,6 @@
 // These tests break each rule in `State.rules` on purpose. The routes never do, so nothing else
 // would notice if a rule were weakened or removed.
-import ./lab/fixtures { aging }
+import ./lab/fixtures { aging, reading, steady_log }
 import ./lab/history { Decided, DurationChanged }
 import ./lab/load { LogSummary, Place }
 import ./lab/rates { Rates }
@@ -387,11 +387,8 @@ test "a sample keeps its minutes while its load runs, and if that's canceled or 
 
 // The log has the judgment's minutes at 310 degrees, any gap, and then one reading at `peak`.
 fn State.judge_load(edit self, peak: Celsius, judgment: Judgment, gap: Int = 0) {
-  steady = List.filled_by(judgment.minutes + 1, i => Reading { second: i * 60, celsius: 310 })
-  @logs.put(
-    "run",
-    steady + [Reading { second: judgment.minutes * 60 + max(gap, 1), celsius: peak }],
-  )
+  steady = steady_log(310, 1m * judgment.minutes)
+  @logs.put("run", steady + [reading(judgment.minutes * 60 + max(gap, 1), peak)])
   @change_load(load => {
     load.status = :judged
     load.log = LogSummary { peak_celsius: peak, unlogged_seconds: gap }
@@ -474,7 +471,7 @@ test "a log can't pass a sample over" {
 
 test "a load is judged by the log that's saved" {
   (before, rule) = (with_load_to_end(), "a load is judged by the log that's saved")
-  hot: Readings = [Reading { second: 0, celsius: 999 }]
+  hot: Readings = [reading(0, 999)]
   expect broken_rule(before, "tom", state => state.logs.put("run", hot)) == rule
   expect broken_rule(before, "tom", state => {
     state.cancel_load()
@@ -499,7 +496,7 @@ test "a load can't hide its log's gap" {
 
 test "a log is never rewritten" {
   var before = State {}
-  before.logs.put("load", [Reading { second: 0, celsius: 999 }])
+  before.logs.put("load", [reading(0, 999)])
   expect broken_rule(before, "tom", state => state.logs.remove("load"))
     == "a log is never rewritten"
 }

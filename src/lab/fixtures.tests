@@ -1,4 +1,5 @@
 // The values that tests are built from, whether they call the lab's functions or the server.
+import ./temperature_log { Reading, Second }
 import ./treatment { Atmosphere, Celsius, Minutes, Step }
 
 pub fn step(
@@ -20,3 +21,30 @@ pub const aging: Step = step()
 pub fn annealing(max_minutes: Minutes = 90) -> Step { step((500, 520), (60, max_minutes)) }
 
 pub fn tempering(max_minutes: Minutes = 40) -> Step { step((500, 540), (30, max_minutes)) }
+
+pub fn reading(second: Second, celsius: Celsius) -> Reading { Reading { second, celsius } }
+
+// A log that's read at regular intervals, from second 0 until `length` has passed.
+pub fn steady_log(celsius: Celsius, length: Duration, apart: Duration = 1m) -> List<Reading> {
+  intervals = length.seconds() / apart.seconds()
+  List.filled_by(intervals + 1, i => reading(i * apart.seconds(), celsius))
+}
+
+// A steady log, with a reading of `ends` a minute before it and another a minute after.
+pub fn ramped_log(celsius: Celsius, length: Duration, ends: Celsius = 499) -> List<Reading> {
+  var readings = steady_log(celsius, length + 2m)
+  for at in [0, readings.size - 1] { readings[at].celsius = ends }
+  readings
+}
+
+// A log that's read each second, with stretches of these many seconds at `celsius`. It has one
+// reading of `dip` at its start, at its end and between each two stretches.
+pub fn dipping_log(stretches: [Size], celsius: Celsius = 502, dip: Celsius = 499) -> List<Reading> {
+  var readings: List<Reading> = [reading(0, dip)]
+  for seconds in stretches {
+    for _ in 0..=seconds { readings.push(reading(readings.size, celsius)) }
+    readings.push(reading(readings.size, dip))
+  }
+
+  readings
+}

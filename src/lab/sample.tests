@@ -1,13 +1,9 @@
-import ./fixtures { aging }
+import ./fixtures { aging, dipping_log, reading, steady_log }
 import ./temperature_log { Reading }
 import ./treatment { Celsius, Minutes }
 
 fn with_two_steps() -> Sample {
   Sample { metallurgist: "mia", label: "springs", alloy: "cube", steps: [aging, aging] }
-}
-
-fn steady(celsius: Celsius, minutes: Size) -> List<Reading> {
-  List.filled_by(minutes + 1, i => Reading { second: i * 60, celsius })
 }
 
 fn Sample.heat(edit self, readings: Readings, rates: Rates = Rates {}) -> Judgment {
@@ -21,62 +17,62 @@ fn first_judgment(readings: Readings, rates: Rates = Rates {}) -> Judgment {
 }
 
 test "the verdict changes exactly at each limit" {
-  expect first_judgment(steady(310, 59)).verdict is :needs_more_time
-  expect first_judgment(steady(300, 60)).verdict is :advances
-  expect first_judgment(steady(320, 90)).verdict is :advances
-  expect first_judgment(steady(310, 91)).cause == :too_long
-  expect first_judgment(steady(320.01, 0)).cause == :too_hot
-  expect first_judgment(steady(299.99, 200)) == Judgment { verdict: :needs_more_time, minutes: 0 }
+  expect first_judgment(steady_log(310, 59m)).verdict is :needs_more_time
+  expect first_judgment(steady_log(300, 60m)).verdict is :advances
+  expect first_judgment(steady_log(320, 90m)).verdict is :advances
+  expect first_judgment(steady_log(310, 91m)).cause == :too_long
+  expect first_judgment(steady_log(320.01, 0m)).cause == :too_hot
+  expect first_judgment(steady_log(299.99, 200m))
+    == Judgment { verdict: :needs_more_time, minutes: 0 }
 }
 
 test "one hot reading holds a sample, even after it has all its minutes" {
   var sample = with_two_steps()
-  judgment = sample.heat(steady(310, 60) + [Reading { second: 3_601, celsius: 321 }])
+  judgment = sample.heat(steady_log(310, 60m) + [reading(3_601, 321)])
   expect judgment == Judgment { verdict: :overheated, cause: :too_hot, minutes: 60 }
   expect sample.status is :held and sample.step_index == 0
 }
 
 test "minutes add up across loads, but don't carry into the next step" {
   var sample = with_two_steps()
-  expect sample.heat(steady(310, 40)).verdict is :needs_more_time
-  expect sample.heat(steady(310, 30)).verdict is :advances
+  expect sample.heat(steady_log(310, 40m)).verdict is :needs_more_time
+  expect sample.heat(steady_log(310, 30m)).verdict is :advances
   expect sample.status is :waiting and sample.step_index == 1 and sample.minutes_done == 0
-  expect sample.heat(steady(310, 60)).verdict is :advances
+  expect sample.heat(steady_log(310, 60m)).verdict is :advances
   expect sample.status is :finished
 }
 
 test "two loads together can be too long" {
   var sample = with_two_steps()
-  expect sample.heat(steady(310, 59)).verdict is :needs_more_time
-  expect sample.heat(steady(310, 32)).cause == :too_long
+  expect sample.heat(steady_log(310, 59m)).verdict is :needs_more_time
+  expect sample.heat(steady_log(310, 32m)).cause == :too_long
 }
 
 test "too many minutes come before a gap" {
-  expect first_judgment(steady(310, 91) + [Reading { second: 9_999, celsius: 310 }]).cause
-    == :too_long
+  expect first_judgment(steady_log(310, 91m) + [reading(9_999, 310)]).cause == :too_long
 }
 
 test "too hot and too long come before unseen seconds, which are still shown" {
   rates = Rates { cooling_per_minute: 2 }
-  expect first_judgment(steady(321, 1), rates)
+  expect first_judgment(steady_log(321, 1m), rates)
     == Judgment { verdict: :overheated, cause: :too_hot, minutes: 0, unseen_seconds: 630 }
-  expect first_judgment(steady(310, 91), rates)
+  expect first_judgment(steady_log(310, 91m), rates)
     == Judgment { verdict: :overheated, cause: :too_long, minutes: 91, unseen_seconds: 300 }
 }
 
 test "lost minutes are added to a gap" {
-  rest = [3_659, 5_459, 5_518].map(second => Reading { second, celsius: 310 })
-  expect first_judgment(steady(310, 60) + rest)
+  rest = [3_659, 5_459, 5_518].map(second => reading(second, 310))
+  expect first_judgment(steady_log(310, 60m) + rest)
     == Judgment { verdict: :overheated, cause: :unsteady, minutes: 60, lost_minutes: 1 }
 }
 
 test "unseen seconds are added to lost minutes, and the other causes come first" {
   (log, cause) = each<(List<Reading>, Cause?)>(
-    (steady(310, 82), none),
-    (steady(310, 83), :unsteady),
-    (steady(310, 86), :log_gap),
-    (steady(310, 91), :too_long),
-    (steady(400, 1), :too_hot),
+    (steady_log(310, 82m), none),
+    (steady_log(310, 83m), :unsteady),
+    (steady_log(310, 86m), :log_gap),
+    (steady_log(310, 91m), :too_long),
+    (steady_log(400, 1m), :too_hot),
   )
 
   var sample = Sample { ..with_two_steps(), lost_seconds: 239 }
@@ -92,17 +88,6 @@ test "a change of duration that ends a step clears its lost seconds" {
 
 type Stretch = Int where 0 <= it <= 130
 
-// A log that's read each second, and is too cold before and after each of these stretches.
-fn dipping(stretches: [Stretch]) -> List<Reading> {
-  var temperatures: List<Celsius> = [299]
-  for seconds in stretches {
-    temperatures.grow_by(seconds + 1, 310)
-    temperatures.push(299)
-  }
-
-  List.filled_by(temperatures.size, second => Reading { second, celsius: temperatures[second] })
-}
-
 test "a minute too many in range holds a sample, however stretches and loads divide its time" (
   logs: List<List<Stretch>>,
 ) {
@@ -114,7 +99,7 @@ test "a minute too many in range holds a sample, however stretches and loads div
   var seconds_in_range = 0
   for stretches in logs {
     if sample.status is not :waiting { break }
-    _ = sample.heat(dipping(stretches))
+    _ = sample.heat(dipping_log(stretches.map(seconds => Size(seconds)), 310, dip: 299))
     for seconds in stretches { seconds_in_range += seconds }
     expect sample.status is :held or seconds_in_range < 7 * 60
   }
