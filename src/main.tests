@@ -7,8 +7,11 @@ import server/access_test { Customer }
 import server/request_search
 import server/scenarios { Reply, TestClient, anonymous, as_user, kill, move_clock, start }
 import ./lab/fixtures {
-  aging, annealing, dipping_log, ramped_log, reading, steady_log, step, tempering,
+  aging, annealing, dipping_log, ramped_log, reading, steady_log, step, tempering, tube,
+  quenching_tube, ramping_tube,
 }
+import ./lab/furnace { Furnace }
+import ./lab/rates { Rate }
 import ./lab/sample { Decision, Judgment, Status }
 import ./lab/temperature_log { Reading, Second }
 import ./lab/treatment { Atmosphere, Celsius, Degrees, Minutes, Step }
@@ -49,16 +52,34 @@ test "only a manager adds people, and they outlast a crash" with scenarios {
   })
 }
 
-const tube = `{"min_celsius":100,"max_celsius":900,"atmospheres":["argon","vacuum"],"capacity":3}`
+// The start of a request to save the furnace. A test can add whichever other fields it wants.
+fn required_fields(furnace: Furnace) -> json.Writer {
+  json.object()
+    .put("min_celsius", furnace.min_celsius)
+    .put("max_celsius", furnace.max_celsius)
+    .put("atmospheres", furnace.atmospheres)
+    .put("capacity", furnace.capacity)
+}
+
+// This sends every field, with null for a missing rate, so nothing is kept from an earlier save.
+fn save_furnace(by: TestClient, name: Str, furnace: Furnace) -> Reply {
+  fields = required_fields(furnace)
+    .put("tolerance_celsius", furnace.tolerance_celsius)
+    .put("in_service", furnace.in_service)
+    .put("heating_per_minute", furnace.heating_per_minute)
+    .put("cooling_per_minute", furnace.cooling_per_minute)
+  by.put("/furnaces/{name}", fields.finish())
+}
 
 test "a manager describes the furnaces" with scenarios {
   with_server(() => {
     boss = log_in("boss")
     tom = hire(boss, "tom", "technician")
-    expect tom.put("/furnaces/tube", tube).status() == 403
-    expect boss.put("/furnaces/tube", tube.replace("900", "99")).status() == 400
-    expect boss.put("/furnaces/tube", tube).status() == 201
-    expect boss.put("/furnaces/tube", tube.replace(":3", ":8")).status() == 200
+    expect save_furnace(tom, "tube", tube).status() == 403
+    backward = `{"min_celsius":100,"max_celsius":99,"atmospheres":["argon","vacuum"],"capacity":3}`
+    expect boss.put("/furnaces/tube", backward).status() == 400
+    expect save_furnace(boss, "tube", tube).status() == 201
+    expect save_furnace(boss, "tube", Furnace { ..tube, capacity: 8 }).status() == 200
 
     listed = tom.get("/furnaces")
     expect listed.int_at("furnaces.size") == 1 and listed.int_at("furnaces.0.capacity") == 8
@@ -118,7 +139,7 @@ fn with_lab(scenario: fn(Lab)) {
   with_server(() => {
     boss = log_in("boss")
     lab = Lab { boss, mia: hire(boss, "mia", "metallurgist"), tom: hire(boss, "tom", "technician") }
-    expect boss.put("/furnaces/tube", tube).status() == 201
+    expect save_furnace(boss, "tube", tube).status() == 201
     expect add_alloy(lab.mia, "nivarox").status() == 201
     expect add_alloy(lab.mia, "cube", ["nivarox"]).status() == 201
     scenario(lab)
@@ -244,8 +265,7 @@ test "a claim passes over one awkward sample to serve two others" with scenarios
 
 test "a claim keeps the furnace's tolerance inside each sample's range" with scenarios {
   with_lab(lab => {
-    straying = tube.replace(":3", `:3,"tolerance_celsius":2`)
-    expect lab.boss.put("/furnaces/tube", straying).status() == 200
+    lab.refit(Furnace { ..tube, tolerance_celsius: 2 })
 
     ids = [aging, step((316.01, 340)), step((316, 340))].map(only => request(lab.mia, [only]))
     load = lab.claim_work()
@@ -256,8 +276,7 @@ test "a claim keeps the furnace's tolerance inside each sample's range" with sce
 test "a furnace that's out of service gets no work" with scenarios {
   with_lab(lab => {
     _ = request(lab.mia, [aging])
-    expect lab.boss.put("/furnaces/tube", tube.replace(":3", `:3,"in_service":false`)).status()
-      == 200
+    lab.refit(Furnace { ..tube, in_service: false })
     expect lab.claim_work().text_at("error") == "out_of_service"
   })
 }
@@ -287,7 +306,7 @@ test "a new alloy is kept from every alloy on its list" with scenarios {
 
 test "claims at the same time never share a furnace or a sample" with scenarios {
   with_lab(lab => {
-    expect lab.boss.put("/furnaces/box", tube).status() == 201
+    expect save_furnace(lab.boss, "box", tube).status() == 201
     ids = List.filled_by(5, _ => request(lab.mia, [aging]))
     furnaces = ["tube", "tube", "box"]
     replies = simulate(only: [], () => tasks.map_index(3, i => lab.claim_work(furnaces[i])))
@@ -719,32 +738,15 @@ test "a cancellation or a lost log takes no body but an empty object" with scena
   })
 }
 
-const heats = `,"heating_per_minute":10`
-const cools = `,"cooling_per_minute":2`
-
-// A furnace for eight samples, which strays by 2 degrees. `more` has any other fields.
-fn tube_with(more: Str = heats + cools) -> Text {
-  `{"min_celsius":100,"max_celsius":900,"tolerance_celsius":2,"atmospheres":["argon"],"capacity":8`
-    + more
-    + "}"
-}
-
-// This removes any rate that `more` doesn't give.
-fn Lab.refit_tube(self, more: Str = heats + cools) {
-  var fields: Text = more
-  for rate in ["heating_per_minute", "cooling_per_minute"] {
-    if not more.contains(rate) { fields += ",\"{rate}\":null" }
-  }
-
-  expect @boss.put("/furnaces/tube", tube_with(fields)).status() == 200
-}
+fn Lab.refit(self, furnace: Furnace) { expect save_furnace(@boss, "tube", furnace).status() == 200 }
 
 test "a furnace may have either rate, from 0.01 to 10,000" with scenarios {
   with_lab(lab => {
-    lab.refit_tube(`,"heating_per_minute":0.01,"cooling_per_minute":10000`)
+    lab.refit(Furnace { ..ramping_tube, heating_per_minute: 0.01, cooling_per_minute: 10_000 })
     for field in ["heating_per_minute", "cooling_per_minute"] {
       for bad in ["0", "-1", "1.001", "10000.01"] {
-        expect lab.boss.put("/furnaces/tube", tube_with(",\"{field}\":{bad}")).status() == 400
+        body = required_fields(ramping_tube).raw(field, bad).finish()
+        expect lab.boss.put("/furnaces/tube", body).status() == 400
       }
     }
 
@@ -752,23 +754,24 @@ test "a furnace may have either rate, from 0.01 to 10,000" with scenarios {
     expect listed.json_at("furnaces.0.heating_per_minute") == "0.01"
     expect listed.json_at("furnaces.0.cooling_per_minute") == "10000.00"
 
-    lab.refit_tube(cools)
+    lab.refit(Furnace { ..ramping_tube, heating_per_minute: none })
     expect not lab.tom.get("/furnaces").contains("heating_per_minute")
-    lab.refit_tube(`,"cooling_per_minute":null`)
+    lab.refit(quenching_tube)
     expect not lab.tom.get("/furnaces").contains("per_minute")
   })
 }
 
 test "saving a furnace keeps the settings that are left out" with scenarios {
   with_lab(lab => {
-    lab.refit_tube(heats + cools + `,"in_service":false`)
-    required = `{"min_celsius":100,"max_celsius":900,"atmospheres":["argon"],"capacity":10}`
+    lab.refit(Furnace { ..ramping_tube, in_service: false })
+    roomy = Furnace { ..ramping_tube, capacity: 10 }
+    required = required_fields(roomy).finish()
     larger = lab.boss.put("/furnaces/tube", required)
     expect larger.int_at("capacity") == 10 and larger.json_at("in_service") == "false"
     expect larger.json_at("cooling_per_minute") == "2.00"
 
-    changes = `:10,"in_service":true,"cooling_per_minute":null}`
-    quenching = lab.boss.put("/furnaces/tube", required.replace(":10}", changes))
+    changes = required_fields(roomy).put("in_service", true).raw("cooling_per_minute", "null")
+    quenching = lab.boss.put("/furnaces/tube", changes.finish())
     expect quenching.json_at("in_service") == "true" and not quenching.contains("cooling")
     for saved in [larger, quenching] {
       expect saved.json_at("tolerance_celsius") == "2.00"
@@ -795,10 +798,10 @@ test "a furnace has the last value that was accepted for each setting" (saves: [
     with scenarios {
   with_server(() => {
     boss = log_in("boss")
-    expect boss.put("/furnaces/tube", tube).status() == 201
+    expect boss.put("/furnaces/tube", required_fields(tube).finish()).status() == 201
     var expected: List<Text> = ["0.00", "true", "null", "null"]
     for save in saves {
-      var fields = "", if_accepted = copy expected, is_refused = false
+      var fields = required_fields(tube), if_accepted = copy expected, is_refused = false
       for at, setting in OptionalSetting.all {
         if_accepted[at] = match save[at] {
           :left_out => continue
@@ -807,11 +810,11 @@ test "a furnace has the last value that was accepted for each setting" (saves: [
           :high => setting.high
         }
 
-        fields += ",\"{setting.name}\":{if_accepted[at]}"
+        fields = fields.raw(setting.name, if_accepted[at])
         if save[at] is :null and not setting.may_be_null { is_refused = true }
       }
 
-      reply = boss.put("/furnaces/tube", tube.replace(":3", ":3{fields}"))
+      reply = boss.put("/furnaces/tube", fields.finish())
       expect reply.status() == if is_refused { 400 } else { 200 }
       if not is_refused { expected = if_accepted }
 
@@ -829,13 +832,13 @@ test "a furnace has the last value that was accepted for each setting" (saves: [
 
 test "a load keeps the rates that its furnace had at the claim" with scenarios {
   with_lab(lab => {
-    lab.refit_tube()
+    lab.refit(ramping_tube)
     _ = request(lab.mia, [annealing()])
     load = lab.claim_work()
     expect load.json_at("heating_per_minute") == "10.00"
     expect load.json_at("cooling_per_minute") == "2.00"
 
-    lab.refit_tube("")
+    lab.refit(quenching_tube)
     kill()
     start([])
     expect lab.mia.get("/loads/{load.text_at("id")}").body == load.body
@@ -853,13 +856,13 @@ fn plan_of(load: Reply) -> Text {
 test "a setting leaves time for the rates that its furnace has" with scenarios {
   with_lab(lab => {
     _ = request(lab.mia, [tempering()])
-    for (rates, plan) in [
-      (heats + cools, "508.33 for 30, ramps [7]"),
-      (cools, "510.00 for 30, ramps [6]"),
-      (heats, "520.00 for 30, ramps [3]"),
-      ("", "520.00 for 30, ramps [0]"),
+    for (furnace, plan) in [
+      (ramping_tube, "508.33 for 30, ramps [7]"),
+      (Furnace { ..ramping_tube, heating_per_minute: none }, "510.00 for 30, ramps [6]"),
+      (Furnace { ..ramping_tube, cooling_per_minute: none }, "520.00 for 30, ramps [3]"),
+      (quenching_tube, "520.00 for 30, ramps [0]"),
     ] {
-      lab.refit_tube(rates)
+      lab.refit(furnace)
       load = lab.claim_work()
       expect plan_of(load) == plan
       expect lab.cancel(load).status() == 200
@@ -876,13 +879,13 @@ test "ramps decide which samples fit together" with scenarios {
       step((500, 540), (37, 60)),
     ].map(only => request(lab.mia, [only]))
 
-    lab.refit_tube()
+    lab.refit(ramping_tube)
     load = lab.claim_work()
     expect samples_in(load) == [ids[0], ids[2]] and load.json_at("is_fullest") == "true"
     expect plan_of(load) == "512.50 for 31, ramps [9, 3]"
 
     expect lab.cancel(load).status() == 200
-    lab.refit_tube("")
+    lab.refit(quenching_tube)
     quenched = lab.claim_work()
     expect samples_in(quenched) == ids and plan_of(quenched) == "525.00 for 37, ramps [0, 0, 0, 0]"
   })
@@ -895,7 +898,7 @@ fn Lab.can_run(self, id: Str) -> Bool? {
 
 test "a request with no room for a ramp says so, and doesn't block a younger one" with scenarios {
   with_lab(lab => {
-    lab.refit_tube()
+    lab.refit(ramping_tube)
     requested = try_request(lab.mia, [tempering(32)], "nivarox")
     expect requested.status() == 201 and requested.json_at("can_run") == "false"
     (tight, younger) = (requested.text_at("id"), request(lab.mia, [tempering(33)]))
@@ -907,7 +910,7 @@ test "a request with no room for a ramp says so, and doesn't block a younger one
     expect lab.can_run(younger) is none and lab.can_run(tight) == false
 
     // A furnace counts even while it's busy.
-    lab.refit_tube("")
+    lab.refit(quenching_tube)
     expect lab.can_run(tight) == true
     expect lab.tom.get("/samples?status=waiting").json_at("samples.0.can_run") == "true"
 
@@ -919,14 +922,14 @@ test "a request with no room for a ramp says so, and doesn't block a younger one
 
 test "a waiting sample lists the first reason why each furnace can't run it" with scenarios {
   with_lab(lab => {
-    lab.refit_tube()
-    retired = heats + cools + `,"in_service":false`
+    lab.refit(ramping_tube)
+    retired = Furnace { ..ramping_tube, in_service: false }
     for (name, furnace) in [
-      ("old", tube_with(retired).replace("argon", "vacuum")),
-      ("low", tube_with().replace("900", "501")),
-      ("box", tube_with().replace("argon", "vacuum")),
+      ("old", Furnace { ..retired, atmospheres: [:vacuum] }),
+      ("low", Furnace { ..ramping_tube, max_celsius: 501 }),
+      ("box", Furnace { ..ramping_tube, atmospheres: [:vacuum] }),
     ] {
-      expect lab.boss.put("/furnaces/{name}", furnace).status() == 201
+      expect save_furnace(lab.boss, name, furnace).status() == 201
     }
 
     id = request(lab.mia, [tempering()])
@@ -942,7 +945,7 @@ test "a waiting sample lists the first reason why each furnace can't run it" wit
     expect hopeless.text_at("furnaces.0.reason") == "atmosphere"
     expect hopeless.text_at("furnaces.3.reason") == "temperature"
 
-    lab.refit_tube(retired)
+    lab.refit(retired)
     expect lab.can_run(id) == false
     expect not lab.mia.post("/samples/{id}/withdraw", "").contains("can_run")
     refusal = lab.tom.get(path)
@@ -963,7 +966,7 @@ test "can_run is about the step that a sample has reached" with scenarios {
 
 test "the times to heat and to cool are added before they're rounded" with scenarios {
   with_lab(lab => {
-    lab.refit_tube(`,"heating_per_minute":3,"cooling_per_minute":6`)
+    lab.refit(Furnace { ..ramping_tube, heating_per_minute: 3, cooling_per_minute: 6 })
     _ = request(lab.mia, [step((500, 504), (30, 32))])
     expect plan_of(lab.claim_work()) == "502.00 for 30, ramps [2]"
   })
@@ -984,12 +987,12 @@ test "a log that starts and stops hot has unseen seconds, by its load's own rate
       (steady_log(510, 60m) + [reading(5_040, 510)], "advances, 60 min, 360 s unseen", 1_440),
       (steady_log(510, 60m) + [reading(5_041, 510)], "log_gap, 60 min, 360 s unseen", 1_441),
     ] {
-      lab.refit_tube()
+      lab.refit(ramping_tube)
       id = request(lab.mia, [annealing()])
       load = lab.claim_work()
       expect plan_of(load) == "510.00 for 60, ramps [8]"
 
-      lab.refit_tube("")
+      lab.refit(quenching_tube)
       judged = lab.return_log(load, readings)
       expect judgment_of(judged) == judgment
       expect judged.int_at("log.unlogged_seconds") == unlogged_seconds
@@ -1003,7 +1006,7 @@ test "rates that are added after a claim don't judge its load" with scenarios {
   with_lab(lab => {
     _ = request(lab.mia, [annealing()])
     load = lab.claim_work()
-    lab.refit_tube()
+    lab.refit(ramping_tube)
     expect lab.return_log(load, steady_log(510, 30m)).json_at("places.0.judgment")
       == `{"verdict":"needs_more_time","minutes":30}`
   })
@@ -1012,7 +1015,7 @@ test "rates that are added after a claim don't judge its load" with scenarios {
 test "a log that starts and stops below the range has none, and a top-up has a ramp"
     with scenarios {
   with_lab(lab => {
-    lab.refit_tube()
+    lab.refit(ramping_tube)
     id = request(lab.mia, [tempering()])
     expect lab.heat(ramped_log(510, 20m, ends: 499)).json_at("places.0.judgment")
       == `{"verdict":"needs_more_time","minutes":20}`
@@ -1024,7 +1027,7 @@ test "a log that starts and stops below the range has none, and a top-up has a r
 
 test "unseen seconds are a gap for just the samples whose range they're in" with scenarios {
   with_lab(lab => {
-    lab.refit_tube()
+    lab.refit(ramping_tube)
     ids = [step((500, 540)), step((510, 540))].map(only => request(lab.mia, [only]))
     load = lab.heat(ramped_log(525, 30m, ends: 505))
     expect plan_of(load) == "525.00 for 60, ramps [17, 11]"
@@ -1070,7 +1073,7 @@ fn Lab.change(self, id: Str, number: Int, min_minutes: Int, max_minutes: Int) ->
 
 // Returns the id of a new sample that has had 20 minutes in a furnace with rates.
 fn Lab.half_tempered(self, step_count: Size = 1) -> Text {
-  @refit_tube()
+  @refit(ramping_tube)
   id = request(@mia, List.filled(step_count, tempering()))
   _ = @return_log(@claim_work(), ramped_log(510, 20m))
   expect @progress(id) == "waiting, step 1, 20 min"
@@ -1079,7 +1082,7 @@ fn Lab.half_tempered(self, step_count: Size = 1) -> Text {
 
 test "a longer maximum lets a sample run, from its old place in the queue" with scenarios {
   with_lab(lab => {
-    lab.refit_tube()
+    lab.refit(ramping_tube)
     id = request(lab.mia, [tempering(32)])
     _ = request(lab.mia, [step((600, 640), (30, 60))])
     expect lab.can_run(id) == false
@@ -1150,7 +1153,7 @@ test "the current step's minutes don't count toward a later one that's changed" 
 test "a change needs limits that make sense, a real step and the sample's metallurgist"
     with scenarios {
   with_lab(lab => {
-    lab.refit_tube()
+    lab.refit(ramping_tube)
     requested = try_request(lab.mia, [tempering()], "nivarox")
     (id, good) = (requested.text_at("id"), duration(1, 30, 40))
     for bad in [
@@ -1209,7 +1212,7 @@ test "a step that's in a load only takes limits that the load suits, as it was c
     load = lab.claim_work()
     expect plan_of(load) == "511.33 for 10, ramps [8, 5]"
 
-    lab.refit_tube("")
+    lab.refit(quenching_tube)
     expect lab.change(id, 1, 10, 19) == "already_longer"
     for (least, most) in [(30, 37), (31, 40), (20, 40)] {
       expect lab.change(id, 1, least, most) == "conflicts_with_load"
@@ -1255,7 +1258,7 @@ test "of a claim and a change that it wouldn't suit, at the same time, just one 
 
 test "a log that dips out of range each minute holds its sample" with scenarios {
   with_lab(lab => {
-    lab.refit_tube()
+    lab.refit(ramping_tube)
     id = request(lab.mia, [tempering(33)])
     load = lab.heat(dipping_log(List.filled(30, 58)))
     expect load.json_at("places.0.judgment")
@@ -1278,7 +1281,7 @@ fn losses_of(load: Reply) -> Text {
 
 test "lost minutes may take a sample right up to its maximum" with scenarios {
   with_lab(lab => {
-    lab.refit_tube()
+    lab.refit(ramping_tube)
     for (log, judgment, progress) in [
       (
         dipping_log([1_800, 59, 59, 59, 59, 3]),
@@ -1301,7 +1304,7 @@ test "lost minutes may take a sample right up to its maximum" with scenarios {
 test "lost seconds add up across loads and a restart, but not across steps" with scenarios {
   last = each(39, 40)
   with_lab(lab => {
-    lab.refit_tube()
+    lab.refit(ramping_tube)
     id = request(lab.mia, [tempering(33), tempering(33)])
     expect losses_of(lab.heat(dipping_log([1_250, 50, 50]))) == "needs_more_time, 20 min, 2 lost"
 
@@ -1322,7 +1325,7 @@ test "lost seconds add up across loads and a restart, but not across steps" with
 
 test "a log's gap is added to a sample's lost minutes" with scenarios {
   with_lab(lab => {
-    lab.refit_tube()
+    lab.refit(ramping_tube)
     log = dipping_log([1_830, 30])
     for (gap, outcome) in [(120, "advances"), (121, "unsteady")] {
       _ = request(lab.mia, [tempering(33)])
@@ -1366,7 +1369,7 @@ test "a new manager shuts out one who has left" with scenarios {
     boss = log_in("boss")
     start_with_manager("chief")
     chief = log_in("chief")
-    expect boss.put("/furnaces/tube", tube).status() == 201
+    expect save_furnace(boss, "tube", tube).status() == 201
     for manager in [boss, chief] {
       refusal = disable(manager, 1)
       expect refusal.status() == 403 and refusal.text_at("error") == "outranked"
@@ -1407,7 +1410,7 @@ test "whatever names it's started with, a manager can disable just those who wer
 
     for at, manager in managers {
       status = if disabled.has(at) { 401 } else { 201 }
-      expect manager.put("/furnaces/{manager.name}", tube).status() == status
+      expect save_furnace(manager, manager.name, tube).status() == status
       expect add_person(manager, "{manager.name}-technician", "technician").status() == status
     }
   })
@@ -1501,15 +1504,16 @@ fn ModelSample.limits(self) -> Step { @steps[@step - 1] }
 // The seconds that it takes to heat and to cool by one degree, and how far it may stray.
 data ModelFurnace { heating: Int = 0, cooling: Int = 0, tolerance: Celsius = 0 }
 
+fn rate_for(seconds_per_degree: Int) -> Rate? {
+  if seconds_per_degree > 0 { Degrees(60 / seconds_per_degree) } else { none }
+}
+
 fn Lab.refit_at_random(self, edit rng: random.Rng) -> ModelFurnace {
   (heating, cooling) = ([0, 1, 6][rng.below(3)], [0, 3, 12][rng.below(3)])
   furnace = ModelFurnace { heating, cooling, tolerance: if rng.below(2) == 0 { 2 } else { 0 } }
-  var fields = ",\"tolerance_celsius\":{furnace.tolerance}"
-  for (rate, seconds) in [("heating_per_minute", heating), ("cooling_per_minute", cooling)] {
-    fields += if seconds > 0 { ",\"{rate}\":{60 / seconds}" } else { ",\"{rate}\":null" }
-  }
-
-  expect @boss.put("/furnaces/tube", tube.replace(":3", ":3{fields}")).status() == 200
+  (heating_per_minute, cooling_per_minute) = (rate_for(heating), rate_for(cooling))
+  tolerance_celsius = furnace.tolerance
+  @refit(Furnace { ..tube, tolerance_celsius, heating_per_minute, cooling_per_minute })
   furnace
 }
 
@@ -1736,8 +1740,8 @@ fn set_up_customer(name: Str) -> Customer {
   // The groups share a queue, so each has its own atmosphere to keep its loads predictable.
   atmosphere: Atmosphere = if name == access_test.names[0] { :argon } else { :helium }
   steps: List<Step> = [step(minutes: (1, 2), atmosphere: atmosphere), step(atmosphere: atmosphere)]
-  _ = boss.put("/furnaces/{name}", tube.replace("argon", atmosphere.name))
-  _ = boss.put("/furnaces/{name}-slow", tube_with().replace("argon", atmosphere.name))
+  _ = save_furnace(boss, name, Furnace { ..tube, atmospheres: [atmosphere, :vacuum] })
+  _ = save_furnace(boss, "{name}-slow", Furnace { ..ramping_tube, atmospheres: [atmosphere] })
   _ = add_alloy(metallurgist, name)
   _ = add_alloy(metallurgist, "{name}-copper", [name])
   _ = boss.delete("/alloys/{name}/incompatible/{name}-copper")

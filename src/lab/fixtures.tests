@@ -1,4 +1,5 @@
 // The values that tests are built from, whether they call the lab's functions or the server.
+import ./furnace { Furnace }
 import ./temperature_log { Reading, Second }
 import ./treatment { Atmosphere, Celsius, Minutes, Step }
 
@@ -48,3 +49,20 @@ pub fn dipping_log(stretches: [Size], celsius: Celsius = 502, dip: Celsius = 499
 
   readings
 }
+
+// It has no tolerance and no rates.
+pub const tube = Furnace {
+  min_celsius: 100,
+  max_celsius: 900,
+  atmospheres: [:argon, :vacuum],
+  capacity: 3,
+}
+
+pub const quenching_tube = Furnace {
+  ..tube,
+  tolerance_celsius: 2,
+  atmospheres: [:argon],
+  capacity: 8,
+}
+
+pub const ramping_tube = Furnace { ..quenching_tube, heating_per_minute: 10, cooling_per_minute: 2 }

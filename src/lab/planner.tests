@@ -1,17 +1,10 @@
 import random
 import ./alloy { Alloy }
 import ./code { Code }
-import ./fixtures { aging, step }
+import ./fixtures { aging, step, tube }
 import ./rates { Rate }
 import ./temperature_log { Reading }
 import ./treatment { Atmosphere, Celsius, Degrees, Minutes, Step }
-
-const tube = Furnace {
-  min_celsius: 100,
-  max_celsius: 900,
-  atmospheres: [:argon, :vacuum],
-  capacity: 3,
-}
 
 fn wants(only: Step = aging, alloy: Code = "steel") -> Sample {
   Sample { metallurgist: "mia", label: "springs", alloy, steps: [only] }
