@@ -325,6 +325,25 @@ fn Lab.return_log(self, load: Reply, readings: List<Reading>) -> Reply {
   @send_log(load, log_body(readings))
 }
 
+// Describes every field that one place's judgment shows, in order, as in
+// "overheated, log_gap, 30 min, 360 s unseen, 2 lost".
+fn judgment_of(load: Reply, at: Size = 0) -> Text {
+  judgment = json.parse(load.json_at("places.{at}.judgment"))
+  var parts = List<Text>()
+  for json.Member { name, value, .. } in judgment.root().entries() {
+    parts.push(match name {
+      "verdict" | "cause" => value.text()
+      "minutes" => "{value.int()} min"
+      "unseen_seconds" => "{value.int()} s unseen"
+      "lost_minutes" => "{value.int()} lost"
+      else => panic("a judgment has no other fields")
+    })
+  }
+
+  expect parts[0] == judgment.at("verdict").text()
+  parts.join(", ")
+}
+
 test "one log gives three samples three different verdicts" with scenarios {
   with_lab(lab => {
     short = request(lab.mia, [step((300, 330), (60, 90))])
@@ -333,10 +352,9 @@ test "one log gives three samples three different verdicts" with scenarios {
     younger = request(lab.mia, [aging], "cube")
 
     load = lab.heat(steady_log(325, 50m))
-    expect load.json_at("places.0.judgment") == `{"verdict":"needs_more_time","minutes":50}`
-    expect load.json_at("places.1.judgment") == `{"verdict":"advances","minutes":50}`
-    expect load.json_at("places.2.judgment")
-      == `{"verdict":"overheated","cause":"too_hot","minutes":0}`
+    expect judgment_of(load) == "needs_more_time, 50 min"
+    expect judgment_of(load, at: 1) == "advances, 50 min"
+    expect judgment_of(load, at: 2) == "overheated, too_hot, 0 min"
 
     kill()
     start([])
@@ -559,16 +577,12 @@ test "a lost log frees the furnace and holds the samples" with scenarios {
 // Claims a load, and returns its log.
 fn Lab.heat(self, readings: List<Reading>) -> Reply { @return_log(@claim_work(), readings) }
 
-fn held_for(cause: Str, minutes: Int) -> Text {
-  json.object().put("verdict", "overheated").put("cause", cause).put("minutes", minutes).finish()
-}
-
 test "ten unlogged hours hold a sample that has its minutes" with scenarios {
   with_lab(lab => {
     id = request(lab.mia, [annealing()])
     load = lab.heat(steady_log(510, 60m) + [reading(39_600, 510)])
     expect lab.progress(id) == "held, step 1, 60 min"
-    expect load.json_at("places.0.judgment") == held_for("log_gap", 60)
+    expect judgment_of(load) == "overheated, log_gap, 60 min"
     expect load.int_at("log.unlogged_seconds") == 36_000
     expect lab.decide(id, "resume").text_at("error") == "nothing_to_resume"
     expect lab.decide(id, "advance").text_at("status") == "finished"
@@ -578,13 +592,13 @@ test "ten unlogged hours hold a sample that has its minutes" with scenarios {
 test "readings may be 65 seconds apart, and no more" with scenarios {
   with_lab(lab => {
     for (apart, length, judgment, unlogged_seconds) in [
-      (61s, 10_797s, held_for("too_long", 179), 0),
-      (65s, 3_640s, `{"verdict":"advances","minutes":60}`, 0),
-      (66s, 3_630s, held_for("log_gap", 0), 3_630),
+      (61s, 10_797s, "overheated, too_long, 179 min", 0),
+      (65s, 3_640s, "advances, 60 min", 0),
+      (66s, 3_630s, "overheated, log_gap, 0 min", 3_630),
     ] {
       _ = request(lab.mia, [annealing()])
       load = lab.heat(steady_log(510, length, apart))
-      expect load.json_at("places.0.judgment") == judgment
+      expect judgment_of(load) == judgment
       expect load.int_at("log.unlogged_seconds") == unlogged_seconds
     }
   })
@@ -593,12 +607,11 @@ test "readings may be 65 seconds apart, and no more" with scenarios {
 test "a gap holds just the samples that it could have taken past their maximum" with scenarios {
   with_lab(lab => {
     for (last, judgment, status) in [
-      (5_400, `{"verdict":"advances","minutes":60}`, "finished"),
-      (5_401, held_for("log_gap", 60), "held"),
+      (5_400, "advances, 60 min", "finished"),
+      (5_401, "overheated, log_gap, 60 min", "held"),
     ] {
       ids = [annealing(), annealing(120)].map(only => request(lab.mia, [only]))
-      expect lab.heat(steady_log(510, 60m) + [reading(last, 510)]).json_at("places.0.judgment")
-        == judgment
+      expect judgment_of(lab.heat(steady_log(510, 60m) + [reading(last, 510)])) == judgment
       expect lab.progress(ids[0]) == "{status}, step 1, 60 min"
       expect lab.progress(ids[1]) == "finished, step 1, 60 min"
     }
@@ -608,8 +621,8 @@ test "a gap holds just the samples that it could have taken past their maximum" 
 test "a gap holds a sample that needs more time, and it resumes from its minutes" with scenarios {
   with_lab(lab => {
     id = request(lab.mia, [annealing()])
-    expect lab.heat(steady_log(510, 20m) + [reading(1_320, 20)]).json_at("places.0.judgment")
-      == held_for("log_gap", 20)
+    expect judgment_of(lab.heat(steady_log(510, 20m) + [reading(1_320, 20)]))
+      == "overheated, log_gap, 20 min"
     expect lab.decide(id, "resume").status() == 200
     expect lab.heat(steady_log(510, 40m)).int_at("setting.minutes") == 40
     expect lab.progress(id) == "finished, step 1, 60 min"
@@ -623,10 +636,9 @@ test "a gap holds a sample that needs more time, and it resumes from its minutes
 test "a gap is added to the minutes from earlier loads too" with scenarios {
   with_lab(lab => {
     id = request(lab.mia, [annealing()])
-    expect lab.heat(steady_log(510, 30m)).json_at("places.0.judgment")
-      == `{"verdict":"needs_more_time","minutes":30}`
-    expect lab.heat(steady_log(510, 30m) + [reading(3_601, 510)]).json_at("places.0.judgment")
-      == held_for("log_gap", 30)
+    expect judgment_of(lab.heat(steady_log(510, 30m))) == "needs_more_time, 30 min"
+    expect judgment_of(lab.heat(steady_log(510, 30m) + [reading(3_601, 510)]))
+      == "overheated, log_gap, 30 min"
     expect lab.progress(id) == "held, step 1, 60 min"
   })
 }
@@ -656,8 +668,8 @@ test "after 10 minutes, a load can't be canceled, and its log still counts" with
     _ = request(lab.mia, [annealing()])
     _ = request(lab.mia, [annealing()], "cube")
     for (log, judgment) in [
-      ([reading(0, 600)], held_for("too_hot", 0)),
-      ([reading(0, 20)], `{"verdict":"needs_more_time","minutes":0}`),
+      ([reading(0, 600)], "overheated, too_hot, 0 min"),
+      ([reading(0, 20)], "needs_more_time, 0 min"),
     ] {
       load = lab.claim_work()
       set_clock_after_claim(load, 601s)
@@ -669,7 +681,7 @@ test "after 10 minutes, a load can't be canceled, and its log still counts" with
       start([])
       expect lab.cancel(load).text_at("error") == "too_late_to_cancel"
       expect lab.mia.get("/loads/{load.text_at("id")}").body == load.body
-      expect lab.return_log(load, log).json_at("places.0.judgment") == judgment
+      expect judgment_of(lab.return_log(load, log)) == judgment
       expect lab.cancel(load).text_at("error") == "load_ended"
     }
   })
@@ -696,7 +708,7 @@ test "a log that's sent to cancel a load or report it lost is refused, and can s
 
     expect lab.tom.post("{paths[0]}/{route}", log).status() == 400
     expect paths.map(path => lab.mia.get(path).body) == was
-    expect lab.send_log(load, log).json_at("places.0.judgment") == held_for("too_hot", 0)
+    expect judgment_of(lab.send_log(load, log)) == "overheated, too_hot, 0 min"
   })
 }
 
@@ -972,20 +984,18 @@ test "the times to heat and to cool are added before they're rounded" with scena
   })
 }
 
-// Describes one place's judgment, as in "log_gap, 30 min, 360 s unseen".
-fn judgment_of(load: Reply, at: Size = 0) -> Text {
-  given = json.decode<Judgment>(load.json_at("places.{at}.judgment"))
-  "{given.cause?.name else given.verdict.name}, {given.minutes} min, {given.unseen_seconds} s unseen"
-}
-
 test "a log that starts and stops hot has unseen seconds, by its load's own rates" with scenarios {
   with_lab(lab => {
     for (readings, judgment, unlogged_seconds) in [
       (steady_log(510, 84m), "advances, 84 min, 360 s unseen", 0),
-      (steady_log(510, 85m), "log_gap, 85 min, 360 s unseen", 0),
-      (steady_log(510, 30m), "log_gap, 30 min, 360 s unseen", 0),
+      (steady_log(510, 85m), "overheated, log_gap, 85 min, 360 s unseen", 0),
+      (steady_log(510, 30m), "overheated, log_gap, 30 min, 360 s unseen", 0),
       (steady_log(510, 60m) + [reading(5_040, 510)], "advances, 60 min, 360 s unseen", 1_440),
-      (steady_log(510, 60m) + [reading(5_041, 510)], "log_gap, 60 min, 360 s unseen", 1_441),
+      (
+        steady_log(510, 60m) + [reading(5_041, 510)],
+        "overheated, log_gap, 60 min, 360 s unseen",
+        1_441,
+      ),
     ] {
       lab.refit(ramping_tube)
       id = request(lab.mia, [annealing()])
@@ -1007,8 +1017,7 @@ test "rates that are added after a claim don't judge its load" with scenarios {
     _ = request(lab.mia, [annealing()])
     load = lab.claim_work()
     lab.refit(ramping_tube)
-    expect lab.return_log(load, steady_log(510, 30m)).json_at("places.0.judgment")
-      == `{"verdict":"needs_more_time","minutes":30}`
+    expect judgment_of(lab.return_log(load, steady_log(510, 30m))) == "needs_more_time, 30 min"
   })
 }
 
@@ -1017,8 +1026,7 @@ test "a log that starts and stops below the range has none, and a top-up has a r
   with_lab(lab => {
     lab.refit(ramping_tube)
     id = request(lab.mia, [tempering()])
-    expect lab.heat(ramped_log(510, 20m, ends: 499)).json_at("places.0.judgment")
-      == `{"verdict":"needs_more_time","minutes":20}`
+    expect judgment_of(lab.heat(ramped_log(510, 20m, ends: 499))) == "needs_more_time, 20 min"
 
     expect plan_of(lab.heat([reading(0, 20)])) == "508.33 for 10, ramps [7]"
     expect lab.progress(id) == "waiting, step 1, 20 min"
@@ -1031,8 +1039,8 @@ test "unseen seconds are a gap for just the samples whose range they're in" with
     ids = [step((500, 540)), step((510, 540))].map(only => request(lab.mia, [only]))
     load = lab.heat(ramped_log(525, 30m, ends: 505))
     expect plan_of(load) == "525.00 for 60, ramps [17, 11]"
-    expect judgment_of(load) == "log_gap, 32 min, 180 s unseen"
-    expect load.json_at("places.1.judgment") == `{"verdict":"needs_more_time","minutes":30}`
+    expect judgment_of(load) == "overheated, log_gap, 32 min, 180 s unseen"
+    expect judgment_of(load, at: 1) == "needs_more_time, 30 min"
     expect ids.map(id => lab.progress(id)) == ["held, step 1, 32 min", "waiting, step 1, 30 min"]
   })
 }
@@ -1261,22 +1269,15 @@ test "a log that dips out of range each minute holds its sample" with scenarios 
     lab.refit(ramping_tube)
     id = request(lab.mia, [tempering(33)])
     load = lab.heat(dipping_log(List.filled(30, 58)))
-    expect load.json_at("places.0.judgment")
-      == `{"verdict":"overheated","cause":"unsteady","minutes":0,"lost_minutes":29}`
+    expect judgment_of(load) == "overheated, unsteady, 0 min, 29 lost"
     expect lab.held_by(id) == load.text_at("id")
 
     expect lab.decide(id, "resume").status() == 200
     steady = lab.heat(dipping_log([1_800]))
     expect plan_of(steady) == "502.50 for 30, ramps [3]"
-    expect steady.json_at("places.0.judgment") == `{"verdict":"advances","minutes":30}`
+    expect judgment_of(steady) == "advances, 30 min"
     expect lab.progress(id) == "finished, step 1, 30 min"
   })
-}
-
-// Describes the first place's judgment, as in "unsteady, 30 min, 4 lost".
-fn losses_of(load: Reply) -> Text {
-  given = json.decode<Judgment>(load.json_at("places.0.judgment"))
-  "{given.cause?.name else given.verdict.name}, {given.minutes} min, {given.lost_minutes} lost"
 }
 
 test "lost minutes may take a sample right up to its maximum" with scenarios {
@@ -1288,11 +1289,19 @@ test "lost minutes may take a sample right up to its maximum" with scenarios {
         "advances, 30 min, 3 lost",
         "finished, step 1, 30 min",
       ),
-      (dipping_log([1_800, 59, 59, 59, 59, 4]), "unsteady, 30 min, 4 lost", "held, step 1, 30 min"),
-      (dipping_log([2_040, 59, 59]), "too_long, 34 min, 1 lost", "held, step 1, 34 min"),
+      (
+        dipping_log([1_800, 59, 59, 59, 59, 4]),
+        "overheated, unsteady, 30 min, 4 lost",
+        "held, step 1, 30 min",
+      ),
+      (
+        dipping_log([2_040, 59, 59]),
+        "overheated, too_long, 34 min, 1 lost",
+        "held, step 1, 34 min",
+      ),
     ] {
       id = request(lab.mia, [tempering(33)])
-      expect losses_of(lab.heat(log)) == judgment
+      expect judgment_of(lab.heat(log)) == judgment
       expect lab.progress(id) == progress
       if progress.starts_with("held") {
         expect lab.decide(id, "resume").text_at("error") == "nothing_to_resume"
@@ -1306,18 +1315,18 @@ test "lost seconds add up across loads and a restart, but not across steps" with
   with_lab(lab => {
     lab.refit(ramping_tube)
     id = request(lab.mia, [tempering(33), tempering(33)])
-    expect losses_of(lab.heat(dipping_log([1_250, 50, 50]))) == "needs_more_time, 20 min, 2 lost"
+    expect judgment_of(lab.heat(dipping_log([1_250, 50, 50]))) == "needs_more_time, 20 min, 2 lost"
 
     kill()
     start([])
     top_up = lab.heat(dipping_log([650, last]))
     expect plan_of(top_up) == "502.50 for 10, ramps [3]"
     if last == 40 {
-      expect losses_of(top_up) == "unsteady, 10 min, 4 lost"
+      expect judgment_of(top_up) == "overheated, unsteady, 10 min, 4 lost"
       expect lab.progress(id) == "held, step 1, 30 min"
     } else {
-      expect losses_of(top_up) == "advances, 10 min, 3 lost"
-      expect losses_of(lab.heat(dipping_log([2_039]))) == "advances, 33 min, 0 lost"
+      expect judgment_of(top_up) == "advances, 10 min, 3 lost"
+      expect judgment_of(lab.heat(dipping_log([2_039]))) == "advances, 33 min"
       expect lab.progress(id) == "finished, step 2, 33 min"
     }
   })
@@ -1327,9 +1336,9 @@ test "a log's gap is added to a sample's lost minutes" with scenarios {
   with_lab(lab => {
     lab.refit(ramping_tube)
     log = dipping_log([1_830, 30])
-    for (gap, outcome) in [(120, "advances"), (121, "unsteady")] {
+    for (gap, outcome) in [(120, "advances"), (121, "overheated, unsteady")] {
       _ = request(lab.mia, [tempering(33)])
-      expect losses_of(lab.heat(log + [reading(log.size - 1 + gap, 499)]))
+      expect judgment_of(lab.heat(log + [reading(log.size - 1 + gap, 499)]))
         == "{outcome}, 30 min, 1 lost"
     }
   })
@@ -1338,10 +1347,10 @@ test "a log's gap is added to a sample's lost minutes" with scenarios {
 test "a cancellation and a change of duration ignore lost minutes, and keep them" with scenarios {
   with_lab(lab => {
     id = request(lab.mia, [tempering(33)])
-    expect losses_of(lab.heat(dipping_log([1_250, 50, 50]))) == "needs_more_time, 20 min, 2 lost"
+    expect judgment_of(lab.heat(dipping_log([1_250, 50, 50]))) == "needs_more_time, 20 min, 2 lost"
     expect lab.cancel(lab.claim_work()).status() == 200
     expect lab.change(id, 1, 21, 21) == "waiting, step 1, 20 min" and lab.can_run(id) == true
-    expect losses_of(lab.heat(dipping_log([60]))) == "unsteady, 1 min, 2 lost"
+    expect judgment_of(lab.heat(dipping_log([60]))) == "overheated, unsteady, 1 min, 2 lost"
   })
 }
 
