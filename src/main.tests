@@ -5,37 +5,20 @@ import sim
 import tasks
 import server/access_test { Customer }
 import server/request_search
-import server/scenarios { Reply, TestClient, anonymous, as_user, kill, move_clock, start }
+import server/scenarios { Reply, TestClient, anonymous, kill, move_clock, start }
 import ./lab/fixtures {
-  aging, annealing, dipping_log, ramped_log, reading, steady_log, step, tempering, tube,
-  quenching_tube, ramping_tube,
+  aging, annealing, dipping_log, quenching_tube, ramped_log, ramping_tube, reading, steady_log,
+  step, tempering, tube,
 }
 import ./lab/furnace { Furnace }
 import ./lab/rates { Rate }
 import ./lab/sample { Decision, Judgment, Status }
-import ./lab/temperature_log { Reading, Second }
+import ./lab/temperature_log { Reading }
 import ./lab/treatment { Atmosphere, Celsius, Degrees, Minutes, Step }
-
-fn with_server(scenario: fn()) {
-  scenarios.run(main, settings: ["MANAGER_NAME=boss", "MANAGER_PASSWORD=boss password"], scenario)
-}
-
-fn try_log_in(name: Str, password: Str) -> Reply {
-  anonymous().post("/login", json.object().put("name", name).put("password", password).finish())
-}
-
-fn log_in(name: Str) -> TestClient {
-  as_user(name).with_login(try_log_in(name, "{name} password"))
-}
-
-fn add_person(by: TestClient, name: Str, role: Str) -> Reply {
-  person = json.object().put("name", name).put("password", "{name} password").put("role", role)
-  by.post("/people", person.finish())
-}
-
-fn hire(boss: TestClient, name: Str, role: Str) -> TestClient {
-  expect add_person(boss, name, role).status() == 201
-  log_in(name)
+import ./scenes/helpers {
+  Lab, add_alloy, add_person, decision_about, duration, hand_over, hire, judgment_of, log_body,
+  log_in, plan_of, request, required_fields, samples_in, save_furnace, send_decision, send_duration,
+  try_log_in, try_request, with_lab, with_server,
 }
 
 test "only a manager adds people, and they outlast a crash" with scenarios {
@@ -52,25 +35,6 @@ test "only a manager adds people, and they outlast a crash" with scenarios {
   })
 }
 
-// The start of a request to save the furnace. A test can add whichever other fields it wants.
-fn required_fields(furnace: Furnace) -> json.Writer {
-  json.object()
-    .put("min_celsius", furnace.min_celsius)
-    .put("max_celsius", furnace.max_celsius)
-    .put("atmospheres", furnace.atmospheres)
-    .put("capacity", furnace.capacity)
-}
-
-// This sends every field, with null for a missing rate, so nothing is kept from an earlier save.
-fn save_furnace(by: TestClient, name: Str, furnace: Furnace) -> Reply {
-  fields = required_fields(furnace)
-    .put("tolerance_celsius", furnace.tolerance_celsius)
-    .put("in_service", furnace.in_service)
-    .put("heating_per_minute", furnace.heating_per_minute)
-    .put("cooling_per_minute", furnace.cooling_per_minute)
-  by.put("/furnaces/{name}", fields.finish())
-}
-
 test "a manager describes the furnaces" with scenarios {
   with_server(() => {
     boss = log_in("boss")
@@ -84,11 +48,6 @@ test "a manager describes the furnaces" with scenarios {
     listed = tom.get("/furnaces")
     expect listed.int_at("furnaces.size") == 1 and listed.int_at("furnaces.0.capacity") == 8
   })
-}
-
-fn add_alloy(by: TestClient, name: Str, incompatible_with: List<Text> = []) -> Reply {
-  alloy = json.object().put("name", name).put("incompatible_with", incompatible_with)
-  by.post("/alloys", alloy.finish())
 }
 
 test "an incompatibility holds both ways, until a manager lifts it" with scenarios {
@@ -119,37 +78,6 @@ test "a saved alloy can't be made incompatible with itself" with scenarios {
     expect refusal.status() == 400 and refusal.text_at("error") == "same_alloy"
     expect lab.mia.get("/alloys").body == alloys.body
   })
-}
-
-fn try_request(by: TestClient, steps: List<Step>, alloy: Str) -> Reply {
-  sample = json.object().put("label", "{by.name}'s springs").put("alloy", alloy).put("steps", steps)
-  by.post("/samples", sample.finish())
-}
-
-// Returns the new sample's id.
-fn request(by: TestClient, steps: List<Step>, alloy: Str = "nivarox") -> Text {
-  try_request(by, steps, alloy).text_at("id")
-}
-
-// Mia is a metallurgist and Tom is a technician.
-data Lab { boss: TestClient, mia: TestClient, tom: TestClient }
-
-// The lab has a furnace for three samples, and two alloys that are incompatible.
-fn with_lab(scenario: fn(Lab)) {
-  with_server(() => {
-    boss = log_in("boss")
-    lab = Lab { boss, mia: hire(boss, "mia", "metallurgist"), tom: hire(boss, "tom", "technician") }
-    expect save_furnace(boss, "tube", tube).status() == 201
-    expect add_alloy(lab.mia, "nivarox").status() == 201
-    expect add_alloy(lab.mia, "cube", ["nivarox"]).status() == 201
-    scenario(lab)
-  })
-}
-
-// Describes a sample, as in "waiting, step 1, 0 min".
-fn Lab.progress(self, id: Str) -> Text {
-  sample = @mia.get("/samples/{id}")
-  "{sample.text_at("status")}, step {sample.int_at("step")}, {sample.int_at("minutes_done")} min"
 }
 
 test "a request needs a metallurgist, a known alloy and steps that make sense" with scenarios {
@@ -219,14 +147,6 @@ test "every list that comes in pages names any parameter that it doesn't take" (
       }
     }
   })
-}
-
-fn Lab.claim_work(self, furnace: Str = "tube") -> Reply {
-  @tom.post("/furnaces/{furnace}/claim", "")
-}
-
-fn samples_in(load: Reply) -> List<Text> {
-  List.filled_by(load.int_at("places.size"), i => load.text_at("places.{i}.sample"))
 }
 
 test "a claim fills a free furnace, and canceling it restores the queue" with scenarios {
@@ -313,35 +233,6 @@ test "claims at the same time never share a furnace or a sample" with scenarios 
     expect replies.map(reply => reply.status()).sorted() == [201, 201, 409]
     expect replies.filter(reply => reply.status() == 201).flat_map(samples_in).sorted() == ids
   })
-}
-
-fn log_body(readings: List<Reading>) -> Text { json.object().put("readings", readings).finish() }
-
-fn Lab.send_log(self, load: Reply, body: Str) -> Reply {
-  @tom.post("/loads/{load.text_at("id")}/log", body)
-}
-
-fn Lab.return_log(self, load: Reply, readings: List<Reading>) -> Reply {
-  @send_log(load, log_body(readings))
-}
-
-// Describes every field that one place's judgment shows, in order, as in
-// "overheated, log_gap, 30 min, 360 s unseen, 2 lost".
-fn judgment_of(load: Reply, at: Size = 0) -> Text {
-  judgment = json.parse(load.json_at("places.{at}.judgment"))
-  var parts = List<Text>()
-  for json.Member { name, value, .. } in judgment.root().entries() {
-    parts.push(match name {
-      "verdict" | "cause" => value.text()
-      "minutes" => "{value.int()} min"
-      "unseen_seconds" => "{value.int()} s unseen"
-      "lost_minutes" => "{value.int()} lost"
-      else => panic("a judgment has no other fields")
-    })
-  }
-
-  expect parts[0] == judgment.at("verdict").text()
-  parts.join(", ")
 }
 
 test "one log gives three samples three different verdicts" with scenarios {
@@ -459,28 +350,6 @@ test "whatever fails, an acknowledged log is kept, and a retry counts it once" w
   })
 }
 
-fn Lab.held_by(self, id: Str) -> Text? {
-  sample = @tom.get("/samples/{id}")
-  if sample.contains("held_by") { sample.text_at("held_by") } else { none }
-}
-
-fn decision_about(load: Str, decision: Str) -> Text {
-  json.object().put("decision", decision).put("load", load).put("note", "hardness checked").finish()
-}
-
-// The body of a decision about the sample as it's shown now.
-fn Lab.decision(self, id: Str, decision: Str) -> Text {
-  decision_about(@held_by(id) else "", decision)
-}
-
-fn send_decision(by: TestClient, id: Str, body: Str) -> Reply {
-  by.post("/samples/{id}/decision", body)
-}
-
-fn Lab.decide(self, id: Str, decision: Str) -> Reply {
-  send_decision(@mia, id, @decision(id, decision))
-}
-
 test "an overheated sample waits for its own metallurgist" with scenarios {
   with_lab(lab => {
     id = request(lab.mia, [aging, aging])
@@ -574,9 +443,6 @@ test "a lost log frees the furnace and holds the samples" with scenarios {
   })
 }
 
-// Claims a load, and returns its log.
-fn Lab.heat(self, readings: List<Reading>) -> Reply { @return_log(@claim_work(), readings) }
-
 test "ten unlogged hours hold a sample that has its minutes" with scenarios {
   with_lab(lab => {
     id = request(lab.mia, [annealing()])
@@ -642,8 +508,6 @@ test "a gap is added to the minutes from earlier loads too" with scenarios {
     expect lab.progress(id) == "held, step 1, 60 min"
   })
 }
-
-fn Lab.cancel(self, load: Reply) -> Reply { @tom.post("/loads/{load.text_at("id")}/cancel", "") }
 
 fn set_clock_after_claim(load: Reply, elapsed: Duration) {
   move_clock(json.decode<Moment>(load.json_at("claimed_at")) + elapsed - Clock.now())
@@ -749,8 +613,6 @@ test "a cancellation or a lost log takes no body but an empty object" with scena
     }
   })
 }
-
-fn Lab.refit(self, furnace: Furnace) { expect save_furnace(@boss, "tube", furnace).status() == 200 }
 
 test "a furnace may have either rate, from 0.01 to 10,000" with scenarios {
   with_lab(lab => {
@@ -859,12 +721,6 @@ test "a load keeps the rates that its furnace had at the claim" with scenarios {
   })
 }
 
-// Describes a load, as in "508.33 for 30, ramps [7]".
-fn plan_of(load: Reply) -> Text {
-  ramps = List.filled_by(load.int_at("places.size"), i => load.int_at("places.{i}.ramp_minutes"))
-  "{load.json_at("setting.celsius")} for {load.int_at("setting.minutes")}, ramps {ramps}"
-}
-
 test "a setting leaves time for the rates that its furnace has" with scenarios {
   with_lab(lab => {
     _ = request(lab.mia, [tempering()])
@@ -901,11 +757,6 @@ test "ramps decide which samples fit together" with scenarios {
     quenched = lab.claim_work()
     expect samples_in(quenched) == ids and plan_of(quenched) == "525.00 for 37, ramps [0, 0, 0, 0]"
   })
-}
-
-fn Lab.can_run(self, id: Str) -> Bool? {
-  sample = @tom.get("/samples/{id}")
-  if sample.contains("can_run") { sample.json_at("can_run") == "true" } else { none }
 }
 
 test "a request with no room for a ramp says so, and doesn't block a younger one" with scenarios {
@@ -1043,40 +894,6 @@ test "unseen seconds are a gap for just the samples whose range they're in" with
     expect judgment_of(load, at: 1) == "needs_more_time, 30 min"
     expect ids.map(id => lab.progress(id)) == ["held, step 1, 32 min", "waiting, step 1, 30 min"]
   })
-}
-
-fn duration(number: Int, min_minutes: Int, max_minutes: Int) -> Text {
-  json.object()
-    .put("step", number)
-    .put("min_minutes", min_minutes)
-    .put("max_minutes", max_minutes)
-    .finish()
-}
-
-fn send_duration(by: TestClient, id: Str, body: Str) -> Reply {
-  by.post("/samples/{id}/duration", body)
-}
-
-fn Lab.event_types(self, id: Str) -> List<Text> {
-  history = @tom.get("/samples/{id}/history?limit=200")
-  List.filled_by(history.int_at("history.size"), i => history.text_at("history.{i}.event.type"))
-}
-
-// Returns the sample's progress after the change, or the code of a 409.
-fn Lab.change(self, id: Str, number: Int, min_minutes: Int, max_minutes: Int) -> Text {
-  (was, events) = (@tom.get("/samples/{id}"), @event_types(id))
-  reply = send_duration(@mia, id, duration(number, min_minutes, max_minutes))
-  now = @tom.get("/samples/{id}")
-  if reply.status() == 409 {
-    expect now.body == was.body and @event_types(id) == events
-    return reply.text_at("error")
-  }
-
-  expect reply.status() == 200 and reply.body == now.body
-  expect now.int_at("steps.{number - 1}.min_minutes") == min_minutes
-  expect now.int_at("steps.{number - 1}.max_minutes") == max_minutes
-  expect @event_types(id) == events + ["duration_changed"]
-  @progress(id)
 }
 
 // Returns the id of a new sample that has had 20 minutes in a furnace with rates.
@@ -1454,10 +1271,6 @@ test "managers from older data can't disable each other, and a new one can disab
     start_with_manager("chief")
     for at in 0..2 { expect disable(log_in("chief"), at).status() == 204 }
   })
-}
-
-fn hand_over(by: TestClient, id: Str, to: Str) -> Reply {
-  by.post("/samples/{id}/handover", json.object().put("metallurgist", to).finish())
 }
 
 test "when a metallurgist leaves, a manager can hand their held sample to another" with scenarios {
