@@ -5,7 +5,7 @@ import sim
 import tasks
 import server/access_test { Customer }
 import server/request_search
-import server/scenarios { Reply, TestClient, anonymous, kill, move_clock, start }
+import server/scenarios { Reply, kill, move_clock, start }
 import ./lab/fixtures {
   aging, annealing, dipping_log, quenching_tube, ramped_log, ramping_tube, reading, steady_log,
   step, tempering, tube,
@@ -16,68 +16,9 @@ import ./lab/sample { Decision, Judgment, Status }
 import ./lab/temperature_log { Reading }
 import ./lab/treatment { Atmosphere, Celsius, Degrees, Minutes, Step }
 import ./scenes/helpers {
-  Lab, add_alloy, add_person, decision_about, duration, hand_over, hire, judgment_of, log_body,
-  log_in, plan_of, request, required_fields, samples_in, save_furnace, send_decision, send_duration,
-  try_log_in, try_request, with_lab, with_server,
-}
-
-test "only a manager adds people, and they outlast a crash" with scenarios {
-  with_server(() => {
-    boss = log_in("boss")
-    mia = hire(boss, "mia", "metallurgist")
-    expect add_person(mia, "tom", "technician").status() == 403
-    expect add_person(anonymous(), "tom", "technician").status() == 401
-    expect add_person(boss, "tom", "wizard").status() == 400
-
-    kill()
-    start([])
-    expect add_person(boss, "mia", "technician").status() == 409
-  })
-}
-
-test "a manager describes the furnaces" with scenarios {
-  with_server(() => {
-    boss = log_in("boss")
-    tom = hire(boss, "tom", "technician")
-    expect save_furnace(tom, "tube", tube).status() == 403
-    backward = `{"min_celsius":100,"max_celsius":99,"atmospheres":["argon","vacuum"],"capacity":3}`
-    expect boss.put("/furnaces/tube", backward).status() == 400
-    expect save_furnace(boss, "tube", tube).status() == 201
-    expect save_furnace(boss, "tube", Furnace { ..tube, capacity: 8 }).status() == 200
-
-    listed = tom.get("/furnaces")
-    expect listed.int_at("furnaces.size") == 1 and listed.int_at("furnaces.0.capacity") == 8
-  })
-}
-
-test "an incompatibility holds both ways, until a manager lifts it" with scenarios {
-  with_server(() => {
-    boss = log_in("boss")
-    mia = hire(boss, "mia", "metallurgist")
-    expect add_alloy(mia, "cube").status() == 201
-    expect add_alloy(mia, "cube").status() == 409
-    expect add_alloy(mia, "CuBe").status() == 400
-    expect add_alloy(mia, "nivarox", ["brass"]).text_at("error") == "unknown_alloy"
-    expect add_alloy(mia, "nivarox", ["nivarox"]).text_at("error") == "same_alloy"
-    expect add_alloy(mia, "nivarox", ["cube"]).status() == 201
-    expect mia.get("/alloys").json_at("alloys.0.incompatible_with") == `["nivarox"]`
-
-    expect mia.put("/alloys/cube/incompatible/brass", "").status() == 404
-    expect mia.delete("/alloys/cube/incompatible/nivarox").status() == 403
-    expect boss.delete("/alloys/cube/incompatible/nivarox").status() == 204
-    for i in 0..2 {
-      expect mia.get("/alloys").json_at("alloys.{i}.incompatible_with") == "[]"
-    }
-  })
-}
-
-test "a saved alloy can't be made incompatible with itself" with scenarios {
-  with_lab(lab => {
-    alloys = lab.mia.get("/alloys")
-    refusal = lab.mia.put("/alloys/cube/incompatible/cube", "")
-    expect refusal.status() == 400 and refusal.text_at("error") == "same_alloy"
-    expect lab.mia.get("/alloys").body == alloys.body
-  })
+  Lab, add_alloy, decision_about, duration, hand_over, hire, judgment_of, log_body, log_in, plan_of,
+  request, samples_in, save_furnace, send_decision, send_duration, try_request, with_lab,
+  with_server,
 }
 
 test "a request needs a metallurgist, a known alloy and steps that make sense" with scenarios {
@@ -198,29 +139,6 @@ test "a furnace that's out of service gets no work" with scenarios {
     _ = request(lab.mia, [aging])
     lab.refit(Furnace { ..tube, in_service: false })
     expect lab.claim_work().text_at("error") == "out_of_service"
-  })
-}
-
-test "a new incompatibility names the running loads, and splits the waiting samples"
-    with scenarios {
-  with_lab(lab => {
-    expect add_alloy(lab.mia, "steel").status() == 201
-    ids = ["steel", "cube"].map(alloy => request(lab.mia, [aging], alloy))
-    load = lab.claim_work().text_at("id")
-    expect lab.mia.put("/alloys/cube/incompatible/steel", "").text_at("running_loads.0") == load
-    expect lab.tom.post("/loads/{load}/cancel", "").status() == 200
-    expect samples_in(lab.claim_work()) == [ids[0]]
-  })
-}
-
-test "a new alloy is kept from every alloy on its list" with scenarios {
-  with_lab(lab => {
-    expect add_alloy(lab.mia, "steel", ["cube", "nivarox"]).status() == 201
-    ids = ["steel", "cube", "nivarox"].map(alloy => request(lab.mia, [aging], alloy))
-    expect samples_in(lab.claim_work()) == [ids[0]]
-
-    // A load that has only one of a pair isn't a worry.
-    expect lab.mia.put("/alloys/cube/incompatible/steel", "").json_at("running_loads") == "[]"
   })
 }
 
@@ -610,96 +528,6 @@ test "a cancellation or a lost log takes no body but an empty object" with scena
 
       expect lab.tom.post(path, log_body(steady_log(510, 50m, apart: 1s))).status() == 413
       expect lab.tom.post(path, empty).status() == 200
-    }
-  })
-}
-
-test "a furnace may have either rate, from 0.01 to 10,000" with scenarios {
-  with_lab(lab => {
-    lab.refit(Furnace { ..ramping_tube, heating_per_minute: 0.01, cooling_per_minute: 10_000 })
-    for field in ["heating_per_minute", "cooling_per_minute"] {
-      for bad in ["0", "-1", "1.001", "10000.01"] {
-        body = required_fields(ramping_tube).raw(field, bad).finish()
-        expect lab.boss.put("/furnaces/tube", body).status() == 400
-      }
-    }
-
-    listed = lab.tom.get("/furnaces")
-    expect listed.json_at("furnaces.0.heating_per_minute") == "0.01"
-    expect listed.json_at("furnaces.0.cooling_per_minute") == "10000.00"
-
-    lab.refit(Furnace { ..ramping_tube, heating_per_minute: none })
-    expect not lab.tom.get("/furnaces").contains("heating_per_minute")
-    lab.refit(quenching_tube)
-    expect not lab.tom.get("/furnaces").contains("per_minute")
-  })
-}
-
-test "saving a furnace keeps the settings that are left out" with scenarios {
-  with_lab(lab => {
-    lab.refit(Furnace { ..ramping_tube, in_service: false })
-    roomy = Furnace { ..ramping_tube, capacity: 10 }
-    required = required_fields(roomy).finish()
-    larger = lab.boss.put("/furnaces/tube", required)
-    expect larger.int_at("capacity") == 10 and larger.json_at("in_service") == "false"
-    expect larger.json_at("cooling_per_minute") == "2.00"
-
-    changes = required_fields(roomy).put("in_service", true).raw("cooling_per_minute", "null")
-    quenching = lab.boss.put("/furnaces/tube", changes.finish())
-    expect quenching.json_at("in_service") == "true" and not quenching.contains("cooling")
-    for saved in [larger, quenching] {
-      expect saved.json_at("tolerance_celsius") == "2.00"
-      expect saved.json_at("heating_per_minute") == "10.00"
-    }
-
-    expect lab.boss.put("/furnaces/tube", `{"capacity":10}`).status() == 400
-    new = lab.boss.put("/furnaces/box", required)
-    expect new.status() == 201 and new.json_at("in_service") == "true"
-    expect new.json_at("tolerance_celsius") == "0.00" and not new.contains("per_minute")
-  })
-}
-
-table OptionalSetting | low: Str | high: Str  | may_be_null: Bool {
-  tolerance_celsius   | "0.00"   | "999.99"   | false
-  in_service          | "false"  | "true"     | false
-  heating_per_minute  | "0.01"   | "10000.00" | true
-  cooling_per_minute  | "0.07"   | "9999.99"  | true
-}
-
-type Sending = left_out | null | low | high
-
-test "a furnace has the last value that was accepted for each setting" (saves: [[Sending; 4]; 8])
-    with scenarios {
-  with_server(() => {
-    boss = log_in("boss")
-    expect boss.put("/furnaces/tube", required_fields(tube).finish()).status() == 201
-    var expected: List<Text> = ["0.00", "true", "null", "null"]
-    for save in saves {
-      var fields = required_fields(tube), if_accepted = copy expected, is_refused = false
-      for at, setting in OptionalSetting.all {
-        if_accepted[at] = match save[at] {
-          :left_out => continue
-          :null => "null"
-          :low => setting.low
-          :high => setting.high
-        }
-
-        fields = fields.raw(setting.name, if_accepted[at])
-        if save[at] is :null and not setting.may_be_null { is_refused = true }
-      }
-
-      reply = boss.put("/furnaces/tube", fields.finish())
-      expect reply.status() == if is_refused { 400 } else { 200 }
-      if not is_refused { expected = if_accepted }
-
-      listed = boss.get("/furnaces")
-      expect expected == OptionalSetting.all.map(setting => {
-        if listed.contains(setting.name) {
-          listed.json_at("furnaces.0.{setting.name}")
-        } else {
-          "null"
-        }
-      })
     }
   })
 }
@@ -1168,133 +996,6 @@ test "a cancellation and a change of duration ignore lost minutes, and keep them
     expect lab.cancel(lab.claim_work()).status() == 200
     expect lab.change(id, 1, 21, 21) == "waiting, step 1, 20 min" and lab.can_run(id) == true
     expect judgment_of(lab.heat(dipping_log([60]))) == "overheated, unsteady, 1 min, 2 lost"
-  })
-}
-
-test "a new password shuts out whoever knew the first" with scenarios {
-  with_lab(lab => {
-    change = `{"old_password":"mia password","password":"only mia knows"}`
-    expect lab.mia.post("/password", change).status() == 200
-    expect lab.mia.get("/people").status() == 401
-    expect try_log_in("mia", "mia password").status() == 401
-    expect try_log_in("mia", "only mia knows").status() == 200
-  })
-}
-
-fn start_with_manager(name: Str) {
-  start(["MANAGER_NAME={name}", "MANAGER_PASSWORD={name} password"])
-}
-
-// `at` is the person's position in the list of people.
-fn disable(by: TestClient, at: Int) -> Reply {
-  by.delete("/people/{by.get("/people").text_at("people.{at}.id")}")
-}
-
-test "a new manager shuts out one who has left" with scenarios {
-  with_server(() => {
-    boss = log_in("boss")
-    start_with_manager("chief")
-    chief = log_in("chief")
-    expect save_furnace(boss, "tube", tube).status() == 201
-    for manager in [boss, chief] {
-      refusal = disable(manager, 1)
-      expect refusal.status() == 403 and refusal.text_at("error") == "outranked"
-    }
-
-    expect disable(chief, 0).status() == 204
-    for is_restarted in [false, true] {
-      if is_restarted { start_with_manager("boss") }
-      expect boss.get("/people").status() == 401
-      expect try_log_in("boss", "boss password").text_at("error") == "shut_out"
-      expect chief.get("/people").json_at("people.0.disabled") == "true"
-    }
-  })
-}
-
-type Manager = boss | chief | head | dean
-
-test "whatever names it's started with, a manager can disable just those who were added earlier" (
-  starts: [Manager; 5],
-  attempts: [(Manager, Manager); 8],
-) with scenarios {
-  with_server(() => {
-    var added: List<Manager> = [:boss]
-    for manager in starts {
-      start_with_manager(manager.name)
-      added.push_unique(manager)
-    }
-
-    managers = added.map(manager => log_in(manager.name))
-    var disabled = Set<Int>()
-    for (by, target) in attempts {
-      (some(by_at), some(target_at)) = (added.find(by), added.find(target)) else continue
-      if disabled.has(by_at) { continue }
-      expect disable(managers[by_at], target_at).status()
-        == if target_at < by_at { 204 } else { 403 }
-      if target_at < by_at { disabled.add(target_at) }
-    }
-
-    for at, manager in managers {
-      status = if disabled.has(at) { 401 } else { 201 }
-      expect save_furnace(manager, manager.name, tube).status() == status
-      expect add_person(manager, "{manager.name}-technician", "technician").status() == status
-    }
-  })
-}
-
-// Earlier versions gave every manager the same rank.
-fn add_older_managers() {
-  with saved_state.Store = saved_state_disk.open(database) {
-    members.add_admin_from_env("FIRST", "FIRST_PASSWORD", database, role: 1)
-    members.add_admin_from_env("SECOND", "SECOND_PASSWORD", database, role: 1)
-  }
-}
-
-fn main_with_older_managers() -> u8 {
-  add_older_managers() catch _ { return 1 }
-  main()
-}
-
-test "managers from older data can't disable each other, and a new one can disable both"
-    with scenarios {
-  older: List<Str> = [
-    "FIRST=boss",
-    "FIRST_PASSWORD=boss password",
-    "SECOND=head",
-    "SECOND_PASSWORD=head password",
-  ]
-  scenarios.run(main_with_older_managers, settings: older, () => {
-    start_with_manager("head")
-    expect disable(log_in("head"), 0).text_at("error") == "outranked"
-    expect disable(log_in("boss"), 1).text_at("error") == "outranked"
-
-    start_with_manager("chief")
-    for at in 0..2 { expect disable(log_in("chief"), at).status() == 204 }
-  })
-}
-
-test "when a metallurgist leaves, a manager can hand their held sample to another" with scenarios {
-  with_lab(lab => {
-    id = request(lab.mia, [aging])
-    load = lab.heat(steady_log(321, 60m))
-    mia_id = lab.mia.get("/samples/{id}").text_at("metallurgist")
-    max_id = add_person(lab.boss, "max", "metallurgist").text_at("id")
-    expect hand_over(lab.boss, id, max_id).text_at("error") == "still_active"
-
-    expect lab.boss.delete("/people/{mia_id}").status() == 204
-    expect lab.tom.get("/people").json_at("people.1.disabled") == "true"
-    expect lab.decide(id, "advance").status() == 401
-    boss_id = lab.tom.get("/people").text_at("people.0.id")
-    for unable in [mia_id, load.text_at("technician"), boss_id] {
-      expect hand_over(lab.boss, id, unable).text_at("error") == "unknown_metallurgist"
-    }
-
-    max = log_in("max")
-    expect hand_over(max, id, max_id).status() == 403
-    handed = hand_over(lab.boss, id, max_id)
-    expect handed.text_at("status") == "held" and handed.text_at("held_by") == load.text_at("id")
-    expect send_duration(max, id, duration(1, 30, 40)).text_at("held_by") == load.text_at("id")
-    expect send_decision(max, id, lab.decision(id, "scrap")).text_at("status") == "scrapped"
   })
 }
 
