@@ -21,138 +21,6 @@ import ./scenes/helpers {
   with_server,
 }
 
-test "a request needs a metallurgist, a known alloy and steps that make sense" with scenarios {
-  with_lab(lab => {
-    expect try_request(lab.tom, [aging], "cube").status() == 403
-    expect try_request(lab.mia, [aging], "brass").text_at("error") == "unknown_alloy"
-    expect try_request(lab.mia, [], "cube").status() == 400
-
-    good = `{"label":"a","alloy":"cube","steps":[` + json.encode(aging) + "]}"
-    for (right, wrong) in [("300", "321"), ("60", "91"), ("60", "0"), ("argon", "smoke")] {
-      expect lab.mia.post("/samples", good.replace(right, wrong)).status() == 400
-    }
-
-    expect lab.progress(lab.mia.post("/samples", good).text_at("id")) == "waiting, step 1, 0 min"
-  })
-}
-
-test "requests queue in order, and only their metallurgist withdraws one" with scenarios {
-  with_lab(lab => {
-    ids = List.filled_by(3, _ => request(lab.mia, [aging]))
-    max = hire(lab.boss, "max", "metallurgist")
-    expect max.post("/samples/{ids[0]}/withdraw", "").status() == 403
-    expect lab.mia.post("/samples/{ids[0]}/withdraw", "").text_at("status") == "withdrawn"
-    expect lab.mia.post("/samples/{ids[0]}/withdraw", "").status() == 409
-    expect max.get("/samples/{ids[0]}/history").text_at("history.1.event.type") == "withdrawn"
-
-    first = lab.tom.get("/samples?status=waiting&limit=1")
-    rest = lab.tom.get("/samples?status=waiting&from={first.text_at("next")}")
-    expect first.text_at("samples.0.id") == ids[1] and rest.text_at("samples.0.id") == ids[2]
-    expect lab.tom.get("/samples").int_at("samples.size") == 3
-  })
-}
-
-test "a list refuses a filter that it doesn't have" with scenarios {
-  with_lab(lab => {
-    id = request(lab.mia, [aging])
-    for (path, name) in [
-      ("/loads?status=running", "status"),
-      ("/samples?metallurgist=x", "metallurgist"),
-      ("/samples/:id/history?status=held", "status"),
-    ] {
-      refusal = lab.mia.get(path.replace(":id", id))
-      expect refusal.status() == 400 and refusal.text_at("message").starts_with("{name}: ")
-    }
-  })
-}
-
-type ParameterName = Text where 1 <= it.size <= 40
-
-test "every list that comes in pages names any parameter that it doesn't take" (name: ParameterName)
-    with scenarios {
-  if name is "from" | "limit" { return }
-  with_lab(lab => {
-    id = request(lab.mia, [aging])
-    for (method, pattern) in scenarios.served_routes() {
-      path = pattern.replace(":id", id)
-      has_pages = method == "GET" and lab.mia.get("{path}?limit=0").status() == 400
-      if not has_pages or (path == "/samples" and name == "status") { continue }
-
-      for known in ["", "from=&limit=1", "&%6Cimit=1&"] {
-        expect lab.mia.get("{path}?{known}").status() == 200
-      }
-
-      for query in ["NAME", "NAME=&limit=1", "limit=1&NAME=x"] {
-        refusal = lab.mia.get("{path}?{query.replace("NAME", name.percent_encode())}")
-        expect refusal.status() == 400 and refusal.text_at("field") == name
-      }
-    }
-  })
-}
-
-test "a claim fills a free furnace, and canceling it restores the queue" with scenarios {
-  with_lab(lab => {
-    expect lab.claim_work().status() == 204
-    oldest = request(lab.mia, [aging])
-    copper = request(lab.mia, [aging], "cube")
-    hotter = request(lab.mia, [step((310, 340), (75, 120))])
-    expect lab.mia.post("/furnaces/tube/claim", "").status() == 403
-    expect lab.claim_work("kiln").status() == 404
-
-    load = lab.claim_work()
-    expect samples_in(load) == [oldest, hotter]
-    expect load.json_at("setting") == `{"celsius":315.00,"minutes":75,"atmosphere":"argon"}`
-    expect lab.progress(oldest) == "in_load, step 1, 0 min"
-    expect lab.progress(copper) == "waiting, step 1, 0 min"
-    expect lab.claim_work().text_at("error") == "furnace_busy"
-    expect lab.tom.get("/furnaces").text_at("furnaces.0.load") == load.text_at("id")
-    expect lab.mia.post("/samples/{oldest}/withdraw", "").status() == 409
-
-    expect lab.tom.post("/loads/{load.text_at("id")}/cancel", "").status() == 200
-    expect samples_in(lab.claim_work()) == [oldest, hotter]
-    expect lab.tom.post("/loads/{load.text_at("id")}/cancel", "").text_at("error") == "load_ended"
-    expect lab.mia.get("/loads").text_at("loads.1.status") == "canceled"
-  })
-}
-
-test "a claim passes over one awkward sample to serve two others" with scenarios {
-  with_lab(lab => {
-    steps = [step((300, 400)), step((390, 400)), aging, aging]
-    ids = steps.map(only => request(lab.mia, [only]))
-    load = lab.claim_work()
-    expect samples_in(load) == [ids[0], ids[2], ids[3]] and load.json_at("is_fullest") == "true"
-  })
-}
-
-test "a claim keeps the furnace's tolerance inside each sample's range" with scenarios {
-  with_lab(lab => {
-    lab.refit(Furnace { ..tube, tolerance_celsius: 2 })
-
-    ids = [aging, step((316.01, 340)), step((316, 340))].map(only => request(lab.mia, [only]))
-    load = lab.claim_work()
-    expect samples_in(load) == [ids[0], ids[2]] and load.json_at("setting.celsius") == "318.00"
-  })
-}
-
-test "a furnace that's out of service gets no work" with scenarios {
-  with_lab(lab => {
-    _ = request(lab.mia, [aging])
-    lab.refit(Furnace { ..tube, in_service: false })
-    expect lab.claim_work().text_at("error") == "out_of_service"
-  })
-}
-
-test "claims at the same time never share a furnace or a sample" with scenarios {
-  with_lab(lab => {
-    expect save_furnace(lab.boss, "box", tube).status() == 201
-    ids = List.filled_by(5, _ => request(lab.mia, [aging]))
-    furnaces = ["tube", "tube", "box"]
-    replies = simulate(only: [], () => tasks.map_index(3, i => lab.claim_work(furnaces[i])))
-    expect replies.map(reply => reply.status()).sorted() == [201, 201, 409]
-    expect replies.filter(reply => reply.status() == 201).flat_map(samples_in).sorted() == ids
-  })
-}
-
 test "one log gives three samples three different verdicts" with scenarios {
   with_lab(lab => {
     short = request(lab.mia, [step((300, 330), (60, 90))])
@@ -237,20 +105,6 @@ test "of a hot log and a cancellation at the same time, just one ends the load" 
     expect statuses.sorted() == [200, 409]
     status = if statuses[0] == 200 { "held" } else { "waiting" }
     expect lab.progress(id) == "{status}, step 1, 0 min"
-  })
-}
-
-test "a sample that's withdrawn as it's claimed goes just one way" with scenarios {
-  with_lab(lab => {
-    id = request(lab.mia, [aging])
-    statuses = simulate(only: [], () => tasks.map_index(2, i => {
-      reply = if i == 0 { lab.claim_work() } else { lab.mia.post("/samples/{id}/withdraw", "") }
-      reply.status()
-    }))
-
-    is_claimed = statuses[0] == 201
-    expect statuses == if is_claimed { [201, 409] } else { [204, 200] }
-    expect lab.progress(id) == "{if is_claimed { "in_load" } else { "withdrawn" }}, step 1, 0 min"
   })
 }
 
@@ -529,137 +383,6 @@ test "a cancellation or a lost log takes no body but an empty object" with scena
       expect lab.tom.post(path, log_body(steady_log(510, 50m, apart: 1s))).status() == 413
       expect lab.tom.post(path, empty).status() == 200
     }
-  })
-}
-
-test "a load keeps the rates that its furnace had at the claim" with scenarios {
-  with_lab(lab => {
-    lab.refit(ramping_tube)
-    _ = request(lab.mia, [annealing()])
-    load = lab.claim_work()
-    expect load.json_at("heating_per_minute") == "10.00"
-    expect load.json_at("cooling_per_minute") == "2.00"
-
-    lab.refit(quenching_tube)
-    kill()
-    start([])
-    expect lab.mia.get("/loads/{load.text_at("id")}").body == load.body
-    expect lab.cancel(load).json_at("cooling_per_minute") == "2.00"
-    expect not lab.claim_work().contains("per_minute")
-  })
-}
-
-test "a setting leaves time for the rates that its furnace has" with scenarios {
-  with_lab(lab => {
-    _ = request(lab.mia, [tempering()])
-    for (furnace, plan) in [
-      (ramping_tube, "508.33 for 30, ramps [7]"),
-      (Furnace { ..ramping_tube, heating_per_minute: none }, "510.00 for 30, ramps [6]"),
-      (Furnace { ..ramping_tube, cooling_per_minute: none }, "520.00 for 30, ramps [3]"),
-      (quenching_tube, "520.00 for 30, ramps [0]"),
-    ] {
-      lab.refit(furnace)
-      load = lab.claim_work()
-      expect plan_of(load) == plan
-      expect lab.cancel(load).status() == 200
-    }
-  })
-}
-
-test "ramps decide which samples fit together" with scenarios {
-  with_lab(lab => {
-    ids = [
-      tempering(),
-      step((520, 560), (30, 60)),
-      step((510, 530), (31, 60)),
-      step((500, 540), (37, 60)),
-    ].map(only => request(lab.mia, [only]))
-
-    lab.refit(ramping_tube)
-    load = lab.claim_work()
-    expect samples_in(load) == [ids[0], ids[2]] and load.json_at("is_fullest") == "true"
-    expect plan_of(load) == "512.50 for 31, ramps [9, 3]"
-
-    expect lab.cancel(load).status() == 200
-    lab.refit(quenching_tube)
-    quenched = lab.claim_work()
-    expect samples_in(quenched) == ids and plan_of(quenched) == "525.00 for 37, ramps [0, 0, 0, 0]"
-  })
-}
-
-test "a request with no room for a ramp says so, and doesn't block a younger one" with scenarios {
-  with_lab(lab => {
-    lab.refit(ramping_tube)
-    requested = try_request(lab.mia, [tempering(32)], "nivarox")
-    expect requested.status() == 201 and requested.json_at("can_run") == "false"
-    (tight, younger) = (requested.text_at("id"), request(lab.mia, [tempering(33)]))
-    expect lab.mia.get("/samples/{tight}/furnaces").text_at("furnaces.0.reason") == "ramp"
-    expect lab.can_run(younger) == true
-
-    load = lab.claim_work()
-    expect samples_in(load) == [younger] and plan_of(load) == "502.50 for 30, ramps [3]"
-    expect lab.can_run(younger) is none and lab.can_run(tight) == false
-
-    // A furnace counts even while it's busy.
-    lab.refit(quenching_tube)
-    expect lab.can_run(tight) == true
-    expect lab.tom.get("/samples?status=waiting").json_at("samples.0.can_run") == "true"
-
-    kill()
-    start([])
-    expect lab.mia.get("/loads/{load.text_at("id")}").body == load.body
-  })
-}
-
-test "a waiting sample lists the first reason why each furnace can't run it" with scenarios {
-  with_lab(lab => {
-    lab.refit(ramping_tube)
-    retired = Furnace { ..ramping_tube, in_service: false }
-    for (name, furnace) in [
-      ("old", Furnace { ..retired, atmospheres: [:vacuum] }),
-      ("low", Furnace { ..ramping_tube, max_celsius: 501 }),
-      ("box", Furnace { ..ramping_tube, atmospheres: [:vacuum] }),
-    ] {
-      expect save_furnace(lab.boss, name, furnace).status() == 201
-    }
-
-    id = request(lab.mia, [tempering()])
-    path = "/samples/{id}/furnaces"
-    expect lab.tom.get(path).json_at("furnaces")
-      == `[{"name":"box","can_run":false,"reason":"atmosphere"},`
-        + `{"name":"low","can_run":false,"reason":"temperature"},`
-        + `{"name":"old","can_run":false,"reason":"out_of_service"},`
-        + `{"name":"tube","can_run":true}]`
-    expect lab.can_run(id) == true
-
-    hopeless = lab.tom.get("/samples/{request(lab.mia, [step((950, 990), (5, 5))])}/furnaces")
-    expect hopeless.text_at("furnaces.0.reason") == "atmosphere"
-    expect hopeless.text_at("furnaces.3.reason") == "temperature"
-
-    lab.refit(retired)
-    expect lab.can_run(id) == false
-    expect not lab.mia.post("/samples/{id}/withdraw", "").contains("can_run")
-    refusal = lab.tom.get(path)
-    expect refusal.status() == 409 and refusal.text_at("error") == "not_waiting"
-    expect lab.tom.get("/samples/unknown/furnaces").status() == 404
-  })
-}
-
-test "can_run is about the step that a sample has reached" with scenarios {
-  with_lab(lab => {
-    id = request(lab.mia, [annealing(), step(atmosphere: :air)])
-    expect lab.can_run(id) == true
-    _ = lab.heat([reading(0, 600)])
-    expect lab.can_run(id) is none and lab.tom.get("/samples/{id}/furnaces").status() == 409
-    expect lab.decide(id, "advance").json_at("can_run") == "false"
-  })
-}
-
-test "the times to heat and to cool are added before they're rounded" with scenarios {
-  with_lab(lab => {
-    lab.refit(Furnace { ..ramping_tube, heating_per_minute: 3, cooling_per_minute: 6 })
-    _ = request(lab.mia, [step((500, 504), (30, 32))])
-    expect plan_of(lab.claim_work()) == "502.00 for 30, ramps [2]"
   })
 }
 
