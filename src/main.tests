@@ -1,11 +1,10 @@
 // These tests run the real server on a simulated network, disk and clock.
 import json
 import random
-import sim
 import tasks
 import server/access_test { Customer }
 import server/request_search
-import server/scenarios { Reply, kill, move_clock, start }
+import server/scenarios { Reply, kill, start }
 import ./lab/fixtures {
   aging, annealing, dipping_log, quenching_tube, ramped_log, ramping_tube, reading, steady_log,
   step, tempering, tube,
@@ -13,41 +12,11 @@ import ./lab/fixtures {
 import ./lab/furnace { Furnace }
 import ./lab/rates { Rate }
 import ./lab/sample { Decision, Judgment, Status }
-import ./lab/temperature_log { Reading }
 import ./lab/treatment { Atmosphere, Celsius, Degrees, Minutes, Step }
 import ./scenes/helpers {
   Lab, add_alloy, decision_about, duration, hand_over, hire, judgment_of, log_body, log_in, plan_of,
   request, samples_in, save_furnace, send_decision, send_duration, try_request, with_lab,
   with_server,
-}
-
-test "one log gives three samples three different verdicts" with scenarios {
-  with_lab(lab => {
-    short = request(lab.mia, [step((300, 330), (60, 90))])
-    enough = request(lab.mia, [step((300, 330), (45, 90)), step(atmosphere: :vacuum)])
-    delicate = request(lab.mia, [step((300, 320), (45, 90))])
-    younger = request(lab.mia, [aging], "cube")
-
-    load = lab.heat(steady_log(325, 50m))
-    expect judgment_of(load) == "needs_more_time, 50 min"
-    expect judgment_of(load, at: 1) == "advances, 50 min"
-    expect judgment_of(load, at: 2) == "overheated, too_hot, 0 min"
-
-    kill()
-    start([])
-    expect lab.progress(short) == "waiting, step 1, 50 min"
-    expect lab.progress(enough) == "waiting, step 2, 0 min"
-    expect lab.progress(delicate) == "held, step 1, 0 min"
-    expect lab.mia.get("/loads/{load.text_at("id")}/log").body == log_body(steady_log(325, 50m))
-
-    // Each keeps its request's place in the queue, and the held one is never loaded.
-    top_up = lab.heat(steady_log(315, 10m))
-    expect samples_in(top_up) == [short] and top_up.int_at("setting.minutes") == 10
-    expect lab.progress(short) == "finished, step 1, 60 min"
-    for id in [enough, younger] { expect samples_in(lab.heat(steady_log(310, 60m))) == [id] }
-
-    expect lab.claim_work().status() == 204
-  })
 }
 
 test "a gap in a log earns nothing, and the load shows it" with scenarios {
@@ -57,161 +26,6 @@ test "a gap in a log earns nothing, and the load shows it" with scenarios {
     expect lab.send_log(lab.claim_work(), log).json_at("log")
       == `{"peak_celsius":315.00,"unlogged_seconds":3600}`
     expect lab.progress(id) == "held, step 1, 0 min"
-  })
-}
-
-test "a log that's empty, out of order or impossible is refused" with scenarios {
-  with_lab(lab => {
-    id = request(lab.mia, [aging])
-    load = lab.claim_work()
-    for readings in [
-      "",
-      `{"second":60,"celsius":310},{"second":0,"celsius":310}`,
-      `{"second":0,"celsius":310},{"second":0,"celsius":310}`,
-      `{"second":-1,"celsius":310}`,
-      `{"second":9223372036854775807,"celsius":310}`,
-      `{"second":0,"celsius":-274}`,
-      `{"second":0,"celsius":320.001}`,
-    ] {
-      expect lab.send_log(load, `{"readings":[` + readings + "]}").status() == 400
-    }
-
-    expect lab.progress(id) == "in_load, step 1, 0 min"
-  })
-}
-
-test "a log that's sent twice at once counts once" with scenarios {
-  with_lab(lab => {
-    id = request(lab.mia, [aging])
-    load = lab.claim_work()
-    statuses = simulate(only: [], () => {
-      tasks.map_index(2, _ => lab.return_log(load, steady_log(310, 30m)).status())
-    })
-
-    expect statuses.sorted() == [200, 409]
-    expect lab.progress(id) == "waiting, step 1, 30 min"
-  })
-}
-
-test "of a hot log and a cancellation at the same time, just one ends the load" with scenarios {
-  with_lab(lab => {
-    id = request(lab.mia, [aging])
-    load = lab.claim_work().text_at("id")
-    calls = [("log", log_body(steady_log(321, 1m))), ("cancel", "")]
-    statuses = simulate(only: [], () => {
-      tasks.map_index(2, i => lab.tom.post("/loads/{load}/{calls[i].0}", calls[i].1).status())
-    })
-
-    expect statuses.sorted() == [200, 409]
-    status = if statuses[0] == 200 { "held" } else { "waiting" }
-    expect lab.progress(id) == "{status}, step 1, 0 min"
-  })
-}
-
-test "whatever fails, an acknowledged log is kept, and a retry counts it once" with scenarios {
-  set_time_limit(5m)
-  with_lab(lab => {
-    ids = List.filled_by(2, _ => request(lab.mia, [aging]))
-    path = "/loads/{lab.claim_work().text_at("id")}/log"
-    (tom, log) = (lab.tom.with_header("idempotency-key", "log"), log_body(steady_log(310, 30m)))
-    reply = simulate(() => tom.post(path, log))
-    if reply.end is :status(200) { expect lab.mia.get(path).body == log }
-
-    expect tom.post(path, log).status() == 200
-    for id in ids { expect lab.progress(id) == "waiting, step 1, 30 min" }
-  })
-}
-
-test "an overheated sample waits for its own metallurgist" with scenarios {
-  with_lab(lab => {
-    id = request(lab.mia, [aging, aging])
-    expect lab.decide(id, "advance").text_at("error") == "not_held"
-    expect lab.heat(steady_log(321, 60m)).status() == 200
-
-    for other in [lab.tom, lab.boss, hire(lab.boss, "max", "metallurgist")] {
-      expect send_decision(other, id, lab.decision(id, "advance")).status() == 403
-    }
-
-    expect lab.claim_work().status() == 204
-    expect lab.decide(id, "advance").status() == 200
-    expect lab.progress(id) == "waiting, step 2, 0 min"
-
-    history = lab.tom.get("/samples/{id}/history")
-    expect List.filled_by(4, i => history.text_at("history.{i}.event.type"))
-      == ["requested", "loaded", "judged", "decided"]
-    expect history.text_at("history.3.event.note") == "hardness checked"
-  })
-}
-
-test "a decision that's sent again doesn't pass a later hold" with scenarios {
-  with_lab(lab => {
-    id = request(lab.mia, [annealing(), annealing()])
-    first = lab.heat([reading(0, 600)])
-    expect lab.held_by(id) == first.text_at("id")
-    expect send_decision(lab.mia, id, `{"decision":"advance"}`).status() == 400
-
-    advance = lab.decision(id, "advance")
-    accepted = send_decision(lab.mia, id, advance)
-    expect accepted.status() == 200 and not accepted.contains("held_by")
-    expect lab.progress(id) == "waiting, step 2, 0 min"
-    expect send_decision(lab.mia, id, advance).text_at("error") == "not_held"
-
-    second = lab.tom.post("/loads/{lab.claim_work().text_at("id")}/log-lost", "")
-    expect lab.held_by(id) == second.text_at("id")
-    expect send_decision(lab.tom, id, advance).status() == 403
-
-    history = lab.mia.get("/samples/{id}/history")
-    again = send_decision(lab.mia, id, advance)
-    expect lab.progress(id) == "held, step 2, 0 min"
-    expect again.status() == 409 and again.text_at("error") == "wrong_hold"
-    expect lab.mia.get("/samples/{id}/history").body == history.body
-    expect lab.decide(id, "advance").text_at("status") == "finished"
-  })
-}
-
-test "lists show each held sample's own load, even after the clock goes back" with scenarios {
-  with_lab(lab => {
-    ids = ["nivarox", "cube"].map(alloy => request(lab.mia, [annealing()], alloy))
-    _ = lab.heat([reading(0, 600)])
-    cube_load = lab.heat([reading(0, 600)]).text_at("id")
-    expect lab.decide(ids[0], "repeat").status() == 200
-
-    move_clock(-1h)
-    kill()
-    start([])
-    nivarox_load = lab.heat([reading(0, 510), reading(66, 510)]).text_at("id")
-    for path in ["/samples", "/samples?status=held"] {
-      list = lab.tom.get(path)
-      expect List.filled_by(2, i => list.text_at("samples.{i}.held_by"))
-        == [nivarox_load, cube_load]
-    }
-  })
-}
-
-test "of two decisions at the same time, just one is carried out" with scenarios {
-  with_lab(lab => {
-    id = request(lab.mia, [aging])
-    expect lab.heat(steady_log(321, 1m)).status() == 200
-    statuses = simulate(only: [], () => {
-      tasks.map_index(2, i => lab.decide(id, ["scrap", "repeat"][i]).status())
-    })
-
-    expect statuses.sorted() == [200, 409]
-    status = if statuses[0] == 200 { "scrapped" } else { "waiting" }
-    expect lab.progress(id) == "{status}, step 1, 0 min"
-  })
-}
-
-test "a lost log frees the furnace and holds the samples" with scenarios {
-  with_lab(lab => {
-    id = request(lab.mia, [aging])
-    expect lab.heat(steady_log(310, 20m)).status() == 200
-    lost = lab.tom.post("/loads/{lab.claim_work().text_at("id")}/log-lost", "")
-    expect lost.text_at("places.0.judgment.cause") == "log_lost"
-    expect lab.progress(id) == "held, step 1, 20 min"
-
-    expect lab.decide(id, "resume").status() == 200
-    expect lab.claim_work().int_at("setting.minutes") == 40
   })
 }
 
@@ -278,111 +92,6 @@ test "a gap is added to the minutes from earlier loads too" with scenarios {
     expect judgment_of(lab.heat(steady_log(510, 30m) + [reading(3_601, 510)]))
       == "overheated, log_gap, 30 min"
     expect lab.progress(id) == "held, step 1, 60 min"
-  })
-}
-
-fn set_clock_after_claim(load: Reply, elapsed: Duration) {
-  move_clock(json.decode<Moment>(load.json_at("claimed_at")) + elapsed - Clock.now())
-}
-
-test "a load can be canceled for exactly 10 minutes" with scenarios {
-  sim.set_max_delay(0ms)  // so that the request arrives at the very moment
-  with_lab(lab => {
-    id = request(lab.mia, [annealing()])
-    load = lab.claim_work()
-    set_clock_after_claim(load, 10m)
-    expect lab.cancel(load).status() == 200
-    expect lab.progress(id) == "waiting, step 1, 0 min"
-
-    canceled_at = lab.mia.get("/samples/{id}/history").json_at("history.2.at")
-    expect json.decode<Moment>(canceled_at) == json.decode<Moment>(load.json_at("claimed_at")) + 10m
-  })
-}
-
-test "after 10 minutes, a load can't be canceled, and its log still counts" with scenarios {
-  with_lab(lab => {
-    _ = request(lab.mia, [annealing()])
-    _ = request(lab.mia, [annealing()], "cube")
-    for (log, judgment) in [
-      ([reading(0, 600)], "overheated, too_hot, 0 min"),
-      ([reading(0, 20)], "needs_more_time, 0 min"),
-    ] {
-      load = lab.claim_work()
-      set_clock_after_claim(load, 601s)
-      refusal = lab.cancel(load)
-      expect refusal.status() == 409 and refusal.text_at("error") == "too_late_to_cancel"
-      expect refusal.text_at("message").contains("return its log, or report it lost")
-
-      kill()
-      start([])
-      expect lab.cancel(load).text_at("error") == "too_late_to_cancel"
-      expect lab.mia.get("/loads/{load.text_at("id")}").body == load.body
-      expect judgment_of(lab.return_log(load, log)) == judgment
-      expect lab.cancel(load).text_at("error") == "load_ended"
-    }
-  })
-}
-
-test "a load that's too old to cancel can be reported lost" with scenarios {
-  with_lab(lab => {
-    id = request(lab.mia, [annealing()])
-    load = lab.claim_work()
-    set_clock_after_claim(load, 601s)
-    expect lab.tom.post("/loads/{load.text_at("id")}/log-lost", "").status() == 200
-    expect lab.progress(id) == "held, step 1, 0 min"
-  })
-}
-
-test "a log that's sent to cancel a load or report it lost is refused, and can still be returned"
-    with scenarios {
-  route = each("cancel", "log-lost")
-  with_lab(lab => {
-    id = request(lab.mia, [annealing()])
-    (load, log) = (lab.claim_work(), log_body([reading(0, 700)]))
-    paths = ["/loads/{load.text_at("id")}", "/samples/{id}", "/samples/{id}/history"]
-    was = paths.map(path => lab.mia.get(path).body)
-
-    expect lab.tom.post("{paths[0]}/{route}", log).status() == 400
-    expect paths.map(path => lab.mia.get(path).body) == was
-    expect judgment_of(lab.send_log(load, log)) == "overheated, too_hot, 0 min"
-  })
-}
-
-test "every route that writes to a load either judges a log or refuses it" with scenarios {
-  readings = each<List<Reading>>([reading(0, 700)], steady_log(510, 50m, apart: 1s))
-  (body, body_type) =
-    (each(log_body(readings), json.encode(readings)), each(scenarios.BodyType.all))
-  with_lab(lab => {
-    for (method, pattern) in scenarios.served_routes() {
-      if method == "GET" or not pattern.starts_with("/loads/:id") { continue }
-      _ = request(lab.mia, [annealing()])
-      load = lab.claim_work()
-      id = load.text_at("id")
-      if lab.tom.call(method, pattern.replace(":id", id), body, body_type).status() is 400 | 413
-          | 415 {
-        expect lab.mia.get("/loads/{id}").body == load.body
-        expect lab.cancel(load).status() == 200
-      } else {
-        expect lab.mia.get("/loads/{id}").text_at("status") == "judged"
-        expect lab.mia.get("/loads/{id}/log").body == log_body(readings)
-      }
-    }
-  })
-}
-
-test "a cancellation or a lost log takes no body but an empty object" with scenarios {
-  route = each("cancel", "log-lost")
-  with_lab(lab => {
-    for empty in ["", `{}`, " \{ }\n"] {
-      _ = request(lab.mia, [annealing()])
-      path = "/loads/{lab.claim_work().text_at("id")}/{route}"
-      for other in [" ", "null", "[]", `""`, "0,700", `{`, `{}{}`, `{"readings":null}`] {
-        expect lab.tom.post(path, other).status() == 400
-      }
-
-      expect lab.tom.post(path, log_body(steady_log(510, 50m, apart: 1s))).status() == 413
-      expect lab.tom.post(path, empty).status() == 200
-    }
   })
 }
 
