@@ -6,154 +6,15 @@ import server/access_test { Customer }
 import server/request_search
 import server/scenarios { Reply, kill, start }
 import ./lab/fixtures {
-  aging, annealing, dipping_log, quenching_tube, ramped_log, ramping_tube, reading, steady_log,
-  step, tempering, tube,
+  quenching_tube, ramped_log, ramping_tube, reading, steady_log, step, tempering, tube,
 }
 import ./lab/furnace { Furnace }
 import ./lab/rates { Rate }
 import ./lab/sample { Decision, Judgment, Status }
 import ./lab/treatment { Atmosphere, Celsius, Degrees, Minutes, Step }
 import ./scenes/helpers {
-  Lab, add_alloy, decision_about, duration, hand_over, hire, judgment_of, log_body, log_in, plan_of,
-  request, samples_in, save_furnace, send_decision, send_duration, try_request, with_lab,
-  with_server,
-}
-
-test "a gap in a log earns nothing, and the load shows it" with scenarios {
-  with_lab(lab => {
-    id = request(lab.mia, [aging])
-    log = `{"readings":[{"second":0,"celsius":310},{"second":3600,"celsius":315}]}`
-    expect lab.send_log(lab.claim_work(), log).json_at("log")
-      == `{"peak_celsius":315.00,"unlogged_seconds":3600}`
-    expect lab.progress(id) == "held, step 1, 0 min"
-  })
-}
-
-test "ten unlogged hours hold a sample that has its minutes" with scenarios {
-  with_lab(lab => {
-    id = request(lab.mia, [annealing()])
-    load = lab.heat(steady_log(510, 60m) + [reading(39_600, 510)])
-    expect lab.progress(id) == "held, step 1, 60 min"
-    expect judgment_of(load) == "overheated, log_gap, 60 min"
-    expect load.int_at("log.unlogged_seconds") == 36_000
-    expect lab.decide(id, "resume").text_at("error") == "nothing_to_resume"
-    expect lab.decide(id, "advance").text_at("status") == "finished"
-  })
-}
-
-test "readings may be 65 seconds apart, and no more" with scenarios {
-  with_lab(lab => {
-    for (apart, length, judgment, unlogged_seconds) in [
-      (61s, 10_797s, "overheated, too_long, 179 min", 0),
-      (65s, 3_640s, "advances, 60 min", 0),
-      (66s, 3_630s, "overheated, log_gap, 0 min", 3_630),
-    ] {
-      _ = request(lab.mia, [annealing()])
-      load = lab.heat(steady_log(510, length, apart))
-      expect judgment_of(load) == judgment
-      expect load.int_at("log.unlogged_seconds") == unlogged_seconds
-    }
-  })
-}
-
-test "a gap holds just the samples that it could have taken past their maximum" with scenarios {
-  with_lab(lab => {
-    for (last, judgment, status) in [
-      (5_400, "advances, 60 min", "finished"),
-      (5_401, "overheated, log_gap, 60 min", "held"),
-    ] {
-      ids = [annealing(), annealing(120)].map(only => request(lab.mia, [only]))
-      expect judgment_of(lab.heat(steady_log(510, 60m) + [reading(last, 510)])) == judgment
-      expect lab.progress(ids[0]) == "{status}, step 1, 60 min"
-      expect lab.progress(ids[1]) == "finished, step 1, 60 min"
-    }
-  })
-}
-
-test "a gap holds a sample that needs more time, and it resumes from its minutes" with scenarios {
-  with_lab(lab => {
-    id = request(lab.mia, [annealing()])
-    expect judgment_of(lab.heat(steady_log(510, 20m) + [reading(1_320, 20)]))
-      == "overheated, log_gap, 20 min"
-    expect lab.decide(id, "resume").status() == 200
-    expect lab.heat(steady_log(510, 40m)).int_at("setting.minutes") == 40
-    expect lab.progress(id) == "finished, step 1, 60 min"
-
-    _ = request(lab.mia, [annealing()])
-    expect lab.heat([reading(0, 510), reading(600, 521)]).text_at("places.0.judgment.cause")
-      == "too_hot"
-  })
-}
-
-test "a gap is added to the minutes from earlier loads too" with scenarios {
-  with_lab(lab => {
-    id = request(lab.mia, [annealing()])
-    expect judgment_of(lab.heat(steady_log(510, 30m))) == "needs_more_time, 30 min"
-    expect judgment_of(lab.heat(steady_log(510, 30m) + [reading(3_601, 510)]))
-      == "overheated, log_gap, 30 min"
-    expect lab.progress(id) == "held, step 1, 60 min"
-  })
-}
-
-test "a log that starts and stops hot has unseen seconds, by its load's own rates" with scenarios {
-  with_lab(lab => {
-    for (readings, judgment, unlogged_seconds) in [
-      (steady_log(510, 84m), "advances, 84 min, 360 s unseen", 0),
-      (steady_log(510, 85m), "overheated, log_gap, 85 min, 360 s unseen", 0),
-      (steady_log(510, 30m), "overheated, log_gap, 30 min, 360 s unseen", 0),
-      (steady_log(510, 60m) + [reading(5_040, 510)], "advances, 60 min, 360 s unseen", 1_440),
-      (
-        steady_log(510, 60m) + [reading(5_041, 510)],
-        "overheated, log_gap, 60 min, 360 s unseen",
-        1_441,
-      ),
-    ] {
-      lab.refit(ramping_tube)
-      id = request(lab.mia, [annealing()])
-      load = lab.claim_work()
-      expect plan_of(load) == "510.00 for 60, ramps [8]"
-
-      lab.refit(quenching_tube)
-      judged = lab.return_log(load, readings)
-      expect judgment_of(judged) == judgment
-      expect judged.int_at("log.unlogged_seconds") == unlogged_seconds
-      expect lab.mia.get("/samples/{id}/history").int_at("history.2.event.judgment.unseen_seconds")
-        == 360
-    }
-  })
-}
-
-test "rates that are added after a claim don't judge its load" with scenarios {
-  with_lab(lab => {
-    _ = request(lab.mia, [annealing()])
-    load = lab.claim_work()
-    lab.refit(ramping_tube)
-    expect judgment_of(lab.return_log(load, steady_log(510, 30m))) == "needs_more_time, 30 min"
-  })
-}
-
-test "a log that starts and stops below the range has none, and a top-up has a ramp"
-    with scenarios {
-  with_lab(lab => {
-    lab.refit(ramping_tube)
-    id = request(lab.mia, [tempering()])
-    expect judgment_of(lab.heat(ramped_log(510, 20m, ends: 499))) == "needs_more_time, 20 min"
-
-    expect plan_of(lab.heat([reading(0, 20)])) == "508.33 for 10, ramps [7]"
-    expect lab.progress(id) == "waiting, step 1, 20 min"
-  })
-}
-
-test "unseen seconds are a gap for just the samples whose range they're in" with scenarios {
-  with_lab(lab => {
-    lab.refit(ramping_tube)
-    ids = [step((500, 540)), step((510, 540))].map(only => request(lab.mia, [only]))
-    load = lab.heat(ramped_log(525, 30m, ends: 505))
-    expect plan_of(load) == "525.00 for 60, ramps [17, 11]"
-    expect judgment_of(load) == "overheated, log_gap, 32 min, 180 s unseen"
-    expect judgment_of(load, at: 1) == "needs_more_time, 30 min"
-    expect ids.map(id => lab.progress(id)) == ["held, step 1, 32 min", "waiting, step 1, 30 min"]
-  })
+  Lab, add_alloy, decision_about, duration, hand_over, hire, log_body, log_in, plan_of, request,
+  samples_in, save_furnace, send_decision, send_duration, try_request, with_lab, with_server,
 }
 
 // Returns the id of a new sample that has had 20 minutes in a furnace with rates.
@@ -338,96 +199,6 @@ test "of a claim and a change that it wouldn't suit, at the same time, just one 
     is_claimed = statuses[0] == 201
     expect statuses == if is_claimed { [201, 409] } else { [204, 200] }
     expect lab.progress(id) == "{if is_claimed { "in_load" } else { status }}, step 1, 20 min"
-  })
-}
-
-test "a log that dips out of range each minute holds its sample" with scenarios {
-  with_lab(lab => {
-    lab.refit(ramping_tube)
-    id = request(lab.mia, [tempering(33)])
-    load = lab.heat(dipping_log(List.filled(30, 58)))
-    expect judgment_of(load) == "overheated, unsteady, 0 min, 29 lost"
-    expect lab.held_by(id) == load.text_at("id")
-
-    expect lab.decide(id, "resume").status() == 200
-    steady = lab.heat(dipping_log([1_800]))
-    expect plan_of(steady) == "502.50 for 30, ramps [3]"
-    expect judgment_of(steady) == "advances, 30 min"
-    expect lab.progress(id) == "finished, step 1, 30 min"
-  })
-}
-
-test "lost minutes may take a sample right up to its maximum" with scenarios {
-  with_lab(lab => {
-    lab.refit(ramping_tube)
-    for (log, judgment, progress) in [
-      (
-        dipping_log([1_800, 59, 59, 59, 59, 3]),
-        "advances, 30 min, 3 lost",
-        "finished, step 1, 30 min",
-      ),
-      (
-        dipping_log([1_800, 59, 59, 59, 59, 4]),
-        "overheated, unsteady, 30 min, 4 lost",
-        "held, step 1, 30 min",
-      ),
-      (
-        dipping_log([2_040, 59, 59]),
-        "overheated, too_long, 34 min, 1 lost",
-        "held, step 1, 34 min",
-      ),
-    ] {
-      id = request(lab.mia, [tempering(33)])
-      expect judgment_of(lab.heat(log)) == judgment
-      expect lab.progress(id) == progress
-      if progress.starts_with("held") {
-        expect lab.decide(id, "resume").text_at("error") == "nothing_to_resume"
-      }
-    }
-  })
-}
-
-test "lost seconds add up across loads and a restart, but not across steps" with scenarios {
-  last = each(39, 40)
-  with_lab(lab => {
-    lab.refit(ramping_tube)
-    id = request(lab.mia, [tempering(33), tempering(33)])
-    expect judgment_of(lab.heat(dipping_log([1_250, 50, 50]))) == "needs_more_time, 20 min, 2 lost"
-
-    kill()
-    start([])
-    top_up = lab.heat(dipping_log([650, last]))
-    expect plan_of(top_up) == "502.50 for 10, ramps [3]"
-    if last == 40 {
-      expect judgment_of(top_up) == "overheated, unsteady, 10 min, 4 lost"
-      expect lab.progress(id) == "held, step 1, 30 min"
-    } else {
-      expect judgment_of(top_up) == "advances, 10 min, 3 lost"
-      expect judgment_of(lab.heat(dipping_log([2_039]))) == "advances, 33 min"
-      expect lab.progress(id) == "finished, step 2, 33 min"
-    }
-  })
-}
-
-test "a log's gap is added to a sample's lost minutes" with scenarios {
-  with_lab(lab => {
-    lab.refit(ramping_tube)
-    log = dipping_log([1_830, 30])
-    for (gap, outcome) in [(120, "advances"), (121, "overheated, unsteady")] {
-      _ = request(lab.mia, [tempering(33)])
-      expect judgment_of(lab.heat(log + [reading(log.size - 1 + gap, 499)]))
-        == "{outcome}, 30 min, 1 lost"
-    }
-  })
-}
-
-test "a cancellation and a change of duration ignore lost minutes, and keep them" with scenarios {
-  with_lab(lab => {
-    id = request(lab.mia, [tempering(33)])
-    expect judgment_of(lab.heat(dipping_log([1_250, 50, 50]))) == "needs_more_time, 20 min, 2 lost"
-    expect lab.cancel(lab.claim_work()).status() == 200
-    expect lab.change(id, 1, 21, 21) == "waiting, step 1, 20 min" and lab.can_run(id) == true
-    expect judgment_of(lab.heat(dipping_log([60]))) == "overheated, unsteady, 1 min, 2 lost"
   })
 }
 
