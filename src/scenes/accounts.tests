@@ -25,6 +25,19 @@ test "only a manager adds people, and they outlast a crash" with scenarios {
   })
 }
 
+test "anyone may check the server's health, but logging out needs a token, and ends only that one"
+    with scenarios {
+  with_lab(lab => {
+    expect anonymous().get("/healthz").status() == 200
+    expect anonymous().post("/logout", "").status() == 401
+
+    elsewhere = log_in("mia")
+    expect lab.mia.post("/logout", "").status() == 204
+    expect lab.mia.get("/samples").status() == 401
+    expect elsewhere.get("/samples").status() == 200
+  })
+}
+
 test "a new password shuts out whoever knew the first" with scenarios {
   with_lab(lab => {
     change = `{"old_password":"mia password","password":"only mia knows"}`

@@ -1,7 +1,7 @@
 // Alloys, and keeping the incompatible ones apart.
 import server/scenarios
-import ../lab/fixtures { aging }
-import ./helpers { add_alloy, hire, log_in, request, samples_in, with_lab, with_server }
+import ../lab/fixtures { aging, dipping_log, ramping_tube, tempering }
+import ./helpers { add_alloy, hire, log_in, plan_of, request, samples_in, with_lab, with_server }
 
 test "an incompatibility holds both ways, until a manager lifts it" with scenarios {
   with_server(() => {
@@ -53,5 +53,23 @@ test "a new alloy is kept from every alloy on its list" with scenarios {
 
     // A load that has only one of a pair isn't a worry.
     expect lab.mia.put("/alloys/cube/incompatible/steel", "").json_at("running_loads") == "[]"
+  })
+}
+
+test "a load is judged as usual after its alloys are kept apart, and they may share again later"
+    with scenarios {
+  with_lab(lab => {
+    lab.refit(ramping_tube)
+    for alloy in ["a", "b"] { expect add_alloy(lab.mia, alloy).status() == 201 }
+    ids = ["a", "b"].map(alloy => request(lab.mia, [tempering(33)], alloy))
+    mixed = lab.claim_work()
+    expect lab.mia.put("/alloys/a/incompatible/b", "").status() == 200
+    expect samples_in(lab.return_log(mixed, dipping_log([1_200]))) == ids
+    for id in ids { expect lab.progress(id) == "waiting, step 1, 20 min" }
+
+    expect samples_in(lab.cancel(lab.claim_work())) == [ids[0]]
+    expect lab.boss.delete("/alloys/b/incompatible/a").status() == 204
+    top_up = lab.claim_work()
+    expect samples_in(top_up) == ids and plan_of(top_up) == "502.50 for 10, ramps [3, 3]"
   })
 }

@@ -38,7 +38,7 @@ test "a decision that's sent again doesn't pass a later hold" with scenarios {
     expect lab.progress(id) == "waiting, step 2, 0 min"
     expect send_decision(lab.mia, id, advance).text_at("error") == "not_held"
 
-    second = lab.tom.post("/loads/{lab.claim_work().text_at("id")}/log-lost", "")
+    second = lab.report_lost_log(lab.claim_work())
     expect lab.held_by(id) == second.text_at("id")
     expect send_decision(lab.tom, id, advance).status() == 403
 

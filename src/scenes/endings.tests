@@ -68,7 +68,7 @@ test "a lost log frees the furnace and holds the samples" with scenarios {
   with_lab(lab => {
     id = request(lab.mia, [aging])
     expect lab.heat(steady_log(310, 20m)).status() == 200
-    lost = lab.tom.post("/loads/{lab.claim_work().text_at("id")}/log-lost", "")
+    lost = lab.report_lost_log(lab.claim_work())
     expect lost.text_at("places.0.judgment.cause") == "log_lost"
     expect lab.progress(id) == "held, step 1, 20 min"
 
@@ -82,7 +82,7 @@ test "a load that's too old to cancel can be reported lost" with scenarios {
     id = request(lab.mia, [annealing()])
     load = lab.claim_work()
     set_clock_after_claim(load, 601s)
-    expect lab.tom.post("/loads/{load.text_at("id")}/log-lost", "").status() == 200
+    expect lab.report_lost_log(load).status() == 200
     expect lab.progress(id) == "held, step 1, 0 min"
   })
 }

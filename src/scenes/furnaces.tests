@@ -1,8 +1,8 @@
 // Saving a furnace.
 import server/scenarios
-import ../lab/fixtures { quenching_tube, ramping_tube, tube }
+import ../lab/fixtures { dipping_log, quenching_tube, ramping_tube, tempering, tube }
 import ../lab/furnace { Furnace }
-import ./helpers { hire, log_in, required_fields, save_furnace, with_lab, with_server }
+import ./helpers { hire, log_in, request, required_fields, save_furnace, with_lab, with_server }
 
 test "a manager describes the furnaces" with scenarios {
   with_server(() => {
@@ -106,5 +106,20 @@ test "a furnace has the last value that was accepted for each setting" (saves: [
         }
       })
     }
+  })
+}
+
+test "a furnace that's taken out of service finishes its load, and gets no other" with scenarios {
+  with_lab(lab => {
+    lab.refit(ramping_tube)
+    id = request(lab.mia, [tempering(33)])
+    load = lab.claim_work()
+    retired = save_furnace(lab.boss, "tube", Furnace { ..ramping_tube, in_service: false })
+    expect retired.text_at("load") == load.text_at("id")
+
+    expect lab.return_log(load, dipping_log([1_200])).status() == 200
+    expect lab.progress(id) == "waiting, step 1, 20 min" and lab.can_run(id) == false
+    refusal = lab.claim_work()
+    expect refusal.status() == 409 and refusal.text_at("error") == "out_of_service"
   })
 }

@@ -33,6 +33,11 @@ pub fn with_lab(scenario: fn(Lab)) {
   })
 }
 
+// One field of each item in a list that the reply has.
+pub fn column(reply: Reply, list: Str, field: Str) -> List<Text> {
+  List.filled_by(reply.int_at("{list}.size"), i => reply.text_at("{list}.{i}.{field}"))
+}
+
 // People
 
 pub fn try_log_in(name: Str, password: Str) -> Reply {
@@ -112,8 +117,7 @@ pub fn Lab.can_run(self, id: Str) -> Bool? {
 }
 
 pub fn Lab.event_types(self, id: Str) -> List<Text> {
-  history = @tom.get("/samples/{id}/history?limit=200")
-  List.filled_by(history.int_at("history.size"), i => history.text_at("history.{i}.event.type"))
+  column(@tom.get("/samples/{id}/history?limit=200"), "history", "event.type")
 }
 
 pub fn hand_over(by: TestClient, id: Str, to: Str) -> Reply {
@@ -178,6 +182,10 @@ pub fn Lab.cancel(self, load: Reply) -> Reply {
   @tom.post("/loads/{load.text_at("id")}/cancel", "")
 }
 
+pub fn Lab.report_lost_log(self, load: Reply) -> Reply {
+  @tom.post("/loads/{load.text_at("id")}/log-lost", "")
+}
+
 pub fn log_body(readings: List<Reading>) -> Text {
   json.object().put("readings", readings).finish()
 }
@@ -193,9 +201,7 @@ pub fn Lab.return_log(self, load: Reply, readings: List<Reading>) -> Reply {
 // Claims a load, and returns its log.
 pub fn Lab.heat(self, readings: List<Reading>) -> Reply { @return_log(@claim_work(), readings) }
 
-pub fn samples_in(load: Reply) -> List<Text> {
-  List.filled_by(load.int_at("places.size"), i => load.text_at("places.{i}.sample"))
-}
+pub fn samples_in(load: Reply) -> List<Text> { column(load, "places", "sample") }
 
 // Describes a load, as in "508.33 for 30, ramps [7]".
 pub fn plan_of(load: Reply) -> Text {

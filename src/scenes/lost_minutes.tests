@@ -92,3 +92,27 @@ test "a cancellation and a change of duration ignore lost minutes, and keep them
     expect judgment_of(lab.heat(dipping_log([60]))) == "overheated, unsteady, 1 min, 2 lost"
   })
 }
+
+test "a lost log shows no lost minutes, and resuming starts them from 0" with scenarios {
+  with_lab(lab => {
+    lab.refit(ramping_tube)
+    id = request(lab.mia, [tempering(33)])
+    expect judgment_of(lab.heat(dipping_log([1_250, 50, 50]))) == "needs_more_time, 20 min, 2 lost"
+    expect judgment_of(lab.report_lost_log(lab.claim_work())) == "overheated, log_lost, 0 min"
+
+    expect lab.decide(id, "resume").status() == 200
+    top_up = lab.heat(dipping_log([650, 40]))
+    expect plan_of(top_up) == "502.50 for 10, ramps [3]"
+    expect judgment_of(top_up) == "advances, 10 min, 1 lost"
+    expect lab.progress(id) == "finished, step 1, 30 min"
+  })
+}
+
+test "a log whose every other reading is too cold neither earns nor loses a minute" with scenarios {
+  with_lab(lab => {
+    lab.refit(ramping_tube)
+    _ = request(lab.mia, [tempering(33)])
+    log = List.filled_by(31, i => reading(i * 60, if i % 2 == 0 { 499 } else { 502 }))
+    expect judgment_of(lab.heat(log)) == "needs_more_time, 0 min"
+  })
+}

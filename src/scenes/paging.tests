@@ -1,7 +1,37 @@
 // The lists that come in pages.
 import server/scenarios
 import ../lab/fixtures { aging }
-import ./helpers { request, with_lab }
+import ./helpers { column, request, with_lab }
+
+test "a history goes on from where its last page ended" with scenarios {
+  with_lab(lab => {
+    id = request(lab.mia, [aging])
+    expect lab.cancel(lab.claim_work()).status() == 200
+    expect lab.mia.post("/samples/{id}/withdraw", "").status() == 200
+
+    first = lab.mia.get("/samples/{id}/history?limit=3")
+    expect column(first, "history", "event.type") == ["requested", "loaded", "load_canceled"]
+    rest = lab.mia.get("/samples/{id}/history?limit=3&from={first.text_at("next")}")
+    expect column(rest, "history", "event.type") == ["withdrawn"]
+      and not rest.body.contains(`"next"`)
+  })
+}
+
+test "loads come newest first, and a new one doesn't shift the next page" with scenarios {
+  with_lab(lab => {
+    _ = request(lab.mia, [aging])
+    ids = List.filled_by(3, _ => lab.cancel(lab.claim_work()).text_at("id"))
+    first = lab.tom.get("/loads?limit=2")
+    expect column(first, "loads", "id") == [ids[2], ids[1]]
+
+    expect lab.claim_work().status() == 201
+    rest = lab.tom.get("/loads?limit=2&from={first.text_at("next")}")
+    expect column(rest, "loads", "id") == [ids[0]] and not rest.body.contains(`"next"`)
+
+    expect lab.tom.get("/loads?limit=200").status() == 200
+    expect lab.tom.get("/loads?limit=201").status() == 400
+  })
+}
 
 test "a list refuses a filter that it doesn't have" with scenarios {
   with_lab(lab => {

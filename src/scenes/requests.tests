@@ -1,8 +1,8 @@
 // Requesting a treatment, and withdrawing it.
 import json
 import tasks
-import server/scenarios
-import ../lab/fixtures { aging }
+import server/scenarios { kill, start }
+import ../lab/fixtures { aging, ramping_tube, tempering }
 import ./helpers { hire, request, try_request, with_lab }
 
 test "a request needs a metallurgist, a known alloy and steps that make sense" with scenarios {
@@ -17,6 +17,19 @@ test "a request needs a metallurgist, a known alloy and steps that make sense" w
     }
 
     expect lab.progress(lab.mia.post("/samples", good).text_at("id")) == "waiting, step 1, 0 min"
+  })
+}
+
+test "a label has 1 to 500 bytes, and a request has at most 50 steps" with scenarios {
+  with_lab(lab => {
+    longest = "é".repeat(250)
+    for (label, status) in [(longest, 201), (longest + "x", 400), ("", 400)] {
+      sample = json.object().put("label", label).put("alloy", "cube").put("steps", [tempering(33)])
+      expect lab.mia.post("/samples", sample.finish()).status() == status
+    }
+
+    expect try_request(lab.mia, List.filled(50, tempering(33)), "cube").status() == 201
+    expect try_request(lab.mia, List.filled(51, tempering(33)), "cube").status() == 400
   })
 }
 
@@ -47,5 +60,28 @@ test "a sample that's withdrawn as it's claimed goes just one way" with scenario
     is_claimed = statuses[0] == 201
     expect statuses == if is_claimed { [201, 409] } else { [204, 200] }
     expect lab.progress(id) == "{if is_claimed { "in_load" } else { "withdrawn" }}, step 1, 0 min"
+  })
+}
+
+test "a withdrawal with a key runs again if it was refused, but not once it's done" with scenarios {
+  with_lab(lab => {
+    lab.refit(ramping_tube)
+    id = request(lab.mia, [tempering(33)])
+    (with_key, path) = (lab.mia.with_header("idempotency-key", "once"), "/samples/{id}/withdraw")
+    load = lab.claim_work()
+    refusal = with_key.post(path, "")
+    expect refusal.status() == 409 and refusal.text_at("error") == "not_waiting"
+
+    expect lab.cancel(load).status() == 200
+    withdrawn = with_key.post(path, "")
+    expect withdrawn.status() == 200
+
+    kill()
+    start([])
+    repeated = with_key.post(path, "")
+    expect repeated.status() == 200 and repeated.body == withdrawn.body
+    without_key = lab.mia.post(path, "")
+    expect without_key.status() == 409 and without_key.text_at("error") == "not_waiting"
+    expect lab.event_types(id) == ["requested", "loaded", "load_canceled", "withdrawn"]
   })
 }
