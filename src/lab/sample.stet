@@ -3,7 +3,7 @@ import json { Json }
 import ./code { Code }
 import ./rates { Rates }
 import ./temperature_log { Readings }
-import ./treatment { Step, TimeLimits }
+import ./treatment { Celsius, Step, TimeLimits }
 
 pub type Label = Text where 1 <= it.size <= 500
 pub type Steps = List<Step> where 1 <= it.size <= 50
@@ -67,11 +67,8 @@ pub fn Sample.judge(edit self, readings: Readings, rates: Rates) -> Judgment {
   claim result.minutes == temperature_log.whole_minutes(readings, (old self).step())
   claim result.unseen_seconds == temperature_log.unseen_seconds(readings, (old self).step(), rates)
   claim result.lost_minutes == (old self).lost_seconds_with(readings) / 60
-  claim (result.verdict is :overheated)
-    == (readings.any(reading => reading.celsius > (old self).step().max_celsius)
-      or old @minutes_done + result.minutes > (old self).step().max_minutes
-      or (old self).is_in_doubt(readings, result.unseen_seconds)
-      or (old self).is_out_of_time(readings, result.unseen_seconds))
+  claim result.cause == (old self).first_cause(readings, result.unseen_seconds)
+  claim (result.verdict is :overheated) == (result.cause is not none)
 
   claim match result.verdict {
     :overheated => @status is :held and @step_index == old @step_index
@@ -86,56 +83,99 @@ pub fn Sample.judge(edit self, readings: Readings, rates: Rates) -> Judgment {
     == if result.verdict is :advances { 0 } else { (old self).lost_seconds_with(readings) }
   claim @is_same_request(old self)
 
-  claim result.cause
-    == if readings.any(reading => reading.celsius > (old self).step().max_celsius) {
-      some(Cause.too_hot)
-    } else if old @minutes_done + result.minutes > (old self).step().max_minutes {
-      some(Cause.too_long)
-    } else if (old self).is_in_doubt(readings, result.unseen_seconds) {
-      some(Cause.log_gap)
-    } else if result.verdict is :overheated {
-      some(Cause.unsteady)
-    } else {
-      none
-    }
+  exposure = @exposure(readings, rates)
+  cause = exposure.cause_to_hold(@step())
+  verdict = @leave_heated(exposure, is_overheated: cause is not none)
+  Exposure { minutes, unseen_seconds, .. } = exposure
+  Judgment { verdict, cause, minutes, unseen_seconds, lost_minutes: exposure.lost_minutes() }
+}
 
-  // However short the spike, and whenever it came, springs that got too hot go no further.
-  claim every reading in readings {
-    reading.celsius <= (old self).step().max_celsius or @status is :held
+// What a log shows about a sample's step. The totals include what the sample had before this log.
+data Exposure {
+  peak_celsius: Celsius,
+  minutes: Int,
+  total_minutes: Int,
+  total_lost_seconds: Int,
+  unlogged_seconds: Int,
+  unseen_seconds: Int,
+}
+
+fn Sample.exposure(self, readings: Readings, rates: Rates) -> Exposure {
+  inside = temperature_log.time_inside(readings, @step())
+  Exposure {
+    peak_celsius: temperature_log.peak(readings),
+    minutes: inside.minutes,
+    total_minutes: @minutes_done + inside.minutes,
+    total_lost_seconds: @lost_seconds + inside.lost_seconds,
+    unlogged_seconds: temperature_log.unlogged_seconds(readings),
+    unseen_seconds: temperature_log.unseen_seconds(readings, @step(), rates),
   }
+}
 
-  step = @step()
-  inside = temperature_log.time_inside(readings, step)
-  total = @minutes_done + inside.minutes
-  lost_seconds = @lost_seconds + inside.lost_seconds
-  lost_minutes = lost_seconds / 60
-  unseen_seconds = temperature_log.unseen_seconds(readings, step, rates)
-  unlogged = temperature_log.unlogged_seconds(readings) + unseen_seconds
-  is_surely_done = total >= step.min_minutes and total * 60 + unlogged <= step.max_minutes * 60
-  cause: Cause? = if temperature_log.peak(readings) > step.max_celsius {
-    :too_hot
-  } else if total > step.max_minutes {
-    :too_long
-  } else if unlogged > 0 and not is_surely_done {
-    :log_gap
-  } else if (max(total, step.min_minutes) + lost_minutes) * 60 + unlogged > step.max_minutes * 60 {
-    :unsteady
-  } else {
-    none
-  }
+fn Exposure.lost_minutes(self) -> Int { @total_lost_seconds / 60 }
 
-  verdict: Verdict = if cause is not none {
-    self = Sample { ..self, status: :held, minutes_done: total, lost_seconds }
+// The time that the sample may have spent in range without the log showing it.
+fn Exposure.gap_seconds(self) -> Int { @unlogged_seconds + @unseen_seconds }
+
+fn Exposure.cause_to_hold(self, step: Step) -> Cause? {
+  if @peak_celsius > step.max_celsius { return :too_hot }
+  if @total_minutes > step.max_minutes { return :too_long }
+  if @gap_seconds() > 0 and not @is_done_despite_gaps(step) { return :log_gap }
+  if @seconds_in_range_once_done(step) > step.max_minutes * 60 { return :unsteady }
+  none
+}
+
+fn Exposure.is_done_despite_gaps(self, step: Step) -> Bool {
+  @total_minutes >= step.min_minutes
+    and @total_minutes * 60 + @gap_seconds() <= step.max_minutes * 60
+}
+
+// How long the sample may have been in range by the time that it has earned its minimum.
+fn Exposure.seconds_in_range_once_done(self, step: Step) -> Int {
+  (max(@total_minutes, step.min_minutes) + @lost_minutes()) * 60 + @gap_seconds()
+}
+
+fn Sample.leave_heated(edit self, exposure: Exposure, is_overheated: Bool) -> Verdict {
+  (minutes_done, lost_seconds) = (exposure.total_minutes, exposure.total_lost_seconds)
+  if is_overheated {
+    self = Sample { ..self, status: :held, minutes_done, lost_seconds }
     :overheated
-  } else if total < step.min_minutes {
-    self = Sample { ..self, status: :waiting, minutes_done: total, lost_seconds }
+  } else if minutes_done < @step().min_minutes {
+    self = Sample { ..self, status: :waiting, minutes_done, lost_seconds }
     :needs_more_time
   } else {
-    @advance(total)
+    @advance(minutes_done)
     :advances
   }
+}
 
-  Judgment { verdict, cause, minutes: inside.minutes, unseen_seconds, lost_minutes }
+// The causes again, for the claims on `judge`. These mustn't use Exposure, which they check.
+spec fn Sample.first_cause(self, readings: Readings, unseen_seconds: Int) -> Cause? {
+  total = @minutes_done + temperature_log.whole_minutes(readings, @step())
+  gaps = temperature_log.seconds_in_gaps(readings) + unseen_seconds
+  if readings.any(reading => reading.celsius > @step().max_celsius) { return :too_hot }
+  if total > @step().max_minutes { return :too_long }
+  if is_log_gap(@step(), total, gaps) { return :log_gap }
+  if is_unsteady(@step(), total, gaps, @lost_seconds_with(readings)) { return :unsteady }
+  none
+}
+
+// Whether the log has a gap, and leaves the sample either short of its minutes, or over its maximum
+// if it spent all of the gaps in range.
+spec fn is_log_gap(step: Step, minutes: Int, gap_seconds: Int) -> Bool {
+  gap_seconds > 0
+    and (minutes < step.min_minutes or gap_seconds > (step.max_minutes - minutes) * 60)
+}
+
+// Whether its lost minutes and this log's gaps leave too little of its maximum for the minutes that
+// it has, or for those that it needs.
+spec fn is_unsteady(step: Step, minutes: Int, gap_seconds: Int, lost_seconds: Int) -> Bool {
+  seconds_left = (step.max_minutes - lost_seconds / 60) * 60 - gap_seconds
+  minutes * 60 > seconds_left or step.min_minutes * 60 > seconds_left
+}
+
+spec fn Sample.lost_seconds_with(self, readings: Readings) -> Int {
+  @lost_seconds + temperature_log.seconds_lost(readings, @step())
 }
 
 // With no log, nobody can say that the sample wasn't overheated, so it's treated as if it was.
@@ -152,7 +192,7 @@ pub fn Sample.judge_without_log(edit self) -> Judgment {
 pub type Decision = advance | resume | repeat | scrap
 pub Decision is Json
 
-pub type Refusal = not_held | wrong_hold | nothing_to_resume
+pub type DecisionRefusal = not_held | wrong_hold | nothing_to_resume
 
 // `load` is the one that the decision names, and `held_by` is the one that held the sample.
 pub fn Sample.decide(edit self, decision: Decision, load: Str, held_by: Text?) {
@@ -178,11 +218,11 @@ pub fn Sample.decide(edit self, decision: Decision, load: Str, held_by: Text?) {
   claim @minutes_done <= old @minutes_done
   claim @status is :waiting or @minutes_done == old @minutes_done
 
-  if @status is not :held { fail Refusal.not_held }
-  if held_by != load { fail Refusal.wrong_hold }
+  if @status is not :held { fail DecisionRefusal.not_held }
+  if held_by != load { fail DecisionRefusal.wrong_hold }
   match decision {
     :advance => @advance(@minutes_done)
-    :resume if @minutes_done >= @step().min_minutes => fail Refusal.nothing_to_resume
+    :resume if @minutes_done >= @step().min_minutes => fail DecisionRefusal.nothing_to_resume
     :resume => @status = :waiting
     :repeat => self = Sample { ..self, status: :waiting, minutes_done: 0 }
     :scrap => @status = :scrapped
@@ -240,27 +280,6 @@ fn Sample.advance(edit self, minutes_done: Size) {
   } else {
     Sample { ..self, status: :waiting, step_index: @step_index + 1, minutes_done: 0 }
   }
-}
-
-// Whether the log has a gap, and leaves the sample either short of its minutes, or over its maximum
-// if it spent all of the gaps in range.
-spec fn Sample.is_in_doubt(self, readings: Readings, unseen_seconds: Int) -> Bool {
-  total = @minutes_done + temperature_log.whole_minutes(readings, @step())
-  gaps = temperature_log.seconds_in_gaps(readings) + unseen_seconds
-  gaps > 0 and (total < @step().min_minutes or gaps > (@step().max_minutes - total) * 60)
-}
-
-spec fn Sample.lost_seconds_with(self, readings: Readings) -> Int {
-  @lost_seconds + temperature_log.seconds_lost(readings, @step())
-}
-
-// Whether its lost minutes and this log's gaps leave too little of its maximum for the minutes that
-// it has, or for those that it needs.
-spec fn Sample.is_out_of_time(self, readings: Readings, unseen_seconds: Int) -> Bool {
-  total = @minutes_done + temperature_log.whole_minutes(readings, @step())
-  gaps = temperature_log.seconds_in_gaps(readings) + unseen_seconds
-  seconds_left = (@step().max_minutes - @lost_seconds_with(readings) / 60) * 60 - gaps
-  total * 60 > seconds_left or @step().min_minutes * 60 > seconds_left
 }
 
 spec fn Sample.is_one_step_after(self, earlier: Sample) -> Bool {

@@ -1,6 +1,6 @@
 import ./fixtures { aging, dipping_log, reading, steady_log }
 import ./temperature_log { Reading }
-import ./treatment { Celsius, Minutes }
+import ./treatment { Minutes }
 
 fn with_two_steps() -> Sample {
   Sample { metallurgist: "mia", label: "springs", alloy: "cube", steps: [aging, aging] }
