@@ -13,13 +13,10 @@ pub spec fn are_avoided(before: State, after: State, user_id: Str) -> Bool {
     if before.samples.row(id) is some(was) {
       after.samples.row(id) is some(now)
         and not is_revived(was, now)
-        and not is_set_to_overstay(before, after, id, was)
+        and not is_put_in_too_long_a_load(before, after, id, was)
         and not is_left_in_unsuitable_load(before, id, was, now)
         and not is_put_over_maximum(was, now)
-        and not escapes_overheating(before, after, id, was, now)
-        and not escapes_unseen_heat(before, after, id, was, now)
-        and not escapes_unseen_ramp(before, after, id, was, now)
-        and not escapes_overstaying(before, after, id, was, now)
+        and not escapes_a_hold(before, after, id, was, now)
         and not gains_unearned(before, after, id, was, now, user_id)
     }
   }
@@ -32,17 +29,17 @@ spec fn is_revived(was: Sample, now: Sample) -> Bool {
 
 // It's in a new load that would keep it in range past its maximum, if that ran as set, at its rates
 // and at the top of its furnace's tolerance.
-spec fn is_set_to_overstay(before: State, after: State, id: Str, was: Sample) -> Bool {
+spec fn is_put_in_too_long_a_load(before: State, after: State, id: Str, was: Sample) -> Bool {
   any load_id: Text {
     before.loads.row(load_id) is none
       and after.loads.row(load_id) is some(load)
       and load.is_running_with(id)
       and before.furnaces.row(load.furnace) is some(furnace)
-      and overstays(load, furnace, was)
+      and plans_too_much_time(load, furnace, was)
   }
 }
 
-spec fn overstays(load: Load, furnace: Furnace, sample: Sample) -> Bool {
+spec fn plans_too_much_time(load: Load, furnace: Furnace, sample: Sample) -> Bool {
   opaque
   step = sample.steps[sample.step_index]
   peak = load.setting.celsius.units + furnace.tolerance_celsius.units
@@ -52,9 +49,9 @@ spec fn overstays(load: Load, furnace: Furnace, sample: Sample) -> Bool {
 }
 
 proof fn suitable_load_ends_in_time(load: Load, furnace: Furnace, sample: Sample) {
-  about overstays
+  about plans_too_much_time
   claim if load.rates == furnace.rates() and load.setting.suits(furnace, sample) {
-    not overstays(load, furnace, sample)
+    not plans_too_much_time(load, furnace, sample)
   }
 }
 
@@ -81,55 +78,37 @@ spec fn is_put_over_maximum(was: Sample, now: Sample) -> Bool {
     and was.minutes_done > step.max_minutes
 }
 
-// Its load's log has a reading above its range, and it isn't held on that step.
-spec fn escapes_overheating(
-  before: State,
-  after: State,
-  id: Str,
-  was: Sample,
-  now: Sample,
-) -> Bool {
-  any load_id: Text {
-    new_log_of(before, after, load_id, id) is some(readings)
-      and readings.any(reading => reading.celsius > was.steps[was.step_index].max_celsius)
-      and not (now.status is :held and now.step_index == was.step_index)
-  }
-}
-
-// Its load's log has a gap, and it isn't held on that step, though it was seen in range for too
-// short a time, or may have been there for too long.
-spec fn escapes_unseen_heat(
-  before: State,
-  after: State,
-  id: Str,
-  was: Sample,
-  now: Sample,
-) -> Bool {
-  step = was.steps[was.step_index]
-  not (now.status is :held and now.step_index == was.step_index) and any load_id: Text {
-    new_log_of(before, after, load_id, id) is some(readings)
-      and seconds_in_gaps(readings) > 0
-      and (seconds_inside(readings, step) < (step.min_minutes - was.minutes_done) * 60
-        or whole_minutes(readings, step) * 60 + seconds_in_gaps(readings)
-          > (step.max_minutes - was.minutes_done) * 60)
-  }
-}
-
-// The same, where the log starts or stops above the bottom of its range, by the rates of the claim.
-spec fn escapes_unseen_ramp(
-  before: State,
-  after: State,
-  id: Str,
-  was: Sample,
-  now: Sample,
-) -> Bool {
+// Its load's log shows that it may have been harmed, and it isn't held on that step.
+spec fn escapes_a_hold(before: State, after: State, id: Str, was: Sample, now: Sample) -> Bool {
   not (now.status is :held and now.step_index == was.step_index) and any load_id: Text {
     new_log_of(before, after, load_id, id) is some(readings)
       and before.loads.row(load_id) is some(claimed)
-      and has_doubtful_ends(readings, claimed.rates, was)
+      and calls_for_a_hold(readings, claimed.rates, was)
   }
 }
 
+pub spec fn calls_for_a_hold(readings: Readings, rates: Rates, sample: Sample) -> Bool {
+  shows_too_much_heat(readings, sample)
+    or has_doubtful_gaps(readings, sample)
+    or has_doubtful_ends(readings, rates, sample)
+    or shows_too_much_time(readings, sample)
+}
+
+spec fn shows_too_much_heat(readings: Readings, sample: Sample) -> Bool {
+  readings.any(reading => reading.celsius > sample.steps[sample.step_index].max_celsius)
+}
+
+// The log has a gap, and the sample was seen in range for too short a time, or may have been there
+// for too long.
+spec fn has_doubtful_gaps(readings: Readings, sample: Sample) -> Bool {
+  step = sample.steps[sample.step_index]
+  seconds_in_gaps(readings) > 0
+    and (seconds_inside(readings, step) < (step.min_minutes - sample.minutes_done) * 60
+      or whole_minutes(readings, step) * 60 + seconds_in_gaps(readings)
+        > (step.max_minutes - sample.minutes_done) * 60)
+}
+
+// The same, where the log starts or stops above the bottom of its range.
 spec fn has_doubtful_ends(readings: Readings, rates: Rates, sample: Sample) -> Bool {
   step = sample.steps[sample.step_index]
   up = max(readings[0].celsius.units - step.min_celsius.units, 0)
@@ -140,20 +119,8 @@ spec fn has_doubtful_ends(readings: Readings, rates: Rates, sample: Sample) -> B
 }
 
 // Its step's logs show it in range for a minute or more past its maximum, in stretches of any
-// length, and it isn't held on that step.
-spec fn escapes_overstaying(
-  before: State,
-  after: State,
-  id: Str,
-  was: Sample,
-  now: Sample,
-) -> Bool {
-  not (now.status is :held and now.step_index == was.step_index) and any load_id: Text {
-    new_log_of(before, after, load_id, id) is some(readings) and has_overstayed(readings, was)
-  }
-}
-
-pub spec fn has_overstayed(readings: Readings, sample: Sample) -> Bool {
+// length.
+spec fn shows_too_much_time(readings: Readings, sample: Sample) -> Bool {
   step = sample.steps[sample.step_index]
   seconds = sample.minutes_done * 60 + sample.lost_seconds + seconds_inside(readings, step)
   seconds >= (step.max_minutes + 1) * 60

@@ -366,6 +366,8 @@ spec fn are_taken_out(
     and are_recorded(before, after, places)
 }
 
+// The last two lines say again, of one sample, what src/harms.stet says of a whole change. The
+// prover can't get there without that step.
 spec fn is_taken_out(
   before: Sample?,
   after: Sample?,
@@ -384,7 +386,7 @@ spec fn is_taken_out(
         and judgment is some(given)
         and moves.counts_log(was, now, given, readings, rates)
         and given.minutes * 60 <= temperature_log.seconds_inside(readings, was.step())
-        and (now.status is :held or not harms.has_overstayed(readings, was))
+        and (now.status is :held or not harms.calls_for_a_hold(readings, rates, was))
     }
 }
 
