@@ -16,7 +16,7 @@ import ./lab/rates { Rates }
 import ./lab/sample { Judgment, Sample, Status }
 import ./lab/setting { Setting }
 import ./lab/temperature_log { Readings }
-import ./paging { PageSize }
+import ./paging { WantedPage }
 import ./state { database, State }
 
 pub fn add_routes(edit router: http.Router<Text>) {
@@ -54,10 +54,9 @@ fn view(id: Str, load: Load) -> LoadView {
   LoadView { id, furnace, technician, claimed_at, status, setting, rates, places, is_fullest, log }
 }
 
-data Wanted is http.Query { from: Text = "", limit: PageSize = paging.usual_size }
 data LoadList is Json { loads: List<LoadView>, next: Text? }
 
-fn list(_: SignedIn<Text>, request: Request, wanted: Wanted) -> LoadList {
+fn list(_: SignedIn<Text>, request: Request, wanted: WantedPage) -> LoadList {
   paging.refuse_unknown_parameters(request)
   database.read(request, state => {
     page =

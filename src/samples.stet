@@ -10,7 +10,7 @@ import ./lab/history { Decided, DurationChanged, Entry, HandedOver, Note }
 import ./lab/sample { Decision, Label, Sample, Status, StepNumber, Steps }
 import ./lab/setting { Obstacle, obstacle_to }
 import ./lab/treatment { Minutes, TimeLimits }
-import ./paging { PageSize }
+import ./paging { PageSize, WantedPage }
 import ./state { database, State }
 
 pub fn add_routes(edit router: http.Router<Text>) {
@@ -57,11 +57,16 @@ fn view(state: State, id: Str, sample: Sample) -> SampleView {
   SampleView { id, metallurgist, label, alloy, status, held_by, can_run, step, minutes_done, steps }
 }
 
-data Wanted is http.Query { status: Status?, from: Text = "", limit: PageSize = paging.usual_size }
+data WantedSamples is http.Query {
+  status: Status?,
+  from: Text = "",
+  limit: PageSize = paging.usual_size,
+}
+
 data SampleList is Json { samples: List<SampleView>, next: Text? }
 
 // The oldest come first, so the waiting ones are in the order of the queue.
-fn list(_: SignedIn<Text>, request: Request, wanted: Wanted) -> SampleList {
+fn list(_: SignedIn<Text>, request: Request, wanted: WantedSamples) -> SampleList {
   paging.refuse_unknown_parameters(request, filters: ["status"])
   database.read(request, state => {
     page = if wanted.status is some(status) {
@@ -79,10 +84,9 @@ fn show(_: SignedIn<Text>, request: Request, id: Str) -> SampleView {
   database.read(request, state => view(state, id, error.found(state.samples.get(id))))
 }
 
-data HistoryWanted is http.Query { from: Text = "", limit: PageSize = paging.usual_size }
 data History is Json { history: List<Entry>, next: Text? }
 
-fn show_history(_: SignedIn<Text>, request: Request, id: Str, wanted: HistoryWanted) -> History {
+fn show_history(_: SignedIn<Text>, request: Request, id: Str, wanted: WantedPage) -> History {
   paging.refuse_unknown_parameters(request)
   database.read(request, state => {
     if not state.samples.has(id) { fail error.not_found() }
