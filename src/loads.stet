@@ -37,6 +37,10 @@ pub fn add_routes(edit router: http.Router<Text>) {
   })
 }
 
+// A log is shown just as it was sent.
+data TemperatureLog is Json { readings: Readings }
+
+// Claiming and ending both loop over a load's places, and need these two in their invariants.
 spec fn are_others_unchanged(before: State, after: State, places: [Place]) -> Bool {
   every id: Text {
     has_sample(places, id) or after.samples.row(id) == before.samples.row(id)
@@ -56,6 +60,3 @@ spec fn are_recorded(before: State, after: State, places: [Place]) -> Bool {
           and after.history.row(key)?.event is not some(:decided(_)))
     }
 }
-
-// A log is shown just as it was sent.
-data TemperatureLog is Json { readings: Readings }
