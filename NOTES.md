@@ -23,9 +23,8 @@
 - A request keeps its age through all its steps, and when it comes back from a load or a hold. One that a furnace can't run keeps its place for another furnace.
 - A sample takes one of a furnace's places, however many springs it has.
 - Between loads with equally many samples, the one with the older requests wins.
-- The search for the fullest load has a budget. If that runs out, the load is the best one found, no other waiting sample could be added to it, and it has `is_fullest: false`. The search can give up at 62 waiting samples, each of its own alloy, and load 22 where 41 fit. In trials it also gave up on thousands of samples whose limits were chosen to defeat it and, with rates, on some queues of 10,000 samples in 20 alloys.
-- A setting has the shortest time that suits the whole load. Its temperature is halfway between the lowest and highest hundredth of a degree that suit the load for that time.
-- A setting stays the furnace's `tolerance_celsius` inside each sample's range. With the default of 0, it can be right on a limit.
+- If the search for the fullest load gives up, the load is the best one found, and no other waiting sample could be added to it. The search can give up at 62 waiting samples, each of its own alloy, and load 22 where 41 fit. In trials it also gave up on thousands of samples whose limits were chosen to defeat it and, with rates, on some queues of 10,000 samples in 20 alloys.
+- A setting's temperature is halfway between the lowest and highest hundredth of a degree that suit the load for its time. In a furnace with no tolerance, that can be right on a sample's limit.
 - A step whose `min_minutes` and `max_minutes` are equal asks for an exact time, which leaves no room for a ramp.
 - A load's time plus a sample's ramp can be right on its `max_minutes`, so a single extra minute inside its range holds it as `too_long`.
 - Rule 1 goes by the minutes that a sample has earned, without its lost minutes. So a top-up that runs as set can still hold it as `unsteady`.
@@ -39,7 +38,6 @@
 - Minutes inside the range count while the furnace heats and cools too, toward `max_minutes` as well. They add up across loads, but don't carry into the next step.
 - A log's only reading is both its first and its last, so it can give `unseen_seconds` at both rates.
 - Only a log's judgment shows `lost_minutes`. The sample itself doesn't, nor does the judgment for a lost log.
-- A lost log counts as overheating, with the cause `log_lost`.
 
 ### Held samples
 - A held sample whose step already has all its minutes can't be resumed.

@@ -1,17 +1,19 @@
 # Shared furnace loads
 
-An HTTP service for a lab that heat-treats small batches of watch springs. Metallurgists request a sequence of treatments for each sample. A technician claims work for a free furnace, and gets a setting that serves the oldest request and as many others as fit. When the temperature log comes back, each sample advances, needs more time, or is held as overheated until its metallurgist decides.
+This is an HTTP service for a lab that heat-treats small batches of watch springs, which it calls samples. Metallurgists request a sequence of steps for each sample, and each step has a range of temperatures, a range of minutes and an atmosphere. A technician claims work for a free furnace, and gets a load: a group of samples, with one setting that suits them all. When the technician returns the temperature log, each sample advances, needs more time, or is held as overheated until its metallurgist decides. A manager looks after the accounts and the furnaces.
 
-NOTES.md has the rules that must always hold, and the finer ones.
+NOTES.md has the rules that must always hold, the limits on sizes, and the finer rules that this page leaves out.
 
 ## Running it
+
+Build the service, and start it:
 
     stet build
     MANAGER_NAME=boss MANAGER_PASSWORD='a long password' tmp/main
 
-It listens on `HOST` and `PORT` (127.0.0.1:8080), and keeps its data in the folder `DATA` (data). The first start creates the manager's account.
+The first start creates the manager's account. The service listens on 127.0.0.1:8080 and keeps its data in the folder `data`, unless you set `HOST`, `PORT` or `DATA`.
 
-This takes two samples through one load. It needs curl and Python.
+Run this in another terminal to take two samples through one load. It needs bash, curl and Python.
 
 ```sh
 api() { curl -s -X "$2" "127.0.0.1:8080$3" ${1:+-H "Authorization: Bearer $1"} ${4:+--json "$4"}; echo; }
@@ -31,12 +33,67 @@ api $mia POST /samples '{"label": "lot 1", "alloy": "nivaflex", "steps": [{"min_
 api $mia POST /samples '{"label": "lot 2", "alloy": "nivaflex", "steps": [{"min_celsius": 510,
   "max_celsius": 540, "min_minutes": 3, "max_minutes": 6, "atmosphere": "argon"}]}'
 
-# Both go in at 515 degrees for 3 minutes. The log only shows 2, so lot 2 needs more time.
 tom=$(login tom)
 load=$(api $tom POST /furnaces/tube/claim | field id)
 api $tom POST /loads/$load/log '{"readings": [{"second": 0, "celsius": 514.5},
   {"second": 60, "celsius": 515}, {"second": 120, "celsius": 516}]}'
 ```
+
+The claim puts both samples in at 515 degrees for 3 minutes, but the log only shows 2. That finishes lot 1, while lot 2 goes back to the queue for one more minute. The script prints each person, furnace, alloy and sample that it adds, and last the judged load. That's shown here on several lines, with `…` for its ids and its time:
+
+```json
+{"id": "…", "furnace": "tube", "technician": "…", "claimed_at": "…", "status": "judged",
+ "setting": {"celsius": 515.00, "minutes": 3, "atmosphere": "argon"},
+ "places": [
+  {"sample": "…", "label": "lot 1", "alloy": "nivaflex", "step": 1, "ramp_minutes": 0,
+   "judgment": {"verdict": "advances", "minutes": 2}},
+  {"sample": "…", "label": "lot 2", "alloy": "nivaflex", "step": 1, "ramp_minutes": 0,
+   "judgment": {"verdict": "needs_more_time", "minutes": 2}}],
+ "is_fullest": true, "log": {"peak_celsius": 516.00, "unlogged_seconds": 0}}
+```
+
+## How a load is chosen
+
+A claim starts with the oldest waiting sample that the furnace can run, and adds as many others as fit. They have to share one setting, which is a temperature, a time and an atmosphere, and no two may have incompatible alloys. The setting stays the furnace's `tolerance_celsius` inside each sample's range of temperatures. It's long enough to bring each one's step up to its `min_minutes`, and takes none past its `max_minutes`. Of the settings that would do, the service picks the shortest time, and then the middle temperature.
+
+The search for the fullest load can give up, as it may when dozens of different alloys are waiting. The load then has `is_fullest: false`. It still suits every sample in it, but a larger one might have been possible.
+
+A request that no furnace can run is still accepted, and waits until one can. A waiting sample shows `can_run`, which is true if some furnace in service, busy or not, could run its current step alone. `GET /samples/:id/furnaces` gives the first reason why each one can't: `out_of_service`, `atmosphere`, `temperature` or `ramp`, which is explained under Ramps.
+
+## How a log is judged
+
+A log is a list of readings, each with a `second` and a temperature in `celsius`. The service judges each sample separately, by the range of its current step. Each unbroken stretch of readings in that range earns its whole minutes, and the verdict is one of these:
+- `advances`: the step has its `min_minutes`, so the sample goes on to its next step, or finishes.
+- `needs_more_time`: the sample keeps its minutes, and waits for another load.
+- `overheated`: the sample was harmed, or may have been. It keeps the minutes that it earned, and is held.
+
+An overheated sample has the first of these causes that applies. The last two go by time that earns nothing, which is explained below.
+- `too_hot`: a reading is above its range.
+- `too_long`: its step has had more than `max_minutes`.
+- `log_gap`: the log has a gap or the sample has `unseen_seconds`, and either the step is short of `min_minutes`, or its minutes so far plus this log's `unlogged_seconds` and those `unseen_seconds` come to more than `max_minutes`.
+- `unsteady`: its minutes so far or its `min_minutes`, whichever is more, plus its `lost_minutes`, this log's `unlogged_seconds` and its `unseen_seconds` come to more than `max_minutes`.
+
+A held sample shows `held_by`, the id of the load that held it. It stays held until its metallurgist decides to advance it, resume the step, repeat the step or scrap it.
+
+**A wrong or cut-off log can't be taken back,** so check it before you send it. The first log that's accepted ends the load, and another gets 409 `load_ended`. A log from another run can finish a sample that never had its treatment. One that was cut off while the furnace was still cold puts its samples back in the queue, as if they had never been heated. If you don't trust a log, report it lost instead. If a wrong one has already gone in, tell the samples' metallurgists. They can withdraw a sample that's waiting or decide about one that's held, but a finished one stays finished.
+
+### Time that earns nothing
+
+Neighboring readings that are more than 65 seconds apart leave a gap, whatever their temperatures. A gap earns nothing, and all of it counts in the load's `unlogged_seconds`. Time before the first reading or after the last can't be seen, so log the whole run. But a treatment below room temperature needs a log that starts cold, since any reading above its range overheats it.
+
+The seconds that are left over from each stretch's whole minutes are lost. They earn nothing, but add up across a step's loads, and start from 0 on a new step and after any decision. Their total, rounded down to minutes, is the sample's `lost_minutes`. A log's judgment shows that total, this log included, unless it's 0. Settings, `can_run`, cancellations and changes of duration ignore them. Logs that were judged by a version without lost minutes add none.
+
+If the load has rates for heating or cooling (see Ramps), a log that starts late or stops early gives a sample `unseen_seconds`. They're the time to heat from its `min_celsius` to the first reading, and to cool there from the last, added exactly and then rounded up. A reading that isn't above `min_celsius` gives none. They earn nothing, and are a gap for that sample alone. Its judgment shows them unless they're 0, and they aren't in the load's `unlogged_seconds`.
+
+**Rounding can still hide up to 59 seconds** in all, since `lost_minutes` is rounded down. A sample that may have 33 minutes advances after 33:59 in range. A stretch also runs only from its first reading in range to its last, so up to 65 seconds at each end count as neither earned nor lost. A log that's read each minute, with every other reading too cold, shows no time in range at all. So read often where a furnace runs close to a limit.
+
+### Ending a load without a log
+
+If a load was heated but has no log, report that with `/log-lost`, which holds all of its samples as `overheated`, with the cause `log_lost`. If it was never heated, `/cancel` puts them back in the queue. Neither can be taken back.
+
+Canceling a load more than 10 minutes after its `claimed_at` gets 409 `too_late_to_cancel`. Return its log, or report it lost. If it was never heated, a cold log ends it: one reading below its samples' ranges is enough, and its samples wait again with the minutes that they had.
+
+`/cancel` and `/log-lost` take no body, or an empty JSON object. Anything else, such as a log, gets 400, or 413 if it's over 64 KiB, and the load keeps running.
 
 ## Routes
 
@@ -44,7 +101,9 @@ Bodies are JSON. Everyone who is signed in may use every GET. A write that repea
 
 | Route | Who | What it does |
 |-|-|-|
-| `POST /login`, `POST /logout` | anyone | `{name, password}` gets a bearer `token` |
+| `GET /healthz` | anyone | Answers 200 while the service is up |
+| `POST /login` | anyone | `{name, password}` gets a bearer `token` |
+| `POST /logout` | anyone signed in | Ends the session of the token that's sent, and no other |
 | `POST /password` | anyone signed in | `{old_password, password}` gets a new `token` |
 | `POST /people` | manager | Adds `{name, password, role}`, a `metallurgist` or a `technician` |
 | `DELETE /people/:id` | manager | Disables an account for good. See Replacing a manager |
@@ -57,16 +116,16 @@ Bodies are JSON. Everyone who is signed in may use every GET. A write that repea
 | `POST /samples/:id/decision` | its metallurgist | `{decision, load, note}` for a held sample: `advance`, `resume` the step, `repeat` it from 0 minutes, or `scrap`. `load` has to be the sample's `held_by`, and any other id gets 409 `wrong_hold` |
 | `POST /samples/:id/duration` | its metallurgist | Replaces a step's limits with `{step, min_minutes, max_minutes}`. See Changing a duration |
 | `POST /samples/:id/handover` | manager | Gives a disabled metallurgist's sample to `{metallurgist}`, an id |
-| `POST /furnaces/:name/claim` | technician | 201 with a load, or 204 if the furnace can run nothing that's waiting |
+| `POST /furnaces/:name/claim` | technician | Answers 201 with a load, or 204 if the furnace can run nothing that's waiting |
 | `POST /loads/:id/log` | technician | Judges each sample by `{readings}`, which should be at most 65 seconds apart |
 | `POST /loads/:id/cancel` | technician | Returns the samples of a load that was never heated, up to 10 minutes after its `claimed_at` |
 | `POST /loads/:id/log-lost` | technician | Holds the samples of a load that was heated, but has no log |
-| `GET /people`, `/furnaces`, `/alloys` | | Lists them all. A busy furnace has its `load` |
-| `GET /samples`, `/samples/:id`, `/samples/:id/history` | | Oldest first. The list takes `?status=`: `waiting`, `in_load`, `held`, `finished`, `scrapped` or `withdrawn` |
-| `GET /samples/:id/furnaces` | | Lists every furnace as `{name, can_run}`, with a `reason` if it can't. A sample that isn't waiting gets 409 `not_waiting` |
-| `GET /loads`, `/loads/:id`, `/loads/:id/log` | | Newest first |
+| `GET /people`, `/furnaces`, `/alloys` | anyone signed in | Lists them all. A busy furnace has its `load` |
+| `GET /samples`, `/samples/:id`, `/samples/:id/history` | anyone signed in | Shows samples and their histories, oldest first. The list takes `?status=`: `waiting`, `in_load`, `held`, `finished`, `scrapped` or `withdrawn` |
+| `GET /samples/:id/furnaces` | anyone signed in | Lists every furnace as `{name, can_run}`, with a `reason` if it can't. A sample that isn't waiting gets 409 `not_waiting` |
+| `GET /loads`, `/loads/:id`, `/loads/:id/log` | anyone signed in | Shows loads, newest first, and their logs |
 
-A held sample shows `held_by`, the id of the load that held it. Samples, histories and loads come in pages: pass `?limit=` (up to 200), and a reply's `next` as `?from=`. A query parameter that one of those lists doesn't take gets 400 `unknown_name`, with its name in `field`. The atmospheres are `air`, `vacuum`, `argon`, `helium`, `nitrogen`, `hydrogen` and `forming_gas`.
+Samples, histories and loads come in pages: pass `?limit=` (up to 200), and a reply's `next` as `?from=`. A query parameter that one of those lists doesn't take gets 400 `unknown_name`, with its name in `field`. The atmospheres are `air`, `vacuum`, `argon`, `helium`, `nitrogen`, `hydrogen` and `forming_gas`.
 
 ## Ramps
 
@@ -74,9 +133,7 @@ Springs are in range while a furnace heats and cools. To plan for that, give the
 
 A sample's rise is the setting's temperature, plus the furnace's tolerance, minus its step's `min_celsius`. Its ramp is the rise divided by each rate, added exactly and then rounded up to whole minutes. A setting only suits it if the setting's minutes plus that ramp are within what's left of `max_minutes`. A ramp never shortens a setting's time, so a tight request gets a cooler setting, or fewer companions. Each place shows its `ramp_minutes`.
 
-Say that a furnace strays by 2 degrees, heats by 10 a minute and cools by 2. A sample of 500 to 540 degrees for 30 to 40 minutes has 10 minutes to spare, which allow 502 to 514.66 degrees. So it's set at 508.33 for 30 minutes, with a ramp of 7.
-
-With at most 32 minutes, it would suit no setting of that furnace. Such a request is still accepted. A waiting sample shows `can_run`, which is true if some furnace in service, busy or not, could run its current step alone. `GET /samples/:id/furnaces` gives the first reason why each one can't: `out_of_service`, `atmosphere`, `temperature` or `ramp`.
+Say that a furnace strays by 2 degrees, heats by 10 a minute and cools by 2. A sample of 500 to 540 degrees for 30 to 40 minutes has 10 minutes to spare, which allow 502 to 514.66 degrees. So it's set at 508.33 for 30 minutes, with a ramp of 7. With at most 32 minutes, it would suit no setting of that furnace, and the reason would be `ramp`.
 
 ## Changing a duration
 
@@ -103,26 +160,6 @@ A refusal changes nothing, and is the first of these that applies:
 
 To make a change that conflicts with a load, have a technician cancel the load first, if it hasn't been heated. Otherwise its log is judged by the limits as they stand, and may pass the step.
 
-## Logs
-
-Neighboring readings that are more than 65 seconds apart leave a gap, whatever their temperatures. A gap earns nothing, and all of it counts in the load's `unlogged_seconds`. Time before the first reading or after the last can't be seen, so log the whole run. But a treatment below room temperature needs a log that starts cold, since any reading above its range overheats it.
-
-If the load has rates, a log that starts late or stops early gives a sample `unseen_seconds`. They're the time to heat from its `min_celsius` to the first reading, and to cool there from the last, added exactly and then rounded up. A reading that isn't above `min_celsius` gives none. They earn nothing, and are a gap for that sample alone. Its judgment shows them unless they're 0, and they aren't in the load's `unlogged_seconds`.
-
-Each unbroken stretch in range earns its whole minutes, and the seconds that are left over are lost. They earn nothing, but add up across a step's loads, and start from 0 on a new step and after any decision. Their total, rounded down to minutes, is the sample's `lost_minutes`. A log's judgment shows that total, this log included, unless it's 0. Settings, `can_run` and changes of duration ignore them. Logs that were judged by a version without lost minutes add none.
-
-A sample is held as `overheated` for the first of these causes that applies, and keeps the minutes that it earned:
-- `too_hot`: a reading is above its range.
-- `too_long`: its step has had more than `max_minutes`.
-- `log_gap`: the log has a gap or the sample has `unseen_seconds`, and either the step is short of `min_minutes`, or its minutes so far plus this log's `unlogged_seconds` and those `unseen_seconds` come to more than `max_minutes`.
-- `unsteady`: its minutes so far or its `min_minutes`, whichever is more, plus its `lost_minutes`, this log's `unlogged_seconds` and its `unseen_seconds` come to more than `max_minutes`.
-
-**Rounding can still hide up to 59 seconds** in all, since `lost_minutes` is rounded down. A sample that may have 33 minutes advances after 33:59 in range. A stretch also runs only from its first reading in range to its last, so up to 65 seconds at each end count as neither earned nor lost. A log that's read each minute, with every other reading too cold, shows no time in range at all. So read often where a furnace runs close to a limit.
-
-`/cancel` and `/log-lost` take no body, or an empty JSON object. Anything else, such as a log, gets 400, or 413 if it's over 64 KiB, and the load keeps running.
-
-Canceling a load more than 10 minutes after its `claimed_at` gets 409 `too_late_to_cancel`. Return its log, or report it lost. If it was never heated, a cold log ends it: one reading below its samples' ranges is enough, and its samples wait again with the minutes that they had.
-
 ## Replacing a manager
 
 1. Restart the service with a `MANAGER_NAME` that nobody has had, and that person's `MANAGER_PASSWORD`. This adds a manager. A name that's been used before changes nothing, so it neither resets a password nor brings back a disabled account.
@@ -139,16 +176,27 @@ When memory or the disk is full, writes get 507 and save nothing, and reads go o
 
 ## What's proved, and what isn't
 
+A proof covers every possible input, while a test covers only those that it tries. In short, these things are proved:
+- A load's setting suits every sample in it, and no two of its alloys were incompatible when it was claimed.
+- A claim serves the oldest request that the furnace can run.
+- Only whole minutes that were logged inside a sample's range count, and each log gets the verdicts that this page describes.
+- An overheated sample goes no further until its metallurgist decides.
+- Each change to a sample adds to its history, which is never rewritten.
+
+It's only tested that a load is the fullest possible, that requests are read and replies are written correctly, that signing in works, and that saved work survives a crash. `stet prove --thorough` checks the proofs, and `stet test --thorough --scripts` runs the tests.
+
 **A sample's minutes are only the whole ones that were logged.** It may really have spent longer in its range, even past its `max_minutes`. Lost minutes can hold it when a log is judged, but settings and changes of duration ignore them, and a decision clears them. Gaps and `unseen_seconds` can hold a sample when their own log is judged, but later loads and changes of duration ignore them.
 
-**Proved of every change that a route saves,** including routes that are added later (src/state.stet, src/lab/moves.stet and src/harms.stet):
+### In detail
+
+**Proved of every change that a route saves,** including routes that are added later (src/rules/, src/lab/moves.stet and src/harms.stet):
 - A new load has only waiting samples, each once, and fits a furnace that's in service. Its setting is one that the furnace can run, and is within the temperature, remaining time and atmosphere of each sample. No two of its alloys are incompatible at that time.
 - A new load has its furnace's rates, and each place has its sample's ramp. Run as set, at those rates and at the top of the furnace's tolerance, it keeps no sample in range for more than what's left of its `max_minutes`.
 - A new load is led by the oldest waiting request that its furnace could run.
 - A load keeps its furnace, setting, rates, samples and ramps. It only changes by ending, once, and is never removed.
 - A sample is `in_load` exactly when a running load has it, and no two running loads share a sample or a furnace. This holds of any data that began empty and was only changed by this version. Data from before isn't scanned.
 - A load is judged exactly when a log is saved for it. That log counts for exactly its whole minutes inside each sample's range, and never for more time than it shows there. Nothing else adds minutes.
-- A log holds a sample exactly when one of the four causes under Logs applies. Otherwise the sample advances one step if it has enough minutes, and waits for more if it doesn't. The load records that verdict and cause, the log's `unlogged_seconds`, the sample's `unseen_seconds` at the rates of the claim, and its `lost_minutes`.
+- A log holds a sample exactly when one of the four causes under How a log is judged applies. Otherwise the sample advances one step if it has enough minutes, and waits for more if it doesn't. The load records that verdict and cause, the log's `unlogged_seconds`, the sample's `unseen_seconds` at the rates of the claim, and its `lost_minutes`.
 - A log's seconds in range that earn no whole minute are all added to the sample's lost seconds. Only a decision or the end of the step clears those, and each always does.
 - A log holds any sample whose minutes and lost minutes come to more than its `max_minutes`.
 - A canceled load's samples wait again, and a lost log holds them, on the same step with the same minutes.
@@ -164,7 +212,7 @@ When memory or the disk is full, writes get 507 and save nothing, and reads go o
 - Only a manager gives roles, changes a furnace, lifts an incompatibility or hands a sample over.
 - A sample is only requested for, or handed to, someone who has the metallurgist's role. Only a technician starts or ends a load.
 
-**Proved of the functions that the routes call,** for a well-formed request from a caller who may use the route (src/alloys.stet, src/loads.stet, src/samples.stet and src/lab/):
+**Proved of the functions that the routes call,** for a well-formed request from a caller who may use the route (src/alloys.stet, src/loads/, src/samples.stet and src/lab/):
 - Every incompatibility that's accepted is saved, whether it comes by itself or in a new alloy's list.
 - A claim is refused only if the furnace is unknown, out of service or busy, and gets no load only if the furnace can run nothing that's waiting.
 - Of the samples that it's given, the planner leaves out none that could be added to its load, at any setting. The saved load has the planned setting, number of samples and `is_fullest`. That it's the fullest possible load is only tested.
