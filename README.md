@@ -160,10 +160,40 @@ A refusal changes nothing, and is the first of these that applies:
 
 To make a change that conflicts with a load, have a technician cancel the load first, if it hasn't been heated. Otherwise its log is judged by the limits as they stand, and may pass the step.
 
+## Backups
+
+**Take a backup before you upgrade,** since an older version may refuse data that a newer one has saved. Stop the service for it. A copy of a running service's folder can have a file that's cut short, and the service may then start from it without the work that's missing.
+
+1. Stop the service with Ctrl-C or SIGTERM, and wait until it has exited. If it was killed or it crashed, start it and stop it again first.
+2. Pack the whole data folder, and compare the copy with it. This prints nothing if they agree.
+
+       (umask 077; tar -czf backup.tar.gz data) && tar -dzf backup.tar.gz
+
+3. Start the service again, and move the backup to another machine. Keep it private, since it has everyone's accounts.
+
+To restore a backup, stop the service, set aside any data that it has, and unpack the backup in its place. `DATA_THERE=1` makes the service refuse to start if it finds no data, where it would otherwise begin an empty lab.
+
+    mv data data.before-restore
+    tar -xzf backup.tar.gz && DATA_THERE=1 tmp/main
+
+Everything that was saved after the backup is gone. Old passwords, sessions and disabled accounts come back, and samples that have been heated since may be waiting again. So put those right before anyone claims a load.
+
+The service can't see these backups, so it logs at each start that it knows of none. Set `BACKUP_SENT=none` to stop that.
+
+## A forgotten password
+
+No route resets a password, and `POST /password` needs the old one. So someone who has forgotten theirs needs a new account:
+
+1. A manager adds them under a new name with `POST /people`. The old name gets 409 `taken`, even once it's disabled.
+2. The manager finds the old account's id in `GET /people`, and disables it with `DELETE /people/:id`.
+3. For a metallurgist, the manager finds the samples in `GET /samples` whose `metallurgist` is the old id, and gives each to the new id with `POST /samples/:id/handover`. Until then those samples still go into loads, and nobody can withdraw them or decide about them.
+
+A manager who has forgotten their own password follows the steps below.
+
 ## Replacing a manager
 
 1. Restart the service with a `MANAGER_NAME` that nobody has had, and that person's `MANAGER_PASSWORD`. This adds a manager. A name that's been used before changes nothing, so it neither resets a password nor brings back a disabled account.
-2. The new manager logs in, finds the old one's id in `GET /people`, and sends `DELETE /people/:id`. That ends the old manager's sessions, and they can't log in again.
+2. The new manager logs in, finds the old one's id in `GET /people`, and sends `DELETE /people/:id`. That ends the old manager's sessions, and they can't log in again. It affects nobody else's account.
 3. Anyone who still has the password that the old manager chose for them should change it.
 
 A manager can disable any manager who was added before them. Disabling themselves or a later one gets 403 `outranked`. Managers who were added by a version without this rule count as added together, so they can't disable each other, and a new one can disable any of them. In every other way, all managers can do the same.
