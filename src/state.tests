@@ -5,7 +5,6 @@ import ./lab/history { Decided, DurationChanged }
 import ./lab/load { LogSummary, Place }
 import ./lab/rates { Rates }
 import ./lab/sample { Cause, Decision, Judgment, StepNumber, Verdict }
-import ./lab/temperature_log { Reading }
 import ./lab/treatment { Celsius, Step, TimeLimits }
 
 // Returns the name of the rule that `user_id` breaks by this edit, or "" if it's allowed.

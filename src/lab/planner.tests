@@ -4,7 +4,7 @@ import ./code { Code }
 import ./fixtures { aging, step, tube }
 import ./rates { Rate }
 import ./temperature_log { Reading }
-import ./treatment { Atmosphere, Celsius, Degrees, Minutes, Step }
+import ./treatment { Degrees, Step }
 
 fn wants(only: Step = aging, alloy: Code = "steel") -> Sample {
   Sample { metallurgist: "mia", label: "springs", alloy, steps: [only] }
